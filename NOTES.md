@@ -1,0 +1,24 @@
+# Notes
+
+## Open questions about the spec
+- **Must handling end inside the window?** The spec calls it a window of *arrival* times, so no:
+  handling has to start inside it, both ends included, and may run past its end.
+- **Does a shift include the drive home?** Taken as yes. A driver leaves the start place when the
+  shift starts, and has to reach the end place by the time it ends.
+- **Which comes first, more jobs or less driving?** More jobs, however much driving one adds. All
+  jobs count the same.
+
+## Rules that must always hold
+1. A job's pickup and delivery ride on the same vehicle, pickup first.
+2. No stop is served outside its window, and no driver works outside their shift.
+3. No stop leaves a vehicle overloaded.
+4. The printed times can be driven: a driver who arrives early waits, and every later stop is that
+   much later.
+5. Every job is either planned exactly once or listed as unassigned, never both and never neither.
+6. What's said to block an unassigned job is true, and no job is left out that fits into a route.
+7. The check passes a plan that I edited if it keeps rules 1 to 5, and only then.
+
+## Other rules
+- A vehicle with no stops stays where it is. It drives nothing, even if its end place is elsewhere.
+- Travel times are used as given. They may differ by direction, and a detour may be quicker than
+  the direct leg, but a driver goes straight from each stop to the next.
