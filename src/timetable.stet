@@ -1,0 +1,103 @@
+// Works out when a vehicle reaches each of its stops, and what it then carries.
+import ./day { Day, PlaceId, Site, Stop, Vehicle }
+
+// `load` is what's aboard when the driver leaves.
+pub data Visit { stop: Stop, arrival: Int, wait: Int, departure: Int, load: Int }
+
+// `finish` is when the vehicle reaches its end place.
+pub data Timetable { visits: List<Visit>, finish: Int, driving: Int }
+
+// The spec functions below say what a route's times and loads are, apart from the code. Each takes
+// the stops that have been made so far. Their defaults are for ids that the day doesn't have, on
+// which the code panics.
+
+pub spec fn site_of(day: Day, stop: Stop) -> Site? {
+  job = try day.jobs.get(stop.job)
+  if stop.action is :pickup { job.pickup } else { job.delivery }
+}
+
+pub spec fn leg(day: Day, from: PlaceId, to: PlaceId) -> Int {
+  row = day.travel.get(from) else return 0
+  row.get(to) else 0
+}
+
+pub spec fn place_after(day: Day, vehicle: Vehicle, stops: [Stop]) -> PlaceId {
+  last = stops.last() else return vehicle.start
+  site_of(day, last)?.place else 0
+}
+
+// When the driver is free to drive on. One who arrives early first waits for the window to open.
+pub spec fn time_after(day: Day, vehicle: Vehicle, stops: [Stop]) -> Int {
+  last = stops.last() else return vehicle.shift.opens
+  site = site_of(day, last) else return 0
+  before = stops[..stops.size - 1]
+  arrival =
+    time_after(day, vehicle, before) + leg(day, place_after(day, vehicle, before), site.place)
+  max(arrival, site.window.opens) + site.handling
+}
+
+// When the driver reaches `place`, by driving there straight after `stops`.
+pub spec fn arrival_at(day: Day, vehicle: Vehicle, stops: [Stop], place: PlaceId) -> Int {
+  time_after(day, vehicle, stops) + leg(day, place_after(day, vehicle, stops), place)
+}
+
+pub spec fn load_change(day: Day, stop: Stop) -> Int {
+  job = day.jobs.get(stop.job) else return 0
+  if stop.action is :pickup { job.load } else { -job.load }
+}
+
+pub spec fn load_after(day: Day, stops: [Stop]) -> Int { stops.sum(stop => load_change(day, stop)) }
+
+// Whether `visit` has the true times and load for `stops[at]`.
+pub spec fn is_visit(visit: Visit, day: Day, vehicle: Vehicle, stops: [Stop], at: Int) -> Bool {
+  stops.get(at) == visit.stop
+    and site_of(day, visit.stop) is some(site)
+    and visit.arrival == arrival_at(day, vehicle, stops[..at], site.place)
+    and visit.wait == max(site.window.opens - visit.arrival, 0)
+    and visit.departure == time_after(day, vehicle, stops[..at + 1])
+    and visit.load == load_after(day, stops[..at + 1])
+}
+
+// Follows the stops in order, whether or not they keep the rules.
+pub fn timetable(day: Day, vehicle: Vehicle, stops: [Stop]) -> Timetable {
+  claim result.visits.size == stops.size
+  claim every at, visit in result.visits { is_visit(visit, day, vehicle, stops, at) }
+  claim if stops.size > 0 {
+    result.finish == arrival_at(day, vehicle, stops, vehicle.end)
+  }
+
+  // The times can be driven: nobody leaves a stop before its window opens and its handling is
+  // done, or is at the next one before they could have got there.
+  claim every visit in result.visits {
+    site_of(day, visit.stop) is some(site)
+      and visit.departure >= site.window.opens + site.handling
+      and visit.departure == visit.arrival + visit.wait + site.handling
+      and visit.arrival >= vehicle.shift.opens
+  }
+
+  var visits = List<Visit>(), place = vehicle.start, time: Int = vehicle.shift.opens
+  var load = 0, driving = 0
+  for at, stop in stops {
+    invariant place == place_after(day, vehicle, stops[..at])
+    invariant time == time_after(day, vehicle, stops[..at]) and time >= vehicle.shift.opens
+    invariant load == load_after(day, stops[..at])
+
+    site = day.site(stop)
+    minutes = day.travel[place][site.place]
+    arrival = time + minutes
+    wait = max(site.window.opens - arrival, 0)
+    match stop.action {
+      :pickup => load += day.jobs[stop.job].load
+      :delivery => load -= day.jobs[stop.job].load
+    }
+
+    time = arrival + wait + site.handling
+    place = site.place
+    driving += minutes
+    visits.push(Visit { stop, arrival, wait, departure: time, load })
+  }
+
+  // A vehicle with no stops stays where it is.
+  last_leg = if stops.is_empty() { 0 } else { day.travel[place][vehicle.end] }
+  Timetable { visits, finish: time + last_leg, driving: driving + last_leg }
+}

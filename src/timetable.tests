@@ -1,0 +1,32 @@
+import ./day { delivery_of, pickup_of }
+import ./samples { job, site, street, van }
+
+test "a wait delays every later stop" {
+  day = street([van(opens: 5)], [job(4, site(1, opens: 60, handling: 3), site(3, handling: 2))])
+  expect timetable(day, day.vehicles[0], [pickup_of(0), delivery_of(0)]) == Timetable {
+    visits: [
+      Visit { stop: pickup_of(0), arrival: 15, wait: 45, departure: 63, load: 4 },
+      Visit { stop: delivery_of(0), arrival: 83, wait: 0, departure: 85, load: 0 },
+    ],
+    finish: 115,
+    driving: 60,
+  }
+}
+
+test "loads add up while jobs share the vehicle" {
+  day = street([van()], [job(4, site(1), site(3)), job(5, site(2), site(4))])
+  stops = [pickup_of(0), pickup_of(1), delivery_of(0), delivery_of(1)]
+  expect timetable(day, day.vehicles[0], stops).visits.map(visit => visit.load) == [4, 9, 5, 0]
+}
+
+test "each leg takes the time for its own direction" {
+  var day = street([van()], [job(1, site(1), site(2))])
+  day.travel[1][2] = 7
+  expect timetable(day, day.vehicles[0], [pickup_of(0), delivery_of(0)]).driving == 10 + 7 + 20
+}
+
+test "a vehicle with no stops doesn't drive to its end place" {
+  vehicle = Vehicle { ..van(opens: 30), end: 4 }
+  expect timetable(street([vehicle], []), vehicle, [])
+    == Timetable { visits: [], finish: 30, driving: 0 }
+}
