@@ -44,3 +44,7 @@ pub fn Day.site(self, stop: Stop) -> Site {
     :delivery => @jobs[stop.job].delivery
   }
 }
+
+// `routes` has each vehicle's stops, in the order of the day's vehicles. A plan that was edited by
+// hand may break any of the rules.
+pub data Plan { routes: List<List<Stop>>, unassigned: List<JobId> }

@@ -1,0 +1,118 @@
+// The rules that a plan has to keep, and the check that finds where it breaks them. The spec
+// functions state the rules, and the check is proved to agree with them.
+import ./day { Day, JobId, Plan, Stop, Vehicle, VehicleId, delivery_of, pickup_of }
+import ./timetable { Visit, arrival_at, load_after, site_of, timetable }
+
+// The stop's job has its other stop on this route too, and the pickup is the earlier one.
+pub spec fn is_paired(stops: [Stop], at: Int) -> Bool {
+  require 0 <= at < stops.size
+
+  match stops[at].action {
+    :pickup => stops[at + 1..].has(Stop { job: stops[at].job, action: :delivery })
+    :delivery => stops[..at].has(Stop { job: stops[at].job, action: :pickup })
+  }
+}
+
+// The driver is there before the window closes. One who's early waits for it to open.
+pub spec fn is_on_time(day: Day, vehicle: Vehicle, stops: [Stop], at: Int) -> Bool {
+  require 0 <= at < stops.size
+
+  site_of(day, stops[at]) is some(site)
+    and arrival_at(day, vehicle, stops[..at], site.place) <= site.window.closes
+}
+
+pub spec fn is_valid_stop(day: Day, vehicle: Vehicle, stops: [Stop], at: Int) -> Bool {
+  require 0 <= at < stops.size
+
+  is_paired(stops, at)
+    and is_on_time(day, vehicle, stops, at)
+    and load_after(day, stops[..at + 1]) <= vehicle.capacity
+}
+
+pub spec fn is_valid_route(day: Day, vehicle: Vehicle, stops: [Stop]) -> Bool {
+  (every at in 0..stops.size { is_valid_stop(day, vehicle, stops, at) })
+    and (stops.size == 0 or arrival_at(day, vehicle, stops, vehicle.end) <= vehicle.shift.closes)
+}
+
+pub spec fn times_made(plan: Plan, stop: Stop) -> Int {
+  plan.routes.sum(route => route.count(made => made == stop))
+}
+
+// The job is either planned exactly once, or listed once as unassigned.
+pub spec fn is_accounted_for(plan: Plan, job: JobId) -> Bool {
+  listings = plan.unassigned.count(listed => listed == job)
+  times_made(plan, Stop { job, action: :pickup }) + listings == 1
+    and times_made(plan, Stop { job, action: :delivery }) + listings == 1
+}
+
+pub spec fn is_valid_plan(day: Day, plan: Plan) -> Bool {
+  plan.routes.size == day.vehicles.size
+    and (every at, stops in plan.routes { is_valid_route(day, day.vehicles[at], stops) })
+    and (every job in 0..day.jobs.size { is_accounted_for(plan, job) })
+}
+
+pub type RouteFault = unpaired(Stop) | late(Visit) | overloaded(Visit) | past_shift(finish: Int)
+
+// How many times a plan names a job in each way.
+pub data Mentions { pickups: Int, deliveries: Int, unassigned: Int }
+
+pub type Fault = on_route(VehicleId, RouteFault) | miscounted(JobId, Mentions)
+
+// Returns a route's faults, in the order that its driver would meet them.
+pub fn route_faults(day: Day, vehicle: Vehicle, stops: [Stop]) -> List<RouteFault> {
+  claim result.is_empty() == is_valid_route(day, vehicle, stops)
+
+  times = timetable(day, vehicle, stops)
+  var faults = List<RouteFault>()
+  for at, visit in times.visits {
+    invariant faults.is_empty() == every done in 0..at { is_valid_stop(day, vehicle, stops, done) }
+
+    has_partner = match visit.stop.action {
+      :pickup => stops[at + 1..].has(delivery_of(visit.stop.job))
+      :delivery => stops[..at].has(pickup_of(visit.stop.job))
+    }
+
+    if not has_partner { faults.push(:unpaired(visit.stop)) }
+    if visit.arrival > day.site(visit.stop).window.closes { faults.push(:late(visit)) }
+    if visit.load > vehicle.capacity { faults.push(:overloaded(visit)) }
+  }
+
+  if times.finish > vehicle.shift.closes { faults.push(:past_shift(times.finish)) }
+  faults
+}
+
+fn mentions_of(plan: Plan, job: JobId) -> Mentions {
+  Mentions {
+    pickups: plan.routes.sum(route => route.count(stop => stop == pickup_of(job))),
+    deliveries: plan.routes.sum(route => route.count(stop => stop == delivery_of(job))),
+    unassigned: plan.unassigned.count(listed => listed == job),
+  }
+}
+
+// Returns every way in which the plan breaks the rules.
+pub fn plan_faults(day: Day, plan: Plan) -> List<Fault> {
+  require plan.routes.size == day.vehicles.size
+  claim result.is_empty() == is_valid_plan(day, plan)
+
+  var faults = List<Fault>()
+  for vehicle, stops in plan.routes {
+    invariant faults.is_empty()
+      == every done in 0..vehicle { is_valid_route(day, day.vehicles[done], plan.routes[done]) }
+
+    found = route_faults(day, day.vehicles[vehicle], stops)
+    faults.append(found.map(fault => Fault.on_route(vehicle, fault)))
+  }
+
+  spec are_routes_valid = faults.is_empty()
+  for job in 0..day.jobs.size {
+    invariant faults.is_empty()
+      == (are_routes_valid and every done in 0..job { is_accounted_for(plan, done) })
+
+    mentions = mentions_of(plan, job)
+    if mentions.pickups != mentions.deliveries or mentions.pickups + mentions.unassigned != 1 {
+      faults.push(:miscounted(job, mentions))
+    }
+  }
+
+  faults
+}
