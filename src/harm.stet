@@ -1,0 +1,115 @@
+// What must never happen to a customer, a driver or a vehicle, worded without the running totals
+// and counts that the rules use. Each is proved of every plan that passes the check.
+import ./day { Day, JobId, Plan, Stop, Vehicle }
+import ./rules { is_accounted_for, is_valid_plan, is_valid_route, is_valid_stop, times_made }
+import ./timetable { load_after, load_change, time_after }
+
+spec fn collects(stops: [Stop], job: Int) -> Bool {
+  any stop in stops { stop.job == job and stop.action is :pickup }
+}
+
+spec fn drops(stops: [Stop], job: Int) -> Bool {
+  any stop in stops { stop.job == job and stop.action is :delivery }
+}
+
+// No customer is forgotten: a job that isn't listed as unassigned is collected and dropped by one
+// vehicle, and a job that is listed is on no route.
+pub proof fn no_job_is_forgotten(day: Day, plan: Plan, job: JobId) {
+  require is_valid_plan(day, plan), job < day.jobs.size
+  claim if not plan.unassigned.has(job) {
+    any stops in plan.routes { collects(stops, job) and drops(stops, job) }
+  }
+
+  claim if plan.unassigned.has(job) {
+    every stops in plan.routes { not collects(stops, job) and not drops(stops, job) }
+  }
+
+  pickup = Stop { job, action: :pickup }
+  prove is_accounted_for(plan, job)
+  made_somewhere(plan.routes, pickup)
+  made_somewhere(plan.routes, Stop { job, action: :delivery })
+  if plan.routes.find_where(stops => stops.has(pickup)) is some(vehicle) {
+    stops = plan.routes[vehicle]
+    prove is_valid_stop(day, day.vehicles[vehicle], stops, stops.find(pickup) else 0)
+    prove collects(stops, job) and drops(stops, job)
+  }
+}
+
+proof fn made_somewhere(routes: [List<Stop>], stop: Stop) {
+  claim routes.sum(route => route.count(made => made == stop)) >= 0
+  claim (routes.sum(route => route.count(made => made == stop)) > 0)
+    == any stops in routes { stops.has(stop) }
+
+  if routes.size > 0 { made_somewhere(routes[..routes.size - 1], stop) }
+}
+
+// No driver is still at a stop after their shift has ended.
+pub proof fn nobody_works_late(day: Day, vehicle: Vehicle, stops: [Stop], made: Int) {
+  require is_valid_route(day, vehicle, stops), 0 <= made <= stops.size
+  claim time_after(day, vehicle, stops[..made]) <= vehicle.shift.closes
+  decreases stops.size - made
+
+  if made < stops.size { nobody_works_late(day, vehicle, stops, made + 1) }
+}
+
+// The total load of the jobs that have been collected and not yet dropped.
+spec fn cargo(day: Day, stops: [Stop]) -> Int {
+  range_list(0, day.jobs.size).sum(job => cargo_from(day, stops, job))
+}
+
+spec fn cargo_from(day: Day, stops: [Stop], job: Int) -> Int {
+  if collects(stops, job) and not drops(stops, job) { day.jobs.get(job)?.load else 0 } else { 0 }
+}
+
+// What's really aboard always fits, and is the load that the timetable gives.
+pub proof fn cargo_always_fits(day: Day, plan: Plan, vehicle: Int, made: Int) {
+  require is_valid_plan(day, plan), 0 <= vehicle < plan.routes.size
+  require 0 <= made <= plan.routes[vehicle].size
+  claim cargo(day, plan.routes[vehicle][..made]) <= day.vehicles[vehicle].capacity
+  claim cargo(day, plan.routes[vehicle][..made]) == load_after(day, plan.routes[vehicle][..made])
+
+  if made > 0 {
+    stops = plan.routes[vehicle]
+    stop = stops[made - 1]
+    cargo_always_fits(day, plan, vehicle, made - 1)
+    prove is_valid_stop(day, day.vehicles[vehicle], stops, made - 1)
+    prove is_accounted_for(plan, stop.job)
+    made_once(plan, vehicle, made - 1)
+    prove not stops[..made - 1].has(stop)
+    if stop.action is :pickup {
+      // Its delivery is still to come, so it can't have been made already.
+      later = stops[made..].find(Stop { job: stop.job, action: :delivery }) else 0
+      made_once(plan, vehicle, made + later)
+      prove not drops(stops[..made - 1], stop.job)
+    }
+
+    one_more_stop(day, stops[..made - 1], stop)
+    prove stops[..made] == stops[..made - 1] + [stop]
+  }
+}
+
+proof fn made_once(plan: Plan, vehicle: Int, at: Int) {
+  require 0 <= vehicle < plan.routes.size, 0 <= at < plan.routes[vehicle].size
+  require is_accounted_for(plan, plan.routes[vehicle][at].job)
+  claim not plan.routes[vehicle][..at].has(plan.routes[vehicle][at])
+
+  stops = plan.routes[vehicle]
+  stop = stops[at]
+  prove times_made(plan, stop) <= 1
+  prove stops.count(made => made == stop) <= 1
+  count_join(stops[..at], stops[at..], made => made == stop)
+  prove stops[..at] + stops[at..] == stops
+}
+
+proof fn one_more_stop(day: Day, stops: [Stop], stop: Stop) {
+  require stop.job < day.jobs.size, not drops(stops, stop.job)
+  require collects(stops, stop.job) == (stop.action is :delivery)
+  claim cargo(day, stops + [stop]) == cargo(day, stops) + load_change(day, stop)
+
+  sum_differs_at(
+    range_list(0, day.jobs.size),
+    stop.job,
+    job => cargo_from(day, stops, job),
+    job => cargo_from(day, stops + [stop], job),
+  )
+}
