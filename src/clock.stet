@@ -1,0 +1,23 @@
+// Times of day, as the files and the report write them. Hours go on past 24 after midnight.
+import ./day { Time }
+
+// Reads "8:05" or "08:05". It also reads "08:05:00", since spreadsheets add the seconds.
+pub fn parse(text: Str) -> Time? {
+  (hours, some(rest)) = text.cut(':') else return none
+  (minutes, seconds) = rest.cut(':')
+  if hours.size > 2 or minutes.size != 2 or (seconds else "00") != "00" { return none }
+
+  hour = try hours.parse_digits(10)
+  minute = try minutes.parse_digits(10)
+  if minute < 60 { Time.of(Int(hour) * 60 + Int(minute)) } else { none }
+}
+
+pub fn show(time: Int) -> Text { "{(time / 60).zero_pad(2)}:{(time % 60).zero_pad(2)}" }
+
+expect parse("8:05") == 485 and parse("08:05:00") == 485 and parse("25:30") == 1530
+expect parse(each("", "8", "8:5", ":05", "8:60", "-1:00", "100:00", "8:05:30", "8:05 pm")) is none
+expect show(485) == "08:05" and show(1530) == "25:30"
+
+test "every time reads back as it's shown" {
+  for time in 0..6000 { expect parse(show(time)) == time }
+}
