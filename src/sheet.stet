@@ -107,6 +107,13 @@ pub type Names { kind: Text, positions: Map<Text, Size> }
 
 pub fn Names.new(take kind: Text) -> Names { Names { kind, positions: Map() } }
 
+// For names that `add` has accepted before.
+pub fn Names.of(take kind: Text, names: [Str]) -> Names {
+  var positions = Map<Text, Size>()
+  for position, name in names { positions[name] = position }
+  Names { kind, positions }
+}
+
 pub fn Names.list(self) -> List<Text> { @positions.keys() }
 
 pub fn Names.add(edit self, line: Int, name: Str) {
