@@ -1,0 +1,49 @@
+import ./day { Job, delivery_of, pickup_of }
+import ./samples { job, site, street, van }
+
+fn report_on(stops: [Stop], unassigned: [JobId], vehicle: Vehicle = van()) -> Text {
+  flour = Job { ..job(4, site(1, 30, 60, 3), site(3, 0, 60, 2)), name: "flour" }
+  day = street([vehicle], [flour])
+  plan = Plan { routes: [copy stops], unassigned: copy unassigned }
+  report(day, plan, rules.plan_faults(day, plan))
+}
+
+const flour_stops: List<Stop> = [pickup_of(0), delivery_of(0)]
+
+test "each stop has its arrival, its wait and the load aboard" {
+  expect report_on(flour_stops, []) == """
+    van (capacity 10, shift 00:00-16:40): drives 60 minutes, waits 20 minutes
+      Stop      Job    Place  Window       Arrive  Wait  Leave  Load
+      start            p0                                00:00     0
+      pickup    flour  p1     00:30-01:00   00:10    20  00:33     4
+      delivery  flour  p3     00:00-01:00   00:53     0  00:55     0
+      end              p0                   01:25
+
+    The plan keeps every rule. It serves 1 of 1 job with 1 vehicle and 60 minutes of driving.
+
+    """
+}
+
+test "each fault on a route says where it is, and by how much" {
+  expect report_on(flour_stops, [], van(capacity: 3, opens: 28, closes: 90)).ends_with("""
+    The plan has 3 problems:
+      van: the pickup of flour leaves 4 aboard, 1 over capacity.
+      van: the delivery of flour is 1 minute late (arrives 01:01, due by 01:00).
+      van: the shift's last drive, to p0, is 3 minutes late (arrives 01:33, due by 01:30).
+
+    """)
+}
+
+test "a job that isn't planned exactly once is named" {
+  expect report_on([], []).ends_with("  flour is neither planned nor listed as unassigned.\n")
+  expect report_on([], [0, 0]).ends_with("  flour is listed as unassigned 2 times.\n")
+  expect report_on(flour_stops, [0])
+    .ends_with("  flour is listed as unassigned, but has 1 pickup and 1 delivery.\n")
+  expect report_on([delivery_of(0)], []).ends_with("""
+      van: the delivery of flour has no pickup before it on this route.
+      flour has 0 pickups and 1 delivery, and needs one of each.
+
+    """)
+  expect report_on([pickup_of(0)], [])
+    .contains("  van: the pickup of flour has no delivery after it on this route.\n")
+}
