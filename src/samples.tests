@@ -1,5 +1,6 @@
-// Days for tests to plan.
-import ./day { Day, Job, Load, Minutes, PlaceId, Site, Time, Vehicle, Window }
+// Days for tests to plan, and slow ways to plan them.
+import random
+import ./day { Day, Job, JobId, Load, Minutes, PlaceId, Site, Stop, Time, Vehicle, Window }
 
 pub fn site(place: PlaceId, opens: Time = 0, closes: Time = 1000, handling: Minutes = 0) -> Site {
   Site { place, window: Window { opens, closes }, handling }
@@ -22,4 +23,56 @@ pub fn street(vehicles: [Vehicle], jobs: [Job]) -> Day {
     vehicles: copy vehicles,
     jobs: copy jobs,
   }
+}
+
+// A small, crowded day. Its travel times differ by direction, and many detours are shortcuts.
+pub fn random_day(seed: u64, vehicle_count: Size, job_count: Size) -> Day {
+  var rng = random.new(seed)
+  var day = street([], [])
+  for edit row in day.travel {
+    for edit minutes in row {
+      minutes = rng.below(if rng.chance(0.2) { 60 } else { 10 })
+    }
+  }
+
+  for number in 0..vehicle_count {
+    opens = rng.below(20)
+    day.vehicles.push(Vehicle {
+      name: "v{number}",
+      capacity: rng.between(3, 12),
+      start: rng.below(5),
+      end: rng.below(5),
+      shift: Window { opens, closes: opens + rng.below(200) },
+    })
+  }
+
+  for number in 0..job_count {
+    pickup = random_site(edit rng, 0)
+    delivery = random_site(edit rng, 15)
+    day.jobs.push(Job { name: "j{number}", load: rng.below(8), pickup, delivery })
+  }
+
+  day
+}
+
+fn random_site(edit rng: random.Rng, earliest: Time) -> Site {
+  opens = earliest + rng.below(50)
+  site(rng.below(5), opens, opens + rng.below(100), rng.below(4))
+}
+
+// Every route that adds the job to `stops`, pickup first, without reordering them.
+pub fn all_insertions(stops: [Stop], job: JobId) -> List<List<Stop>> {
+  var routes = List<List<Stop>>()
+  for first in 0..=stops.size {
+    for second in first..=stops.size {
+      var route = copy stops[..first]
+      route.push(Stop { job, action: :pickup })
+      route.extend(stops[first..second])
+      route.push(Stop { job, action: :delivery })
+      route.extend(stops[second..])
+      routes.push(route)
+    }
+  }
+
+  routes
 }

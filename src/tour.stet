@@ -1,0 +1,134 @@
+// A route that keeps the rules, with what's needed to try a new job in it quickly.
+import ./day { Day, Job, JobId, PlaceId, Site, Stop, Vehicle, delivery_of, pickup_of }
+import ./rules
+import ./timetable { timetable }
+
+// The start of a route, one of its stops or its end. Gap n lies between points n and n + 1.
+data Point {
+  site: Site,
+  departure: Int,
+  load: Int,      // What's aboard on leaving.
+  next_leg: Int,  // The minutes that the route now spends driving to the next point.
+  latest: Int,    // The latest arrival that keeps this point and all later ones on time.
+}
+
+pub type Tour {
+  pub readonly stops: List<Stop>,
+  pub readonly driving: Int,
+  capacity: Int,
+  points: List<Point>,
+}
+
+// Returns none if the route breaks a rule.
+pub fn Tour.of(day: Day, vehicle: Vehicle, take stops: List<Stop>) -> Tour? {
+  claim (result is not none) == rules.is_valid_route(day, vehicle, old stops)
+
+  if not rules.route_faults(day, vehicle, stops).is_empty() { return none }
+
+  times = timetable(day, vehicle, stops)
+  start = Site { place: vehicle.start, window: vehicle.shift, handling: 0 }
+  var points: List<Point> = [point(start, vehicle.shift.opens, 0)]
+  for visit in times.visits {
+    points.push(point(day.site(visit.stop), visit.departure, visit.load))
+  }
+
+  points.push(point(Site { ..start, place: vehicle.end }, times.finish, 0))
+
+  for at in reverse 0..points.size - 1 {
+    next = points[at + 1]
+    edit here = points[at]
+    here.next_leg = if stops.is_empty() { 0 } else { day.travel[here.site.place][next.site.place] }
+    here.latest = min(here.latest, next.latest - here.next_leg - here.site.handling)
+  }
+
+  Tour { stops, driving: times.driving, capacity: vehicle.capacity, points }
+}
+
+fn point(site: Site, departure: Int, load: Int) -> Point {
+  Point { site, departure, load, next_leg: 0, latest: site.window.closes }
+}
+
+// A way to add a job without reordering the other stops. Each gap is the number of the route's
+// stops that come before the new one.
+pub data Insertion { pickup_gap: Size, delivery_gap: Size, added_driving: Int }
+
+pub fn Tour.stops_with(self, job: JobId, insertion: Insertion) -> List<Stop> {
+  var stops = copy @stops
+  stops.insert(insertion.delivery_gap, delivery_of(job))
+  stops.insert(insertion.pickup_gap, pickup_of(job))
+  stops
+}
+
+// How late any arrival may be, and how far over capacity any load. Plans are built with none. It's
+// for finding out how near a job came to fitting.
+pub data Leeway { minutes: Int = 0, load: Int = 0 }
+
+// More than any insertion can add, and small enough to add minutes to.
+pub const unlimited = 1 << 60
+
+// Returns the insertion that adds the least driving, of those that keep the rules and add less
+// than `below`. It misses none, even where a detour is quicker than the direct leg.
+pub fn Tour.cheapest_insertion(
+  self,
+  day: Day,
+  job: Job,
+  below: Int = unlimited,
+  leeway: Leeway = Leeway {},
+) -> Insertion? {
+  room = @capacity + leeway.load - job.load
+  var best: Insertion? = none, limit = below
+
+  // The least driving that the delivery can add in a gap after the pickup's. It may be negative.
+  var least_detour = unlimited
+  for pickup_gap in reverse 0..@points.size - 1 {
+    before = @points[pickup_gap]
+    if pickup_gap + 2 < @points.size {
+      least_detour = min(least_detour, @detour(day, pickup_gap + 1, job.delivery.place))
+    }
+
+    to_pickup = day.travel[before.site.place][job.pickup.place]
+    if before.load > room or is_late(job.pickup, before.departure + to_pickup, leeway) { continue }
+
+    // Drive on with the load aboard, and try its delivery in each gap. `added` leaves out the
+    // drive across the current gap.
+    var place = job.pickup.place, time = departure(job.pickup, before.departure + to_pickup)
+    var added = to_pickup - before.next_leg
+    for delivery_gap in pickup_gap..@points.size - 1 {
+      next = @points[delivery_gap + 1]
+      to_delivery = day.travel[place][job.delivery.place]
+      onward = day.travel[job.delivery.place][next.site.place]
+      if added + to_delivery + onward < limit
+          and not is_late(job.delivery, time + to_delivery, leeway)
+          and departure(job.delivery, time + to_delivery) + onward <= next.latest + leeway.minutes {
+        limit = added + to_delivery + onward
+        best = Insertion { pickup_gap, delivery_gap, added_driving: limit }
+      }
+
+      leg = day.travel[place][next.site.place]
+      if next.load > room or is_late(next.site, time + leg, leeway) { break }
+
+      // These two only save time: no later gap can be cheap enough, or make up the delay.
+      if added + leg + least_detour >= limit { break }
+      if time + leg + min(least_detour, 0) > next.latest + leeway.minutes { break }
+
+      place = next.site.place
+      time = departure(next.site, time + leg)
+      added += leg - next.next_leg
+    }
+  }
+
+  best
+}
+
+// The driving that's added by going through `place` in a gap.
+fn Tour.detour(self, day: Day, gap: Size, place: PlaceId) -> Int {
+  before = @points[gap]
+  after = @points[gap + 1]
+  day.travel[before.site.place][place] + day.travel[place][after.site.place] - before.next_leg
+}
+
+fn is_late(site: Site, arrival: Int, leeway: Leeway) -> Bool {
+  arrival > site.window.closes + leeway.minutes
+}
+
+fn departure(site: Site, arrival: Int) -> Int { max(arrival, site.window.opens) + site.handling }

@@ -1,0 +1,61 @@
+import ./samples { all_insertions, job, random_day, site, street, van }
+
+fn first_tour(day: Day, stops: [Stop]) -> Tour {
+  Tour.of(day, day.vehicles[0], copy stops) else panic("the route keeps the rules")
+}
+
+test "a job that's on the way adds no driving" {
+  day = street([van()], [job(5, site(1), site(4)), job(5, site(2), site(3))])
+  tour = first_tour(day, [pickup_of(0), delivery_of(0)])
+  expect tour.cheapest_insertion(day, day.jobs[1])?.added_driving == 0
+}
+
+test "a job that's late by itself can fit beside one that opens a shortcut" {
+  var day = street([van()], [job(1, site(1), site(2)), job(1, site(3, closes: 30), site(4))])
+  day.travel[0][3] = 500
+  expect first_tour(day, []).cheapest_insertion(day, day.jobs[1]) is none
+  expect first_tour(day, [pickup_of(0), delivery_of(0)]).cheapest_insertion(day, day.jobs[1])
+    is not none
+}
+
+fn is_within(leeway: Leeway, day: Day, stops: [Stop]) -> Bool {
+  vehicle = day.vehicles[0]
+  times = timetable(day, vehicle, stops)
+  times.finish <= vehicle.shift.closes + leeway.minutes
+    and times.visits.all(visit => visit.load <= vehicle.capacity + leeway.load)
+    and times.visits.all(
+      visit => visit.arrival <= day.site(visit.stop).window.closes + leeway.minutes
+    )
+}
+
+test "the cheapest insertion is the one that trying them all finds" {
+  var fitted = 0, refused = 0
+  for seed in 0..400 {
+    day = random_day(u64(seed), 1, 8)
+    vehicle = day.vehicles[0]
+    var tour = first_tour(day, [])
+    for id, new_job in day.jobs {
+      for leeway in [Leeway { minutes: seed % 20, load: seed % 3 }, Leeway {}] {
+        routes = all_insertions(tour.stops, id).filter(stops => is_within(leeway, day, stops))
+        least = routes.map(stops => timetable(day, vehicle, stops).driving - tour.driving).min()
+        found = tour.cheapest_insertion(day, new_job, leeway: leeway)
+        expect found?.added_driving == least
+
+        insertion = found else {
+          refused += 1
+          continue
+        }
+
+        fitted += 1
+        stops = tour.stops_with(id, insertion)
+        expect routes.has(stops)
+        expect timetable(day, vehicle, stops).driving == tour.driving + insertion.added_driving
+        expect tour.cheapest_insertion(day, new_job, insertion.added_driving, leeway) is none
+        if leeway == Leeway {} { tour = first_tour(day, stops) }
+      }
+    }
+  }
+
+  // Both answers are common, or the comparison would show little.
+  expect fitted > 1500 and refused > 1500
+}
