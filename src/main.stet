@@ -2,9 +2,10 @@
 import cli
 import io
 import system
-import ./day { Day }
+import ./day { Day, Plan }
 import ./input
 import ./plan_file
+import ./planner
 import ./report
 import ./rules
 import ./sheet { BadInput }
@@ -13,11 +14,23 @@ import ./sheet { BadInput }
 data Options { command: Command }
 
 type Command =
+  | plan(PlanOptions)    // plan the day's jobs, and print each driver's stops
   | check(CheckOptions)  // check a plan that was edited by hand, and print its routes
+
+data PlanOptions {
+  vehicles: cli.File,
+  jobs: cli.File,
+  travel: cli.File,
+  out: cli.File?,  // save the plan as a CSV file, to edit and check
+}
 
 data CheckOptions { vehicles: cli.File, jobs: cli.File, travel: cli.File, plan: cli.File }
 
 Options is cli.Cli { command as "COMMAND" }
+
+PlanOptions is cli.Cli {
+  vehicles as "VEHICLES", jobs as "JOBS", travel as "TRAVEL", out as "-o --out PLAN"
+}
 
 CheckOptions is cli.Cli {
   vehicles as "VEHICLES", jobs as "JOBS", travel as "TRAVEL", plan as "PLAN"
@@ -52,6 +65,41 @@ fn print(text: Str) {
   }
 }
 
+fn save_plan(file: cli.File, day: Day, plan: Plan) {
+  proved require rules.is_valid_plan(day, plan)
+
+  io.save_or_print(file.path(), add => add(plan_file.write(day, plan))) catch e {
+    fail not_saved(e)
+  }
+}
+
+fn not_saved(error: io.Error) -> Failure {
+  Failure { exit_code: exit_output_lost, message: "the plan wasn't saved: {error.unquoted()}" }
+}
+
+fn refuse_to_replace(input_file: cli.File, out: cli.File) {
+  is_same = io.is_same_file(input_file.path(), out.path()) catch e { fail not_saved(e) }
+  if is_same {
+    fail Failure { exit_code: exit_bad_input, message: "--out would replace {input_file.text()}" }
+  }
+}
+
+fn run_plan(options: PlanOptions) -> u8 {
+  day = read_day(options.vehicles, options.jobs, options.travel)
+  if options.out is some(out) {
+    refuse_to_replace(options.vehicles, out)
+    refuse_to_replace(options.jobs, out)
+    refuse_to_replace(options.travel, out)
+  }
+
+  plan = planner.make_plan(day)
+
+  // Save first, since piping the report to `head` ends the program.
+  if options.out is some(out) { save_plan(out, day, plan) }
+  print(report.report(day, plan, []))
+  0
+}
+
 fn run_check(options: CheckOptions) -> u8 {
   day = read_day(options.vehicles, options.jobs, options.travel)
   plan = read_file(options.plan, text => plan_file.read(day, text))
@@ -62,6 +110,7 @@ fn run_check(options: CheckOptions) -> u8 {
 
 fn run(command: Command) -> u8 {
   match command {
+    :plan(options) => run_plan(options)
     :check(options) => run_check(options)
   }
 }

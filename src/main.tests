@@ -1,5 +1,7 @@
 // These tests run the real main on a simulated machine, which has the example's files.
-import server/scenarios { CommandResult, run_command, write_file }
+import server/scenarios {
+  CommandResult, check_all_or_nothing, read_file_bytes, run_command, write_file,
+}
 
 const vehicles_csv: [u8] = embed "../example/vehicles.csv"
 const jobs_csv: [u8] = embed "../example/jobs.csv"
@@ -74,5 +76,42 @@ test "a file that can't be read is named, with the line" with scenarios {
     }
 
     expect run_command("check {day_files}").exit_code == 2
+  })
+}
+
+test "check prints the same report for the plan that was saved" with scenarios {
+  with_example(() => {
+    planned = run_command("plan {day_files} --out plan.csv")
+    expect planned.exit_code == 0 and planned.stderr == ""
+    expect planned.stdout.contains("The plan keeps every rule. It serves 4 of 6 jobs")
+    expect run_command("check {day_files} plan.csv") == planned
+    expect run_command("plan {day_files}") == planned
+  })
+}
+
+test "the plan is never saved over an input" with scenarios {
+  with_example(() => {
+    for name in day_files.words() {
+      before = read_file_bytes(name)
+      expect run_command("plan {day_files} --out ./{name}")
+        == CommandResult { exit_code: 2, stderr: "routes: --out would replace {name}\n" }
+      expect read_file_bytes(name) == before
+    }
+  })
+}
+
+test "a plan that can't be saved is an error" with scenarios {
+  with_example(() => {
+    expect run_command("plan {day_files} --out nowhere/plan.csv") == CommandResult {
+      exit_code: 3,
+      stderr: "routes: the plan wasn't saved: nowhere/plan.csv: no such file or folder\n",
+    }
+  })
+}
+
+test "whatever fails, the plan file is the old one or the new one" with scenarios {
+  with_example(() => {
+    write_file("plan.csv", edited_plan)
+    check_all_or_nothing("plan {day_files} --out plan.csv")
   })
 }
