@@ -18,21 +18,41 @@ pub fn Draft.plan(self) -> Plan {
   Plan { routes: @tours.map(tour => tour.stops), unassigned: @unassigned.sorted() }
 }
 
-// Puts an unassigned job wherever it adds the least driving. Returns false if it fits nowhere.
-pub fn Draft.assign(edit self, day: Day, job: JobId) -> Bool {
+pub fn Draft.driving(self) -> Int { @tours.sum(tour => tour.driving) }
+
+// A lower score is better: serving one more job outweighs any amount of driving.
+pub fn Draft.score(self) -> (Int, Int) { (@unassigned.size, @driving()) }
+
+// Takes these jobs off their routes. A route stays as it is if it would be late without them, as
+// it can be when one of their stops is a shortcut.
+pub fn Draft.unassign(edit self, day: Day, jobs: Set<JobId>) {
+  for vehicle in 0..@tours.size {
+    stops = @tours[vehicle].stops
+    removed = stops.filter(stop => stop.action is :pickup and jobs.has(stop.job))
+    if removed.is_empty() { continue }
+
+    kept = stops.filter(stop => not jobs.has(stop.job))
+    @tours[vehicle] = Frozen.of(Tour.of(day, day.vehicles[vehicle], kept) else continue)
+    for stop in removed { @unassigned.push(stop.job) }
+  }
+}
+
+// Puts an unassigned job wherever it adds the least driving, if it fits anywhere. It passes over
+// the vehicles for which `skips` is true.
+pub fn Draft.assign(edit self, day: Day, job: JobId, skips: fn(VehicleId) -> Bool) {
   var best: (VehicleId, Insertion)? = none, limit = tour.unlimited
   for vehicle, candidate in @tours {
+    if skips(vehicle) { continue }
     insertion = candidate.cheapest_insertion(day, day.jobs[job], limit) else continue
     best = (vehicle, insertion)
     limit = insertion.added_driving
   }
 
-  (vehicle, insertion) = best else return false
+  (vehicle, insertion) = best else return
   stops = @tours[vehicle].stops_with(job, insertion)
   longer = Tour.of(day, day.vehicles[vehicle], stops) else panic("an insertion keeps the rules")
   @tours[vehicle] = Frozen.of(longer)
   _ = @unassigned.swap_remove(@unassigned.find(job) else panic("the job was unassigned"))
-  true
 }
 
 // Assigns jobs, most urgent first, until none that's left fits. One pass isn't enough, since a new
@@ -40,7 +60,7 @@ pub fn Draft.assign(edit self, day: Day, job: JobId) -> Bool {
 pub fn Draft.fill(edit self, day: Day) {
   loop {
     waiting = @unassigned.sorted_by(job => (day.jobs[job].delivery.window.closes, job))
-    for job in waiting { _ = @assign(day, job) }
+    for job in waiting { @assign(day, job, _ => false) }
     if @unassigned.size == waiting.size { return }
   }
 }

@@ -2,7 +2,7 @@
 import cli
 import io
 import system
-import ./day { Day, Plan }
+import ./day { Day, Plan, max_number }
 import ./input
 import ./plan_file
 import ./planner
@@ -21,8 +21,12 @@ data PlanOptions {
   vehicles: cli.File,
   jobs: cli.File,
   travel: cli.File,
-  out: cli.File?,  // save the plan as a CSV file, to edit and check
+  out: cli.File?,           // save the plan as a CSV file, to edit and check
+  rounds: Rounds = 20_000,  // how many times to try to improve the plan
+  seed: u64 = 1,            // another seed may find another plan
 }
+
+type Rounds = Int where 0 <= it <= max_number
 
 data CheckOptions { vehicles: cli.File, jobs: cli.File, travel: cli.File, plan: cli.File }
 
@@ -92,7 +96,7 @@ fn run_plan(options: PlanOptions) -> u8 {
     refuse_to_replace(options.travel, out)
   }
 
-  plan = planner.make_plan(day)
+  plan = planner.make_plan(day, options.rounds, options.seed)
 
   // Save first, since piping the report to `head` ends the program.
   if options.out is some(out) { save_plan(out, day, plan) }

@@ -112,6 +112,6 @@ test "a plan that can't be saved is an error" with scenarios {
 test "whatever fails, the plan file is the old one or the new one" with scenarios {
   with_example(() => {
     write_file("plan.csv", edited_plan)
-    check_all_or_nothing("plan {day_files} --out plan.csv")
+    check_all_or_nothing("plan {day_files} --rounds 5 --out plan.csv")
   })
 }

@@ -1,0 +1,100 @@
+// Improves a draft by "ruin and recreate": each round takes a few jobs off their routes, and puts
+// them back together with some unassigned ones. Simulated annealing decides which results to keep.
+import random { Rng }
+import ./day { Day, Job, JobId, Site }
+import ./draft { Draft }
+
+// These bound the work in a round, however large the day is.
+const max_removed = 15
+const max_retried = 8
+
+// Passing over a vehicle now and then lets a job try one that isn't the cheapest for it alone.
+const skip_chance = 0.1
+
+// The amounts below are in units of an average job's driving, so they suit a town or a country.
+
+// The temperature is roughly how much worse a result may be and still be kept. It falls from the
+// first of these to the second.
+const first_temperature = 0.5
+const last_temperature = 0.01
+
+// What it costs to leave a job unassigned. That grows with each round that the job is left out, so
+// an awkward job ends up pushing out easier ones, which then find room elsewhere.
+const first_penalty = 3.0
+const penalty_per_round = 0.01
+
+// Returns the best draft that it met. The same arguments always give the same one.
+pub fn improve(day: Day, take start: Draft, rounds: Size, seed: u64) -> Draft {
+  claim result.score() <= (old start).score()
+
+  if day.jobs.is_empty() { return start }
+
+  unit = max(F64(start.driving()) / F64(max(day.jobs.size - start.unassigned.size, 1)), 1.0)
+  var rng = random.new(seed), penalties = List.filled(day.jobs.size, first_penalty)
+  var best = start, current = start
+  for round in 0..rounds {
+    var candidate = current
+    rework(edit candidate, day, edit rng)
+    if candidate.score() < best.score() { best = candidate }
+
+    worsening = cost(candidate, unit, penalties) - cost(current, unit, penalties)
+    if rng.float() < (-worsening / temperature(round, rounds)).exp() { current = candidate }
+    for job in current.unassigned { penalties[job] += penalty_per_round }
+  }
+
+  best
+}
+
+fn cost(draft: Draft, unit: F64, penalties: [F64]) -> F64 {
+  var total = F64(draft.driving()) / unit
+  for job in draft.unassigned { total += penalties[job] }
+  total
+}
+
+fn temperature(round: Int, rounds: Int) -> F64 {
+  first_temperature * (last_temperature / first_temperature).pow(F64(round) / F64(rounds))
+}
+
+fn rework(edit draft: Draft, day: Day, edit rng: Rng) {
+  var is_assigned = List.filled(day.jobs.size, true)
+  for job in draft.unassigned { is_assigned[job] = false }
+
+  order = jobs_by_interest(day, edit rng)
+  removed = Set.of(order.filter(job => is_assigned[job]).first_items(rng.between(1, max_removed)))
+  draft.unassign(day, removed)
+
+  var waiting = draft.unassigned.filter(job => is_assigned[job])
+  waiting.extend(order.filter(job => not is_assigned[job]).first_items(max_retried))
+  rng.shuffle(edit waiting)
+  match rng.below(4) {
+    0 => waiting.sort_by(job => day.jobs[job].delivery.window.closes)
+    1 => waiting.sort_by(job => -day.jobs[job].load)
+    else => {}
+  }
+
+  for job in waiting { draft.assign(day, job, _ => rng.chance(skip_chance)) }
+}
+
+// Returns every job, starting with those that this round should move.
+fn jobs_by_interest(day: Day, edit rng: Rng) -> List<JobId> {
+  var jobs = List.filled_by(day.jobs.size, job => JobId(job))
+  if rng.chance(0.2) {
+    rng.shuffle(edit jobs)
+  } else {
+    center = day.jobs[rng.below(day.jobs.size)]
+    distances = day.jobs.map(job => distance(day, center, job) * rng.between(100, 200))
+    jobs.sort_by_int(job => distances[job])
+  }
+
+  jobs
+}
+
+// Jobs that are close in place and time are the likeliest to trade places.
+fn distance(day: Day, center: Job, other: Job) -> Int {
+  site_distance(day, center.pickup, other.pickup)
+    + site_distance(day, center.delivery, other.delivery)
+}
+
+fn site_distance(day: Day, from: Site, to: Site) -> Int {
+  day.travel[from.place][to.place] + (from.window.closes - to.window.closes).abs() / 4
+}

@@ -1,0 +1,90 @@
+#!/usr/bin/env python3
+"""Plans made-up days with the built program, and follows each printed route from the day's files."""
+import csv
+import os
+import subprocess
+import sys
+
+sys.dont_write_bytecode = True
+from make_day import clock, make_day
+
+DAY_FILES = ["vehicles.csv", "jobs.csv", "travel.csv"]
+
+
+def run(*arguments):
+    command = [os.environ["PROGRAM"], *arguments]
+    return subprocess.run(command, check=True, stdout=subprocess.PIPE, text=True).stdout
+
+
+def rows(file_name, key):
+    with open(file_name) as file:
+        return {row[key]: row for row in csv.DictReader(file)}
+
+
+def minutes(text):
+    return int(text[:-3]) * 60 + int(text[-2:])
+
+
+def follow_route(vehicle, lines, jobs, travel):
+    """Checks a route's printed lines, and returns the jobs that it serves and its driving."""
+    place, time = vehicle["start_place"], minutes(vehicle["shift_start"])
+    aboard, served, driving = set(), [], 0
+    for line in lines[2:-1]:
+        action, name, *printed = line.split()
+        job = jobs[name]
+        to, opens, closes = (job[f"{action}_{part}"] for part in ("place", "from", "until"))
+        leg = int(travel[place][to])
+        arrival = time + leg
+        start = max(arrival, minutes(opens))
+        place, time, driving = to, start + int(job[f"{action}_minutes"]), driving + leg
+        if action == "pickup":
+            aboard.add(name)
+            served.append(name)
+        else:
+            aboard.remove(name)
+        load = sum(int(jobs[each]["load"]) for each in aboard)
+        assert start <= minutes(closes) and load <= int(vehicle["capacity"]), line
+        expected = [to, f"{opens}-{closes}", clock(arrival), str(start - arrival), clock(time)]
+        assert printed == [*expected, str(load)], line
+
+    leg = int(travel[place][vehicle["end_place"]])
+    assert not aboard and time + leg <= minutes(vehicle["shift_end"])
+    assert lines[-1].split() == ["end", vehicle["end_place"], clock(time + leg)]
+    return served, driving + leg
+
+
+def plan_day(*options):
+    """Returns the number of jobs that the plan serves, and its driving."""
+    report = run("plan", *DAY_FILES, "--out", "plan.csv", *options)
+    assert run("check", *DAY_FILES, "plan.csv") == report
+
+    vehicles, jobs = rows("vehicles.csv", "vehicle"), rows("jobs.csv", "job")
+    travel = rows("travel.csv", "from")
+    *sections, summary = report.split("\n\n")
+    served, unassigned, driving = [], [], 0
+    for section in sections:
+        heading, *lines = section.splitlines()
+        if heading == "Unassigned":
+            unassigned = [line.split()[0] for line in lines if not line.startswith("    ")]
+        elif lines:
+            names, route_driving = follow_route(vehicles[heading.split()[0]], lines, jobs, travel)
+            served += names
+            driving += route_driving
+
+    assert sorted(served + unassigned) == sorted(jobs)
+    assert f"serves {len(served)} of" in summary and f" {driving:,} minutes of" in summary, summary
+    return len(served), driving
+
+
+# The search serves every job of a tight day that the first draft can't, with less driving than the
+# hidden routes take.
+hidden_driving = make_day(vehicles=10, jobs=200, places=300, slack=30)
+assert plan_day("--rounds", "0")[0] < 200
+served, driving = plan_day()
+assert served == 200 and driving < hidden_driving, (served, driving)
+
+# A large fleet with too much work, and then one very long route.
+make_day(vehicles=50, jobs=1000, places=2000, slack=60, spare_jobs=1000)
+assert 1000 <= plan_day("--rounds", "1000")[0] < 2000
+make_day(vehicles=1, jobs=500, places=200, slack=3000, spare_jobs=300, size=10)
+assert 500 <= plan_day("--rounds", "200")[0] < 800
