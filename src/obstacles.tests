@@ -1,0 +1,84 @@
+import ./planner
+import ./samples { all_insertions, job, random_day, site, street, van }
+import ./timetable { Visit, timetable }
+
+fn obstacle_on(day: Day, stops: [Stop], id: JobId) -> Obstacle {
+  route = Tour.of(day, day.vehicles[0], copy stops) else panic("the route keeps the rules")
+  obstacle(day, day.vehicles[0], route, id)
+}
+
+test "a job can be beyond an empty vehicle" {
+  expect obstacle_on(street([van(capacity: 10)], [job(11, site(1), site(2))]), [], 0) == :too_big
+  expect obstacle_on(street([van()], [job(1, site(4, closes: 33), site(2))]), [], 0)
+    is :out_of_reach(Miss { fault: :late(_), excess: 7 })
+  expect obstacle_on(street([van(closes: 35)], [job(1, site(1), site(2))]), [], 0)
+    == :out_of_reach(Miss { fault: :past_shift(40), excess: 5 })
+}
+
+test "another job can take the room or the time that it needs" {
+  planned = job(6, site(1, 10, 10), site(2, 20, 20))
+  stops = [pickup_of(0), delivery_of(0)]
+  expect obstacle_on(street([van()], [planned, planned]), stops, 1)
+    is :no_room(Miss { fault: :overloaded(Visit { load: 12, .. }), excess: 2 })
+  expect obstacle_on(street([van()], [planned, job(1, site(0, 5, 5), site(4))]), stops, 1)
+    is :no_time(Miss {
+      fault: :late(Visit { stop: Stop { job: 0, action: :pickup }, .. }),
+      excess: 5,
+    })
+}
+
+// How far a route is from keeping the rules.
+data Overrun { minutes: Int, load: Int }
+
+fn overrun(day: Day, stops: [Stop]) -> Overrun {
+  vehicle = day.vehicles[0]
+  times = timetable(day, vehicle, stops)
+  var worst = Overrun { minutes: max(times.finish - vehicle.shift.closes, 0), load: 0 }
+  for visit in times.visits {
+    worst.minutes = max(worst.minutes, visit.arrival - day.site(visit.stop).window.closes)
+    worst.load = max(worst.load, visit.load - vehicle.capacity)
+  }
+
+  worst
+}
+
+test "each obstacle is what trying every position shows" {
+  var seen = Map<Text, Int>()
+  for seed in 0..300 {
+    // Plan some of the jobs, and ask about the rest.
+    day = random_day(u64(seed), 1, 12)
+    stops = planner.make_plan(Day { ..day, jobs: copy day.jobs[..6] }, 0, 1).routes[0]
+    for id in 6..12 {
+      tries = all_insertions(stops, id).map(longer => overrun(day, longer))
+      least_overload = tries.filter(each => each.minutes == 0).map(each => each.load).min()
+      least_lateness = tries.filter(each => each.load == 0).map(each => each.minutes).min()
+      alone = overrun(day, [pickup_of(id), delivery_of(id)])
+
+      found = obstacle_on(day, stops, id)
+      expect (found is :nothing(_)) == (least_overload == 0)
+      match found {
+        :nothing(_) => seen.increment("nothing")
+        :too_big => {
+          expect alone.load > 0
+          seen.increment("too big")
+        }
+        :out_of_reach(miss) => {
+          expect alone == Overrun { minutes: miss.excess, load: 0 } and miss.excess > 0
+          seen.increment("out of reach")
+        }
+        :no_room(miss) => {
+          expect alone == Overrun { minutes: 0, load: 0 }
+          expect miss.fault is :overloaded(_) and least_overload == miss.excess
+          seen.increment("no room")
+        }
+        :no_time(miss) => {
+          expect alone == Overrun { minutes: 0, load: 0 } and least_overload is none
+          expect miss.fault is :late(_) | :past_shift(_) and least_lateness == miss.excess
+          seen.increment("no time")
+        }
+      }
+    }
+  }
+
+  expect seen.size == 5 and seen.all((_, count) => count >= 20)
+}
