@@ -22,3 +22,8 @@
 - A vehicle with no stops stays where it is. It drives nothing, even if its end place is elsewhere.
 - Travel times are used as given. They may differ by direction, and a detour may be quicker than
   the direct leg, but a driver goes straight from each stop to the next.
+- The reasons for an unassigned job are about the routes as they stand, with their stops in the
+  same order. They're left out while an edited plan has problems.
+- A job that an edited plan lists as unassigned is no problem, even if it would fit.
+- In an edited plan that delivers a job before its pickup, or twice, the printed load is just the
+  running total, and may be negative.

@@ -6,6 +6,7 @@ import server/scenarios {
 const vehicles_csv: [u8] = embed "../example/vehicles.csv"
 const jobs_csv: [u8] = embed "../example/jobs.csv"
 const travel_csv: [u8] = embed "../example/travel.csv"
+const report_txt: [u8] = embed "../example/report.txt"
 
 const day_files = "vehicles.csv jobs.csv travel.csv"
 
@@ -79,11 +80,12 @@ test "a file that can't be read is named, with the line" with scenarios {
   })
 }
 
-test "check prints the same report for the plan that was saved" with scenarios {
+test "plan prints the example's report, and so does check for the plan that it saved"
+    with scenarios {
   with_example(() => {
     planned = run_command("plan {day_files} --out plan.csv")
     expect planned.exit_code == 0 and planned.stderr == ""
-    expect planned.stdout.contains("The plan keeps every rule. It serves 4 of 6 jobs")
+    expect planned.stdout.bytes == report_txt
     expect run_command("check {day_files} plan.csv") == planned
     expect run_command("plan {day_files}") == planned
   })

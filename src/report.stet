@@ -1,15 +1,22 @@
 // Words a plan for the dispatcher: each driver's stops, the unassigned jobs and any broken rules.
 import unicode
 import ./clock
-import ./day { Day, JobId, Plan, Stop, Vehicle, Window }
+import ./day { Day, JobId, Plan, Stop, Vehicle, VehicleId, Window }
+import ./obstacles { Obstacle }
 import ./rules { Fault, Mentions, RouteFault }
 import ./timetable { timetable }
+import ./tour { Insertion, Tour }
 
 // `faults` are the plan's own, from `rules.plan_faults`.
 pub fn report(day: Day, plan: Plan, faults: [Fault]) -> Text {
   var sections = List<Text>()
   for vehicle, stops in plan.routes { sections.push(route(day, day.vehicles[vehicle], stops)) }
-  if not plan.unassigned.is_empty() { sections.push(unassigned_jobs(day, plan)) }
+  if not plan.unassigned.is_empty() {
+    sections.push(
+      if faults.is_empty() { explained_jobs(day, plan) } else { listed_jobs(day, plan) }
+    )
+  }
+
   sections.push(if faults.is_empty() { summary(day, plan) } else { problems(day, faults) })
   sections.join("\n")
 }
@@ -51,15 +58,97 @@ fn route(day: Day, vehicle: Vehicle, stops: [Stop]) -> Text {
   text
 }
 
-fn unassigned_jobs(day: Day, plan: Plan) -> Text {
+fn job_line(day: Day, id: JobId) -> Text {
+  job = day.jobs[id]
+  trip = "{day.places[job.pickup.place]} to {day.places[job.delivery.place]}"
+  "  {job.name} (load {job.load}, {trip})\n"
+}
+
+// What blocks a job depends on the routes, so it means little while they break the rules.
+fn listed_jobs(day: Day, plan: Plan) -> Text {
+  "Unassigned (mend the plan's problems to see what blocks these)\n"
+    + plan.unassigned.map(job => job_line(day, job)).join("")
+}
+
+fn explained_jobs(day: Day, plan: Plan) -> Text {
+  var tours = List<Tour>()
+  for vehicle, stops in plan.routes {
+    tours.push(Tour.of(day, day.vehicles[vehicle], stops) else panic("the plan has no faults"))
+  }
+
   var text = "Unassigned\n"
-  for id in plan.unassigned {
-    job = day.jobs[id]
-    text.add("  {job.name} (load {job.load}, ")
-    text.add("{day.places[job.pickup.place]} to {day.places[job.delivery.place]})\n")
+  for job in plan.unassigned {
+    text.add(job_line(day, job))
+    for reason in reasons(day, tours, job) { text.add("    {reason}\n") }
   }
 
   text
+}
+
+data Blocked { vehicle: VehicleId, obstacle: Obstacle }
+
+// Gives one line for each kind of obstacle, so that a large fleet doesn't bury the answer. The
+// line has the details of the vehicle that came closest.
+fn reasons(day: Day, tours: [Tour], job: JobId) -> List<Text> {
+  if tours.is_empty() { return ["There are no vehicles."] }
+
+  var all = List<Blocked>()
+  for vehicle, tour in tours {
+    all.push(Blocked {
+      vehicle,
+      obstacle: obstacles.obstacle(day, day.vehicles[vehicle], tour, job),
+    })
+  }
+
+  all.sort_by(blocked => rank(day, blocked))
+  all.chunks_by(blocked => rank(day, blocked).0).map(group => reason(day, tours, group))
+}
+
+// Orders the kinds from the easiest for a dispatcher to get past, and each by how close it came.
+fn rank(day: Day, blocked: Blocked) -> (Int, Int) {
+  match blocked.obstacle {
+    :nothing(insertion) => (0, insertion.added_driving)
+    :no_room(miss) => (1, miss.excess)
+    :no_time(miss) => (2, miss.excess)
+    :out_of_reach(miss) => (3, miss.excess)
+    :too_big => (4, -day.vehicles[blocked.vehicle].capacity)
+  }
+}
+
+// `group` has one kind of obstacle, with the closest first.
+fn reason(day: Day, tours: [Tour], group: [Blocked]) -> Text {
+  closest = day.vehicles[group[0].vehicle]
+  names = match group {
+    [_] => closest.name
+    [_, other] => "{closest.name} and {day.vehicles[other.vehicle].name}"
+    else => "{closest.name} and {group.size - 1} other vehicles"
+  }
+
+  on_closest = if group.size > 1 { " on {closest.name}" } else { "" }
+  match group[0].obstacle {
+    :nothing(insertion) =>
+      "Fits on {names}. To add it{on_closest}, {placing(day, tours[group[0].vehicle], insertion)}."
+    :no_room(miss) => "No room on {names} at a time that works. At best{on_closest}, {route_fault(day, closest, miss.fault)}."
+    :no_time(miss) => "No time on {names} between other jobs. At best{on_closest}, {route_fault(day, closest, miss.fault)}."
+    :out_of_reach(miss) => "Out of reach for {names}. Even as the only job{on_closest}, {route_fault(day, closest, miss.fault)}."
+    :too_big => "Too big for {names}. The capacity of {closest.name} is {closest.capacity}."
+  }
+}
+
+fn placing(day: Day, tour: Tour, insertion: Insertion) -> Text {
+  pickup = if insertion.pickup_gap == 0 {
+    "first"
+  } else {
+    "after {stop_name(day, tour.stops[insertion.pickup_gap - 1])}"
+  }
+
+  delivery = if insertion.delivery_gap == insertion.pickup_gap {
+    "next"
+  } else {
+    "after {stop_name(day, tour.stops[insertion.delivery_gap - 1])}"
+  }
+
+  "pick it up {pickup}, and deliver it {delivery}"
 }
 
 fn summary(day: Day, plan: Plan) -> Text {
@@ -101,7 +190,7 @@ fn route_fault(day: Day, vehicle: Vehicle, fault: RouteFault) -> Text {
     :overloaded(visit) => "{stop_name(day, visit.stop)} leaves {visit.load} aboard, "
       + "{visit.load - vehicle.capacity} over capacity"
     :past_shift(finish) =>
-      "the shift's last drive, to {day.places[vehicle.end]}, is " + lateness(finish, vehicle.shift)
+      "the end of the shift at {day.places[vehicle.end]} is " + lateness(finish, vehicle.shift)
   }
 }
 

@@ -29,7 +29,7 @@ test "each fault on a route says where it is, and by how much" {
     The plan has 3 problems:
       van: the pickup of flour leaves 4 aboard, 1 over capacity.
       van: the delivery of flour is 1 minute late (arrives 01:01, due by 01:00).
-      van: the shift's last drive, to p0, is 3 minutes late (arrives 01:33, due by 01:30).
+      van: the end of the shift at p0 is 3 minutes late (arrives 01:33, due by 01:30).
 
     """)
 }
@@ -46,4 +46,55 @@ test "a job that isn't planned exactly once is named" {
     """)
   expect report_on([pickup_of(0)], [])
     .contains("  van: the pickup of flour has no delivery after it on this route.\n")
+}
+
+// The first van has the first job, and the second job is unassigned.
+fn reasons_for(unplanned: Job, vehicles: [Vehicle]) -> List<Text> {
+  planned = Job { ..job(6, site(1, 10, 10), site(3, 30, 30)), name: "flour" }
+  var day = street(vehicles, [planned, Job { ..unplanned, name: "bran" }])
+  var tours = List<Tour>()
+  for at in 0..vehicles.size {
+    day.vehicles[at].name = "v{at}"
+    stops = if at == 0 { flour_stops } else { List<Stop>() }
+    tours.push(Tour.of(day, vehicles[at], stops) else panic("the route keeps the rules"))
+  }
+
+  reasons(day, tours, 1)
+}
+
+test "each kind of obstacle has a line, about the vehicle that came closest" {
+  vans = [van(), van(capacity: 2), van(opens: 9), van(capacity: 4), van(opens: 3), van(capacity: 1)]
+  expect reasons_for(job(5, site(1, 10, 10), site(3)), vans) == [
+    "No room on v0 at a time that works. "
+      + "At best, the pickup of bran leaves 11 aboard, 1 over capacity.",
+    "Out of reach for v4 and v2. Even as the only job on v4, "
+      + "the pickup of bran is 3 minutes late (arrives 00:13, due by 00:10).",
+    "Too big for v3 and 2 other vehicles. The capacity of v3 is 4.",
+  ]
+
+  expect reasons_for(job(1, site(0, 5, 5), site(4)), [van()]) == [
+    "No time on v0 between other jobs. "
+      + "At best, the pickup of flour is 5 minutes late (arrives 00:15, due by 00:10).",
+  ]
+
+  expect reasons_for(job(1, site(1), site(2)), []) == ["There are no vehicles."]
+}
+
+test "a job that fits is shown where it adds the least driving" {
+  expect reasons_for(job(1, site(2, closes: 20), site(4)), [van(), van()]) == [
+    "Fits on v0 and v1. To add it on v0, "
+      + "pick it up after the pickup of flour, and deliver it after the delivery of flour.",
+  ]
+
+  expect reasons_for(job(9, site(0), site(1)), [van()])
+    == ["Fits on v0. To add it, pick it up first, and deliver it next."]
+}
+
+test "a broken plan's unassigned jobs are listed without reasons" {
+  expect report_on([pickup_of(0)], [0]).contains("""
+    Unassigned (mend the plan's problems to see what blocks these)
+      flour (load 4, p1 to p3)
+
+    The plan has
+    """)
 }
