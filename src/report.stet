@@ -9,6 +9,9 @@ import ./tour { Insertion, Tour }
 
 // `faults` are the plan's own, from `rules.plan_faults`.
 pub fn report(day: Day, plan: Plan, faults: [Fault]) -> Text {
+  // So no report says that a plan keeps every rule unless it does.
+  proved require faults.is_empty() == rules.is_valid_plan(day, plan)
+
   var sections = List<Text>()
   for vehicle, stops in plan.routes { sections.push(route(day, day.vehicles[vehicle], stops)) }
   if not plan.unassigned.is_empty() {
