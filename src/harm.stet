@@ -27,7 +27,6 @@ pub proof fn no_job_is_forgotten(day: Day, plan: Plan, job: JobId) {
   pickup = Stop { job, action: :pickup }
   prove is_accounted_for(plan, job)
   made_somewhere(plan.routes, pickup)
-  made_somewhere(plan.routes, Stop { job, action: :delivery })
   if plan.routes.find_where(stops => stops.has(pickup)) is some(vehicle) {
     stops = plan.routes[vehicle]
     prove is_valid_stop(day, day.vehicles[vehicle], stops, stops.find(pickup) else 0)
@@ -73,18 +72,14 @@ pub proof fn cargo_always_fits(day: Day, plan: Plan, vehicle: Int, made: Int) {
     stop = stops[made - 1]
     cargo_always_fits(day, plan, vehicle, made - 1)
     prove is_valid_stop(day, day.vehicles[vehicle], stops, made - 1)
-    prove is_accounted_for(plan, stop.job)
     made_once(plan, vehicle, made - 1)
-    prove not stops[..made - 1].has(stop)
     if stop.action is :pickup {
       // Its delivery is still to come, so it can't have been made already.
       later = stops[made..].find(Stop { job: stop.job, action: :delivery }) else 0
       made_once(plan, vehicle, made + later)
-      prove not drops(stops[..made - 1], stop.job)
     }
 
     one_more_stop(day, stops[..made - 1], stop)
-    prove stops[..made] == stops[..made - 1] + [stop]
   }
 }
 
@@ -92,13 +87,6 @@ proof fn made_once(plan: Plan, vehicle: Int, at: Int) {
   require 0 <= vehicle < plan.routes.size, 0 <= at < plan.routes[vehicle].size
   require is_accounted_for(plan, plan.routes[vehicle][at].job)
   claim not plan.routes[vehicle][..at].has(plan.routes[vehicle][at])
-
-  stops = plan.routes[vehicle]
-  stop = stops[at]
-  prove times_made(plan, stop) <= 1
-  prove stops.count(made => made == stop) <= 1
-  count_join(stops[..at], stops[at..], made => made == stop)
-  prove stops[..at] + stops[at..] == stops
 }
 
 proof fn one_more_stop(day: Day, stops: [Stop], stop: Stop) {
