@@ -103,9 +103,57 @@ fn reasons(day: Day, tours: [Tour], job: JobId) -> List<Text> {
     })
   }
 
-  all.sort_by(blocked => rank(day, blocked))
-  all.chunks_by(blocked => rank(day, blocked).0).map(group => reason(day, tours, group))
+  by_kind(day, all).map(group => reason(day, tours, group))
 }
+
+// Both have the same kind of obstacle, and the first came at least as close to taking the job.
+spec fn is_as_close(day: Day, first: Blocked, second: Blocked) -> Bool {
+  match (first.obstacle, second.obstacle) {
+    (:nothing(a), :nothing(b)) => a.added_driving <= b.added_driving
+    (:no_room(a), :no_room(b)) => a.excess <= b.excess
+    (:no_time(a), :no_time(b)) => a.excess <= b.excess
+    (:out_of_reach(a), :out_of_reach(b)) => a.excess <= b.excess
+    (:too_big, :too_big) => (day.vehicles.get(first.vehicle)?.capacity else 0)
+      >= (day.vehicles.get(second.vehicle)?.capacity else 0)
+    else => false
+  }
+}
+
+// The group has every vehicle with its kind of obstacle and no other, and the closest is first.
+spec fn is_group(day: Day, all: [Blocked], group: [Blocked]) -> Bool {
+  group.first() is some(closest)
+    and (every other in group { all.has(other) and is_as_close(day, closest, other) })
+    and (every other in all {
+      if is_as_close(day, closest, other) or is_as_close(day, other, closest) { group.has(other) }
+    })
+}
+
+// Returns a group for each kind of obstacle, with the vehicle that came closest first.
+fn by_kind(day: Day, all: [Blocked]) -> List<List<Blocked>> {
+  require all.all(blocked => blocked.vehicle < day.vehicles.size)
+  claim every group in result { is_group(day, all, group) }
+  claim every blocked in all {
+    any group in result { group.has(blocked) }
+  }
+
+  var groups = List<List<Blocked>>()
+  for kind in 0..kind_count {
+    invariant every group in groups { is_group(day, all, group) }
+    invariant every blocked in all {
+      if rank(day, blocked).0 < kind {
+        any group in groups { group.has(blocked) }
+      }
+    }
+
+    var group = all.filter(blocked => rank(day, blocked).0 == kind)
+    group.sort_by(blocked => rank(day, blocked).1)
+    if not group.is_empty() { groups.push(group) }
+  }
+
+  groups
+}
+
+const kind_count = 5
 
 // Orders the kinds from the easiest for a dispatcher to get past, and each by how close it came.
 fn rank(day: Day, blocked: Blocked) -> (Int, Int) {
@@ -118,8 +166,10 @@ fn rank(day: Day, blocked: Blocked) -> (Int, Int) {
   }
 }
 
-// `group` has one kind of obstacle, with the closest first.
 fn reason(day: Day, tours: [Tour], group: [Blocked]) -> Text {
+  // So "at best" is never said of a vehicle that another one beats.
+  proved require every other in group { is_as_close(day, group[0], other) }
+
   closest = day.vehicles[group[0].vehicle]
   names = match group {
     [_] => closest.name

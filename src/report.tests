@@ -80,6 +80,45 @@ test "each kind of obstacle has a line, about the vehicle that came closest" {
   expect reasons_for(job(1, site(1), site(2)), []) == ["There are no vehicles."]
 }
 
+// Each planned job has a van of its own.
+fn reasons_on_busy_vans(planned: [Job], unplanned: Job) -> List<Text> {
+  var day = street([], copy planned + [Job { ..unplanned, name: "bran" }]), tours = List<Tour>()
+  for at in 0..planned.size {
+    day.jobs[at].name = "j{at}"
+    day.vehicles.push(Vehicle { ..van(), name: "v{at}" })
+    tours.push(
+      Tour.of(day, van(), [pickup_of(at), delivery_of(at)]) else panic("the route keeps the rules")
+    )
+  }
+
+  reasons(day, tours, planned.size)
+}
+
+test "the smallest overload is the one at best, wherever its vehicle is listed" {
+  closest = each(0..3)
+  planned = List.filled_by(3, at => {
+    job(if at == closest { 6 } else { 7 + at }, site(1, 10, 10), site(3, 30, 30))
+  })
+
+  expect reasons_on_busy_vans(planned, job(5, site(1, 10, 10), site(3))) == [
+    "No room on v{closest} and 2 other vehicles at a time that works. "
+      + "At best on v{closest}, the pickup of bran leaves 11 aboard, 1 over capacity.",
+  ]
+}
+
+test "the shortest delay is the one at best, wherever its vehicle is listed" {
+  closest = each(0..3)
+  planned = List.filled_by(3, at => {
+    job(1, site(1, closes: if at == closest { 14 } else { 10 + at }), site(3))
+  })
+
+  expect reasons_on_busy_vans(planned, job(1, site(0, 5, 5), site(4))) == [
+    "No time on v{closest} and 2 other vehicles between other jobs. "
+      + "At best on v{closest}, the pickup of j{closest} is 1 minute late "
+      + "(arrives 00:15, due by 00:14).",
+  ]
+}
+
 test "a job that fits is shown where it adds the least driving" {
   expect reasons_for(job(1, site(2, closes: 20), site(4)), [van(), van()]) == [
     "Fits on v0 and v1. To add it on v0, "
