@@ -4,7 +4,7 @@ import ./clock
 import ./day { Day, JobId, Plan, Stop, Vehicle, VehicleId, Window }
 import ./obstacles { Obstacle }
 import ./rules { Fault, Mentions, RouteFault }
-import ./timetable { timetable }
+import ./timetable { timetable, total_driving }
 import ./tour { Insertion, Tour }
 
 // `faults` are the plan's own, from `rules.plan_faults`.
@@ -205,11 +205,7 @@ fn placing(day: Day, tour: Tour, insertion: Insertion) -> Text {
 }
 
 fn summary(day: Day, plan: Plan) -> Text {
-  var driving = 0
-  for vehicle, stops in plan.routes {
-    driving += timetable(day, day.vehicles[vehicle], stops).driving
-  }
-
+  driving = total_driving(day, plan)
   planned = day.jobs.size - plan.unassigned.size
   used = plan.routes.count(stops => not stops.is_empty())
   "The plan keeps every rule. It serves {planned} of {day.jobs.size.with_noun("job", "jobs")} "

@@ -1,5 +1,5 @@
 // Works out when a vehicle reaches each of its stops, and what it then carries.
-import ./day { Day, PlaceId, Site, Stop, Vehicle }
+import ./day { Day, PlaceId, Plan, Site, Stop, Vehicle }
 
 // `load` is what's aboard when the driver leaves.
 pub data Visit { stop: Stop, arrival: Int, wait: Int, departure: Int, load: Int }
@@ -41,6 +41,27 @@ pub spec fn arrival_at(day: Day, vehicle: Vehicle, stops: [Stop], place: PlaceId
   time_after(day, vehicle, stops) + leg(day, place_after(day, vehicle, stops), place)
 }
 
+// The minutes of driving from the start place to the last of these stops.
+pub spec fn driven_after(day: Day, vehicle: Vehicle, stops: [Stop]) -> Int {
+  if stops.size == 0 { return 0 }
+  before = stops[..stops.size - 1]
+  driven_after(day, vehicle, before)
+    + leg(day, place_after(day, vehicle, before), place_after(day, vehicle, stops))
+}
+
+// A whole route's driving, with the drive to the end place. A vehicle with no stops drives nothing.
+pub spec fn route_driving(day: Day, vehicle: Vehicle, stops: [Stop]) -> Int {
+  if stops.size == 0 { return 0 }
+  driven_after(day, vehicle, stops) + leg(day, place_after(day, vehicle, stops), vehicle.end)
+}
+
+// The driving of the first vehicles, which have these routes.
+pub spec fn fleet_driving(day: Day, routes: [List<Stop>]) -> Int {
+  stops = routes.last() else return 0
+  vehicle = day.vehicles.get(routes.size - 1) else return 0
+  fleet_driving(day, routes[..routes.size - 1]) + route_driving(day, vehicle, stops)
+}
+
 pub spec fn load_change(day: Day, stop: Stop) -> Int {
   job = day.jobs.get(stop.job) else return 0
   if stop.action is :pickup { job.load } else { -job.load }
@@ -66,6 +87,12 @@ pub fn timetable(day: Day, vehicle: Vehicle, stops: [Stop]) -> Timetable {
     result.finish == arrival_at(day, vehicle, stops, vehicle.end)
   }
 
+  claim result.driving == route_driving(day, vehicle, stops)
+
+  // Every minute on the road is spent either driving or at a stop, and none is counted twice.
+  claim result.finish - vehicle.shift.opens
+    == result.driving + result.visits.sum(visit => visit.departure - visit.arrival)
+
   // The times can be driven: nobody leaves a stop before its window opens and its handling is
   // done, or is at the next one before they could have got there.
   claim every visit in result.visits {
@@ -81,6 +108,9 @@ pub fn timetable(day: Day, vehicle: Vehicle, stops: [Stop]) -> Timetable {
     invariant place == place_after(day, vehicle, stops[..at])
     invariant time == time_after(day, vehicle, stops[..at]) and time >= vehicle.shift.opens
     invariant load == load_after(day, stops[..at])
+    invariant driving == driven_after(day, vehicle, stops[..at])
+    invariant time - vehicle.shift.opens
+      == driving + visits.sum(visit => visit.departure - visit.arrival)
 
     site = day.site(stop)
     minutes = day.travel[place][site.place]
@@ -100,4 +130,17 @@ pub fn timetable(day: Day, vehicle: Vehicle, stops: [Stop]) -> Timetable {
   // A vehicle with no stops stays where it is.
   last_leg = if stops.is_empty() { 0 } else { day.travel[place][vehicle.end] }
   Timetable { visits, finish: time + last_leg, driving: driving + last_leg }
+}
+
+pub fn total_driving(day: Day, plan: Plan) -> Int {
+  claim result == fleet_driving(day, plan.routes)
+
+  var driving = 0
+  for vehicle, stops in plan.routes {
+    invariant driving == fleet_driving(day, plan.routes[..vehicle])
+
+    driving += timetable(day, day.vehicles[vehicle], stops).driving
+  }
+
+  driving
 }

@@ -30,3 +30,10 @@ test "a vehicle with no stops doesn't drive to its end place" {
   expect timetable(street([vehicle], []), vehicle, [])
     == Timetable { visits: [], finish: 30, driving: 0 }
 }
+
+test "a plan's driving is that of each vehicle from its own start, and none for an idle one" {
+  far = Vehicle { ..van(), start: 4, end: 3 }
+  day = street([van(), far, far], [job(1, site(1), site(2)), job(1, site(2), site(1))])
+  routes: List<List<Stop>> = [[pickup_of(0), delivery_of(0)], [], [pickup_of(1), delivery_of(1)]]
+  expect total_driving(day, Plan { routes, unassigned: [] }) == 40 + 0 + 50
+}
