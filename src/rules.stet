@@ -1,7 +1,7 @@
 // The rules that a plan has to keep, and the check that finds where it breaks them. The spec
 // functions state the rules, and the check is proved to agree with them.
 import ./day { Day, JobId, Plan, Stop, Vehicle, VehicleId, delivery_of, pickup_of }
-import ./timetable { Visit, arrival_at, load_after, site_of, timetable }
+import ./timetable { Visit, arrival_at, is_visit, load_after, site_of, timetable }
 
 // The stop's job has its other stop on this route too, and the pickup is the earlier one.
 pub spec fn is_paired(stops: [Stop], at: Int) -> Bool {
@@ -58,14 +58,69 @@ pub data Mentions { pickups: Int, deliveries: Int, unassigned: Int }
 
 pub type Fault = on_route(VehicleId, RouteFault) | miscounted(JobId, Mentions)
 
+// `stops[at]` has this fault, and any times and load in it are the true ones.
+pub spec fn is_stop_fault(
+  day: Day,
+  vehicle: Vehicle,
+  stops: [Stop],
+  at: Int,
+  fault: RouteFault,
+) -> Bool {
+  require 0 <= at < stops.size
+
+  match fault {
+    :unpaired(stop) => stop == stops[at] and not is_paired(stops, at)
+    :late(visit) =>
+      is_visit(visit, day, vehicle, stops, at) and not is_on_time(day, vehicle, stops, at)
+    :overloaded(visit) => is_visit(visit, day, vehicle, stops, at)
+      and load_after(day, stops[..at + 1]) > vehicle.capacity
+    :past_shift(_) => false
+  }
+}
+
+pub spec fn is_route_fault(day: Day, vehicle: Vehicle, stops: [Stop], fault: RouteFault) -> Bool {
+  if fault is :past_shift(finish) {
+    stops.size > 0
+      and finish == arrival_at(day, vehicle, stops, vehicle.end)
+      and finish > vehicle.shift.closes
+  } else {
+    any at in 0..stops.size { is_stop_fault(day, vehicle, stops, at, fault) }
+  }
+}
+
+pub spec fn is_plan_fault(day: Day, plan: Plan, fault: Fault) -> Bool {
+  match fault {
+    :on_route(id, found) => day.vehicles.get(id) is some(vehicle)
+      and plan.routes.get(id) is some(stops)
+      and is_route_fault(day, vehicle, stops, found)
+    :miscounted(job, mentions) => job < day.jobs.size
+      and not is_accounted_for(plan, job)
+      and mentions.pickups == times_made(plan, Stop { job, action: :pickup })
+      and mentions.deliveries == times_made(plan, Stop { job, action: :delivery })
+      and mentions.unassigned == plan.unassigned.count(listed => listed == job)
+  }
+}
+
 // Returns a route's faults, in the order that its driver would meet them.
 pub fn route_faults(day: Day, vehicle: Vehicle, stops: [Stop]) -> List<RouteFault> {
   claim result.is_empty() == is_valid_route(day, vehicle, stops)
+
+  // Each fault that's listed is real, and none is left out.
+  claim every fault in result { is_route_fault(day, vehicle, stops, fault) }
+  claim every fault: RouteFault {
+    if is_route_fault(day, vehicle, stops, fault) { result.has(fault) }
+  }
 
   times = timetable(day, vehicle, stops)
   var faults = List<RouteFault>()
   for at, visit in times.visits {
     invariant faults.is_empty() == every done in 0..at { is_valid_stop(day, vehicle, stops, done) }
+    invariant every fault in faults { is_route_fault(day, vehicle, stops, fault) }
+    invariant every fault: RouteFault {
+      every done in 0..at {
+        if is_stop_fault(day, vehicle, stops, done, fault) { faults.has(fault) }
+      }
+    }
 
     has_partner = match visit.stop.action {
       :pickup => stops[at + 1..].has(delivery_of(visit.stop.job))
@@ -94,10 +149,22 @@ pub fn plan_faults(day: Day, plan: Plan) -> List<Fault> {
   require plan.routes.size == day.vehicles.size
   claim result.is_empty() == is_valid_plan(day, plan)
 
+  // Each fault that's listed is real, and none is left out.
+  claim every fault in result { is_plan_fault(day, plan, fault) }
+  claim every fault: Fault {
+    if is_plan_fault(day, plan, fault) { result.has(fault) }
+  }
+
   var faults = List<Fault>()
   for vehicle, stops in plan.routes {
     invariant faults.is_empty()
       == every done in 0..vehicle { is_valid_route(day, day.vehicles[done], plan.routes[done]) }
+    invariant every fault in faults { is_plan_fault(day, plan, fault) }
+    invariant every fault: Fault {
+      if fault is :on_route(id, _) and id < vehicle and is_plan_fault(day, plan, fault) {
+        faults.has(fault)
+      }
+    }
 
     found = route_faults(day, day.vehicles[vehicle], stops)
     faults.append(found.map(fault => Fault.on_route(vehicle, fault)))
@@ -107,6 +174,12 @@ pub fn plan_faults(day: Day, plan: Plan) -> List<Fault> {
   for job in 0..day.jobs.size {
     invariant faults.is_empty()
       == (are_routes_valid and every done in 0..job { is_accounted_for(plan, done) })
+    invariant every fault in faults { is_plan_fault(day, plan, fault) }
+    invariant every fault: Fault {
+      if is_plan_fault(day, plan, fault) {
+        faults.has(fault) or fault is :miscounted(id, _) and id >= job
+      }
+    }
 
     mentions = mentions_of(plan, job)
     if mentions.pickups != mentions.deliveries or mentions.pickups + mentions.unassigned != 1 {

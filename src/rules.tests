@@ -58,3 +58,20 @@ test "a job is planned once or listed once" {
   expect faults_on_two_vans([], [], [0, 0])
     == [:miscounted(0, Mentions { pickups: 0, deliveries: 0, unassigned: 2 })]
 }
+
+test "one fault doesn't hide another, at the same stop or anywhere else" {
+  tight = job(11, site(1, closes: 9), site(2))
+  day = street([van(closes: 19), van()], [tight, tight, tight])
+  plan = Plan { routes: [[pickup_of(0)], [delivery_of(1)]], unassigned: [] }
+  visit = Visit { stop: pickup_of(0), arrival: 10, wait: 0, departure: 10, load: 11 }
+  expect plan_faults(day, plan) == [
+    :on_route(0, :unpaired(pickup_of(0))),
+    :on_route(0, :late(visit)),
+    :on_route(0, :overloaded(visit)),
+    :on_route(0, :past_shift(20)),
+    :on_route(1, :unpaired(delivery_of(1))),
+    :miscounted(0, Mentions { pickups: 1, deliveries: 0, unassigned: 0 }),
+    :miscounted(1, Mentions { pickups: 0, deliveries: 1, unassigned: 0 }),
+    :miscounted(2, Mentions { pickups: 0, deliveries: 0, unassigned: 0 }),
+  ]
+}
