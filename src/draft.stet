@@ -7,10 +7,7 @@ pub type Draft { pub readonly tours: List<Frozen<Tour>>, pub readonly unassigned
 
 // Starts with every job unassigned.
 pub fn Draft.new(day: Day) -> Draft {
-  tours = day.vehicles.map(vehicle => {
-    Frozen.of(Tour.of(day, vehicle, List<Stop>()) else panic("an empty route breaks no rule"))
-  })
-
+  tours = day.vehicles.map(vehicle => Frozen.of(Tour(day, vehicle, List<Stop>())))
   Draft { tours, unassigned: List.filled_by(day.jobs.size, job => JobId(job)) }
 }
 

@@ -1,7 +1,7 @@
 // A route that keeps the rules, with what's needed to try a new job in it quickly.
 import ./day { Day, Job, JobId, PlaceId, Site, Stop, Vehicle, delivery_of, pickup_of }
 import ./rules
-import ./timetable { timetable }
+import ./timetable { leg, load_after, place_after, route_driving, site_of, time_after, timetable }
 
 // The start of a route, one of its stops or its end. Gap n lies between points n and n + 1.
 data Point {
@@ -12,36 +12,93 @@ data Point {
   latest: Int,    // The latest arrival that keeps this point and all later ones on time.
 }
 
+// `day` and `vehicle` say what the tour was worked out for. Only proofs see them.
 pub type Tour {
+  pub readonly day: ProofOnly<Day>,
+  pub readonly vehicle: ProofOnly<Vehicle>,
   pub readonly stops: List<Stop>,
   pub readonly driving: Int,
   capacity: Int,
   points: List<Point>,
 }
+  claim rules.is_valid_route(@day, @vehicle, @stops)
+  claim @driving == route_driving(@day, @vehicle, @stops) and @capacity == @vehicle.capacity
+  claim are_points(@points, @day, @vehicle, @stops)
+
+// Whether the points have the route's true places, times and loads.
+spec fn are_points(points: [Point], day: Day, vehicle: Vehicle, stops: [Stop]) -> Bool {
+  opaque
+  points.size == stops.size + 2
+    and (every at in 0..=stops.size { is_reached(points[at], day, vehicle, stops[..at]) })
+    and (every at in 0..=stops.size { leads_to(points[at], points[at + 1], day, stops) })
+    and points[stops.size + 1].site.place == vehicle.end
+    and points[stops.size + 1].latest == vehicle.shift.closes
+}
+
+// Whether the vehicle is at this point once it has made these stops.
+spec fn is_reached(point: Point, day: Day, vehicle: Vehicle, made: [Stop]) -> Bool {
+  point.site.place == place_after(day, vehicle, made)
+    and point.departure == time_after(day, vehicle, made)
+    and point.load == load_after(day, made)
+    and (made.size == 0 or site_of(day, made[made.size - 1]) == point.site)
+}
+
+spec fn leads_to(here: Point, next: Point, day: Day, stops: [Stop]) -> Bool {
+  here.next_leg == (if stops.size == 0 { 0 } else { leg(day, here.site.place, next.site.place) })
+    and here.latest
+      == min(here.site.window.closes, next.latest - here.next_leg - here.site.handling)
+}
 
 // Returns none if the route breaks a rule.
 pub fn Tour.of(day: Day, vehicle: Vehicle, take stops: List<Stop>) -> Tour? {
   claim (result is not none) == rules.is_valid_route(day, vehicle, old stops)
+  claim if result is some(tour) {
+    tour.day == day and tour.vehicle == vehicle and tour.stops == old stops
+  }
 
-  if not rules.route_faults(day, vehicle, stops).is_empty() { return none }
+  if rules.route_faults(day, vehicle, stops).is_empty() { Tour(day, vehicle, stops) } else { none }
+}
+
+// For a route that's known to keep the rules.
+pub fn Tour.new(day: Day, vehicle: Vehicle, take stops: List<Stop>) -> Tour {
+  proved require rules.is_valid_route(day, vehicle, stops)
+  claim result.day == day and result.vehicle == vehicle and result.stops == old stops
 
   times = timetable(day, vehicle, stops)
   start = Site { place: vehicle.start, window: vehicle.shift, handling: 0 }
   var points: List<Point> = [point(start, vehicle.shift.opens, 0)]
-  for visit in times.visits {
+  for at, visit in times.visits {
+    invariant points.size == at + 1
+    invariant every done in 0..=at { is_reached(points[done], day, vehicle, stops[..done]) }
+    invariant every each in points { each.latest == each.site.window.closes }
+
     points.push(point(day.site(visit.stop), visit.departure, visit.load))
   }
 
   points.push(point(Site { ..start, place: vehicle.end }, times.finish, 0))
 
   for at in reverse 0..points.size - 1 {
+    invariant points.size == stops.size + 2
+    invariant every each in 0..=stops.size { is_reached(points[each], day, vehicle, stops[..each]) }
+    invariant every done in at..=stops.size { leads_to(points[done], points[done + 1], day, stops) }
+    invariant every left in 0..at { points[left].latest == points[left].site.window.closes }
+    invariant points[stops.size + 1].site.place == vehicle.end
+    invariant points[stops.size + 1].latest == vehicle.shift.closes
+
     next = points[at + 1]
     edit here = points[at]
     here.next_leg = if stops.is_empty() { 0 } else { day.travel[here.site.place][next.site.place] }
     here.latest = min(here.latest, next.latest - here.next_leg - here.site.handling)
   }
 
-  Tour { stops, driving: times.driving, capacity: vehicle.capacity, points }
+  Tour {
+    day: proof_only(day),
+    vehicle: proof_only(vehicle),
+    stops,
+    driving: times.driving,
+    capacity: vehicle.capacity,
+    points,
+  }
 }
 
 fn point(site: Site, departure: Int, load: Int) -> Point {
@@ -104,16 +161,16 @@ pub fn Tour.cheapest_insertion(
         best = Insertion { pickup_gap, delivery_gap, added_driving: limit }
       }
 
-      leg = day.travel[place][next.site.place]
-      if next.load > room or is_late(next.site, time + leg, leeway) { break }
+      to_next = day.travel[place][next.site.place]
+      if next.load > room or is_late(next.site, time + to_next, leeway) { break }
 
       // These two only save time: no later gap can be cheap enough, or make up the delay.
-      if added + leg + least_detour >= limit { break }
-      if time + leg + min(least_detour, 0) > next.latest + leeway.minutes { break }
+      if added + to_next + least_detour >= limit { break }
+      if time + to_next + min(least_detour, 0) > next.latest + leeway.minutes { break }
 
       place = next.site.place
-      time = departure(next.site, time + leg)
-      added += leg - next.next_leg
+      time = departure(next.site, time + to_next)
+      added += to_next - next.next_leg
     }
   }
 
