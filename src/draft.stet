@@ -1,6 +1,7 @@
 // A plan that's being worked on. Every route keeps the rules after every change.
 import ./day { Day, JobId, Plan, Stop, VehicleId }
-import ./tour { Insertion, Tour }
+import ./insertion { Insertion }
+import ./tour { Tour }
 
 // The tours are shared, so that a copy to experiment on is cheap.
 pub type Draft { pub readonly tours: List<Frozen<Tour>>, pub readonly unassigned: List<JobId> }

@@ -1,7 +1,8 @@
 // Works out what keeps an unassigned job off a vehicle, given the route that it already has.
 import ./day { Day, JobId, Stop, Vehicle, delivery_of, pickup_of }
 import ./rules { RouteFault }
-import ./tour { Insertion, Leeway, Tour }
+import ./insertion { Insertion, Leeway }
+import ./tour { Tour }
 
 // The worst fault of the try that came closest. `excess` is in minutes, or load for an overload.
 pub data Miss { fault: RouteFault, excess: Int }

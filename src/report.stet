@@ -5,7 +5,8 @@ import ./day { Day, JobId, Plan, Stop, Vehicle, VehicleId, Window }
 import ./obstacles { Obstacle }
 import ./rules { Fault, Mentions, RouteFault }
 import ./timetable { timetable, total_driving }
-import ./tour { Insertion, Tour }
+import ./insertion { Insertion }
+import ./tour { Tour }
 
 // `faults` are the plan's own, from `rules.plan_faults`.
 pub fn report(day: Day, plan: Plan, faults: [Fault]) -> Text {

@@ -1,5 +1,6 @@
 // A route that keeps the rules, with what's needed to try a new job in it quickly.
 import ./day { Day, Job, JobId, PlaceId, Site, Stop, Vehicle, delivery_of, pickup_of }
+import ./insertion { Insertion, Leeway, with_job }
 import ./rules
 import ./timetable { leg, load_after, place_after, route_driving, site_of, time_after, timetable }
 
@@ -105,20 +106,15 @@ fn point(site: Site, departure: Int, load: Int) -> Point {
   Point { site, departure, load, next_leg: 0, latest: site.window.closes }
 }
 
-// A way to add a job without reordering the other stops. Each gap is the number of the route's
-// stops that come before the new one.
-pub data Insertion { pickup_gap: Size, delivery_gap: Size, added_driving: Int }
-
 pub fn Tour.stops_with(self, job: JobId, insertion: Insertion) -> List<Stop> {
+  require insertion.pickup_gap <= insertion.delivery_gap <= @stops.size
+  claim result == with_job(@stops, job, insertion.pickup_gap, insertion.delivery_gap)
+
   var stops = copy @stops
   stops.insert(insertion.delivery_gap, delivery_of(job))
   stops.insert(insertion.pickup_gap, pickup_of(job))
   stops
 }
-
-// How late any arrival may be, and how far over capacity any load. Plans are built with none. It's
-// for finding out how near a job came to fitting.
-pub data Leeway { minutes: Int = 0, load: Int = 0 }
 
 // More than any insertion can add, and small enough to add minutes to.
 pub const unlimited = 1 << 60
