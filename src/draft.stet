@@ -3,13 +3,25 @@ import ./day { Day, JobId, Plan, Stop, VehicleId }
 import ./insertion { Insertion }
 import ./tour { Tour }
 
-// The tours are shared, so that a copy to experiment on is cheap.
-pub type Draft { pub readonly tours: List<Frozen<Tour>>, pub readonly unassigned: List<JobId> }
+// The tours are shared, so that a copy to experiment on is cheap. Only proofs see `day`.
+pub type Draft {
+  pub readonly day: ProofOnly<Day>,
+  pub readonly tours: List<Frozen<Tour>>,
+  pub readonly unassigned: List<JobId>,
+}
+  claim @tours.size == @day.vehicles.size
+  claim every at, tour in @tours { tour.day == @day and @day.vehicles.get(at) == tour.vehicle }
 
 // Starts with every job unassigned.
 pub fn Draft.new(day: Day) -> Draft {
+  claim result.day == day
+
   tours = day.vehicles.map(vehicle => Frozen.of(Tour(day, vehicle, List<Stop>())))
-  Draft { tours, unassigned: List.filled_by(day.jobs.size, job => JobId(job)) }
+  Draft {
+    day: proof_only(day),
+    tours,
+    unassigned: List.filled_by(day.jobs.size, job => JobId(job)),
+  }
 }
 
 pub fn Draft.plan(self) -> Plan {
@@ -24,6 +36,9 @@ pub fn Draft.score(self) -> (Int, Int) { (@unassigned.size, @driving()) }
 // Takes these jobs off their routes. A route stays as it is if it would be late without them, as
 // it can be when one of their stops is a shortcut.
 pub fn Draft.unassign(edit self, day: Day, jobs: Set<JobId>) {
+  proved require day == @day
+  claim @day == day
+
   for vehicle in 0..@tours.size {
     stops = @tours[vehicle].stops
     removed = stops.filter(stop => stop.action is :pickup and jobs.has(stop.job))
@@ -38,10 +53,13 @@ pub fn Draft.unassign(edit self, day: Day, jobs: Set<JobId>) {
 // Puts an unassigned job wherever it adds the least driving, if it fits anywhere. It passes over
 // the vehicles for which `skips` is true.
 pub fn Draft.assign(edit self, day: Day, job: JobId, skips: fn(VehicleId) -> Bool) {
+  proved require day == @day
+  claim @day == day
+
   var best: (VehicleId, Insertion)? = none, limit = tour.unlimited
   for vehicle, candidate in @tours {
     if skips(vehicle) { continue }
-    insertion = candidate.cheapest_insertion(day, day.jobs[job], limit) else continue
+    insertion = candidate.cheapest_insertion(day, job, limit) else continue
     best = (vehicle, insertion)
     limit = insertion.added_driving
   }
@@ -56,6 +74,9 @@ pub fn Draft.assign(edit self, day: Day, job: JobId, skips: fn(VehicleId) -> Boo
 // Assigns jobs, most urgent first, until none that's left fits. One pass isn't enough, since a new
 // stop can open a shortcut for a job that didn't fit before.
 pub fn Draft.fill(edit self, day: Day) {
+  proved require day == @day
+  claim @day == day
+
   loop {
     waiting = @unassigned.sorted_by(job => (day.jobs[job].delivery.window.closes, job))
     for job in waiting { @assign(day, job, _ => false) }

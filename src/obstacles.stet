@@ -17,15 +17,17 @@ pub type Obstacle =
 
 // `route` is the vehicle's own, and doesn't have the job.
 pub fn obstacle(day: Day, vehicle: Vehicle, route: Tour, id: JobId) -> Obstacle {
+  proved require route.day == day and route.vehicle == vehicle
+
   job = day.jobs[id]
-  if route.cheapest_insertion(day, job) is some(insertion) { return :nothing(insertion) }
+  if route.cheapest_insertion(day, id) is some(insertion) { return :nothing(insertion) }
   if job.load > vehicle.capacity { return :too_big }
   if worst_miss(day, vehicle, [pickup_of(id), delivery_of(id)]) is some(miss) {
     return :out_of_reach(miss)
   }
 
   // The route isn't overloaded, so this much leeway is the same as having no capacity to keep to.
-  if route.cheapest_insertion(day, job, leeway: Leeway { load: job.load }) is not none {
+  if route.cheapest_insertion(day, id, leeway: Leeway { load: job.load }) is not none {
     return :no_room(nearest_miss(day, vehicle, route, id, load => Leeway { load }))
   }
 
@@ -41,23 +43,24 @@ fn nearest_miss(
   id: JobId,
   leeway_of: fn(Int) -> Leeway,
 ) -> Miss {
-  job = day.jobs[id]
+  proved require route.day == day and route.vehicle == vehicle
+
   var too_little = 0, enough = 1
-  while route.cheapest_insertion(day, job, leeway: leeway_of(enough)) is none {
+  while route.cheapest_insertion(day, id, leeway: leeway_of(enough)) is none {
     too_little = enough
     enough *= 2
   }
 
   while enough - too_little > 1 {
     middle = (too_little + enough) / 2
-    if route.cheapest_insertion(day, job, leeway: leeway_of(middle)) is none {
+    if route.cheapest_insertion(day, id, leeway: leeway_of(middle)) is none {
       too_little = middle
     } else {
       enough = middle
     }
   }
 
-  insertion = route.cheapest_insertion(day, job, leeway: leeway_of(enough))
+  insertion = route.cheapest_insertion(day, id, leeway: leeway_of(enough))
     else panic("the job has fitted with this leeway")
   worst_miss(day, vehicle, route.stops_with(id, insertion))
     else panic("the job doesn't fit without leeway")

@@ -94,6 +94,10 @@ data Blocked { vehicle: VehicleId, obstacle: Obstacle }
 // Gives one line for each kind of obstacle, so that a large fleet doesn't bury the answer. The
 // line has the details of the vehicle that came closest.
 fn reasons(day: Day, tours: [Tour], job: JobId) -> List<Text> {
+  proved require every at, tour in tours {
+    tour.day == day and day.vehicles.get(at) == tour.vehicle
+  }
+
   if tours.is_empty() { return ["There are no vehicles."] }
 
   var all = List<Blocked>()

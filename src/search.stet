@@ -25,6 +25,8 @@ const penalty_per_round = 0.01
 
 // Returns the best draft that it met. The same arguments always give the same one.
 pub fn improve(day: Day, take start: Draft, rounds: Size, seed: u64) -> Draft {
+  proved require start.day == day
+  claim result.day == day
   claim result.score() <= (old start).score()
 
   if day.jobs.is_empty() { return start }
@@ -56,6 +58,9 @@ fn temperature(round: Int, rounds: Int) -> F64 {
 }
 
 fn rework(edit draft: Draft, day: Day, edit rng: Rng) {
+  proved require draft.day == day
+  claim draft.day == day
+
   var is_assigned = List.filled(day.jobs.size, true)
   for job in draft.unassigned { is_assigned[job] = false }
 

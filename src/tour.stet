@@ -1,8 +1,13 @@
 // A route that keeps the rules, with what's needed to try a new job in it quickly.
-import ./day { Day, Job, JobId, PlaceId, Site, Stop, Vehicle, delivery_of, pickup_of }
-import ./insertion { Insertion, Leeway, with_job }
+part proofs/tour
+
+import ./day { Day, JobId, PlaceId, Site, Stop, Vehicle, delivery_of, pickup_of }
+import ./insertion { Insertion, Leeway, are_stops_within, is_within, one_more_stop, with_job }
 import ./rules
-import ./timetable { leg, load_after, place_after, route_driving, site_of, time_after, timetable }
+import ./timetable {
+  arrival_at, driven_after, leg, load_after, place_after, route_driving, site_of, time_after,
+  timetable,
+}
 
 // The start of a route, one of its stops or its end. Gap n lies between points n and n + 1.
 data Point {
@@ -24,7 +29,7 @@ pub type Tour {
 }
   claim rules.is_valid_route(@day, @vehicle, @stops)
   claim @driving == route_driving(@day, @vehicle, @stops) and @capacity == @vehicle.capacity
-  claim are_points(@points, @day, @vehicle, @stops)
+  claim @points.size == @stops.size + 2 and are_points(@points, @day, @vehicle, @stops)
 
 // Whether the points have the route's true places, times and loads.
 spec fn are_points(points: [Point], day: Day, vehicle: Vehicle, stops: [Stop]) -> Bool {
@@ -116,6 +121,44 @@ pub fn Tour.stops_with(self, job: JobId, insertion: Insertion) -> List<Stop> {
   stops
 }
 
+// Whether the job can have its pickup in gap `first`, and its delivery in gap `second`.
+pub spec fn Tour.fits(self, job: JobId, first: Int, second: Int, leeway: Leeway) -> Bool {
+  opaque
+  0 <= first <= second <= @stops.size
+    and is_within(@day, @vehicle, with_job(@stops, job, first, second), leeway)
+}
+
+pub spec fn Tour.added_by(self, job: JobId, first: Int, second: Int) -> Int {
+  opaque
+
+  require 0 <= first <= second <= @stops.size
+
+  route_driving(@day, @vehicle, with_job(@stops, job, first, second)) - @driving
+}
+
+// The job fits nowhere in the route.
+pub spec fn Tour.refuses(self, job: JobId, leeway: Leeway) -> Bool {
+  every first in 0..=@stops.size {
+    every second in first..=@stops.size { not @fits(job, first, second, leeway) }
+  }
+}
+
+// Wherever the job fits, it adds at least this much driving.
+pub spec fn Tour.adds_at_least(self, job: JobId, least: Int, leeway: Leeway) -> Bool {
+  every first in 0..=@stops.size {
+    every second in first..=@stops.size {
+      if @fits(job, first, second, leeway) { @added_by(job, first, second) >= least }
+    }
+  }
+}
+
+// The job fits there, and adds the driving that the insertion says.
+pub spec fn Tour.allows(self, job: JobId, insertion: Insertion, leeway: Leeway) -> Bool {
+  insertion.pickup_gap <= insertion.delivery_gap <= @stops.size
+    and @fits(job, insertion.pickup_gap, insertion.delivery_gap, leeway)
+    and @added_by(job, insertion.pickup_gap, insertion.delivery_gap) == insertion.added_driving
+}
+
 // More than any insertion can add, and small enough to add minutes to.
 pub const unlimited = 1 << 60
 
@@ -124,29 +167,60 @@ pub const unlimited = 1 << 60
 pub fn Tour.cheapest_insertion(
   self,
   day: Day,
-  job: Job,
+  id: JobId,
   below: Int = unlimited,
   leeway: Leeway = Leeway {},
 ) -> Insertion? {
+  proved require day == @day
+  claim if result is some(found) { @allows(id, found, leeway) and found.added_driving < below }
+  claim @adds_at_least(id, result?.added_driving else below, leeway)
+  claim if below == unlimited { (result is none) == @refuses(id, leeway) }
+
+  job = day.jobs[id]
   room = @capacity + leeway.load - job.load
   var best: Insertion? = none, limit = below
 
   // The least driving that the delivery can add in a gap after the pickup's. It may be negative.
   var least_detour = unlimited
   for pickup_gap in reverse 0..@points.size - 1 {
+    invariant limit == (best?.added_driving else below)
+    invariant if best is some(found) { @allows(id, found, leeway) and limit < below }
+    invariant every gap in pickup_gap + 1..=@stops.size {
+      least_detour <= @detour_by(gap, job.delivery.place)
+    }
+
+    invariant every first in pickup_gap..=@stops.size {
+      every second in first..=@stops.size {
+        if @fits(id, first, second, leeway) { @added_by(id, first, second) >= limit }
+      }
+    }
+
     before = @points[pickup_gap]
     if pickup_gap + 2 < @points.size {
       least_detour = min(least_detour, @detour(day, pickup_gap + 1, job.delivery.place))
     }
 
     to_pickup = day.travel[before.site.place][job.pickup.place]
+    proof @pick_up(id, pickup_gap, leeway)
     if before.load > room or is_late(job.pickup, before.departure + to_pickup, leeway) { continue }
 
     // Drive on with the load aboard, and try its delivery in each gap. `added` leaves out the
     // drive across the current gap.
     var place = job.pickup.place, time = departure(job.pickup, before.departure + to_pickup)
     var added = to_pickup - before.next_leg
+    spec earlier_limit = limit
     for delivery_gap in pickup_gap..@points.size - 1 {
+      invariant limit == (best?.added_driving else below) and limit <= earlier_limit
+      invariant if best is some(found) { @allows(id, found, leeway) and limit < below }
+      invariant every second in pickup_gap..delivery_gap {
+        if @fits(id, pickup_gap, second, leeway) { @added_by(id, pickup_gap, second) >= limit }
+      }
+
+      invariant if delivery_gap <= @stops.size {
+        @is_carrying(id, pickup_gap, delivery_gap, place, time, added, leeway)
+      }
+
+      proof @deliver(id, pickup_gap, delivery_gap, leeway)
       next = @points[delivery_gap + 1]
       to_delivery = day.travel[place][job.delivery.place]
       onward = day.travel[job.delivery.place][next.site.place]
@@ -158,6 +232,22 @@ pub fn Tour.cheapest_insertion(
       }
 
       to_next = day.travel[place][next.site.place]
+      proof if delivery_gap < @stops.size {
+        @drive_on(id, pickup_gap, delivery_gap, leeway)
+        @ends_of_gap(delivery_gap + 1)
+      }
+
+      prove every second in delivery_gap + 1..=@stops.size {
+        if @fits(id, pickup_gap, second, leeway) {
+          next.load <= room
+            and time + to_next <= next.site.window.closes + leeway.minutes
+            and @added_by(id, pickup_gap, second) >= added + to_next + least_detour
+            and time + to_next + min(least_detour, 0) <= next.latest + leeway.minutes
+        }
+      } by {
+        @deliver_later(id, pickup_gap, delivery_gap, second, leeway)
+      }
+
       if next.load > room or is_late(next.site, time + to_next, leeway) { break }
 
       // These two only save time: no later gap can be cheap enough, or make up the delay.
@@ -170,6 +260,7 @@ pub fn Tour.cheapest_insertion(
     }
   }
 
+  proof @adds_little(id)
   best
 }
 

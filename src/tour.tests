@@ -7,18 +7,17 @@ fn first_tour(day: Day, stops: [Stop]) -> Tour {
 test "a job that's on the way adds no driving" {
   day = street([van()], [job(5, site(1), site(4)), job(5, site(2), site(3))])
   tour = first_tour(day, [pickup_of(0), delivery_of(0)])
-  expect tour.cheapest_insertion(day, day.jobs[1])?.added_driving == 0
+  expect tour.cheapest_insertion(day, 1)?.added_driving == 0
 }
 
 test "a job that's late by itself can fit beside one that opens a shortcut" {
   var day = street([van()], [job(1, site(1), site(2)), job(1, site(3, closes: 30), site(4))])
   day.travel[0][3] = 500
-  expect first_tour(day, []).cheapest_insertion(day, day.jobs[1]) is none
-  expect first_tour(day, [pickup_of(0), delivery_of(0)]).cheapest_insertion(day, day.jobs[1])
-    is not none
+  expect first_tour(day, []).cheapest_insertion(day, 1) is none
+  expect first_tour(day, [pickup_of(0), delivery_of(0)]).cheapest_insertion(day, 1) is not none
 }
 
-fn is_within(leeway: Leeway, day: Day, stops: [Stop]) -> Bool {
+fn keeps_limits(leeway: Leeway, day: Day, stops: [Stop]) -> Bool {
   vehicle = day.vehicles[0]
   times = timetable(day, vehicle, stops)
   times.finish <= vehicle.shift.closes + leeway.minutes
@@ -34,11 +33,11 @@ test "the cheapest insertion is the one that trying them all finds" {
     day = random_day(u64(seed), 1, 8)
     vehicle = day.vehicles[0]
     var tour = first_tour(day, [])
-    for id, new_job in day.jobs {
+    for id in 0..day.jobs.size {
       for leeway in [Leeway { minutes: seed % 20, load: seed % 3 }, Leeway {}] {
-        routes = all_insertions(tour.stops, id).filter(stops => is_within(leeway, day, stops))
+        routes = all_insertions(tour.stops, id).filter(stops => keeps_limits(leeway, day, stops))
         least = routes.map(stops => timetable(day, vehicle, stops).driving - tour.driving).min()
-        found = tour.cheapest_insertion(day, new_job, leeway: leeway)
+        found = tour.cheapest_insertion(day, id, leeway: leeway)
         expect found?.added_driving == least
 
         insertion = found else {
@@ -50,7 +49,7 @@ test "the cheapest insertion is the one that trying them all finds" {
         stops = tour.stops_with(id, insertion)
         expect routes.has(stops)
         expect timetable(day, vehicle, stops).driving == tour.driving + insertion.added_driving
-        expect tour.cheapest_insertion(day, new_job, insertion.added_driving, leeway) is none
+        expect tour.cheapest_insertion(day, id, insertion.added_driving, leeway) is none
         if leeway == Leeway {} { tour = first_tour(day, stops) }
       }
     }

@@ -1,0 +1,285 @@
+// Why `Tour.cheapest_insertion` may judge a position by its two neighbors alone, and stop early.
+part of tour
+
+// The stops of a route that has the job's pickup in gap `first`, as far as a later gap.
+spec fn Tour.carrying(self, job: JobId, first: Int, gap: Int) -> [Stop] {
+  opaque
+
+  require 0 <= first <= gap <= @stops.size
+  claim result.size > 0
+
+  @stops[..first] + [Stop { job, action: :pickup }] + @stops[first..gap]
+}
+
+// When a driver who has made these stops, and is in this gap, reaches the route's next point.
+spec fn Tour.next_arrival(self, made: [Stop], gap: Int) -> Int {
+  require 0 <= gap <= @stops.size
+
+  arrival_at(@day, @vehicle, made, @points[gap + 1].site.place)
+}
+
+spec fn Tour.detour_by(self, gap: Int, place: PlaceId) -> Int {
+  require 0 <= gap <= @stops.size
+
+  leg(@day, @points[gap].site.place, place)
+    + leg(@day, place, @points[gap + 1].site.place)
+    - @points[gap].next_leg
+}
+
+proof fn Tour.ends_of_gap(self, gap: Int) {
+  require 0 <= gap <= @stops.size
+  claim is_reached(@points[gap], @day, @vehicle, @stops[..gap])
+  claim leads_to(@points[gap], @points[gap + 1], @day, @stops)
+  claim if gap < @stops.size {
+    site_of(@day, @stops[gap]) == @points[gap + 1].site
+      and is_reached(@points[gap + 1], @day, @vehicle, @stops[..gap + 1])
+      and leads_to(@points[gap + 1], @points[gap + 2], @day, @stops)
+  } else {
+    @points[gap + 1].site.place == @vehicle.end and @points[gap + 1].latest == @vehicle.shift.closes
+  }
+}
+
+// The route's own stops are on time and within the capacity, whatever the leeway.
+proof fn Tour.starts_within(self, gap: Int, leeway: Leeway) {
+  require 0 <= gap <= @stops.size
+  claim are_stops_within(@day, @vehicle, @stops[..gap], leeway)
+  claim load_after(@day, @stops[..gap]) <= @vehicle.capacity
+  decreases gap
+
+  if gap > 0 {
+    @starts_within(gap - 1, leeway)
+    prove rules.is_valid_stop(@day, @vehicle, @stops, gap - 1)
+    one_more_stop(@day, @vehicle, @stops[..gap - 1], @stops[gap - 1], leeway)
+    prove @stops[..gap - 1] + [@stops[gap - 1]] == @stops[..gap]
+  }
+}
+
+// The route is never later than `latest`, even after a wait. So a wait can't make it late.
+proof fn Tour.waiting_is_safe(self, gap: Int) {
+  require 0 <= gap <= @stops.size, @stops.size > 0
+  claim @next_arrival(@stops[..gap], gap) <= @points[gap + 1].latest
+  claim if gap < @stops.size {
+    @points[gap + 1].site.window.opens <= @points[gap + 1].latest
+  }
+
+  decreases @stops.size - gap
+
+  @ends_of_gap(gap)
+  if gap < @stops.size {
+    @waiting_is_safe(gap + 1)
+    prove rules.is_valid_stop(@day, @vehicle, @stops, gap)
+    one_more_stop(@day, @vehicle, @stops[..gap], @stops[gap], Leeway {})
+    prove @stops[..gap] + [@stops[gap]] == @stops[..gap + 1]
+  }
+}
+
+// A driver who rejoins the route with its usual load finishes it if they're in by `latest`.
+proof fn Tour.rejoin(self, made: [Stop], gap: Int, leeway: Leeway) {
+  require 0 <= gap <= @stops.size, made.size > 0
+  require load_after(@day, made) == load_after(@day, @stops[..gap])
+  claim is_within(@day, @vehicle, made + @stops[gap..], leeway)
+    == (are_stops_within(@day, @vehicle, made, leeway)
+      and @next_arrival(made, gap) <= @points[gap + 1].latest + leeway.minutes)
+  decreases @stops.size - gap
+
+  @ends_of_gap(gap)
+  if gap < @stops.size {
+    one_more_stop(@day, @vehicle, made, @stops[gap], leeway)
+    one_more_stop(@day, @vehicle, @stops[..gap], @stops[gap], leeway)
+    prove @stops[..gap] + [@stops[gap]] == @stops[..gap + 1]
+    @starts_within(gap + 1, leeway)
+    @waiting_is_safe(gap)
+    @rejoin(made + [@stops[gap]], gap + 1, leeway)
+    prove made + [@stops[gap]] + @stops[gap + 1..] == made + @stops[gap..]
+  } else {
+    prove made + @stops[gap..] == made
+  }
+}
+
+// From its next point on, that driver drives just as far as before.
+proof fn Tour.rejoin_driving(self, made: [Stop], gap: Int) {
+  require 0 <= gap <= @stops.size, made.size > 0
+  claim route_driving(@day, @vehicle, made + @stops[gap..]) - @driving
+    == driven_after(@day, @vehicle, made)
+      + leg(@day, place_after(@day, @vehicle, made), @points[gap + 1].site.place)
+      - driven_after(@day, @vehicle, @stops[..gap])
+      - @points[gap].next_leg
+  decreases @stops.size - gap
+
+  @ends_of_gap(gap)
+  if gap < @stops.size {
+    one_more_stop(@day, @vehicle, made, @stops[gap], Leeway {})
+    one_more_stop(@day, @vehicle, @stops[..gap], @stops[gap], Leeway {})
+    prove @stops[..gap] + [@stops[gap]] == @stops[..gap + 1]
+    @rejoin_driving(made + [@stops[gap]], gap + 1)
+    prove made + [@stops[gap]] + @stops[gap + 1..] == made + @stops[gap..]
+  } else {
+    prove made + @stops[gap..] == made
+    prove @stops[..gap] == @stops
+  }
+}
+
+// Where the driver is on leaving the new pickup.
+proof fn Tour.pick_up(self, id: JobId, first: Int, leeway: Leeway) {
+  require id < @day.jobs.size, 0 <= first <= @stops.size
+
+  job = @day.jobs[id]
+  made = @carrying(id, first, first)
+  arrival = @points[first].departure + leg(@day, @points[first].site.place, job.pickup.place)
+  claim place_after(@day, @vehicle, made) == job.pickup.place
+  claim time_after(@day, @vehicle, made)
+    == max(arrival, job.pickup.window.opens) + job.pickup.handling
+  claim are_stops_within(@day, @vehicle, made, leeway)
+    == (arrival <= job.pickup.window.closes + leeway.minutes
+      and @points[first].load + job.load <= @capacity + leeway.load)
+
+  claim if not are_stops_within(@day, @vehicle, made, leeway) {
+    every second in first..=@stops.size { not @fits(id, first, second, leeway) }
+  }
+
+  prove every second in first..=@stops.size {
+    if @fits(id, first, second, leeway) { are_stops_within(@day, @vehicle, made, leeway) }
+  } by {
+    rest = @stops[first..second] + [Stop { job: id, action: :delivery }] + @stops[second..]
+    prove with_job(@stops, id, first, second) == made + rest
+    insertion.earlier_stops_are_within(@day, @vehicle, made, rest, leeway)
+  }
+
+  @ends_of_gap(first)
+  @starts_within(first, leeway)
+  prove made == @stops[..first] + [Stop { job: id, action: :pickup }]
+  one_more_stop(@day, @vehicle, @stops[..first], Stop { job: id, action: :pickup }, leeway)
+}
+
+// What's aboard in each gap, and how much driving the pickup has added.
+proof fn Tour.carry(self, id: JobId, first: Int, gap: Int) {
+  require id < @day.jobs.size, 0 <= first <= gap <= @stops.size
+
+  made = @carrying(id, first, gap)
+  claim load_after(@day, made) == load_after(@day, @stops[..gap]) + @day.jobs[id].load
+  claim driven_after(@day, @vehicle, made)
+      + leg(@day, place_after(@day, @vehicle, made), @points[gap + 1].site.place)
+    == driven_after(@day, @vehicle, @stops[..gap])
+      + @points[gap].next_leg
+      + @detour_by(first, @day.jobs[id].pickup.place)
+
+  decreases gap
+
+  @ends_of_gap(gap)
+  if gap == first {
+    prove made == @stops[..first] + [Stop { job: id, action: :pickup }]
+    one_more_stop(@day, @vehicle, @stops[..first], Stop { job: id, action: :pickup }, Leeway {})
+  } else {
+    @carry(id, first, gap - 1)
+    @ends_of_gap(gap - 1)
+    prove made == @carrying(id, first, gap - 1) + [@stops[gap - 1]]
+    prove @stops[..gap] == @stops[..gap - 1] + [@stops[gap - 1]]
+    one_more_stop(@day, @vehicle, @carrying(id, first, gap - 1), @stops[gap - 1], Leeway {})
+    one_more_stop(@day, @vehicle, @stops[..gap - 1], @stops[gap - 1], Leeway {})
+  }
+}
+
+// Where the driver is after carrying the job past one more of the route's stops.
+proof fn Tour.drive_on(self, id: JobId, first: Int, gap: Int, leeway: Leeway) {
+  require id < @day.jobs.size, 0 <= first <= gap < @stops.size
+
+  before = @carrying(id, first, gap)
+  made = @carrying(id, first, gap + 1)
+  next = @points[gap + 1]
+  claim place_after(@day, @vehicle, made) == next.site.place
+  claim time_after(@day, @vehicle, made)
+    == max(@next_arrival(before, gap), next.site.window.opens) + next.site.handling
+  claim are_stops_within(@day, @vehicle, made, leeway)
+    == (are_stops_within(@day, @vehicle, before, leeway)
+      and @next_arrival(before, gap) <= next.site.window.closes + leeway.minutes
+      and next.load + @day.jobs[id].load <= @capacity + leeway.load)
+
+  @ends_of_gap(gap)
+  @carry(id, first, gap + 1)
+  prove made == before + [@stops[gap]]
+  one_more_stop(@day, @vehicle, before, @stops[gap], leeway)
+}
+
+// Whether the delivery fits in a gap, and what the job then adds.
+proof fn Tour.deliver(self, id: JobId, first: Int, gap: Int, leeway: Leeway) {
+  require id < @day.jobs.size, 0 <= first <= gap <= @stops.size
+
+  site = @day.jobs[id].delivery
+  made = @carrying(id, first, gap)
+  place = place_after(@day, @vehicle, made)
+  next = @points[gap + 1]
+  arrival = arrival_at(@day, @vehicle, made, site.place)
+  onward = leg(@day, site.place, next.site.place)
+  claim @fits(id, first, gap, leeway)
+    == (are_stops_within(@day, @vehicle, made, leeway)
+      and arrival <= site.window.closes + leeway.minutes
+      and max(arrival, site.window.opens) + site.handling + onward <= next.latest + leeway.minutes)
+  claim @added_by(id, first, gap)
+    == @detour_by(first, @day.jobs[id].pickup.place)
+      + leg(@day, place, site.place)
+      + onward
+      - leg(@day, place, next.site.place)
+
+  delivery = Stop { job: id, action: :delivery }
+  @carry(id, first, gap)
+  @starts_within(gap, leeway)
+  one_more_stop(@day, @vehicle, made, delivery, leeway)
+  prove with_job(@stops, id, first, gap) == made + [delivery] + @stops[gap..]
+  @rejoin(made + [delivery], gap, leeway)
+  @rejoin_driving(made + [delivery], gap)
+}
+
+// What has to be true in a gap, if the delivery is to fit in a later one. Only the delivery's own
+// detour can make up for a delay, and only if it's a shortcut.
+proof fn Tour.deliver_later(self, id: JobId, first: Int, gap: Int, second: Int, leeway: Leeway) {
+  require id < @day.jobs.size, 0 <= first <= gap < second <= @stops.size
+  require @fits(id, first, second, leeway)
+
+  detour = @detour_by(second, @day.jobs[id].delivery.place)
+  claim are_stops_within(@day, @vehicle, @carrying(id, first, gap + 1), leeway)
+  claim @next_arrival(@carrying(id, first, gap), gap) + min(detour, 0)
+    <= @points[gap + 1].latest + leeway.minutes
+  claim @added_by(id, first, second) == @detour_by(first, @day.jobs[id].pickup.place) + detour
+
+  decreases second - gap
+
+  @ends_of_gap(gap)
+  @drive_on(id, first, gap, leeway)
+  if gap + 1 == second {
+    @deliver(id, first, second, leeway)
+  } else {
+    @deliver_later(id, first, gap + 1, second, leeway)
+    @drive_on(id, first, gap + 1, leeway)
+  }
+}
+
+// What the inner loop of `cheapest_insertion` knows of the driver, in a gap after the pickup.
+spec fn Tour.is_carrying(
+  self,
+  id: JobId,
+  first: Int,
+  gap: Int,
+  place: PlaceId,
+  time: Int,
+  added: Int,
+  leeway: Leeway,
+) -> Bool {
+  require id < @day.jobs.size, 0 <= first <= gap <= @stops.size
+
+  made = @carrying(id, first, gap)
+  are_stops_within(@day, @vehicle, made, leeway)
+    and place == place_after(@day, @vehicle, made)
+    and time == time_after(@day, @vehicle, made)
+    and added + leg(@day, place, @points[gap + 1].site.place)
+      == @detour_by(first, @day.jobs[id].pickup.place)
+}
+
+proof fn Tour.adds_little(self, id: JobId) {
+  require id < @day.jobs.size
+  claim every first in 0..=@stops.size {
+    every second in first..=@stops.size { @added_by(id, first, second) < unlimited }
+  } by {
+    @deliver(id, first, second, Leeway {})
+    @ends_of_gap(first)
+  }
+}
