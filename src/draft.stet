@@ -1,6 +1,9 @@
-// A plan that's being worked on. Every route keeps the rules after every change.
+// A plan that's being worked on. It keeps every rule after every change.
+part proofs/draft
+
 import ./day { Day, JobId, Plan, Stop, VehicleId }
-import ./insertion { Insertion }
+import ./insertion { Insertion, Leeway, fitting_is_keeping_the_rules, with_job }
+import ./rules
 import ./tour { Tour }
 
 // The tours are shared, so that a copy to experiment on is cheap. Only proofs see `day`.
@@ -11,6 +14,18 @@ pub type Draft {
 }
   claim @tours.size == @day.vehicles.size
   claim every at, tour in @tours { tour.day == @day and @day.vehicles.get(at) == tour.vehicle }
+  claim every job in @unassigned { job < @day.jobs.size }
+  claim every job in 0..@day.jobs.size { is_kept_once(@tours, @unassigned, job) }
+
+spec fn times_made(tours: [Frozen<Tour>], stop: Stop) -> Int {
+  tours.sum(tour => tour.stops.count(made => made == stop))
+}
+
+spec fn is_kept_once(tours: [Frozen<Tour>], unassigned: [JobId], job: JobId) -> Bool {
+  listings = unassigned.count(listed => listed == job)
+  times_made(tours, Stop { job, action: :pickup }) + listings == 1
+    and times_made(tours, Stop { job, action: :delivery }) + listings == 1
+}
 
 // Starts with every job unassigned.
 pub fn Draft.new(day: Day) -> Draft {
@@ -25,6 +40,8 @@ pub fn Draft.new(day: Day) -> Draft {
 }
 
 pub fn Draft.plan(self) -> Plan {
+  claim rules.is_valid_plan(@day, result)
+
   Plan { routes: @tours.map(tour => tour.stops), unassigned: @unassigned.sorted() }
 }
 
@@ -38,26 +55,47 @@ pub fn Draft.score(self) -> (Int, Int) { (@unassigned.size, @driving()) }
 pub fn Draft.unassign(edit self, day: Day, jobs: Set<JobId>) {
   proved require day == @day
   claim @day == day
+  claim every job in old @unassigned { @unassigned.has(job) }
 
   for vehicle in 0..@tours.size {
+    invariant @day == day and @tours.size == day.vehicles.size
+    invariant every at, tour in @tours { tour.day == day and day.vehicles.get(at) == tour.vehicle }
+    invariant every job in @unassigned { job < day.jobs.size }
+    invariant every job in 0..day.jobs.size { is_kept_once(@tours, @unassigned, job) }
+
     stops = @tours[vehicle].stops
     removed = stops.filter(stop => stop.action is :pickup and jobs.has(stop.job))
     if removed.is_empty() { continue }
 
     kept = stops.filter(stop => not jobs.has(stop.job))
-    @tours[vehicle] = Frozen.of(Tour.of(day, day.vehicles[vehicle], kept) else continue)
-    for stop in removed { @unassigned.push(stop.job) }
+    shorter = Frozen.of(Tour.of(day, day.vehicles[vehicle], kept) else continue)
+    prove shorter.stops == stops.filter(stop => not jobs.has(stop.job))
+    freed = removed.map(stop => stop.job)
+    proof jobs_are_known(@tours[vehicle])
+    prove every job in 0..day.jobs.size {
+      is_kept_once(@tours.with_item_at(vehicle, shorter), @unassigned + freed, job)
+    } by {
+      taking_off(@tours, @unassigned, vehicle, shorter, jobs, job)
+    }
+
+    @tours[vehicle] = shorter
+    @unassigned.append(freed)
   }
 }
 
 // Puts an unassigned job wherever it adds the least driving, if it fits anywhere. It passes over
 // the vehicles for which `skips` is true.
 pub fn Draft.assign(edit self, day: Day, job: JobId, skips: fn(VehicleId) -> Bool) {
-  proved require day == @day
+  proved require day == @day, @unassigned.has(job)
   claim @day == day
+  claim every other in old @unassigned { other == job or @unassigned.has(other) }
 
   var best: (VehicleId, Insertion)? = none, limit = tour.unlimited
   for vehicle, candidate in @tours {
+    invariant if best is some((chosen, place)) {
+      chosen < @tours.size and @tours[chosen].allows(job, place, Leeway {})
+    }
+
     if skips(vehicle) { continue }
     insertion = candidate.cheapest_insertion(day, job, limit) else continue
     best = (vehicle, insertion)
@@ -65,10 +103,24 @@ pub fn Draft.assign(edit self, day: Day, job: JobId, skips: fn(VehicleId) -> Boo
   }
 
   (vehicle, insertion) = best else return
-  stops = @tours[vehicle].stops_with(job, insertion)
-  longer = Tour.of(day, day.vehicles[vehicle], stops) else panic("an insertion keeps the rules")
-  @tours[vehicle] = Frozen.of(longer)
-  _ = @unassigned.swap_remove(@unassigned.find(job) else panic("the job was unassigned"))
+  proof fitting_is_keeping_the_rules(
+    day,
+    day.vehicles[vehicle],
+    @tours[vehicle].stops,
+    job,
+    insertion.pickup_gap,
+    insertion.delivery_gap,
+  )
+  longer = Frozen.of(Tour(day, day.vehicles[vehicle], @tours[vehicle].stops_with(job, insertion)))
+  listing = @unassigned.find(job) else panic("callers prove that the job is unassigned")
+  prove every each in 0..day.jobs.size {
+    is_kept_once(@tours.with_item_at(vehicle, longer), @unassigned.swap_removed(listing), each)
+  } by {
+    putting_on(@tours, @unassigned, vehicle, longer, listing, insertion, each)
+  }
+
+  @tours[vehicle] = longer
+  _ = @unassigned.swap_remove(listing)
 }
 
 // Assigns jobs, most urgent first, until none that's left fits. One pass isn't enough, since a new
@@ -79,7 +131,14 @@ pub fn Draft.fill(edit self, day: Day) {
 
   loop {
     waiting = @unassigned.sorted_by(job => (day.jobs[job].delivery.window.closes, job))
-    for job in waiting { @assign(day, job, _ => false) }
+    proof @listed_once()
+    for at, job in waiting {
+      invariant @day == day
+      invariant every later in at..waiting.size { @unassigned.has(waiting[later]) }
+
+      @assign(day, job, _ => false)
+    }
+
     if @unassigned.size == waiting.size { return }
   }
 }

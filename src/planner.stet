@@ -1,4 +1,4 @@
-// Makes a day's plan. The search proposes it, and the check has the last word.
+// Makes a day's plan. A draft always keeps the rules, so the search is free to try anything.
 import ./day { Day, Plan }
 import ./draft { Draft }
 import ./rules
@@ -13,8 +13,5 @@ pub fn make_plan(day: Day, rounds: Size, seed: u64) -> Plan {
 
   // A round only retries a few unassigned jobs, so there may now be room for others.
   draft.fill(day)
-
-  plan = draft.plan()
-  if not rules.plan_faults(day, plan).is_empty() { panic("the search's plan breaks a rule") }
-  plan
+  draft.plan()
 }

@@ -62,14 +62,22 @@ fn rework(edit draft: Draft, day: Day, edit rng: Rng) {
   claim draft.day == day
 
   var is_assigned = List.filled(day.jobs.size, true)
-  for job in draft.unassigned { is_assigned[job] = false }
+  for job in draft.unassigned {
+    invariant is_assigned.size == day.jobs.size
+    invariant every id in 0..day.jobs.size { is_assigned[id] or draft.unassigned.has(id) }
+
+    is_assigned[job] = false
+  }
 
   order = jobs_by_interest(day, edit rng)
   removed = Set.of(order.filter(job => is_assigned[job]).first_items(rng.between(1, max_removed)))
   draft.unassign(day, removed)
+  proof draft.listed_once()
 
   var waiting = draft.unassigned.filter(job => is_assigned[job])
   waiting.extend(order.filter(job => not is_assigned[job]).first_items(max_retried))
+  prove waiting.all_distinct(job => job)
+  prove every job in waiting { draft.unassigned.has(job) }
   rng.shuffle(edit waiting)
   match rng.below(4) {
     0 => waiting.sort_by(job => day.jobs[job].delivery.window.closes)
@@ -77,11 +85,20 @@ fn rework(edit draft: Draft, day: Day, edit rng: Rng) {
     else => {}
   }
 
-  for job in waiting { draft.assign(day, job, _ => rng.chance(skip_chance)) }
+  prove waiting.all_distinct(job => job)
+  for at, job in waiting {
+    invariant draft.day == day
+    invariant every later in at..waiting.size { draft.unassigned.has(waiting[later]) }
+
+    draft.assign(day, job, _ => rng.chance(skip_chance))
+  }
 }
 
 // Returns every job, starting with those that this round should move.
 fn jobs_by_interest(day: Day, edit rng: Rng) -> List<JobId> {
+  claim result.all_distinct(job => job)
+  claim every job in result { job < day.jobs.size }
+
   var jobs = List.filled_by(day.jobs.size, job => JobId(job))
   if rng.chance(0.2) {
     rng.shuffle(edit jobs)

@@ -1,0 +1,113 @@
+// Why no change to a draft can lose a job, or plan one twice.
+part of draft
+
+proof fn jobs_are_known(tour: Tour) {
+  claim every stop in tour.stops { stop.job < tour.day.jobs.size }
+
+  prove every at in 0..tour.stops.size { tour.stops[at].job < tour.day.jobs.size } by {
+    prove rules.is_valid_stop(tour.day, tour.vehicle, tour.stops, at)
+  }
+}
+
+pub proof fn Draft.listed_once(self) {
+  claim @unassigned.all_distinct(job => job)
+
+  prove every job in @unassigned { @unassigned.count(listed => listed == job) <= 1 } by {
+    prove is_kept_once(@tours, @unassigned, job)
+    prove times_made(@tours, Stop { job, action: :pickup }) >= 0
+  }
+}
+
+// A route has both of a job's stops, or neither.
+proof fn both_or_neither(tour: Tour, job: JobId) {
+  pickup = Stop { job, action: :pickup }
+  delivery = Stop { job, action: :delivery }
+  claim tour.stops.has(pickup) == tour.stops.has(delivery)
+
+  if tour.stops.find(pickup) is some(at) {
+    prove rules.is_valid_stop(tour.day, tour.vehicle, tour.stops, at)
+  }
+
+  if tour.stops.find(delivery) is some(at) {
+    prove rules.is_valid_stop(tour.day, tour.vehicle, tour.stops, at)
+  }
+}
+
+proof fn swapping_a_tour(tours: [Frozen<Tour>], vehicle: Int, other: Frozen<Tour>, stop: Stop) {
+  require 0 <= vehicle < tours.size
+
+  before = tours[vehicle].stops.count(made => made == stop)
+  claim times_made(tours.with_item_at(vehicle, other), stop)
+    == times_made(tours, stop) - before + other.stops.count(made => made == stop)
+  claim before <= times_made(tours, stop)
+}
+
+proof fn taking_off(
+  tours: [Frozen<Tour>],
+  unassigned: [JobId],
+  vehicle: Int,
+  shorter: Frozen<Tour>,
+  jobs: Set<JobId>,
+  job: JobId,
+) {
+  require 0 <= vehicle < tours.size, is_kept_once(tours, unassigned, job)
+
+  stops = tours[vehicle].stops
+
+  require shorter.stops == stops.filter(stop => not jobs.has(stop.job))
+
+  freed = stops.filter(stop => stop.action is :pickup and jobs.has(stop.job)).map(stop => stop.job)
+  claim is_kept_once(tours.with_item_at(vehicle, shorter), unassigned + freed, job)
+
+  pickup = Stop { job, action: :pickup }
+  delivery = Stop { job, action: :delivery }
+  swapping_a_tour(tours, vehicle, shorter, pickup)
+  swapping_a_tour(tours, vehicle, shorter, delivery)
+  both_or_neither(tours[vehicle], job)
+  pickups = stops.count(made => made == pickup)
+  prove stops.count(made => made == delivery) == pickups
+  prove shorter.stops.count(made => made == pickup) == if jobs.has(job) { 0 } else { pickups }
+  prove shorter.stops.count(made => made == delivery) == if jobs.has(job) { 0 } else { pickups }
+  prove freed.count(listed => listed == job) == if jobs.has(job) { pickups } else { 0 }
+}
+
+proof fn putting_on(
+  tours: [Frozen<Tour>],
+  unassigned: [JobId],
+  vehicle: Int,
+  longer: Frozen<Tour>,
+  listing: Int,
+  insertion: Insertion,
+  job: JobId,
+) {
+  require 0 <= vehicle < tours.size,
+    0 <= listing < unassigned.size,
+    is_kept_once(tours, unassigned, job)
+
+  stops = tours[vehicle].stops
+
+  require insertion.pickup_gap <= insertion.delivery_gap <= stops.size
+  require longer.stops
+    == with_job(stops, unassigned[listing], insertion.pickup_gap, insertion.delivery_gap)
+
+  claim is_kept_once(tours.with_item_at(vehicle, longer), unassigned.swap_removed(listing), job)
+
+  pickup = Stop { job, action: :pickup }
+  delivery = Stop { job, action: :delivery }
+  swapping_a_tour(tours, vehicle, longer, pickup)
+  swapping_a_tour(tours, vehicle, longer, delivery)
+  for_job = unassigned[listing]
+  counting_with_job(stops, for_job, insertion.pickup_gap, insertion.delivery_gap, pickup)
+  counting_with_job(stops, for_job, insertion.pickup_gap, insertion.delivery_gap, delivery)
+}
+
+proof fn counting_with_job(stops: [Stop], job: JobId, first: Int, second: Int, stop: Stop) {
+  require 0 <= first <= second <= stops.size
+  claim with_job(stops, job, first, second).count(made => made == stop)
+    == stops.count(made => made == stop) + Int(stop.job == job)
+
+  prove stops == stops[..first] + stops[first..second] + stops[second..]
+
+  count_join(stops[..first], stops[first..second], made => made == stop)
+  count_join(stops[..first] + stops[first..second], stops[second..], made => made == stop)
+}
