@@ -41,6 +41,9 @@ pub fn Draft.new(day: Day) -> Draft {
 
 pub fn Draft.plan(self) -> Plan {
   claim rules.is_valid_plan(@day, result)
+  claim result.routes.size == @tours.size
+    and every at, tour in @tours { result.routes[at] == tour.stops }
+  claim is_permutation(result.unassigned, @unassigned)
 
   Plan { routes: @tours.map(tour => tour.stops), unassigned: @unassigned.sorted() }
 }
@@ -90,8 +93,20 @@ pub fn Draft.assign(edit self, day: Day, job: JobId, skips: fn(VehicleId) -> Boo
   claim @day == day
   claim every other in old @unassigned { other == job or @unassigned.has(other) }
 
+  // The job is assigned, or else nothing changes and it fits no vehicle that was tried. The last
+  // part covers `fill`, which relies on it, and not a `skips` that draws random numbers.
+  claim @unassigned.size == old @unassigned.size - 1 or identical(self, old self)
+  claim if @unassigned.size == old @unassigned.size {
+    every vehicle, tour in @tours { skips(vehicle) or tour.refuses(job, Leeway {}) }
+  }
+
   var best: (VehicleId, Insertion)? = none, limit = tour.unlimited
   for vehicle, candidate in @tours {
+    invariant if best is none {
+      limit == tour.unlimited
+        and every done in 0..vehicle { skips(done) or @tours[done].refuses(job, Leeway {}) }
+    }
+
     invariant if best is some((chosen, place)) {
       chosen < @tours.size and @tours[chosen].allows(job, place, Leeway {})
     }
@@ -123,18 +138,38 @@ pub fn Draft.assign(edit self, day: Day, job: JobId, skips: fn(VehicleId) -> Boo
   _ = @unassigned.swap_remove(listing)
 }
 
+// No unassigned job fits into any route.
+pub spec fn Draft.is_full(self) -> Bool {
+  every job in @unassigned {
+    every tour in @tours { tour.refuses(job, Leeway {}) }
+  }
+}
+
 // Assigns jobs, most urgent first, until none that's left fits. One pass isn't enough, since a new
 // stop can open a shortcut for a job that didn't fit before.
 pub fn Draft.fill(edit self, day: Day) {
   proved require day == @day
   claim @day == day
+  claim @is_full()
+  claim @unassigned.size < old @unassigned.size or identical(self, old self)
 
   loop {
+    invariant @day == day
+    invariant @unassigned.size < old @unassigned.size or identical(self, old self)
+    decreases @unassigned.size
+
+    spec before = self
     waiting = @unassigned.sorted_by(job => (day.jobs[job].delivery.window.closes, job))
     proof @listed_once()
     for at, job in waiting {
       invariant @day == day
       invariant every later in at..waiting.size { @unassigned.has(waiting[later]) }
+      invariant @unassigned.size < waiting.size or identical(self, before)
+      invariant if @unassigned.size == waiting.size {
+        every done in waiting[..at] {
+          every tour in @tours { tour.refuses(done, Leeway {}) }
+        }
+      }
 
       @assign(day, job, _ => false)
     }

@@ -1,11 +1,29 @@
 // Makes a day's plan. A draft always keeps the rules, so the search is free to try anything.
-import ./day { Day, Plan }
+import ./day { Day, JobId, Plan, Stop, Vehicle }
 import ./draft { Draft }
+import ./insertion { Leeway, fitting_is_keeping_the_rules, with_job }
 import ./rules
 import ./search
+import ./tour { Tour }
+
+// Wherever the job goes in the route, it breaks a rule.
+spec fn cannot_take(day: Day, vehicle: Vehicle, stops: [Stop], job: JobId) -> Bool {
+  every first in 0..=stops.size {
+    every second in first..=stops.size {
+      not rules.is_valid_route(day, vehicle, with_job(stops, job, first, second))
+    }
+  }
+}
 
 pub fn make_plan(day: Day, rounds: Size, seed: u64) -> Plan {
   claim rules.is_valid_plan(day, result)
+
+  // No job is left out that fits into a route.
+  claim every job in result.unassigned {
+    every at, stops in result.routes {
+      day.vehicles.get(at) is some(vehicle) and cannot_take(day, vehicle, stops, job)
+    }
+  }
 
   var draft = Draft(day)
   draft.fill(day)
@@ -13,5 +31,25 @@ pub fn make_plan(day: Day, rounds: Size, seed: u64) -> Plan {
 
   // A round only retries a few unassigned jobs, so there may now be room for others.
   draft.fill(day)
+  prove every job in draft.unassigned {
+    every tour in draft.tours { cannot_take(day, tour.vehicle, tour.stops, job) }
+  } by {
+    refusal_is_true(tour, job)
+  }
+
   draft.plan()
+}
+
+proof fn refusal_is_true(tour: Tour, job: JobId) {
+  require tour.refuses(job, Leeway {})
+  claim cannot_take(tour.day, tour.vehicle, tour.stops, job)
+
+  prove every first in 0..=tour.stops.size {
+    every second in first..=tour.stops.size {
+      not rules.is_valid_route(tour.day, tour.vehicle, with_job(tour.stops, job, first, second))
+    }
+  } by {
+    prove not tour.fits(job, first, second, Leeway {})
+    fitting_is_keeping_the_rules(tour.day, tour.vehicle, tour.stops, job, first, second)
+  }
 }
