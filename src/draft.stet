@@ -4,6 +4,7 @@ part proofs/draft
 import ./day { Day, JobId, Plan, Stop, VehicleId }
 import ./insertion { Insertion, Leeway, fitting_is_keeping_the_rules, with_job }
 import ./rules
+import ./timetable { fleet_driving }
 import ./tour { Tour }
 
 // The tours are shared, so that a copy to experiment on is cheap. Only proofs see `day`.
@@ -48,7 +49,15 @@ pub fn Draft.plan(self) -> Plan {
   Plan { routes: @tours.map(tour => tour.stops), unassigned: @unassigned.sorted() }
 }
 
-pub fn Draft.driving(self) -> Int { @tours.sum(tour => tour.driving) }
+// The driving that the report would give for this draft's routes.
+pub spec fn Draft.true_driving(self) -> Int { fleet_driving(@day, @tours.map(tour => tour.stops)) }
+
+pub fn Draft.driving(self) -> Int {
+  claim result == @true_driving()
+
+  proof driving_adds_up(@day, @tours)
+  @tours.sum(tour => tour.driving)
+}
 
 // A lower score is better: serving one more job outweighs any amount of driving.
 pub fn Draft.score(self) -> (Int, Int) { (@unassigned.size, @driving()) }

@@ -23,11 +23,18 @@ const last_temperature = 0.01
 const first_penalty = 3.0
 const penalty_per_round = 0.01
 
+// It serves more jobs, or as many with no more driving.
+spec fn is_no_worse(draft: Draft, other: Draft) -> Bool {
+  draft.unassigned.size < other.unassigned.size
+    or draft.unassigned.size == other.unassigned.size
+      and draft.true_driving() <= other.true_driving()
+}
+
 // Returns the best draft that it met. The same arguments always give the same one.
 pub fn improve(day: Day, take start: Draft, rounds: Size, seed: u64) -> Draft {
   proved require start.day == day
   claim result.day == day
-  claim result.score() <= (old start).score()
+  claim is_no_worse(result, old start)
 
   if day.jobs.is_empty() { return start }
 
@@ -35,6 +42,8 @@ pub fn improve(day: Day, take start: Draft, rounds: Size, seed: u64) -> Draft {
   var rng = random.new(seed), penalties = List.filled(day.jobs.size, first_penalty)
   var best = start, current = start
   for round in 0..rounds {
+    invariant is_no_worse(best, old start)
+
     var candidate = current
     rework(edit candidate, day, edit rng)
     if candidate.score() < best.score() { best = candidate }

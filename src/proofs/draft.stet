@@ -111,3 +111,14 @@ proof fn counting_with_job(stops: [Stop], job: JobId, first: Int, second: Int, s
   count_join(stops[..first], stops[first..second], made => made == stop)
   count_join(stops[..first] + stops[first..second], stops[second..], made => made == stop)
 }
+
+proof fn driving_adds_up(day: Day, tours: [Frozen<Tour>]) {
+  require every at, tour in tours { tour.day == day and day.vehicles.get(at) == tour.vehicle }
+  claim tours.sum(tour => tour.driving) == fleet_driving(day, tours.map(tour => tour.stops))
+
+  if tours.size > 0 {
+    driving_adds_up(day, tours[..tours.size - 1])
+    prove tours.map(tour => tour.stops)[..tours.size - 1]
+      == tours[..tours.size - 1].map(tour => tour.stops)
+  }
+}
