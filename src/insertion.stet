@@ -146,3 +146,23 @@ pub proof fn earlier_stops_are_within(
       == is_stop_within(day, vehicle, made, at, leeway)
   }
 }
+
+// A route that's within two leeways only needs the lesser minutes and the lesser load of the two.
+pub proof fn within_both(
+  day: Day,
+  vehicle: Vehicle,
+  stops: [Stop],
+  one: Leeway,
+  other: Leeway,
+  least: Leeway,
+) {
+  require is_within(day, vehicle, stops, one), is_within(day, vehicle, stops, other)
+  claim if least.minutes >= min(one.minutes, other.minutes)
+      and least.load >= min(one.load, other.load) {
+    is_within(day, vehicle, stops, least)
+  }
+
+  prove every at in 0..stops.size {
+    is_stop_within(day, vehicle, stops, at, one) and is_stop_within(day, vehicle, stops, at, other)
+  }
+}

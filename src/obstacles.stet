@@ -1,11 +1,14 @@
 // Works out what keeps an unassigned job off a vehicle, given the route that it already has.
+part proofs/obstacles
+
 import ./day { Day, JobId, Stop, Vehicle, delivery_of, pickup_of }
 import ./rules { RouteFault }
-import ./insertion { Insertion, Leeway }
+import ./insertion { Insertion, Leeway, are_stops_within, is_stop_within, is_within, with_job }
+import ./timetable { site_of }
 import ./tour { Tour }
 
 // The worst fault of the try that came closest. `excess` is in minutes, or load for an overload.
-pub data Miss { fault: RouteFault, excess: Int }
+pub data Miss { fault: RouteFault, excess: Size }
 
 // The first of these that applies.
 pub type Obstacle =
@@ -15,67 +18,157 @@ pub type Obstacle =
   | no_room(Miss)       // It can be on time, but only by overloading.
   | no_time(Miss)       // Wherever it goes in the route, something is late.
 
+// What a job is allowed to go past, to see how near it came.
+type Limit = time | capacity
+
+fn Limit.leeway(self, amount: Size) -> Leeway {
+  match self {
+    :time => Leeway { minutes: amount }
+    :capacity => Leeway { load: amount }
+  }
+}
+
+// The route really has the miss's fault, which goes past this limit by the miss's excess.
+spec fn is_miss(day: Day, vehicle: Vehicle, stops: [Stop], limit: Limit, miss: Miss) -> Bool {
+  miss.excess > 0 and rules.is_route_fault(day, vehicle, stops, miss.fault) and match miss.fault {
+    :late(visit) => limit is :time
+      and site_of(day, visit.stop) is some(site)
+      and visit.arrival == site.window.closes + miss.excess
+    :past_shift(finish) => limit is :time and finish == vehicle.shift.closes + miss.excess
+    :overloaded(visit) => limit is :capacity and visit.load == vehicle.capacity + miss.excess
+    :unpaired(_) => false
+  }
+}
+
+// The route has that miss and no worse one, and it keeps to the other limit.
+spec fn is_worst(day: Day, vehicle: Vehicle, stops: [Stop], limit: Limit, miss: Miss) -> Bool {
+  is_miss(day, vehicle, stops, limit, miss)
+    and is_within(day, vehicle, stops, limit.leeway(miss.excess))
+}
+
+// Some position for the job has this as its worst miss, and no position has a smaller one.
+spec fn is_nearest(route: Tour, id: JobId, limit: Limit, miss: Miss) -> Bool {
+  miss.excess > 0
+    and route.refuses(id, limit.leeway(miss.excess - 1))
+    and any first in 0..=route.stops.size {
+      any second in first..=route.stops.size {
+        is_worst(route.day, route.vehicle, with_job(route.stops, id, first, second), limit, miss)
+      }
+    }
+}
+
+spec fn by_itself(job: JobId) -> [Stop] {
+  [Stop { job, action: :pickup }, Stop { job, action: :delivery }]
+}
+
+// What each obstacle tells the dispatcher.
+pub spec fn is_true(route: Tour, id: JobId, obstacle: Obstacle) -> Bool {
+  job = route.day.jobs.get(id) else return false
+  alone = by_itself(id)
+  is_possible = rules.is_valid_route(route.day, route.vehicle, alone)
+  match obstacle {
+    :nothing(found) =>
+      route.allows(id, found, Leeway {}) and route.adds_at_least(id, found.added_driving, Leeway {})
+    :too_big => job.load > route.vehicle.capacity
+    :out_of_reach(miss) => is_worst(route.day, route.vehicle, alone, :time, miss)
+    :no_room(miss) => is_possible and is_nearest(route, id, :capacity, miss)
+    :no_time(miss) => is_possible
+      and is_nearest(route, id, :time, miss)
+      and every load: Size { route.refuses(id, Leeway { load }) }
+  }
+}
+
 // `route` is the vehicle's own, and doesn't have the job.
 pub fn obstacle(day: Day, vehicle: Vehicle, route: Tour, id: JobId) -> Obstacle {
   proved require route.day == day and route.vehicle == vehicle
+  claim is_true(route, id, result)
+  claim (result is not :nothing(_)) == route.refuses(id, Leeway {})
 
   job = day.jobs[id]
   if route.cheapest_insertion(day, id) is some(insertion) { return :nothing(insertion) }
   if job.load > vehicle.capacity { return :too_big }
   if worst_miss(day, vehicle, [pickup_of(id), delivery_of(id)]) is some(miss) {
+    proof late_alone(day, vehicle, id, miss)
     return :out_of_reach(miss)
   }
 
   // The route isn't overloaded, so this much leeway is the same as having no capacity to keep to.
   if route.cheapest_insertion(day, id, leeway: Leeway { load: job.load }) is not none {
-    return :no_room(nearest_miss(day, vehicle, route, id, load => Leeway { load }))
+    return :no_room(nearest_miss(day, vehicle, route, id, :capacity))
   }
 
-  :no_time(nearest_miss(day, vehicle, route, id, minutes => Leeway { minutes }))
+  prove every load: Size { route.refuses(id, Leeway { load }) } by {
+    route.room_is_no_help(id, load)
+  }
+
+  :no_time(nearest_miss(day, vehicle, route, id, :time))
 }
 
-// Finds the least leeway with which the job fits, by doubling and then halving. The job mustn't fit
-// with none, and has to fit with enough.
-fn nearest_miss(
-  day: Day,
-  vehicle: Vehicle,
-  route: Tour,
-  id: JobId,
-  leeway_of: fn(Int) -> Leeway,
-) -> Miss {
-  proved require route.day == day and route.vehicle == vehicle
+// Finds the least leeway with which the job fits, by doubling and then halving. The job has to fit
+// with enough.
+fn nearest_miss(day: Day, vehicle: Vehicle, route: Tour, id: JobId, limit: Limit) -> Miss {
+  proved require route.day == day and route.vehicle == vehicle and route.refuses(id, Leeway {})
+  claim is_nearest(route, id, limit, result)
 
-  var too_little = 0, enough = 1
-  while route.cheapest_insertion(day, id, leeway: leeway_of(enough)) is none {
+  var too_little: Size = 0, enough: Size = 1
+  while route.cheapest_insertion(day, id, leeway: limit.leeway(enough)) is none {
+    invariant too_little < enough and route.refuses(id, limit.leeway(too_little))
+
     too_little = enough
     enough *= 2
   }
 
   while enough - too_little > 1 {
+    invariant too_little < enough and route.refuses(id, limit.leeway(too_little))
+    invariant not route.refuses(id, limit.leeway(enough))
+
     middle = (too_little + enough) / 2
-    if route.cheapest_insertion(day, id, leeway: leeway_of(middle)) is none {
+    if route.cheapest_insertion(day, id, leeway: limit.leeway(middle)) is none {
       too_little = middle
     } else {
       enough = middle
     }
   }
 
-  insertion = route.cheapest_insertion(day, id, leeway: leeway_of(enough))
+  insertion = route.cheapest_insertion(day, id, leeway: limit.leeway(enough))
     else panic("the job has fitted with this leeway")
-  worst_miss(day, vehicle, route.stops_with(id, insertion))
-    else panic("the job doesn't fit without leeway")
+  stops = route.stops_with(id, insertion)
+  miss = worst_miss(day, vehicle, stops) else panic("the job doesn't fit without leeway")
+  prove not route.fits(id, insertion.pickup_gap, insertion.delivery_gap, limit.leeway(too_little))
+  proof needs_all_its_leeway(day, vehicle, stops, limit, enough, miss)
+  prove is_worst(
+    day,
+    vehicle,
+    with_job(route.stops, id, insertion.pickup_gap, insertion.delivery_gap),
+    limit,
+    miss,
+  )
+  miss
+}
+
+// The route has this miss, and no greater one of either kind.
+spec fn is_greatest(day: Day, vehicle: Vehicle, stops: [Stop], miss: Miss) -> Bool {
+  (is_miss(day, vehicle, stops, :time, miss) or is_miss(day, vehicle, stops, :capacity, miss))
+    and is_within(day, vehicle, stops, Leeway { minutes: miss.excess, load: miss.excess })
 }
 
 // Of two faults that are as bad, it returns the earlier, which is likelier to be the cause.
 fn worst_miss(day: Day, vehicle: Vehicle, stops: [Stop]) -> Miss? {
   claim (result is none) == rules.is_valid_route(day, vehicle, stops)
+  claim if result is some(miss) { is_greatest(day, vehicle, stops, miss) }
 
   faults = rules.route_faults(day, vehicle, stops)
   misses = faults.map(fault => Miss { fault, excess: excess(day, vehicle, fault) })
-  misses.min_by(miss => -miss.excess)
+  worst = try misses.min_by(miss => -miss.excess)
+  prove every at, fault in faults {
+    misses[at].fault == fault and misses[at].excess <= worst.excess
+  }
+
+  proof no_fault_is_greater(day, vehicle, stops, faults, worst.excess)
+  worst
 }
 
-fn excess(day: Day, vehicle: Vehicle, fault: RouteFault) -> Int {
+fn excess(day: Day, vehicle: Vehicle, fault: RouteFault) -> Size {
   match fault {
     :late(visit) => visit.arrival - day.site(visit.stop).window.closes
     :overloaded(visit) => visit.load - vehicle.capacity

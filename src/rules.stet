@@ -101,6 +101,24 @@ pub spec fn is_plan_fault(day: Day, plan: Plan, fault: Fault) -> Bool {
   }
 }
 
+// If `stops[at]` is late or overloaded, the faults say so, with its visit.
+pub spec fn lists_stop(
+  faults: [RouteFault],
+  day: Day,
+  vehicle: Vehicle,
+  stops: [Stop],
+  at: Int,
+) -> Bool {
+  require 0 <= at < stops.size
+
+  (is_on_time(day, vehicle, stops, at) or any fault in faults {
+    fault is :late(visit) and is_visit(visit, day, vehicle, stops, at)
+  })
+    and (load_after(day, stops[..at + 1]) <= vehicle.capacity or any fault in faults {
+      fault is :overloaded(visit) and is_visit(visit, day, vehicle, stops, at)
+    })
+}
+
 // Returns a route's faults, in the order that its driver would meet them.
 pub fn route_faults(day: Day, vehicle: Vehicle, stops: [Stop]) -> List<RouteFault> {
   claim result.is_empty() == is_valid_route(day, vehicle, stops)
@@ -110,6 +128,8 @@ pub fn route_faults(day: Day, vehicle: Vehicle, stops: [Stop]) -> List<RouteFaul
   claim every fault: RouteFault {
     if is_route_fault(day, vehicle, stops, fault) { result.has(fault) }
   }
+
+  claim every at in 0..stops.size { lists_stop(result, day, vehicle, stops, at) }
 
   times = timetable(day, vehicle, stops)
   var faults = List<RouteFault>()
@@ -121,6 +141,8 @@ pub fn route_faults(day: Day, vehicle: Vehicle, stops: [Stop]) -> List<RouteFaul
         if is_stop_fault(day, vehicle, stops, done, fault) { faults.has(fault) }
       }
     }
+
+    invariant every done in 0..at { lists_stop(faults, day, vehicle, stops, done) }
 
     has_partner = match visit.stop.action {
       :pickup => stops[at + 1..].has(delivery_of(visit.stop.job))

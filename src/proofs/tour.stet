@@ -283,3 +283,40 @@ proof fn Tour.adds_little(self, id: JobId) {
     @ends_of_gap(first)
   }
 }
+
+// The route isn't overloaded, so a job never needs more leeway than its own load.
+pub proof fn Tour.room_is_no_help(self, id: JobId, load: Size) {
+  require id < @day.jobs.size, @refuses(id, Leeway { load: @day.jobs[id].load })
+  claim @refuses(id, Leeway { load })
+
+  prove every first in 0..=@stops.size {
+    every second in first..=@stops.size { not @fits(id, first, second, Leeway { load }) }
+  } by {
+    @own_load_is_enough(id, first, second, load)
+    @deliver(id, first, second, Leeway { load })
+    @deliver(id, first, second, Leeway { load: @day.jobs[id].load })
+  }
+}
+
+proof fn Tour.own_load_is_enough(self, id: JobId, first: Int, gap: Int, load: Size) {
+  require id < @day.jobs.size, 0 <= first <= gap <= @stops.size
+
+  own = Leeway { load: @day.jobs[id].load }
+  made = @carrying(id, first, gap)
+  claim if are_stops_within(@day, @vehicle, made, Leeway { load }) {
+    are_stops_within(@day, @vehicle, made, own)
+  }
+
+  decreases gap
+
+  @ends_of_gap(gap)
+  @starts_within(gap, own)
+  if gap == first {
+    @pick_up(id, first, own)
+    @pick_up(id, first, Leeway { load })
+  } else {
+    @own_load_is_enough(id, first, gap - 1, load)
+    @drive_on(id, first, gap - 1, own)
+    @drive_on(id, first, gap - 1, Leeway { load })
+  }
+}
