@@ -16,6 +16,7 @@ spec fn cannot_take(day: Day, vehicle: Vehicle, stops: [Stop], job: JobId) -> Bo
 }
 
 pub fn make_plan(day: Day, rounds: Size, seed: u64) -> Plan {
+  claim terminates
   claim rules.is_valid_plan(day, result)
 
   // No job is left out that fits into a route.
