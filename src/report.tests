@@ -1,5 +1,6 @@
-import ./day { Job, delivery_of, pickup_of }
-import ./samples { job, site, street, van }
+import ./day { Action, Job, delivery_of, pickup_of }
+import ./planner
+import ./samples { extreme_day, job, site, street, van }
 
 fn report_on(stops: [Stop], unassigned: [JobId], vehicle: Vehicle = van()) -> Text {
   flour = Job { ..job(4, site(1, 30, 60, 3), site(3, 0, 60, 2)), name: "flour" }
@@ -136,4 +137,44 @@ test "a broken plan's unassigned jobs are listed without reasons" {
 
     The plan has
     """)
+}
+
+// The claims say nothing of a call that overflows or panics, so these two try the largest numbers.
+test "an extreme day gets a plan, and every vehicle is in each unassigned job's reasons" {
+  var seen = Set<Text>()
+  for seed in 0..400 {
+    day = extreme_day(u64(seed), 2, 8)
+    plan = planner.make_plan(day, 10, 1)
+    expect rules.plan_faults(day, plan) == []
+
+    listing = report(day, plan, []).cut_text("Unassigned\n").1 else continue
+    explanations = listing.split_text("  j").list()[1..]
+    expect explanations.size == plan.unassigned.size
+    expect explanations.all(text => text.contains(" v0") and text.contains(" v1"))
+    for kind in ["Fits", "No room", "No time", "Out of reach", "Too big"] {
+      if listing.contains(kind) { seen.add(kind) }
+    }
+  }
+
+  expect seen == Set.of(["No room", "No time", "Out of reach", "Too big"])
+}
+
+test "any edit of an extreme day's plan gets a line for each fault" (
+  seed: u64,
+  rows: List<(u8, u8, Action)>,
+) {
+  day = extreme_day(seed, 2, 3)
+  var plan = Plan { routes: [[], []], unassigned: [] }
+  for (vehicle, id, action) in rows {
+    if vehicle % 3 == 2 {
+      plan.unassigned.push(id % 3)
+    } else {
+      plan.routes[vehicle % 3].push(Stop { job: id % 3, action })
+    }
+  }
+
+  faults = rules.plan_faults(day, plan)
+  ending = report(day, plan, faults).cut_text("\nThe plan ").1 else ""
+  expect ending.starts_with("keeps every rule") == faults.is_empty()
+  expect ending.lines().size == 1 + faults.size
 }

@@ -1,6 +1,8 @@
 // Days for tests to plan, and slow ways to plan them.
 import random
-import ./day { Day, Job, JobId, Load, Minutes, PlaceId, Site, Stop, Time, Vehicle, Window }
+import ./day {
+  Day, Job, JobId, Load, Minutes, PlaceId, Site, Stop, Time, Vehicle, Window, max_number,
+}
 
 pub fn site(place: PlaceId, opens: Time = 0, closes: Time = 1000, handling: Minutes = 0) -> Site {
   Site { place, window: Window { opens, closes }, handling }
@@ -58,6 +60,49 @@ pub fn random_day(seed: u64, vehicle_count: Size, job_count: Size) -> Day {
 fn random_site(edit rng: random.Rng, earliest: Time) -> Site {
   opens = earliest + rng.below(50)
   site(rng.below(5), opens, opens + rng.below(100), rng.below(4))
+}
+
+// A day whose numbers are at the ends of what the files allow, so ties are common too.
+pub fn extreme_day(seed: u64, vehicle_count: Size, job_count: Size) -> Day {
+  var rng = random.new(seed)
+  var day = random_day(seed, vehicle_count, job_count)
+  for edit row in day.travel {
+    for edit minutes in row { minutes = extreme_number(edit rng) }
+  }
+
+  for edit vehicle in day.vehicles {
+    vehicle.capacity = max_number - extreme_number(edit rng)
+    vehicle.shift = extreme_window(edit rng, if rng.chance(0.5) { 0 } else { 5999 })
+  }
+
+  for edit each in day.jobs {
+    each.load = max_number - extreme_number(edit rng)
+    each.pickup = extreme_site(edit rng, 0)
+    each.delivery = extreme_site(edit rng, 5999)
+  }
+
+  day
+}
+
+fn extreme_number(edit rng: random.Rng) -> Int {
+  if rng.chance(0.6) { 0 } else { [1, 5999, max_number][rng.below(3)] }
+}
+
+// The whole day, or just one minute of it.
+fn extreme_window(edit rng: random.Rng, minute: Time) -> Window {
+  if rng.chance(0.5) {
+    Window { opens: 0, closes: 5999 }
+  } else {
+    Window { opens: minute, closes: minute }
+  }
+}
+
+fn extreme_site(edit rng: random.Rng, minute: Time) -> Site {
+  Site {
+    place: rng.below(5),
+    window: extreme_window(edit rng, minute),
+    handling: extreme_number(edit rng),
+  }
 }
 
 // Every route that adds the job to `stops`, pickup first, without reordering them.
