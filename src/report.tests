@@ -35,6 +35,32 @@ test "each fault on a route says where it is, and by how much" {
     """)
 }
 
+test "a route and its faults are worded from its own vehicle, whose two ends may differ" {
+  bike = Vehicle { ..van(capacity: 3, closes: 25), name: "bike", start: 1, end: 4 }
+  day = street([van(), bike], [Job { ..job(4, site(2), site(3)), name: "flour" }])
+  plan = Plan { routes: [[], flour_stops], unassigned: [] }
+  expect report(day, plan, rules.plan_faults(day, plan)) == """
+    van (capacity 10, shift 00:00-16:40): no stops
+
+    bike (capacity 3, shift 00:00-00:25): drives 30 minutes, waits 0 minutes
+      Stop      Job    Place  Window       Arrive  Wait  Leave  Load
+      start            p1                                00:00     0
+      pickup    flour  p2     00:00-16:40   00:10     0  00:10     4
+      delivery  flour  p3     00:00-16:40   00:20     0  00:20     0
+      end              p4                   00:30
+
+    The plan has 2 problems:
+      bike: the pickup of flour leaves 4 aboard, 1 over capacity.
+      bike: the end of the shift at p4 is 5 minutes late (arrives 00:30, due by 00:25).
+
+    """
+}
+
+test "the summary doesn't count an idle vehicle" {
+  expect report_on([], [0])
+    .ends_with("serves 0 of 1 job with 0 vehicles and 0 minutes of driving.\n")
+}
+
 test "a job that isn't planned exactly once is named" {
   expect report_on([], []).ends_with("  flour is neither planned nor listed as unassigned.\n")
   expect report_on([], [0, 0]).ends_with("  flour is listed as unassigned 2 times.\n")
@@ -82,35 +108,39 @@ test "each kind of obstacle has a line, about the vehicle that came closest" {
 }
 
 // Each planned job has a van of its own.
-fn reasons_on_busy_vans(planned: [Job], unplanned: Job) -> List<Text> {
-  var day = street([], copy planned + [Job { ..unplanned, name: "bran" }]), tours = List<Tour>()
-  for at in 0..planned.size {
-    day.jobs[at].name = "j{at}"
-    day.vehicles.push(Vehicle { ..van(), name: "v{at}" })
-    tours.push(
-      Tour.of(day, van(), [pickup_of(at), delivery_of(at)]) else panic("the route keeps the rules")
-    )
+fn reasons_on_busy_vans(planned: [(Vehicle, Job)], unplanned: Job) -> List<Text> {
+  var day = street([], [])
+  for at, (vehicle, own) in planned {
+    day.vehicles.push(Vehicle { ..vehicle, name: "v{at}" })
+    day.jobs.push(Job { ..own, name: "j{at}" })
   }
 
+  day.jobs.push(Job { ..unplanned, name: "bran" })
+  tours = List.filled_by(planned.size, at => Tour(day, day.vehicles[at], [
+    pickup_of(at),
+    delivery_of(at),
+  ]))
   reasons(day, tours, planned.size)
 }
 
 test "the smallest overload is the one at best, wherever its vehicle is listed" {
   closest = each(0..3)
   planned = List.filled_by(3, at => {
-    job(if at == closest { 6 } else { 7 + at }, site(1, 10, 10), site(3, 30, 30))
+    load = 10 * at + if at == closest { 6 } else { 7 + at }
+    (van(capacity: 10 * at + 10), job(load, site(1, 10, 10), site(3, 30, 30)))
   })
 
   expect reasons_on_busy_vans(planned, job(5, site(1, 10, 10), site(3))) == [
     "No room on v{closest} and 2 other vehicles at a time that works. "
-      + "At best on v{closest}, the pickup of bran leaves 11 aboard, 1 over capacity.",
+      + "At best on v{closest}, the pickup of bran leaves {10 * closest + 11} aboard, "
+      + "1 over capacity.",
   ]
 }
 
 test "the shortest delay is the one at best, wherever its vehicle is listed" {
   closest = each(0..3)
   planned = List.filled_by(3, at => {
-    job(1, site(1, closes: if at == closest { 14 } else { 10 + at }), site(3))
+    (van(), job(1, site(1, closes: if at == closest { 14 } else { 10 + at }), site(3)))
   })
 
   expect reasons_on_busy_vans(planned, job(1, site(0, 5, 5), site(4))) == [
@@ -128,6 +158,38 @@ test "a job that fits is shown where it adds the least driving" {
 
   expect reasons_for(job(9, site(0), site(1)), [van()])
     == ["Fits on v0. To add it, pick it up first, and deliver it next."]
+}
+
+test "the kinds of obstacle come in order, from the easiest to get past" {
+  timed = job(6, site(1, 10, 10), site(3, 30, 30))
+  planned = [
+    (van(capacity: 4), job(1, site(1), site(2))),
+    (van(opens: 5), job(1, site(1), site(2))),
+    (van(), job(1, site(0, 5, 5), site(2))),
+    (van(), timed),
+    (van(capacity: 11), timed),
+  ]
+
+  lines = reasons_on_busy_vans(planned, job(5, site(1, 10, 10), site(3, closes: 30)))
+  expect lines.map(line => copy line.cut_text(" v").0)
+    == ["Fits on", "No room on", "No time on", "Out of reach for", "Too big for"]
+}
+
+test "a job that fits is placed by the stops of the vehicle that's named" {
+  day = street(
+    [van(capacity: 1), Vehicle { ..van(), name: "truck" }],
+    [
+      Job { ..job(1, site(1, 10, 10), site(1, 20, 20)), name: "flour" },
+      Job { ..job(1, site(1, 30, 30), site(1, 40, 40)), name: "fish" },
+      Job { ..job(2, site(1, 25, 25), site(1, 35, 35)), name: "bran" },
+    ],
+  )
+
+  plan = Plan { routes: [[], flour_stops + [pickup_of(1), delivery_of(1)]], unassigned: [2] }
+  expect report(day, plan, []).contains(
+    "    Fits on truck. To add it, pick it up after the delivery of flour, "
+      + "and deliver it after the pickup of fish.\n"
+  )
 }
 
 test "a broken plan's unassigned jobs are listed without reasons" {

@@ -83,6 +83,9 @@ assert plan_day("--rounds", "0")[0] < 200
 served, driving = plan_day()
 assert served == 200 and driving < hidden_driving, (served, driving)
 
+# Another seed searches differently.
+assert plan_day("--rounds", "100", "--seed", "2") != plan_day("--rounds", "100")
+
 # A large fleet with too much work, and then one very long route.
 make_day(vehicles=50, jobs=1000, places=2000, slack=60, spare_jobs=1000)
 assert 1000 <= plan_day("--rounds", "1000")[0] < 2000
