@@ -55,7 +55,6 @@ pub spec fn Draft.true_driving(self) -> Int { fleet_driving(@day, @tours.map(tou
 pub fn Draft.driving(self) -> Int {
   claim result == @true_driving()
 
-  proof driving_adds_up(@day, @tours)
   @tours.sum(tour => tour.driving)
 }
 
@@ -163,15 +162,12 @@ pub fn Draft.fill(edit self, day: Day) {
   claim @unassigned.size < old @unassigned.size or identical(self, old self)
 
   loop {
-    invariant @day == day
-    invariant @unassigned.size < old @unassigned.size or identical(self, old self)
     decreases @unassigned.size
 
     spec before = self
     waiting = @unassigned.sorted_by(job => (day.jobs[job].delivery.window.closes, job))
     proof @listed_once()
     for at, job in waiting {
-      invariant @day == day
       invariant every later in at..waiting.size { @unassigned.has(waiting[later]) }
       invariant @unassigned.size < waiting.size or identical(self, before)
       invariant if @unassigned.size == waiting.size {

@@ -30,7 +30,6 @@ pub proof fn no_job_is_forgotten(day: Day, plan: Plan, job: JobId) {
   if plan.routes.find_where(stops => stops.has(pickup)) is some(vehicle) {
     stops = plan.routes[vehicle]
     prove is_valid_stop(day, day.vehicles[vehicle], stops, stops.find(pickup) else 0)
-    prove collects(stops, job) and drops(stops, job)
   }
 }
 

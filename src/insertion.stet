@@ -1,10 +1,9 @@
 // What it means to add a job to a route. Claims use these terms, which are slow and obvious, to say
 // what the quick search in tour.stet finds.
 import ./day { Day, JobId, Stop, Vehicle }
-import ./rules { is_paired, is_valid_route, is_valid_stop }
+import ./rules { is_paired, is_valid_route }
 import ./timetable {
-  arrival_at, driven_after, leg, load_after, load_change, place_after, route_driving, site_of,
-  time_after,
+  arrival_at, driven_after, leg, load_after, load_change, place_after, site_of, time_after,
 }
 
 // A way to add a job without reordering the other stops. Each gap is the number of the route's
@@ -70,36 +69,12 @@ pub proof fn fitting_is_keeping_the_rules(
   claim is_valid_route(day, vehicle, with_job(stops, job, first, second))
     == is_within(day, vehicle, with_job(stops, job, first, second), Leeway {})
 
-  valid_is_within(day, vehicle, stops)
-  valid_is_within(day, vehicle, with_job(stops, job, first, second))
   stays_paired(stops, job, first, second)
-}
-
-pub proof fn valid_is_within(day: Day, vehicle: Vehicle, stops: [Stop]) {
-  claim is_valid_route(day, vehicle, stops)
-    == (are_paired(stops) and is_within(day, vehicle, stops, Leeway {}))
-
-  prove every at in 0..stops.size {
-    is_valid_stop(day, vehicle, stops, at)
-      == (is_paired(stops, at) and is_stop_within(day, vehicle, stops, at, Leeway {}))
-  }
 }
 
 proof fn stays_paired(stops: [Stop], job: JobId, first: Int, second: Int) {
   require are_paired(stops), 0 <= first <= second <= stops.size
   claim are_paired(with_job(stops, job, first, second))
-
-  longer = with_job(stops, job, first, second)
-  prove every at in 0..first { is_paired(longer, at) } by { prove is_paired(stops, at) }
-  prove is_paired(longer, first)
-  prove every at in first + 1..second + 1 { is_paired(longer, at) } by {
-    prove is_paired(stops, at - 1)
-  }
-
-  prove is_paired(longer, second + 1)
-  prove every at in second + 2..longer.size { is_paired(longer, at) } by {
-    prove is_paired(stops, at - 2)
-  }
 }
 
 // What one more stop does to a route that's being followed.
@@ -117,16 +92,6 @@ pub proof fn one_more_stop(day: Day, vehicle: Vehicle, made: [Stop], stop: Stop,
       and driven_after(day, vehicle, made + [stop])
         == driven_after(day, vehicle, made) + leg(day, place_after(day, vehicle, made), site.place)
   }
-
-  prove every at in 0..made.size {
-    is_stop_within(day, vehicle, made + [stop], at, leeway)
-      == is_stop_within(day, vehicle, made, at, leeway)
-  }
-
-  prove is_stop_within(day, vehicle, made + [stop], made.size, leeway)
-    == (site_of(day, stop) is some(site)
-      and arrival_at(day, vehicle, made, site.place) <= site.window.closes + leeway.minutes
-      and load_after(day, made) + load_change(day, stop) <= vehicle.capacity + leeway.load)
 }
 
 // No later stop can mend an earlier one.
@@ -139,30 +104,5 @@ pub proof fn earlier_stops_are_within(
 ) {
   claim if are_stops_within(day, vehicle, made + rest, leeway) {
     are_stops_within(day, vehicle, made, leeway)
-  }
-
-  prove every at in 0..made.size {
-    is_stop_within(day, vehicle, made + rest, at, leeway)
-      == is_stop_within(day, vehicle, made, at, leeway)
-  }
-}
-
-// A route that's within two leeways only needs the lesser minutes and the lesser load of the two.
-pub proof fn within_both(
-  day: Day,
-  vehicle: Vehicle,
-  stops: [Stop],
-  one: Leeway,
-  other: Leeway,
-  least: Leeway,
-) {
-  require is_within(day, vehicle, stops, one), is_within(day, vehicle, stops, other)
-  claim if least.minutes >= min(one.minutes, other.minutes)
-      and least.load >= min(one.load, other.load) {
-    is_within(day, vehicle, stops, least)
-  }
-
-  prove every at in 0..stops.size {
-    is_stop_within(day, vehicle, stops, at, one) and is_stop_within(day, vehicle, stops, at, other)
   }
 }

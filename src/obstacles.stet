@@ -3,7 +3,7 @@ part proofs/obstacles
 
 import ./day { Day, JobId, Stop, Vehicle, delivery_of, pickup_of }
 import ./rules { RouteFault }
-import ./insertion { Insertion, Leeway, are_stops_within, is_stop_within, is_within, with_job }
+import ./insertion { Insertion, Leeway, are_stops_within, is_within, with_job }
 import ./timetable { site_of }
 import ./tour { Tour }
 
@@ -119,9 +119,6 @@ fn nearest_miss(day: Day, vehicle: Vehicle, route: Tour, id: JobId, limit: Limit
   }
 
   while enough - too_little > 1 {
-    invariant too_little < enough and route.refuses(id, limit.leeway(too_little))
-    invariant not route.refuses(id, limit.leeway(enough))
-
     middle = (too_little + enough) / 2
     if route.cheapest_insertion(day, id, leeway: limit.leeway(middle)) is none {
       too_little = middle
@@ -136,13 +133,6 @@ fn nearest_miss(day: Day, vehicle: Vehicle, route: Tour, id: JobId, limit: Limit
   miss = worst_miss(day, vehicle, stops) else panic("the job doesn't fit without leeway")
   prove not route.fits(id, insertion.pickup_gap, insertion.delivery_gap, limit.leeway(too_little))
   proof needs_all_its_leeway(day, vehicle, stops, limit, enough, miss)
-  prove is_worst(
-    day,
-    vehicle,
-    with_job(route.stops, id, insertion.pickup_gap, insertion.delivery_gap),
-    limit,
-    miss,
-  )
   miss
 }
 

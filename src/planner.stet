@@ -50,7 +50,6 @@ proof fn refusal_is_true(tour: Tour, job: JobId) {
       not rules.is_valid_route(tour.day, tour.vehicle, with_job(tour.stops, job, first, second))
     }
   } by {
-    prove not tour.fits(job, first, second, Leeway {})
     fitting_is_keeping_the_rules(tour.day, tour.vehicle, tour.stops, job, first, second)
   }
 }

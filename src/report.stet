@@ -143,7 +143,6 @@ fn by_kind(day: Day, all: [Blocked]) -> List<List<Blocked>> {
 
   var groups = List<List<Blocked>>()
   for kind in 0..kind_count {
-    invariant every group in groups { is_group(day, all, group) }
     invariant every blocked in all {
       if rank(day, blocked).0 < kind {
         any group in groups { group.has(blocked) }

@@ -42,8 +42,6 @@ pub fn improve(day: Day, take start: Draft, rounds: Size, seed: u64) -> Draft {
   var rng = random.new(seed), penalties = List.filled(day.jobs.size, first_penalty)
   var best = start, current = start
   for round in 0..rounds {
-    invariant is_no_worse(best, old start)
-
     var candidate = current
     rework(edit candidate, day, edit rng)
     if candidate.score() < best.score() { best = candidate }

@@ -109,8 +109,6 @@ pub fn timetable(day: Day, vehicle: Vehicle, stops: [Stop]) -> Timetable {
     invariant time == time_after(day, vehicle, stops[..at]) and time >= vehicle.shift.opens
     invariant load == load_after(day, stops[..at])
     invariant driving == driven_after(day, vehicle, stops[..at])
-    invariant time - vehicle.shift.opens
-      == driving + visits.sum(visit => visit.departure - visit.arrival)
 
     site = day.site(stop)
     minutes = day.travel[place][site.place]
@@ -137,8 +135,6 @@ pub fn total_driving(day: Day, plan: Plan) -> Int {
 
   var driving = 0
   for vehicle, stops in plan.routes {
-    invariant driving == fleet_driving(day, plan.routes[..vehicle])
-
     driving += timetable(day, day.vehicles[vehicle], stops).driving
   }
 

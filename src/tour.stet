@@ -84,11 +84,8 @@ pub fn Tour.new(day: Day, vehicle: Vehicle, take stops: List<Stop>) -> Tour {
   points.push(point(Site { ..start, place: vehicle.end }, times.finish, 0))
 
   for at in reverse 0..points.size - 1 {
-    invariant points.size == stops.size + 2
     invariant every each in 0..=stops.size { is_reached(points[each], day, vehicle, stops[..each]) }
     invariant every done in at..=stops.size { leads_to(points[done], points[done + 1], day, stops) }
-    invariant every left in 0..at { points[left].latest == points[left].site.window.closes }
-    invariant points[stops.size + 1].site.place == vehicle.end
     invariant points[stops.size + 1].latest == vehicle.shift.closes
 
     next = points[at + 1]
@@ -183,12 +180,12 @@ pub fn Tour.cheapest_insertion(
   // The least driving that the delivery can add in a gap after the pickup's. It may be negative.
   var least_detour = unlimited
   for pickup_gap in reverse 0..@points.size - 1 {
-    invariant limit == (best?.added_driving else below)
     invariant if best is some(found) { @allows(id, found, leeway) and limit < below }
     invariant every gap in pickup_gap + 1..=@stops.size {
       least_detour <= @detour_by(gap, job.delivery.place)
     }
 
+    // Nothing with its pickup in a gap that's done is cheaper than the best so far.
     invariant every first in pickup_gap..=@stops.size {
       every second in first..=@stops.size {
         if @fits(id, first, second, leeway) { @added_by(id, first, second) >= limit }
@@ -211,7 +208,6 @@ pub fn Tour.cheapest_insertion(
     spec earlier_limit = limit
     for delivery_gap in pickup_gap..@points.size - 1 {
       invariant limit == (best?.added_driving else below) and limit <= earlier_limit
-      invariant if best is some(found) { @allows(id, found, leeway) and limit < below }
       invariant every second in pickup_gap..delivery_gap {
         if @fits(id, pickup_gap, second, leeway) { @added_by(id, pickup_gap, second) >= limit }
       }
@@ -237,6 +233,7 @@ pub fn Tour.cheapest_insertion(
         @ends_of_gap(delivery_gap + 1)
       }
 
+      // So none of the breaks below passes over a cheaper delivery that fits.
       prove every second in delivery_gap + 1..=@stops.size {
         if @fits(id, pickup_gap, second, leeway) {
           next.load <= room

@@ -3,19 +3,12 @@ part of draft
 
 proof fn jobs_are_known(tour: Tour) {
   claim every stop in tour.stops { stop.job < tour.day.jobs.size }
-
-  prove every at in 0..tour.stops.size { tour.stops[at].job < tour.day.jobs.size } by {
-    prove rules.is_valid_stop(tour.day, tour.vehicle, tour.stops, at)
-  }
 }
 
 pub proof fn Draft.listed_once(self) {
   claim @unassigned.all_distinct(job => job)
 
-  prove every job in @unassigned { @unassigned.count(listed => listed == job) <= 1 } by {
-    prove is_kept_once(@tours, @unassigned, job)
-    prove times_made(@tours, Stop { job, action: :pickup }) >= 0
-  }
+  prove every job in @unassigned { @unassigned.count(listed => listed == job) <= 1 }
 }
 
 // A route has both of a job's stops, or neither.
@@ -23,14 +16,6 @@ proof fn both_or_neither(tour: Tour, job: JobId) {
   pickup = Stop { job, action: :pickup }
   delivery = Stop { job, action: :delivery }
   claim tour.stops.has(pickup) == tour.stops.has(delivery)
-
-  if tour.stops.find(pickup) is some(at) {
-    prove rules.is_valid_stop(tour.day, tour.vehicle, tour.stops, at)
-  }
-
-  if tour.stops.find(delivery) is some(at) {
-    prove rules.is_valid_stop(tour.day, tour.vehicle, tour.stops, at)
-  }
 }
 
 proof fn swapping_a_tour(tours: [Frozen<Tour>], vehicle: Int, other: Frozen<Tour>, stop: Stop) {
@@ -94,8 +79,6 @@ proof fn putting_on(
 
   pickup = Stop { job, action: :pickup }
   delivery = Stop { job, action: :delivery }
-  swapping_a_tour(tours, vehicle, longer, pickup)
-  swapping_a_tour(tours, vehicle, longer, delivery)
   for_job = unassigned[listing]
   counting_with_job(stops, for_job, insertion.pickup_gap, insertion.delivery_gap, pickup)
   counting_with_job(stops, for_job, insertion.pickup_gap, insertion.delivery_gap, delivery)
@@ -106,19 +89,6 @@ proof fn counting_with_job(stops: [Stop], job: JobId, first: Int, second: Int, s
   claim with_job(stops, job, first, second).count(made => made == stop)
     == stops.count(made => made == stop) + Int(stop.job == job)
 
-  prove stops == stops[..first] + stops[first..second] + stops[second..]
-
   count_join(stops[..first], stops[first..second], made => made == stop)
   count_join(stops[..first] + stops[first..second], stops[second..], made => made == stop)
-}
-
-proof fn driving_adds_up(day: Day, tours: [Frozen<Tour>]) {
-  require every at, tour in tours { tour.day == day and day.vehicles.get(at) == tour.vehicle }
-  claim tours.sum(tour => tour.driving) == fleet_driving(day, tours.map(tour => tour.stops))
-
-  if tours.size > 0 {
-    driving_adds_up(day, tours[..tours.size - 1])
-    prove tours.map(tour => tour.stops)[..tours.size - 1]
-      == tours[..tours.size - 1].map(tour => tour.stops)
-  }
 }

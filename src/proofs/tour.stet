@@ -46,12 +46,7 @@ proof fn Tour.starts_within(self, gap: Int, leeway: Leeway) {
   claim load_after(@day, @stops[..gap]) <= @vehicle.capacity
   decreases gap
 
-  if gap > 0 {
-    @starts_within(gap - 1, leeway)
-    prove rules.is_valid_stop(@day, @vehicle, @stops, gap - 1)
-    one_more_stop(@day, @vehicle, @stops[..gap - 1], @stops[gap - 1], leeway)
-    prove @stops[..gap - 1] + [@stops[gap - 1]] == @stops[..gap]
-  }
+  if gap > 0 { @starts_within(gap - 1, leeway) }
 }
 
 // The route is never later than `latest`, even after a wait. So a wait can't make it late.
@@ -64,13 +59,7 @@ proof fn Tour.waiting_is_safe(self, gap: Int) {
 
   decreases @stops.size - gap
 
-  @ends_of_gap(gap)
-  if gap < @stops.size {
-    @waiting_is_safe(gap + 1)
-    prove rules.is_valid_stop(@day, @vehicle, @stops, gap)
-    one_more_stop(@day, @vehicle, @stops[..gap], @stops[gap], Leeway {})
-    prove @stops[..gap] + [@stops[gap]] == @stops[..gap + 1]
-  }
+  if gap < @stops.size { @waiting_is_safe(gap + 1) }
 }
 
 // A driver who rejoins the route with its usual load finishes it if they're in by `latest`.
@@ -85,14 +74,8 @@ proof fn Tour.rejoin(self, made: [Stop], gap: Int, leeway: Leeway) {
   @ends_of_gap(gap)
   if gap < @stops.size {
     one_more_stop(@day, @vehicle, made, @stops[gap], leeway)
-    one_more_stop(@day, @vehicle, @stops[..gap], @stops[gap], leeway)
-    prove @stops[..gap] + [@stops[gap]] == @stops[..gap + 1]
-    @starts_within(gap + 1, leeway)
     @waiting_is_safe(gap)
     @rejoin(made + [@stops[gap]], gap + 1, leeway)
-    prove made + [@stops[gap]] + @stops[gap + 1..] == made + @stops[gap..]
-  } else {
-    prove made + @stops[gap..] == made
   }
 }
 
@@ -107,16 +90,7 @@ proof fn Tour.rejoin_driving(self, made: [Stop], gap: Int) {
   decreases @stops.size - gap
 
   @ends_of_gap(gap)
-  if gap < @stops.size {
-    one_more_stop(@day, @vehicle, made, @stops[gap], Leeway {})
-    one_more_stop(@day, @vehicle, @stops[..gap], @stops[gap], Leeway {})
-    prove @stops[..gap] + [@stops[gap]] == @stops[..gap + 1]
-    @rejoin_driving(made + [@stops[gap]], gap + 1)
-    prove made + [@stops[gap]] + @stops[gap + 1..] == made + @stops[gap..]
-  } else {
-    prove made + @stops[gap..] == made
-    prove @stops[..gap] == @stops
-  }
+  if gap < @stops.size { @rejoin_driving(made + [@stops[gap]], gap + 1) }
 }
 
 // Where the driver is on leaving the new pickup.
@@ -141,13 +115,10 @@ proof fn Tour.pick_up(self, id: JobId, first: Int, leeway: Leeway) {
     if @fits(id, first, second, leeway) { are_stops_within(@day, @vehicle, made, leeway) }
   } by {
     rest = @stops[first..second] + [Stop { job: id, action: :delivery }] + @stops[second..]
-    prove with_job(@stops, id, first, second) == made + rest
     insertion.earlier_stops_are_within(@day, @vehicle, made, rest, leeway)
   }
 
   @ends_of_gap(first)
-  @starts_within(first, leeway)
-  prove made == @stops[..first] + [Stop { job: id, action: :pickup }]
   one_more_stop(@day, @vehicle, @stops[..first], Stop { job: id, action: :pickup }, leeway)
 }
 
@@ -165,17 +136,10 @@ proof fn Tour.carry(self, id: JobId, first: Int, gap: Int) {
 
   decreases gap
 
-  @ends_of_gap(gap)
-  if gap == first {
-    prove made == @stops[..first] + [Stop { job: id, action: :pickup }]
-    one_more_stop(@day, @vehicle, @stops[..first], Stop { job: id, action: :pickup }, Leeway {})
-  } else {
+  if gap > first {
     @carry(id, first, gap - 1)
     @ends_of_gap(gap - 1)
     prove made == @carrying(id, first, gap - 1) + [@stops[gap - 1]]
-    prove @stops[..gap] == @stops[..gap - 1] + [@stops[gap - 1]]
-    one_more_stop(@day, @vehicle, @carrying(id, first, gap - 1), @stops[gap - 1], Leeway {})
-    one_more_stop(@day, @vehicle, @stops[..gap - 1], @stops[gap - 1], Leeway {})
   }
 }
 
@@ -196,7 +160,6 @@ proof fn Tour.drive_on(self, id: JobId, first: Int, gap: Int, leeway: Leeway) {
 
   @ends_of_gap(gap)
   @carry(id, first, gap + 1)
-  prove made == before + [@stops[gap]]
   one_more_stop(@day, @vehicle, before, @stops[gap], leeway)
 }
 
@@ -222,9 +185,7 @@ proof fn Tour.deliver(self, id: JobId, first: Int, gap: Int, leeway: Leeway) {
 
   delivery = Stop { job: id, action: :delivery }
   @carry(id, first, gap)
-  @starts_within(gap, leeway)
   one_more_stop(@day, @vehicle, made, delivery, leeway)
-  prove with_job(@stops, id, first, gap) == made + [delivery] + @stops[gap..]
   @rejoin(made + [delivery], gap, leeway)
   @rejoin_driving(made + [delivery], gap)
 }
@@ -249,7 +210,6 @@ proof fn Tour.deliver_later(self, id: JobId, first: Int, gap: Int, second: Int, 
     @deliver(id, first, second, leeway)
   } else {
     @deliver_later(id, first, gap + 1, second, leeway)
-    @drive_on(id, first, gap + 1, leeway)
   }
 }
 
@@ -280,7 +240,6 @@ proof fn Tour.adds_little(self, id: JobId) {
     every second in first..=@stops.size { @added_by(id, first, second) < unlimited }
   } by {
     @deliver(id, first, second, Leeway {})
-    @ends_of_gap(first)
   }
 }
 
@@ -313,7 +272,6 @@ proof fn Tour.own_load_is_enough(self, id: JobId, first: Int, gap: Int, load: Si
   @starts_within(gap, own)
   if gap == first {
     @pick_up(id, first, own)
-    @pick_up(id, first, Leeway { load })
   } else {
     @own_load_is_enough(id, first, gap - 1, load)
     @drive_on(id, first, gap - 1, own)
