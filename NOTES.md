@@ -24,6 +24,9 @@
   the direct leg, but a driver goes straight from each stop to the next.
 - The reasons for an unassigned job are about the routes as they stand, with their stops in the
   same order. They're left out while an edited plan has problems.
+- "At best" relaxes one limit at a time. For "No room" it's the least overload of the positions that
+  are on time, and for "No time" the least lateness of those that overload nothing. A position is
+  judged by its worst stop.
 - A job that an edited plan lists as unassigned is no problem, even if it would fit.
 - In an edited plan that delivers a job before its pickup, or twice, the printed load is just the
   running total, and may be negative.

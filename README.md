@@ -59,22 +59,35 @@ They're all comma-separated UTF-8, with a header. [example/](example) has a day 
 ## What's proved, and what's tested
 
 Proved, for every day and plan as they've been read from the files:
-- A route's arrivals, waits, departures and loads are worked out correctly, with each wait carried
-  through the later stops (src/timetable.stet).
+- A route's arrivals, waits, departures, loads and minutes of driving are worked out correctly, with
+  each wait carried through the later stops. So is a plan's total driving (src/timetable.stet).
 - The check finds no problem exactly when every pickup has its delivery later on the same vehicle,
   no stop is late or overloaded, every driver finishes within their shift, and every job is planned
-  once or listed once as unassigned (src/rules.stet).
+  once or listed once as unassigned. Each problem that it finds is real, with the true times, loads
+  and counts, and it leaves none out (src/rules.stet).
 - In a plan that passes, no job is forgotten, nobody is still at a stop after their shift, and the
   jobs that have been collected and not yet dropped always fit the vehicle (src/harm.stet).
+- The search keeps those rules after every change that it makes (src/draft.stet). It comes to an
+  end, and its plan would pass the check (src/planner.stet).
+- That plan leaves out no job that could be added to one of its routes, with the other stops in the
+  same order (src/planner.stet). The search for a job's place in a route misses no position that
+  works, and finds one that adds the least driving (src/tour.stet).
+- The obstacle that's found for an unassigned job on each vehicle is true, and the job is said to fit
+  exactly when it does. A miss is a real one, and no other position comes nearer: for "No room", of
+  those that are on time, and for "No time", of those that overload nothing (src/obstacles.stet).
+- Each kind of obstacle is told of the vehicle that came closest, and no vehicle's obstacle is
+  dropped in grouping them (src/report.stet).
 - The improving rounds never end with fewer jobs than they began with, or with as many jobs and
-  more driving by the search's own count (src/search.stet).
+  more driving (src/search.stet).
 
-Checked on every run: `plan` puts its own plan through that check, and would stop with an error
-rather than print or save one that failed. The search itself isn't proved to keep the rules.
+The proofs begin after the files are read, and stop before the answers are put into words. They're
+about runs that finish, so they don't rule out a crash. Indexes and arithmetic are checked as the
+program runs, and a slip there would stop it with an error.
 
 Only tested:
-- Reading and writing the files, the report's text and its totals of driving, and the exit codes.
-  test/large_day.py follows the printed routes of days with up to 2,000 jobs by its own arithmetic.
-- That `plan` leaves out no job that fits into one of its routes, and that the reasons for an
-  unassigned job are true. Both are compared with trying every position, on small random days.
+- Reading and writing the files, the exit codes, and the report's text, including its totals of
+  waiting and the names and numbers in its sentences. test/large_day.py follows the printed routes
+  of days with up to 2,000 jobs by its own arithmetic.
+- That nothing crashes, and that working out the obstacles comes to an end. The tests include
+  damaged files, and days with the largest numbers that the files allow.
 - How good the plans are, against the best possible on tiny days and known routes on larger ones.
