@@ -75,8 +75,8 @@ Proved, for every day and plan as they've been read from the files:
 - The obstacle that's found for an unassigned job on each vehicle is true, and the job is said to fit
   exactly when it does. A miss is a real one, and no other position comes nearer: for "No room", of
   those that are on time, and for "No time", of those that overload nothing (src/obstacles.stet).
-- Each kind of obstacle is told of the vehicle that came closest, and no vehicle's obstacle is
-  dropped in grouping them (src/report.stet).
+- When a job's obstacles are grouped by kind, none is dropped, and the vehicle that's picked for
+  each group's details is one that came closest (src/report.stet).
 - The improving rounds never end with fewer jobs than they began with, or with as many jobs and
   more driving (src/search.stet).
 

@@ -28,6 +28,14 @@ fn Limit.leeway(self, amount: Size) -> Leeway {
   }
 }
 
+// The claims' own wording of `Limit.leeway`, so that a slip in that can't change them too.
+spec fn only_past(limit: Limit, amount: Size) -> Leeway {
+  Leeway {
+    minutes: if limit is :time { amount } else { 0 },
+    load: if limit is :capacity { amount } else { 0 },
+  }
+}
+
 // The route really has the miss's fault, which goes past this limit by the miss's excess.
 spec fn is_miss(day: Day, vehicle: Vehicle, stops: [Stop], limit: Limit, miss: Miss) -> Bool {
   miss.excess > 0 and rules.is_route_fault(day, vehicle, stops, miss.fault) and match miss.fault {
@@ -43,13 +51,13 @@ spec fn is_miss(day: Day, vehicle: Vehicle, stops: [Stop], limit: Limit, miss: M
 // The route has that miss and no worse one, and it keeps to the other limit.
 spec fn is_worst(day: Day, vehicle: Vehicle, stops: [Stop], limit: Limit, miss: Miss) -> Bool {
   is_miss(day, vehicle, stops, limit, miss)
-    and is_within(day, vehicle, stops, limit.leeway(miss.excess))
+    and is_within(day, vehicle, stops, only_past(limit, miss.excess))
 }
 
 // Some position for the job has this as its worst miss, and no position has a smaller one.
 spec fn is_nearest(route: Tour, id: JobId, limit: Limit, miss: Miss) -> Bool {
   miss.excess > 0
-    and route.refuses(id, limit.leeway(miss.excess - 1))
+    and route.refuses(id, only_past(limit, miss.excess - 1))
     and any first in 0..=route.stops.size {
       any second in first..=route.stops.size {
         is_worst(route.day, route.vehicle, with_job(route.stops, id, first, second), limit, miss)

@@ -30,8 +30,8 @@ proof fn needs_all_its_leeway(
   miss: Miss,
 ) {
   require enough > 0, is_greatest(day, vehicle, stops, miss)
-  require is_within(day, vehicle, stops, limit.leeway(enough))
-  require not is_within(day, vehicle, stops, limit.leeway(enough - 1))
+  require is_within(day, vehicle, stops, only_past(limit, enough))
+  require not is_within(day, vehicle, stops, only_past(limit, enough - 1))
   claim miss.excess == enough and is_worst(day, vehicle, stops, limit, miss)
 }
 
