@@ -27,6 +27,18 @@ test "another job can take the room or the time that it needs" {
     })
 }
 
+test "a job isn't out of reach if the route has a shortcut to it" {
+  planned = job(6, site(1, 10, 10), site(4, 40, 40))
+  heavy = job(5, site(3, closes: 30), site(4))
+  slow = job(1, site(3, closes: 30, handling: 1), site(4))
+  var day = street([van()], [planned, heavy, slow])
+  day.travel[0][3] = 500
+
+  stops = [pickup_of(0), delivery_of(0)]
+  expect obstacle_on(day, stops, 1) is :no_room(Miss { excess: 1, .. })
+  expect obstacle_on(day, stops, 2) is :no_time(Miss { excess: 1, .. })
+}
+
 // How far a route is from keeping the rules.
 data Overrun { minutes: Int, load: Int }
 
