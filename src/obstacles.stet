@@ -73,16 +73,20 @@ spec fn by_itself(job: JobId) -> [Stop] {
 pub spec fn is_true(route: Tour, id: JobId, obstacle: Obstacle) -> Bool {
   job = route.day.jobs.get(id) else return false
   alone = by_itself(id)
-  is_possible = rules.is_valid_route(route.day, route.vehicle, alone)
+  is_too_big = job.load > route.vehicle.capacity
+  is_always_late = every load: Size { route.refuses(id, Leeway { load }) }
   match obstacle {
     :nothing(found) =>
       route.allows(id, found, Leeway {}) and route.adds_at_least(id, found.added_driving, Leeway {})
-    :too_big => job.load > route.vehicle.capacity
-    :out_of_reach(miss) => is_worst(route.day, route.vehicle, alone, :time, miss)
-    :no_room(miss) => is_possible and is_nearest(route, id, :capacity, miss)
-    :no_time(miss) => is_possible
+    :too_big => is_too_big
+    :no_room(miss) => not is_too_big and is_nearest(route, id, :capacity, miss)
+    :out_of_reach(miss) => is_always_late
+      and is_worst(route.day, route.vehicle, alone, :time, miss)
+      and route.refuses(id, only_past(:time, miss.excess - 1))
+    :no_time(miss) => is_always_late
       and is_nearest(route, id, :time, miss)
-      and every load: Size { route.refuses(id, Leeway { load }) }
+      and (rules.is_valid_route(route.day, route.vehicle, alone)
+        or not is_within(route.day, route.vehicle, alone, only_past(:time, miss.excess)))
   }
 }
 

@@ -76,15 +76,17 @@ test "each obstacle is what trying every position shows" {
         }
         :out_of_reach(miss) => {
           expect alone == Overrun { minutes: miss.excess, load: 0 } and miss.excess > 0
+          expect least_overload is none and least_lateness is some(least) and least >= miss.excess
           seen.increment("out of reach")
         }
         :no_room(miss) => {
-          expect alone == Overrun { minutes: 0, load: 0 }
+          expect alone.load == 0
           expect miss.fault is :overloaded(_) and least_overload == miss.excess
           seen.increment("no room")
         }
         :no_time(miss) => {
-          expect alone == Overrun { minutes: 0, load: 0 } and least_overload is none
+          expect alone.load == 0 and least_overload is none
+          expect alone.minutes == 0 or alone.minutes > miss.excess
           expect miss.fault is :late(_) | :past_shift(_) and least_lateness == miss.excess
           seen.increment("no time")
         }
