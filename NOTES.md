@@ -27,6 +27,8 @@
 - "At best" relaxes one limit at a time. For "No room" it's the least overload of the positions that
   are on time, and for "No time" the least lateness of those that overload nothing. A position is
   judged by its worst stop.
+- "Out of reach" means that the job would be late as the vehicle's only one, and that the route's
+  other stops are no shortcut that helps. If they are, the reason is "No room" or "No time".
 - A job that an edited plan lists as unassigned is no problem, even if it would fit.
 - In an edited plan that delivers a job before its pickup, or twice, the printed load is just the
   running total, and may be negative.

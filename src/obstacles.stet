@@ -14,8 +14,8 @@ pub data Miss { fault: RouteFault, excess: Size }
 pub type Obstacle =
   | nothing(Insertion)  // The job fits, though a plan that was edited by hand leaves it out.
   | too_big             // Its load is over the capacity by itself.
-  | out_of_reach(Miss)  // The vehicle would be late even with no other jobs.
   | no_room(Miss)       // It can be on time, but only by overloading.
+  | out_of_reach(Miss)  // It would be late even with no other jobs, and is no less late with them.
   | no_time(Miss)       // Wherever it goes in the route, something is late.
 
 // What a job is allowed to go past, to see how near it came.
@@ -99,10 +99,6 @@ pub fn obstacle(day: Day, vehicle: Vehicle, route: Tour, id: JobId) -> Obstacle 
   job = day.jobs[id]
   if route.cheapest_insertion(day, id) is some(insertion) { return :nothing(insertion) }
   if job.load > vehicle.capacity { return :too_big }
-  if worst_miss(day, vehicle, [pickup_of(id), delivery_of(id)]) is some(miss) {
-    proof late_alone(day, vehicle, id, miss)
-    return :out_of_reach(miss)
-  }
 
   // The route isn't overloaded, so this much leeway is the same as having no capacity to keep to.
   if route.cheapest_insertion(day, id, leeway: Leeway { load: job.load }) is not none {
@@ -113,7 +109,15 @@ pub fn obstacle(day: Day, vehicle: Vehicle, route: Tour, id: JobId) -> Obstacle 
     route.room_is_no_help(id, load)
   }
 
-  :no_time(nearest_miss(day, vehicle, route, id, :time))
+  // The job may do better in the route than by itself, if the other stops are a shortcut.
+  nearest = nearest_miss(day, vehicle, route, id, :time)
+  if worst_miss(day, vehicle, [pickup_of(id), delivery_of(id)]) is some(miss) {
+    proof late_alone(day, vehicle, id, miss)
+    proof route.less_time_is_no_help(id, miss.excess - 1, nearest.excess - 1)
+    if miss.excess <= nearest.excess { return :out_of_reach(miss) }
+  }
+
+  :no_time(nearest)
 }
 
 // Finds the least leeway with which the job fits, by doubling and then halving. The job has to fit

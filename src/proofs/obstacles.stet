@@ -44,4 +44,5 @@ proof fn late_alone(day: Day, vehicle: Vehicle, id: JobId, miss: Miss) {
     is_greatest(day, vehicle, alone, miss)
 
   claim is_worst(day, vehicle, alone, :time, miss)
+  claim every less in 0..miss.excess { not is_within(day, vehicle, alone, only_past(:time, less)) }
 }

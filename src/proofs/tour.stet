@@ -243,6 +243,12 @@ proof fn Tour.adds_little(self, id: JobId) {
   }
 }
 
+pub proof fn Tour.less_time_is_no_help(self, id: JobId, less: Size, more: Size) {
+  claim if less <= more and @refuses(id, Leeway { minutes: more }) {
+    @refuses(id, Leeway { minutes: less })
+  }
+}
+
 // The route isn't overloaded, so a job never needs more leeway than its own load.
 pub proof fn Tour.room_is_no_help(self, id: JobId, load: Size) {
   require id < @day.jobs.size, @refuses(id, Leeway { load: @day.jobs[id].load })
