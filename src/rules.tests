@@ -34,6 +34,21 @@ test "a delivery can't come before its pickup" {
     == [:unpaired(delivery_of(0)), :unpaired(pickup_of(0))]
 }
 
+test "a delivery of what was never collected hides no overload" {
+  heavy = job(6, site(1), site(2))
+  day = street([van(capacity: 10)], [heavy, heavy, heavy])
+  stops = [delivery_of(2), pickup_of(0), pickup_of(1), delivery_of(0), delivery_of(1)]
+  expect faults_on_first_van(day, stops) is [:unpaired(_), :overloaded(Visit { load: 12, .. })]
+}
+
+test "a pickup that's listed twice makes up no overload" {
+  heavy = job(6, site(1), site(2))
+  day = street([van(capacity: 10)], [heavy, heavy])
+  stops = [pickup_of(0), pickup_of(0), delivery_of(0), pickup_of(1), delivery_of(1)]
+  expect plan_faults(day, Plan { routes: [copy stops[..]], unassigned: [] })
+    == [:miscounted(0, Mentions { pickups: 2, deliveries: 1, unassigned: 0 })]
+}
+
 fn faults_on_two_vans(first: [Stop], second: [Stop], unassigned: [JobId]) -> List<Fault> {
   day = street([van(), van()], [job(1, site(1), site(2))])
   plan_faults(day, Plan { routes: [copy first, copy second], unassigned: copy unassigned })
