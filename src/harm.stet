@@ -2,7 +2,7 @@
 // and counts that the rules use. Each is proved of every plan that passes the check.
 import ./day { Day, JobId, Plan, Stop, Vehicle }
 import ./rules { is_accounted_for, is_valid_plan, is_valid_route, is_valid_stop, times_made }
-import ./timetable { load_after, load_change, time_after }
+import ./timetable { is_aboard, load_after, time_after }
 
 spec fn collects(stops: [Stop], job: Int) -> Bool {
   any stop in stops { stop.job == job and stop.action is :pickup }
@@ -50,53 +50,41 @@ pub proof fn nobody_works_late(day: Day, vehicle: Vehicle, stops: [Stop], made: 
   if made < stops.size { nobody_works_late(day, vehicle, stops, made + 1) }
 }
 
-// The total load of the jobs that have been collected and not yet dropped.
+// The total load of the jobs that have been collected, and not dropped since.
 spec fn cargo(day: Day, stops: [Stop]) -> Int {
   range_list(0, day.jobs.size).sum(job => cargo_from(day, stops, job))
 }
 
 spec fn cargo_from(day: Day, stops: [Stop], job: Int) -> Int {
-  if collects(stops, job) and not drops(stops, job) { day.jobs.get(job)?.load else 0 } else { 0 }
+  if is_aboard(stops, job) { day.jobs.get(job)?.load else 0 } else { 0 }
 }
 
-// What's really aboard always fits, and is the load that the timetable gives.
+// The load that's printed and checked is what's really aboard, however the plan was edited.
+pub proof fn load_is_the_cargo(day: Day, stops: [Stop]) {
+  claim load_after(day, stops) == cargo(day, stops)
+
+  if stops.last() is some(last) {
+    before = stops[..stops.size - 1]
+    load_is_the_cargo(day, before)
+    if last.job < day.jobs.size {
+      sum_differs_at(
+        range_list(0, day.jobs.size),
+        last.job,
+        job => cargo_from(day, before, job),
+        job => cargo_from(day, stops, job),
+      )
+    }
+  }
+}
+
+// What's really aboard always fits.
 pub proof fn cargo_always_fits(day: Day, plan: Plan, vehicle: Int, made: Int) {
   require is_valid_plan(day, plan), 0 <= vehicle < plan.routes.size
   require 0 <= made <= plan.routes[vehicle].size
   claim cargo(day, plan.routes[vehicle][..made]) <= day.vehicles[vehicle].capacity
-  claim cargo(day, plan.routes[vehicle][..made]) == load_after(day, plan.routes[vehicle][..made])
 
+  load_is_the_cargo(day, plan.routes[vehicle][..made])
   if made > 0 {
-    stops = plan.routes[vehicle]
-    stop = stops[made - 1]
-    cargo_always_fits(day, plan, vehicle, made - 1)
-    prove is_valid_stop(day, day.vehicles[vehicle], stops, made - 1)
-    made_once(plan, vehicle, made - 1)
-    if stop.action is :pickup {
-      // Its delivery is still to come, so it can't have been made already.
-      later = stops[made..].find(Stop { job: stop.job, action: :delivery }) else 0
-      made_once(plan, vehicle, made + later)
-    }
-
-    one_more_stop(day, stops[..made - 1], stop)
+    prove is_valid_stop(day, day.vehicles[vehicle], plan.routes[vehicle], made - 1)
   }
-}
-
-proof fn made_once(plan: Plan, vehicle: Int, at: Int) {
-  require 0 <= vehicle < plan.routes.size, 0 <= at < plan.routes[vehicle].size
-  require is_accounted_for(plan, plan.routes[vehicle][at].job)
-  claim not plan.routes[vehicle][..at].has(plan.routes[vehicle][at])
-}
-
-proof fn one_more_stop(day: Day, stops: [Stop], stop: Stop) {
-  require stop.job < day.jobs.size, not drops(stops, stop.job)
-  require collects(stops, stop.job) == (stop.action is :delivery)
-  claim cargo(day, stops + [stop]) == cargo(day, stops) + load_change(day, stop)
-
-  sum_differs_at(
-    range_list(0, day.jobs.size),
-    stop.job,
-    job => cargo_from(day, stops, job),
-    job => cargo_from(day, stops + [stop], job),
-  )
 }

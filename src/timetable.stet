@@ -62,6 +62,12 @@ pub spec fn fleet_driving(day: Day, routes: [List<Stop>]) -> Int {
   fleet_driving(day, routes[..routes.size - 1]) + route_driving(day, vehicle, stops)
 }
 
+// The job has been collected, and not dropped since.
+pub spec fn is_aboard(stops: [Stop], job: Int) -> Bool {
+  last = stops.last() else return false
+  if last.job == job { last.action is :pickup } else { is_aboard(stops[..stops.size - 1], job) }
+}
+
 pub spec fn load_change(day: Day, stop: Stop) -> Int {
   job = day.jobs.get(stop.job) else return 0
   if stop.action is :pickup { job.load } else { -job.load }
