@@ -30,5 +30,5 @@
 - "Out of reach" means that the job would be late as the vehicle's only one, and that the route's
   other stops are no shortcut that helps. If they are, the reason is "No room" or "No time".
 - A job that an edited plan lists as unassigned is no problem, even if it would fit.
-- In an edited plan that delivers a job before its pickup, or twice, the printed load is just the
-  running total, and may be negative.
+- In an edited plan, a stop that collects a job that's already aboard, or drops one that isn't,
+  takes its usual time and leaves the load as it was.

@@ -108,6 +108,7 @@ pub fn Draft.assign(edit self, day: Day, job: JobId, skips: fn(VehicleId) -> Boo
     every vehicle, tour in @tours { skips(vehicle) or tour.refuses(job, Leeway {}) }
   }
 
+  proof @on_no_route(job)
   var best: (VehicleId, Insertion)? = none, limit = tour.unlimited
   for vehicle, candidate in @tours {
     invariant if best is none {

@@ -3,7 +3,8 @@
 import ./day { Day, JobId, Stop, Vehicle }
 import ./rules { is_paired, is_valid_route }
 import ./timetable {
-  arrival_at, driven_after, leg, load_after, load_change, place_after, site_of, time_after,
+  arrival_at, driven_after, is_aboard, leg, load_after, load_change, place_after, site_of,
+  time_after,
 }
 
 // A way to add a job without reordering the other stops. Each gap is the number of the route's
@@ -83,8 +84,13 @@ pub proof fn one_more_stop(day: Day, vehicle: Vehicle, made: [Stop], stop: Stop,
     == (are_stops_within(day, vehicle, made, leeway)
       and site_of(day, stop) is some(site)
       and arrival_at(day, vehicle, made, site.place) <= site.window.closes + leeway.minutes
-      and load_after(day, made) + load_change(day, stop) <= vehicle.capacity + leeway.load)
-  claim load_after(day, made + [stop]) == load_after(day, made) + load_change(day, stop)
+      and load_after(day, made) + load_change(day, made, stop) <= vehicle.capacity + leeway.load)
+  claim load_after(day, made + [stop]) == load_after(day, made) + load_change(day, made, stop)
+  claim every job: JobId {
+    is_aboard(made + [stop], job)
+      == if job == stop.job { stop.action is :pickup } else { is_aboard(made, job) }
+  }
+
   claim if site_of(day, stop) is some(site) {
     place_after(day, vehicle, made + [stop]) == site.place
       and time_after(day, vehicle, made + [stop])

@@ -92,7 +92,7 @@ pub spec fn is_true(route: Tour, id: JobId, obstacle: Obstacle) -> Bool {
 
 // `route` is the vehicle's own, and doesn't have the job.
 pub fn obstacle(day: Day, vehicle: Vehicle, route: Tour, id: JobId) -> Obstacle {
-  proved require route.day == day and route.vehicle == vehicle
+  proved require route.day == day and route.vehicle == vehicle and route.lacks(id)
   claim is_true(route, id, result)
   claim (result is not :nothing(_)) == route.refuses(id, Leeway {})
 
@@ -123,7 +123,8 @@ pub fn obstacle(day: Day, vehicle: Vehicle, route: Tour, id: JobId) -> Obstacle 
 // Finds the least leeway with which the job fits, by doubling and then halving. The job has to fit
 // with enough.
 fn nearest_miss(day: Day, vehicle: Vehicle, route: Tour, id: JobId, limit: Limit) -> Miss {
-  proved require route.day == day and route.vehicle == vehicle and route.refuses(id, Leeway {})
+  proved require route.day == day and route.vehicle == vehicle and route.lacks(id)
+  proved require route.refuses(id, Leeway {})
   claim is_nearest(route, id, limit, result)
 
   var too_little: Size = 0, enough: Size = 1

@@ -2,6 +2,7 @@
 import unicode
 import ./clock
 import ./day { Day, JobId, Plan, Stop, Vehicle, VehicleId, Window }
+import ./harm
 import ./obstacles { Obstacle }
 import ./rules { Fault, Mentions, RouteFault }
 import ./timetable { timetable, total_driving }
@@ -75,14 +76,19 @@ fn listed_jobs(day: Day, plan: Plan) -> Text {
 }
 
 fn explained_jobs(day: Day, plan: Plan) -> Text {
+  proved require rules.is_valid_plan(day, plan)
+
   var tours = List<Tour>()
   for vehicle, stops in plan.routes {
+    invariant tours.size == vehicle and every at, tour in tours { tour.stops == plan.routes[at] }
+
     tours.push(Tour.of(day, day.vehicles[vehicle], stops) else panic("the plan has no faults"))
   }
 
   var text = "Unassigned\n"
   for job in plan.unassigned {
     text.add(job_line(day, job))
+    proof harm.no_job_is_forgotten(day, plan, job)
     for reason in reasons(day, tours, job) { text.add("    {reason}\n") }
   }
 
@@ -95,7 +101,7 @@ data Blocked { vehicle: VehicleId, obstacle: Obstacle }
 // line has the details of the vehicle that came closest.
 fn reasons(day: Day, tours: [Tour], job: JobId) -> List<Text> {
   proved require every at, tour in tours {
-    tour.day == day and day.vehicles.get(at) == tour.vehicle
+    tour.day == day and day.vehicles.get(at) == tour.vehicle and tour.lacks(job)
   }
 
   if tours.is_empty() { return ["There are no vehicles."] }

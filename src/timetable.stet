@@ -68,12 +68,21 @@ pub spec fn is_aboard(stops: [Stop], job: Int) -> Bool {
   if last.job == job { last.action is :pickup } else { is_aboard(stops[..stops.size - 1], job) }
 }
 
-pub spec fn load_change(day: Day, stop: Stop) -> Int {
-  job = day.jobs.get(stop.job) else return 0
-  if stop.action is :pickup { job.load } else { -job.load }
+// An edited plan may collect what's already aboard, or drop what isn't. Neither changes the load.
+pub spec fn load_change(day: Day, stops: [Stop], next: Stop) -> Int {
+  job = day.jobs.get(next.job) else return 0
+  match (next.action, is_aboard(stops, next.job)) {
+    (:pickup, false) => job.load
+    (:delivery, true) => -job.load
+    else => 0
+  }
 }
 
-pub spec fn load_after(day: Day, stops: [Stop]) -> Int { stops.sum(stop => load_change(day, stop)) }
+pub spec fn load_after(day: Day, stops: [Stop]) -> Int {
+  last = stops.last() else return 0
+  before = stops[..stops.size - 1]
+  load_after(day, before) + load_change(day, before, last)
+}
 
 // Whether `visit` has the true times and load for `stops[at]`.
 pub spec fn is_visit(visit: Visit, day: Day, vehicle: Vehicle, stops: [Stop], at: Int) -> Bool {
@@ -109,10 +118,11 @@ pub fn timetable(day: Day, vehicle: Vehicle, stops: [Stop]) -> Timetable {
   }
 
   var visits = List<Visit>(), place = vehicle.start, time: Int = vehicle.shift.opens
-  var load = 0, driving = 0
+  var aboard = List.filled(day.jobs.size, false), load = 0, driving = 0
   for at, stop in stops {
     invariant place == place_after(day, vehicle, stops[..at])
     invariant time == time_after(day, vehicle, stops[..at]) and time >= vehicle.shift.opens
+    invariant every job in 0..aboard.size { aboard[job] == is_aboard(stops[..at], job) }
     invariant load == load_after(day, stops[..at])
     invariant driving == driven_after(day, vehicle, stops[..at])
 
@@ -121,10 +131,11 @@ pub fn timetable(day: Day, vehicle: Vehicle, stops: [Stop]) -> Timetable {
     arrival = time + minutes
     wait = max(site.window.opens - arrival, 0)
     match stop.action {
-      :pickup => load += day.jobs[stop.job].load
-      :delivery => load -= day.jobs[stop.job].load
+      :pickup => if not aboard[stop.job] { load += day.jobs[stop.job].load }
+      :delivery => if aboard[stop.job] { load -= day.jobs[stop.job].load }
     }
 
+    aboard[stop.job] = stop.action is :pickup
     time = arrival + wait + site.handling
     place = site.place
     driving += minutes

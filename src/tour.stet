@@ -5,8 +5,8 @@ import ./day { Day, JobId, PlaceId, Site, Stop, Vehicle, delivery_of, pickup_of 
 import ./insertion { Insertion, Leeway, are_stops_within, is_within, one_more_stop, with_job }
 import ./rules
 import ./timetable {
-  arrival_at, driven_after, leg, load_after, place_after, route_driving, site_of, time_after,
-  timetable,
+  arrival_at, driven_after, is_aboard, leg, load_after, place_after, route_driving, site_of,
+  time_after, timetable,
 }
 
 // The start of a route, one of its stops or its end. Gap n lies between points n and n + 1.
@@ -118,6 +118,11 @@ pub fn Tour.stops_with(self, job: JobId, insertion: Insertion) -> List<Stop> {
   stops
 }
 
+// The job isn't on the route yet.
+pub spec fn Tour.lacks(self, job: JobId) -> Bool {
+  every stop in @stops { stop.job != job }
+}
+
 // Whether the job can have its pickup in gap `first`, and its delivery in gap `second`.
 pub spec fn Tour.fits(self, job: JobId, first: Int, second: Int, leeway: Leeway) -> Bool {
   opaque
@@ -168,7 +173,7 @@ pub fn Tour.cheapest_insertion(
   below: Int = unlimited,
   leeway: Leeway = Leeway {},
 ) -> Insertion? {
-  proved require day == @day
+  proved require day == @day, @lacks(id)
   claim if result is some(found) { @allows(id, found, leeway) and found.added_driving < below }
   claim @adds_at_least(id, result?.added_driving else below, leeway)
   claim if below == unlimited { (result is none) == @refuses(id, leeway) }

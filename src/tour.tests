@@ -34,7 +34,7 @@ test "the cheapest insertion is the one that trying them all finds" {
     vehicle = day.vehicles[0]
     var tour = first_tour(day, [])
     for id in 0..day.jobs.size {
-      for leeway in [Leeway { minutes: seed % 20, load: seed % 3 }, Leeway {}] {
+      for attempt, leeway in [Leeway { minutes: seed % 20, load: seed % 3 }, Leeway {}] {
         routes = all_insertions(tour.stops, id).filter(stops => keeps_limits(leeway, day, stops))
         least = routes.map(stops => timetable(day, vehicle, stops).driving - tour.driving).min()
         found = tour.cheapest_insertion(day, id, leeway: leeway)
@@ -50,7 +50,7 @@ test "the cheapest insertion is the one that trying them all finds" {
         expect routes.has(stops)
         expect timetable(day, vehicle, stops).driving == tour.driving + insertion.added_driving
         expect tour.cheapest_insertion(day, id, insertion.added_driving, leeway) is none
-        if leeway == Leeway {} { tour = first_tour(day, stops) }
+        if attempt == 1 { tour = first_tour(day, stops) }
       }
     }
   }

@@ -11,6 +11,15 @@ pub proof fn Draft.listed_once(self) {
   prove every job in @unassigned { @unassigned.count(listed => listed == job) <= 1 }
 }
 
+proof fn Draft.on_no_route(self, job: JobId) {
+  require @unassigned.has(job)
+  claim every at in 0..@tours.size { @tours[at].lacks(job) } by {
+    prove is_kept_once(@tours, @unassigned, job)
+    swapping_a_tour(@tours, at, @tours[at], Stop { job, action: :pickup })
+    swapping_a_tour(@tours, at, @tours[at], Stop { job, action: :delivery })
+  }
+}
+
 // A route has both of a job's stops, or neither.
 proof fn both_or_neither(tour: Tour, job: JobId) {
   pickup = Stop { job, action: :pickup }

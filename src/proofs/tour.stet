@@ -66,6 +66,7 @@ proof fn Tour.waiting_is_safe(self, gap: Int) {
 proof fn Tour.rejoin(self, made: [Stop], gap: Int, leeway: Leeway) {
   require 0 <= gap <= @stops.size, made.size > 0
   require load_after(@day, made) == load_after(@day, @stops[..gap])
+  require every job: JobId { is_aboard(made, job) == is_aboard(@stops[..gap], job) }
   claim is_within(@day, @vehicle, made + @stops[gap..], leeway)
     == (are_stops_within(@day, @vehicle, made, leeway)
       and @next_arrival(made, gap) <= @points[gap + 1].latest + leeway.minutes)
@@ -93,9 +94,17 @@ proof fn Tour.rejoin_driving(self, made: [Stop], gap: Int) {
   if gap < @stops.size { @rejoin_driving(made + [@stops[gap]], gap + 1) }
 }
 
+proof fn Tour.not_aboard_yet(self, id: JobId, gap: Int) {
+  require @lacks(id), 0 <= gap <= @stops.size
+  claim not is_aboard(@stops[..gap], id)
+  decreases gap
+
+  if gap > 0 { @not_aboard_yet(id, gap - 1) }
+}
+
 // Where the driver is on leaving the new pickup.
 proof fn Tour.pick_up(self, id: JobId, first: Int, leeway: Leeway) {
-  require id < @day.jobs.size, 0 <= first <= @stops.size
+  require id < @day.jobs.size, @lacks(id), 0 <= first <= @stops.size
 
   job = @day.jobs[id]
   made = @carrying(id, first, first)
@@ -119,15 +128,20 @@ proof fn Tour.pick_up(self, id: JobId, first: Int, leeway: Leeway) {
   }
 
   @ends_of_gap(first)
+  @not_aboard_yet(id, first)
   one_more_stop(@day, @vehicle, @stops[..first], Stop { job: id, action: :pickup }, leeway)
 }
 
 // What's aboard in each gap, and how much driving the pickup has added.
 proof fn Tour.carry(self, id: JobId, first: Int, gap: Int) {
-  require id < @day.jobs.size, 0 <= first <= gap <= @stops.size
+  require id < @day.jobs.size, @lacks(id), 0 <= first <= gap <= @stops.size
 
   made = @carrying(id, first, gap)
   claim load_after(@day, made) == load_after(@day, @stops[..gap]) + @day.jobs[id].load
+  claim every job: JobId {
+    is_aboard(made, job) == (job == id or is_aboard(@stops[..gap], job))
+  }
+
   claim driven_after(@day, @vehicle, made)
       + leg(@day, place_after(@day, @vehicle, made), @points[gap + 1].site.place)
     == driven_after(@day, @vehicle, @stops[..gap])
@@ -140,12 +154,19 @@ proof fn Tour.carry(self, id: JobId, first: Int, gap: Int) {
     @carry(id, first, gap - 1)
     @ends_of_gap(gap - 1)
     prove made == @carrying(id, first, gap - 1) + [@stops[gap - 1]]
+    prove @stops[..gap] == @stops[..gap - 1] + [@stops[gap - 1]]
+    one_more_stop(@day, @vehicle, @carrying(id, first, gap - 1), @stops[gap - 1], Leeway {})
+    one_more_stop(@day, @vehicle, @stops[..gap - 1], @stops[gap - 1], Leeway {})
+  } else {
+    @not_aboard_yet(id, first)
+    @ends_of_gap(first)
+    one_more_stop(@day, @vehicle, @stops[..first], Stop { job: id, action: :pickup }, Leeway {})
   }
 }
 
 // Where the driver is after carrying the job past one more of the route's stops.
 proof fn Tour.drive_on(self, id: JobId, first: Int, gap: Int, leeway: Leeway) {
-  require id < @day.jobs.size, 0 <= first <= gap < @stops.size
+  require id < @day.jobs.size, @lacks(id), 0 <= first <= gap < @stops.size
 
   before = @carrying(id, first, gap)
   made = @carrying(id, first, gap + 1)
@@ -165,7 +186,7 @@ proof fn Tour.drive_on(self, id: JobId, first: Int, gap: Int, leeway: Leeway) {
 
 // Whether the delivery fits in a gap, and what the job then adds.
 proof fn Tour.deliver(self, id: JobId, first: Int, gap: Int, leeway: Leeway) {
-  require id < @day.jobs.size, 0 <= first <= gap <= @stops.size
+  require id < @day.jobs.size, @lacks(id), 0 <= first <= gap <= @stops.size
 
   site = @day.jobs[id].delivery
   made = @carrying(id, first, gap)
@@ -185,6 +206,7 @@ proof fn Tour.deliver(self, id: JobId, first: Int, gap: Int, leeway: Leeway) {
 
   delivery = Stop { job: id, action: :delivery }
   @carry(id, first, gap)
+  @not_aboard_yet(id, gap)
   one_more_stop(@day, @vehicle, made, delivery, leeway)
   @rejoin(made + [delivery], gap, leeway)
   @rejoin_driving(made + [delivery], gap)
@@ -193,7 +215,7 @@ proof fn Tour.deliver(self, id: JobId, first: Int, gap: Int, leeway: Leeway) {
 // What has to be true in a gap, if the delivery is to fit in a later one. Only the delivery's own
 // detour can make up for a delay, and only if it's a shortcut.
 proof fn Tour.deliver_later(self, id: JobId, first: Int, gap: Int, second: Int, leeway: Leeway) {
-  require id < @day.jobs.size, 0 <= first <= gap < second <= @stops.size
+  require id < @day.jobs.size, @lacks(id), 0 <= first <= gap < second <= @stops.size
   require @fits(id, first, second, leeway)
 
   detour = @detour_by(second, @day.jobs[id].delivery.place)
@@ -235,7 +257,7 @@ spec fn Tour.is_carrying(
 }
 
 proof fn Tour.adds_little(self, id: JobId) {
-  require id < @day.jobs.size
+  require id < @day.jobs.size, @lacks(id)
   claim every first in 0..=@stops.size {
     every second in first..=@stops.size { @added_by(id, first, second) < unlimited }
   } by {
@@ -251,7 +273,7 @@ pub proof fn Tour.less_time_is_no_help(self, id: JobId, less: Size, more: Size) 
 
 // The route isn't overloaded, so a job never needs more leeway than its own load.
 pub proof fn Tour.room_is_no_help(self, id: JobId, load: Size) {
-  require id < @day.jobs.size, @refuses(id, Leeway { load: @day.jobs[id].load })
+  require id < @day.jobs.size, @lacks(id), @refuses(id, Leeway { load: @day.jobs[id].load })
   claim @refuses(id, Leeway { load })
 
   prove every first in 0..=@stops.size {
@@ -264,7 +286,7 @@ pub proof fn Tour.room_is_no_help(self, id: JobId, load: Size) {
 }
 
 proof fn Tour.own_load_is_enough(self, id: JobId, first: Int, gap: Int, load: Size) {
-  require id < @day.jobs.size, 0 <= first <= gap <= @stops.size
+  require id < @day.jobs.size, @lacks(id), 0 <= first <= gap <= @stops.size
 
   own = Leeway { load: @day.jobs[id].load }
   made = @carrying(id, first, gap)
