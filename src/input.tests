@@ -63,6 +63,13 @@ test "a name can't be used twice, and a place has to be in the travel table" {
   }
 }
 
+test "ditto marks in a column of notes lose no job" {
+  places = read_travel(travel_file).places
+  ditto = flour.replace("\n", ",\"\n")
+  file = jobs_header.replace("\n", ",note\n") + ditto + ditto.replace("flour", "bran")
+  expect read_jobs(file, places) fails BadInput { line: 2, .. }
+}
+
 // Changes one byte of a file, or cuts the file off there.
 fn damaged(file: Str, position: u16, new_byte: u8?) -> Text {
   var bytes = copy file.bytes
