@@ -1,3 +1,5 @@
+import random
+
 fn problem(text: Str) -> Text {
   read_every_cell(text) catch e { return "{e.line}: {e.message}" }
   "none"
@@ -14,6 +16,31 @@ test "a spreadsheet's export is read by column name" {
   rows = read_rows("\u{feff}Note, LOAD ,name\r\n,,\r\nx, 7 ,\"Mill, east\"\r\n", ["name", "load"])
   expect rows.size == 1 and rows[0].line == 3
   expect rows[0].text("name") == "Mill, east" and rows[0].number("load") == 7
+}
+
+// What someone might type in a column that's ignored, with no thought for CSV's quoting.
+const typed_notes: List<Text> = ["", "\"", "\"fragile", "pipe 12\"", "\"ring, wait\""]
+
+test "whatever is typed in other columns, each line is a row or the file is refused" {
+  var accepted = 0
+  for seed in 0..3000 {
+    var rng = random.new(u64(seed)), text = ""
+    for name in ["name", "a", "b", "c"] {
+      notes = List.filled_by(3, _ => typed_notes[if rng.chance(0.3) { rng.below(5) } else { 0 }])
+      text.add("{notes[0]},{name},{notes[1]},{notes[2]}\n")
+    }
+
+    rows = read_rows(text, ["name"]) catch _ { continue }
+    expect rows.map(row => copy row.text("name")) == ["a", "b", "c"]
+    accepted += 1
+  }
+
+  expect accepted > 100
+}
+
+test "a note that a spreadsheet saved may have line breaks and commas" {
+  text = "name,load,note\na,1,\"Ring twice, wait,\nthen knock, hard\"\nb,2,\n"
+  expect read_rows(text, ["name"]).map(row => row.line) == [2, 4]
 }
 
 test "a bad header or row is refused, with its line" {
