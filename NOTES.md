@@ -32,3 +32,6 @@
 - A job that an edited plan lists as unassigned is no problem, even if it would fit.
 - In an edited plan, a stop that collects a job that's already aboard, or drops one that isn't,
   takes its usual time and leaves the load as it was.
+- A quoted cell may have line breaks. But the file is refused if the lines on which the cell starts
+  and ends each have enough commas to be a whole row, since stray quotes would hide rows that way.
+  A cell in the header can't have both a line break and a comma.

@@ -11,7 +11,7 @@ pub type Number = Int where 0 <= it <= max_number
 // Passes on each row's line number and cells, without the spaces around them. It skips rows whose
 // cells are all blank, which spreadsheets leave behind.
 pub fn each_row(text: Str, handle: fn(Int, [Str]) fails BadInput) fails BadInput {
-  var reader = csv.reader(text, ',')
+  var reader = csv.reader(text, ','), is_header = true
   loop {
     has_row = reader.next() catch e {
       fail BadInput { line: e.line, message: "{e.kind.message()}" }
@@ -20,8 +20,30 @@ pub fn each_row(text: Str, handle: fn(Int, [Str]) fails BadInput) fails BadInput
     if not has_row { return }
 
     cells = reader.row.map(cell => unicode.trim(cell))
-    if cells.any(cell => not cell.is_empty()) { handle(reader.line, cells) }
+    if cells.all(cell => cell.is_empty()) { continue }
+
+    if joins_rows(reader.row, is_header) {
+      message = "a quote here isn't closed until a later line, which looks like another row"
+      fail BadInput { line: reader.line, message }
+    }
+
+    handle(reader.line, cells)
+    is_header = false
   }
+}
+
+// Two stray quotes, such as ditto marks, make one cell of all the lines between them. Unlike a
+// real note of several lines, that cell has the commas to finish one row and to begin another. The
+// header's own width can't be trusted for that, so there any comma counts.
+fn joins_rows(row: [Text], is_header: Bool) -> Bool {
+  for at, cell in row {
+    (_, some(last_line)) = cell.cut_last('\n') else continue
+    (first_line, _) = cell.cut('\n')
+    if is_header and cell.has(',') { return true }
+    if at + first_line.count(",") >= row.size - 1 and last_line.count(",") >= at { return true }
+  }
+
+  false
 }
 
 pub fn check_width(line: Int, cells: [Str], width: Int) {
