@@ -51,6 +51,17 @@ def collections(rng, end):
     return customer(rng, end), depot(end)
 
 
-# Taking parcels out from a depot is about as much work to plan as bringing them in.
-outward, inward = (seconds_to_plan(ends, jobs=400, rounds=2000) for ends in (deliveries, collections))
-assert outward < 6 * inward, (outward, inward)
+def door_to_door(rng, end):
+    return customer(rng, end), customer(rng, end)
+
+
+def booked_deliveries(rng, end):
+    opens = rng.randrange(4) * end // 4
+    return depot(end), f"p{rng.randrange(PLACES)},{clock(opens)},{clock(opens + end // 4)},3"
+
+
+# No kind of day is much more work to plan than bringing as many parcels in to a depot.
+usual = seconds_to_plan(collections, jobs=400, rounds=2000)
+for ends in (deliveries, door_to_door, booked_deliveries):
+    seconds = seconds_to_plan(ends, jobs=400, rounds=2000)
+    assert seconds < 6 * usual, (ends.__name__, seconds, usual)
