@@ -184,11 +184,16 @@ pub fn Tour.cheapest_insertion(
 
   // The least driving that the delivery can add in a gap after the pickup's. It may be negative.
   var least_detour = unlimited
+
+  // The latest arrival at the stop after the pickup that leaves time to deliver beyond that stop.
+  var deadline = too_early
   for pickup_gap in reverse 0..@points.size - 1 {
     invariant if best is some(found) { @allows(id, found, leeway) and limit < below }
     invariant every gap in pickup_gap + 1..=@stops.size {
       least_detour <= @detour_by(gap, job.delivery.place)
     }
+
+    invariant @is_deadline(id, pickup_gap, deadline, leeway)
 
     // Nothing with its pickup in a gap that's done is cheaper than the best so far.
     invariant every first in pickup_gap..=@stops.size {
@@ -200,6 +205,7 @@ pub fn Tour.cheapest_insertion(
     before = @points[pickup_gap]
     if pickup_gap + 2 < @points.size {
       least_detour = min(least_detour, @detour(day, pickup_gap + 1, job.delivery.place))
+      deadline = @deadline_in(day, id, pickup_gap, deadline, leeway)
     }
 
     to_pickup = day.travel[before.site.place][job.pickup.place]
@@ -245,6 +251,7 @@ pub fn Tour.cheapest_insertion(
             and time + to_next <= next.site.window.closes + leeway.minutes
             and @added_by(id, pickup_gap, second) >= added + to_next + least_detour
             and time + to_next + min(least_detour, 0) <= next.latest + leeway.minutes
+            and (delivery_gap > pickup_gap or time + to_next <= deadline)
         }
       } by {
         @deliver_later(id, pickup_gap, delivery_gap, second, leeway)
@@ -252,9 +259,10 @@ pub fn Tour.cheapest_insertion(
 
       if next.load > room or is_late(next.site, time + to_next, leeway) { break }
 
-      // These two only save time: no later gap can be cheap enough, or make up the delay.
+      // These only save time: no later gap can be cheap enough, or be reached in time.
       if added + to_next + least_detour >= limit { break }
       if time + to_next + min(least_detour, 0) > next.latest + leeway.minutes { break }
+      if delivery_gap == pickup_gap and time + to_next > deadline { break }
 
       place = next.site.place
       time = departure(next.site, time + to_next)
@@ -271,6 +279,44 @@ fn Tour.detour(self, day: Day, gap: Size, place: PlaceId) -> Int {
   before = @points[gap]
   after = @points[gap + 1]
   day.travel[before.site.place][place] + day.travel[place][after.site.place] - before.next_leg
+}
+
+// The latest that a driver with the job aboard can reach the stop after this gap, and still deliver
+// it further on with nothing late. `later` is the same for the next gap.
+fn Tour.deadline_in(self, day: Day, id: JobId, gap: Size, later: Int, leeway: Leeway) -> Int {
+  proved require day == @day, @lacks(id), gap < @stops.size
+  proved require @is_deadline(id, gap + 1, later, leeway)
+  claim @is_deadline(id, gap, result, leeway)
+
+  delivery = day.jobs[id].delivery
+  here = @points[gap + 1]
+  next = @points[gap + 2]
+  onward = day.travel[delivery.place][next.site.place]
+  deliver_by = latest_arrival(delivery, next.latest + leeway.minutes - onward, leeway)
+  leave_by = max(deliver_by - day.travel[here.site.place][delivery.place], later - here.next_leg)
+  deadline = latest_arrival(here.site, leave_by, leeway)
+  prove every first in 0..=gap {
+    every second in gap + 1..=@stops.size {
+      if @fits(id, first, second, leeway) {
+        @next_arrival(@carrying(id, first, gap), gap) <= deadline
+      }
+    }
+  } by {
+    @ends_of_gap(gap)
+    @drive_on(id, first, gap, leeway)
+    @deliver(id, first, gap + 1, leeway)
+    @deliver_later(id, first, gap, second, leeway)
+  }
+
+  deadline
+}
+
+// A deadline that nobody can meet, since it's before the day begins.
+const too_early = -1
+
+fn latest_arrival(site: Site, leave_by: Int, leeway: Leeway) -> Int {
+  start_by = min(site.window.closes + leeway.minutes, leave_by - site.handling)
+  if start_by < site.window.opens { too_early } else { start_by }
 }
 
 fn is_late(site: Site, arrival: Int, leeway: Leeway) -> Bool {

@@ -18,6 +18,17 @@ spec fn Tour.next_arrival(self, made: [Stop], gap: Int) -> Int {
   arrival_at(@day, @vehicle, made, @points[gap + 1].site.place)
 }
 
+// Wherever the job is carried from this gap to a later one, the next stop is reached by then.
+spec fn Tour.is_deadline(self, id: JobId, gap: Size, deadline: Int, leeway: Leeway) -> Bool {
+  every first in 0..=gap {
+    every second in gap + 1..=@stops.size {
+      if @fits(id, first, second, leeway) {
+        @next_arrival(@carrying(id, first, gap), gap) <= deadline
+      }
+    }
+  }
+}
+
 spec fn Tour.detour_by(self, gap: Int, place: PlaceId) -> Int {
   require 0 <= gap <= @stops.size
 
