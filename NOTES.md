@@ -7,6 +7,12 @@
   shift starts, and has to reach the end place by the time it ends.
 - **Which comes first, more jobs or less driving?** More jobs, however much driving one adds. All
   jobs count the same.
+- **May `plan --out` replace a plan that was edited by hand?** It does, without asking, so that each
+  morning's run can use the same name. Only the three input files are protected. The alternative is
+  to refuse any file that exists, unless an option says to replace it.
+- **May a driver go through another place when that's quicker than the direct leg?** Only by having
+  a stop there. So if a closed road is written as a huge time, a job beyond it can be left out though
+  there's a way round. The alternative is to use the quickest chain of legs between any two stops.
 
 ## Rules that must always hold
 1. A job's pickup and delivery ride on the same vehicle, pickup first.

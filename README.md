@@ -32,12 +32,14 @@ Wait is in minutes, and Load is what's aboard on leaving. Edit the saved plan an
 to see the new times, every rule that it breaks, and where an unassigned job would now fit.
 
 `plan` adds the jobs one by one, and then tries 20,000 times to do better by moving a few of them.
-That takes about 2 seconds for 200 jobs, 25 seconds for 1,000 and 2 minutes for 8,000. Use
-`--rounds N` for more or fewer tries, and `--seed N` for another search. The same files and options
-always give the same plan. It may not be the best possible one.
+That takes about 2 seconds for 200 jobs, 25 seconds for 1,000 and 2 minutes for 8,000, and longer
+if a vehicle has hundreds of stops. Use `--rounds N` for more or fewer tries, and `--seed N` for
+another search. The same files and options always give the same plan. It may not be the best
+possible one.
 
 The exit code is 0 for a plan that keeps the rules, even with unassigned jobs, 1 if `check` found
-problems, 2 for a bad file or option, and 3 if the output couldn't be written.
+problems, 2 for a bad file or option, and 3 if the output couldn't be written. If the report's
+reader stops early, as `head` does, it's 141, and the plan has been saved by then.
 
 ## The files
 
@@ -65,8 +67,9 @@ Proved, for every day and plan as they've been read from the files:
   no stop is late or overloaded, every driver finishes within their shift, and every job is planned
   once or listed once as unassigned. Each problem that it finds is real, with the true times, loads
   and counts, and it leaves none out (src/rules.stet).
-- In a plan that passes, no job is forgotten, nobody is still at a stop after their shift, and the
-  jobs that have been collected and not yet dropped always fit the vehicle (src/harm.stet).
+- In any plan, even one with problems, the load is that of the jobs that have been collected and
+  not dropped since. In a plan that passes, it always fits the vehicle, no job is forgotten, and
+  nobody is still at a stop after their shift (src/harm.stet).
 - The search keeps those rules after every change that it makes (src/draft.stet). It comes to an
   end, and its plan would pass the check (src/planner.stet).
 - That plan leaves out no job that could be added to one of its routes, with the other stops in the
@@ -74,7 +77,8 @@ Proved, for every day and plan as they've been read from the files:
   works, and finds one that adds the least driving (src/tour.stet).
 - The obstacle that's found for an unassigned job on each vehicle is true, and the job is said to fit
   exactly when it does. A miss is a real one, and no other position comes nearer: for "No room", of
-  those that are on time, and for "No time", of those that overload nothing (src/obstacles.stet).
+  those that are on time, and for "No time" and "Out of reach", of those that overload nothing.
+  Those two are only given if no position is on time, even with an overload (src/obstacles.stet).
 - When a job's obstacles are grouped by kind, none is dropped, and the vehicle that's picked for
   each group's details is one that came closest (src/report.stet).
 - The improving rounds never end with fewer jobs than they began with, or with as many jobs and
@@ -91,3 +95,5 @@ Only tested:
 - That nothing crashes, and that working out the obstacles comes to an end. The tests include
   damaged files, and days with the largest numbers that the files allow.
 - How good the plans are, against the best possible on tiny days and known routes on larger ones.
+- That an overbooked van isn't many times slower to plan for one kind of work than for another
+  (test/full_vans.py). The times above were measured by hand.
