@@ -84,7 +84,4 @@ pub proof fn cargo_always_fits(day: Day, plan: Plan, vehicle: Int, made: Int) {
   claim cargo(day, plan.routes[vehicle][..made]) <= day.vehicles[vehicle].capacity
 
   load_is_the_cargo(day, plan.routes[vehicle][..made])
-  if made > 0 {
-    prove is_valid_stop(day, day.vehicles[vehicle], plan.routes[vehicle], made - 1)
-  }
 }

@@ -86,7 +86,6 @@ pub fn Tour.new(day: Day, vehicle: Vehicle, take stops: List<Stop>) -> Tour {
   for at in reverse 0..points.size - 1 {
     invariant every each in 0..=stops.size { is_reached(points[each], day, vehicle, stops[..each]) }
     invariant every done in at..=stops.size { leads_to(points[done], points[done + 1], day, stops) }
-    invariant points[stops.size + 1].latest == vehicle.shift.closes
 
     next = points[at + 1]
     edit here = points[at]
@@ -193,6 +192,7 @@ pub fn Tour.cheapest_insertion(
       least_detour <= @detour_by(gap, job.delivery.place)
     }
 
+    // The deadline rules out no delivery that fits.
     invariant @is_deadline(id, pickup_gap, deadline, leeway)
 
     // Nothing with its pickup in a gap that's done is cheaper than the best so far.
@@ -303,7 +303,6 @@ fn Tour.deadline_in(self, day: Day, id: JobId, gap: Size, later: Int, leeway: Le
     }
   } by {
     @ends_of_gap(gap)
-    @drive_on(id, first, gap, leeway)
     @deliver(id, first, gap + 1, leeway)
     @deliver_later(id, first, gap, second, leeway)
   }

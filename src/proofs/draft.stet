@@ -16,7 +16,6 @@ proof fn Draft.on_no_route(self, job: JobId) {
   claim every at in 0..@tours.size { @tours[at].lacks(job) } by {
     prove is_kept_once(@tours, @unassigned, job)
     swapping_a_tour(@tours, at, @tours[at], Stop { job, action: :pickup })
-    swapping_a_tour(@tours, at, @tours[at], Stop { job, action: :delivery })
   }
 }
 

@@ -85,7 +85,6 @@ proof fn Tour.rejoin(self, made: [Stop], gap: Int, leeway: Leeway) {
 
   @ends_of_gap(gap)
   if gap < @stops.size {
-    one_more_stop(@day, @vehicle, made, @stops[gap], leeway)
     @waiting_is_safe(gap)
     @rejoin(made + [@stops[gap]], gap + 1, leeway)
   }
@@ -101,7 +100,6 @@ proof fn Tour.rejoin_driving(self, made: [Stop], gap: Int) {
       - @points[gap].next_leg
   decreases @stops.size - gap
 
-  @ends_of_gap(gap)
   if gap < @stops.size { @rejoin_driving(made + [@stops[gap]], gap + 1) }
 }
 
@@ -131,6 +129,7 @@ proof fn Tour.pick_up(self, id: JobId, first: Int, leeway: Leeway) {
     every second in first..=@stops.size { not @fits(id, first, second, leeway) }
   }
 
+  // No delivery can mend a pickup that's late or overloaded.
   prove every second in first..=@stops.size {
     if @fits(id, first, second, leeway) { are_stops_within(@day, @vehicle, made, leeway) }
   } by {
@@ -138,7 +137,6 @@ proof fn Tour.pick_up(self, id: JobId, first: Int, leeway: Leeway) {
     insertion.earlier_stops_are_within(@day, @vehicle, made, rest, leeway)
   }
 
-  @ends_of_gap(first)
   @not_aboard_yet(id, first)
   one_more_stop(@day, @vehicle, @stops[..first], Stop { job: id, action: :pickup }, leeway)
 }
@@ -161,18 +159,7 @@ proof fn Tour.carry(self, id: JobId, first: Int, gap: Int) {
 
   decreases gap
 
-  if gap > first {
-    @carry(id, first, gap - 1)
-    @ends_of_gap(gap - 1)
-    prove made == @carrying(id, first, gap - 1) + [@stops[gap - 1]]
-    prove @stops[..gap] == @stops[..gap - 1] + [@stops[gap - 1]]
-    one_more_stop(@day, @vehicle, @carrying(id, first, gap - 1), @stops[gap - 1], Leeway {})
-    one_more_stop(@day, @vehicle, @stops[..gap - 1], @stops[gap - 1], Leeway {})
-  } else {
-    @not_aboard_yet(id, first)
-    @ends_of_gap(first)
-    one_more_stop(@day, @vehicle, @stops[..first], Stop { job: id, action: :pickup }, Leeway {})
-  }
+  if gap > first { @carry(id, first, gap - 1) } else { @not_aboard_yet(id, first) }
 }
 
 // Where the driver is after carrying the job past one more of the route's stops.
@@ -192,7 +179,6 @@ proof fn Tour.drive_on(self, id: JobId, first: Int, gap: Int, leeway: Leeway) {
 
   @ends_of_gap(gap)
   @carry(id, first, gap + 1)
-  one_more_stop(@day, @vehicle, before, @stops[gap], leeway)
 }
 
 // Whether the delivery fits in a gap, and what the job then adds.
@@ -237,7 +223,6 @@ proof fn Tour.deliver_later(self, id: JobId, first: Int, gap: Int, second: Int, 
 
   decreases second - gap
 
-  @ends_of_gap(gap)
   @drive_on(id, first, gap, leeway)
   if gap + 1 == second {
     @deliver(id, first, second, leeway)
@@ -307,13 +292,9 @@ proof fn Tour.own_load_is_enough(self, id: JobId, first: Int, gap: Int, load: Si
 
   decreases gap
 
-  @ends_of_gap(gap)
   @starts_within(gap, own)
-  if gap == first {
-    @pick_up(id, first, own)
-  } else {
+  if gap > first {
     @own_load_is_enough(id, first, gap - 1, load)
     @drive_on(id, first, gap - 1, own)
-    @drive_on(id, first, gap - 1, Leeway { load })
   }
 }
