@@ -1,18 +1,11 @@
 # Notes
 
 ## Open questions about the spec
-- **Must handling end inside the window?** The spec calls it a window of *arrival* times, so no:
-  handling has to start inside it, both ends included, and may run past its end.
-- **Does a shift include the drive home?** Taken as yes. A driver leaves the start place when the
-  shift starts, and has to reach the end place by the time it ends.
-- **Which comes first, more jobs or less driving?** More jobs, however much driving one adds. All
-  jobs count the same.
-- **May `plan --out` replace a plan that was edited by hand?** It does, without asking, so that each
-  morning's run can use the same name. Only the three input files are protected. The alternative is
-  to refuse any file that exists, unless an option says to replace it.
-- **May a driver go through another place when that's quicker than the direct leg?** Only by having
-  a stop there. So if a closed road is written as a huge time, a job beyond it can be left out though
-  there's a way round. The alternative is to use the quickest chain of legs between any two stops.
+- **Does a standby still fix anything once the work after it has gone?** That happens when the jobs
+  after it are cancelled or moved. Taken as yes while replanning: it and the stops before it stay
+  fixed, and new work goes after it. If it gets none, it's left out, and the saved route then has
+  fewer fixed stops. A job that fits only that route is added to it, since rule 6 comes first. That
+  can delay stops that only the standby had fixed, but none that the driver has set off for.
 
 ## Rules that must always hold
 1. A job's pickup and delivery ride on the same vehicle, pickup first.
@@ -21,23 +14,48 @@
 4. The printed times can be driven: a driver who arrives early waits, and every later stop is that
    much later.
 5. Every job is either planned exactly once or listed as unassigned, never both and never neither.
-6. What's said to block an unassigned job is true, and no job is left out that fits into a route.
+6. What's said to block an unassigned job is true, and no job is left out that fits into a route,
+   after its fixed stops.
 7. The check passes a plan that I edited if it keeps rules 1 to 5, and only then.
+8. Replanning never changes the past. Fixed stops keep their vehicle, order and times, and nobody
+   sets off for any other stop before now.
+9. No job that had a driver loses one, unless I cancelled it.
+10. Rules 1 to 7 hold for a replanned day too.
 
 ## Other rules
+- Handling has to start inside the window, both ends included, and may run past its end.
+- A driver leaves the start place when the shift starts, and has to reach the end place by the time
+  it ends.
+- More jobs come before less driving, however much driving one adds. All jobs count the same.
 - A vehicle with no stops stays where it is. It drives nothing, even if its end place is elsewhere.
 - Travel times are used as given. They may differ by direction, and a detour may be quicker than
-  the direct leg, but a driver goes straight from each stop to the next.
+  the direct leg, but a driver goes straight from each stop to the next. So a job beyond a closed
+  road can be left out though there's a way round.
 - The reasons for an unassigned job are about the routes as they stand, with their stops in the
-  same order. They're left out while an edited plan has problems.
+  same order. They consider only positions after the fixed stops, with a standby until now where one
+  is needed. They're left out while an edited plan has problems.
 - "At best" relaxes one limit at a time. For "No room" it's the least overload of the positions that
   are on time, and for "No time" the least lateness of those that overload nothing. A position is
   judged by its worst stop.
-- "Out of reach" means that the job would be late as the vehicle's only one, and that the route's
-  other stops are no shortcut that helps. If they are, the reason is "No room" or "No time".
+- "Out of reach" means that the job would be late by itself after the fixed stops, whatever is
+  aboard, and that the route's other stops are no shortcut that helps. If they are, the reason is
+  "No room" or "No time". It says "the only job left" if `--now` is given or the plan has a standby.
 - A job that an edited plan lists as unassigned is no problem, even if it would fit.
 - In an edited plan, a stop that collects a job that's already aboard, or drops one that isn't,
   takes its usual time and leaves the load as it was.
 - A quoted cell may have line breaks. But the file is refused if the lines on which the cell starts
   and ends each have enough commas to be a whole row, since stray quotes would hide rows that way.
   A cell in the header can't have both a line break and a comma.
+- A stop is fixed if its driver set off for it before now, by the plan's timetable. Exactly now isn't
+  before. So is everything up to a route's last standby. A load that's aboard stays with its driver.
+- Replanning adds a standby, until now, only to give work to a driver who set off for the end place
+  before now, or who has no stops and whose shift began before now.
+- A standby with no pickup or delivery anywhere after it is left out. One that's like that in the
+  file fixes nothing, and leaving it out isn't a change of route.
+- A standby has no window and loads nothing, so `check` never calls one late or overloaded.
+- Replanning prefers more jobs served, then fewer jobs moved to another vehicle, then less driving.
+  It moves jobs only to serve more, and none if the only job to add fits a route as it stands.
+- A cancelled job with a fixed stop is refused before any other problem with the plan. Times past
+  its stop can't be worked out, so only the first such job on each route is named.
+- A cancelled job is listed under "Changes" even if it was unassigned.
+- When `replan` reports a plan's problems, new jobs are listed after the plan's own unassigned ones.
