@@ -31,18 +31,42 @@ pub data Day {
   jobs: List<Job>,
 }
 
-pub type Action = pickup | delivery
-pub data Stop { job: JobId, action: Action }
+// A standby sends the driver to the end place, to wait there. As a route's first stop, it keeps
+// them at the start place.
+pub type Stop = pickup(JobId) | delivery(JobId) | standby(until: Time)
 
-pub fn pickup_of(job: JobId) -> Stop { Stop { job, action: :pickup } }
+pub fn pickup_of(job: JobId) -> Stop { :pickup(job) }
 
-pub fn delivery_of(job: JobId) -> Stop { Stop { job, action: :delivery } }
+pub fn delivery_of(job: JobId) -> Stop { :delivery(job) }
 
-pub fn Day.site(self, stop: Stop) -> Site {
-  match stop.action {
-    :pickup => @jobs[stop.job].pickup
-    :delivery => @jobs[stop.job].delivery
+pub fn Stop.job(self) -> JobId? {
+  match self {
+    :pickup(job) | :delivery(job) => job
+    :standby(_) => none
   }
+}
+
+// What the plan file and the report call it.
+pub fn Stop.word(self) -> Str {
+  match self {
+    :pickup(_) => "pickup"
+    :delivery(_) => "delivery"
+    :standby(_) => "standby"
+  }
+}
+
+// A standby has no site, and so no window to miss.
+pub fn Day.site(self, stop: Stop) -> Site? {
+  match stop {
+    :pickup(job) => @jobs[job].pickup
+    :delivery(job) => @jobs[job].delivery
+    :standby(_) => none
+  }
+}
+
+// Where the stop is, if it's at this position in the vehicle's route.
+pub fn Day.place(self, vehicle: Vehicle, stop: Stop, at: Size) -> PlaceId {
+  @site(stop)?.place else (if at == 0 { vehicle.start } else { vehicle.end })
 }
 
 // `routes` has each vehicle's stops, in the order of the day's vehicles. A plan that was edited by

@@ -24,8 +24,8 @@ spec fn times_made(tours: [Frozen<Tour>], stop: Stop) -> Int {
 
 spec fn is_kept_once(tours: [Frozen<Tour>], unassigned: [JobId], job: JobId) -> Bool {
   listings = unassigned.count(listed => listed == job)
-  times_made(tours, Stop { job, action: :pickup }) + listings == 1
-    and times_made(tours, Stop { job, action: :delivery }) + listings == 1
+  times_made(tours, Stop.pickup(job)) + listings == 1
+    and times_made(tours, Stop.delivery(job)) + listings == 1
 }
 
 // Starts with every job unassigned.
@@ -75,13 +75,12 @@ pub fn Draft.unassign(edit self, day: Day, jobs: Set<JobId>) {
     invariant every job in 0..day.jobs.size { is_kept_once(@tours, @unassigned, job) }
 
     stops = @tours[vehicle].stops
-    removed = stops.filter(stop => stop.action is :pickup and jobs.has(stop.job))
-    if removed.is_empty() { continue }
+    freed = stops.filter_map(stop => collected(stop, jobs))
+    if freed.is_empty() { continue }
 
-    kept = stops.filter(stop => not jobs.has(stop.job))
+    kept = stops.filter(stop => not is_for(stop, jobs))
     shorter = Frozen.of(Tour.of(day, day.vehicles[vehicle], kept) else continue)
-    prove shorter.stops == stops.filter(stop => not jobs.has(stop.job))
-    freed = removed.map(stop => stop.job)
+    prove shorter.stops == stops.filter(stop => not is_for(stop, jobs))
     proof jobs_are_known(@tours[vehicle])
     prove every job in 0..day.jobs.size {
       is_kept_once(@tours.with_item_at(vehicle, shorter), @unassigned + freed, job)
@@ -92,6 +91,13 @@ pub fn Draft.unassign(edit self, day: Day, jobs: Set<JobId>) {
     @tours[vehicle] = shorter
     @unassigned.append(freed)
   }
+}
+
+fn is_for(stop: Stop, jobs: Set<JobId>) -> Bool { stop.job() is some(job) and jobs.has(job) }
+
+// The stop's job, if it's the pickup of one of these.
+fn collected(stop: Stop, jobs: Set<JobId>) -> JobId? {
+  if stop is :pickup(job) and jobs.has(job) { job } else { none }
 }
 
 // Puts an unassigned job wherever it adds the least driving, if it fits anywhere. It passes over

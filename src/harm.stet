@@ -5,11 +5,11 @@ import ./rules { is_accounted_for, is_valid_plan, is_valid_route, is_valid_stop,
 import ./timetable { is_aboard, load_after, time_after }
 
 spec fn collects(stops: [Stop], job: Int) -> Bool {
-  any stop in stops { stop.job == job and stop.action is :pickup }
+  any stop in stops { stop is :pickup(id) and id == job }
 }
 
 spec fn drops(stops: [Stop], job: Int) -> Bool {
-  any stop in stops { stop.job == job and stop.action is :delivery }
+  any stop in stops { stop is :delivery(id) and id == job }
 }
 
 // No customer is forgotten: a job that isn't listed as unassigned is collected and dropped by one
@@ -24,7 +24,7 @@ pub proof fn no_job_is_forgotten(day: Day, plan: Plan, job: JobId) {
     every stops in plan.routes { not collects(stops, job) and not drops(stops, job) }
   }
 
-  pickup = Stop { job, action: :pickup }
+  pickup = Stop.pickup(job)
   prove is_accounted_for(plan, job)
   made_somewhere(plan.routes, pickup)
   if plan.routes.find_where(stops => stops.has(pickup)) is some(vehicle) {
@@ -66,10 +66,10 @@ pub proof fn load_is_the_cargo(day: Day, stops: [Stop]) {
   if stops.last() is some(last) {
     before = stops[..stops.size - 1]
     load_is_the_cargo(day, before)
-    if last.job < day.jobs.size {
+    if last.job() is some(changed) and changed < day.jobs.size {
       sum_differs_at(
         range_list(0, day.jobs.size),
-        last.job,
+        changed,
         job => cargo_from(day, before, job),
         job => cargo_from(day, stops, job),
       )

@@ -20,9 +20,9 @@ pub spec fn with_job(stops: [Stop], job: JobId, first: Int, second: Int) -> [Sto
   require 0 <= first <= second <= stops.size
 
   stops[..first]
-    + [Stop { job, action: :pickup }]
+    + [Stop.pickup(job)]
     + stops[first..second]
-    + [Stop { job, action: :delivery }]
+    + [Stop.delivery(job)]
     + stops[second..]
 }
 
@@ -35,6 +35,7 @@ pub spec fn is_stop_within(
 ) -> Bool {
   require 0 <= at < stops.size
 
+  if stops[at] is :standby(_) { return true }
   site_of(day, stops[at]) is some(site)
     and arrival_at(day, vehicle, stops[..at], site.place) <= site.window.closes + leeway.minutes
     and load_after(day, stops[..at + 1]) <= vehicle.capacity + leeway.load
@@ -80,6 +81,7 @@ proof fn stays_paired(stops: [Stop], job: JobId, first: Int, second: Int) {
 
 // What one more stop does to a route that's being followed.
 pub proof fn one_more_stop(day: Day, vehicle: Vehicle, made: [Stop], stop: Stop, leeway: Leeway) {
+  require stop is not :standby(_)
   claim are_stops_within(day, vehicle, made + [stop], leeway)
     == (are_stops_within(day, vehicle, made, leeway)
       and site_of(day, stop) is some(site)
@@ -88,7 +90,7 @@ pub proof fn one_more_stop(day: Day, vehicle: Vehicle, made: [Stop], stop: Stop,
   claim load_after(day, made + [stop]) == load_after(day, made) + load_change(day, made, stop)
   claim every job: JobId {
     is_aboard(made + [stop], job)
-      == if job == stop.job { stop.action is :pickup } else { is_aboard(made, job) }
+      == if stop.job() == job { stop is :pickup(_) } else { is_aboard(made, job) }
   }
 
   claim if site_of(day, stop) is some(site) {

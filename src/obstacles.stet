@@ -65,9 +65,7 @@ spec fn is_nearest(route: Tour, id: JobId, limit: Limit, miss: Miss) -> Bool {
     }
 }
 
-spec fn by_itself(job: JobId) -> [Stop] {
-  [Stop { job, action: :pickup }, Stop { job, action: :delivery }]
-}
+spec fn by_itself(job: JobId) -> [Stop] { [Stop.pickup(job), Stop.delivery(job)] }
 
 // What each obstacle tells the dispatcher.
 pub spec fn is_true(route: Tour, id: JobId, obstacle: Obstacle) -> Bool {
@@ -177,7 +175,7 @@ fn worst_miss(day: Day, vehicle: Vehicle, stops: [Stop]) -> Miss? {
 
 fn excess(day: Day, vehicle: Vehicle, fault: RouteFault) -> Size {
   match fault {
-    :late(visit) => visit.arrival - day.site(visit.stop).window.closes
+    :late(visit) => visit.arrival - rules.missed_window(day, visit).closes
     :overloaded(visit) => visit.load - vehicle.capacity
     :past_shift(finish) => finish - vehicle.shift.closes
     :unpaired(_) => panic("a job is tried with both of its stops, in order")

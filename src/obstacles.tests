@@ -21,10 +21,7 @@ test "another job can take the room or the time that it needs" {
   expect obstacle_on(street([van()], [planned, planned]), stops, 1)
     is :no_room(Miss { fault: :overloaded(Visit { load: 12, .. }), excess: 2 })
   expect obstacle_on(street([van()], [planned, job(1, site(0, 5, 5), site(4))]), stops, 1)
-    is :no_time(Miss {
-      fault: :late(Visit { stop: Stop { job: 0, action: :pickup }, .. }),
-      excess: 5,
-    })
+    is :no_time(Miss { fault: :late(Visit { stop: :pickup(0), .. }), excess: 5 })
 }
 
 test "a job isn't out of reach if the route has a shortcut to it" {
@@ -47,7 +44,8 @@ fn overrun(day: Day, stops: [Stop]) -> Overrun {
   times = timetable(day, vehicle, stops)
   var worst = Overrun { minutes: max(times.finish - vehicle.shift.closes, 0), load: 0 }
   for visit in times.visits {
-    worst.minutes = max(worst.minutes, visit.arrival - day.site(visit.stop).window.closes)
+    end = day.site(visit.stop) else continue
+    worst.minutes = max(worst.minutes, visit.arrival - end.window.closes)
     worst.load = max(worst.load, visit.load - vehicle.capacity)
   }
 

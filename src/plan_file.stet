@@ -1,7 +1,7 @@
 // The plan as a CSV file that the dispatcher can edit. It has only the order of the stops, so no
 // edit can leave a stale time or load in it.
 import csv
-import ./day { Action, Day, Plan, Stop }
+import ./day { Day, Plan, Stop, delivery_of, pickup_of }
 import ./sheet { Names }
 
 pub fn write(day: Day, plan: Plan) -> Text {
@@ -9,7 +9,8 @@ pub fn write(day: Day, plan: Plan) -> Text {
   writer.write_row(["vehicle", "stop", "job"])
   for vehicle, stops in plan.routes {
     for stop in stops {
-      writer.write_row([day.vehicles[vehicle].name, stop.action.name, day.jobs[stop.job].name])
+      job = stop.job().map(id => day.jobs[id].name) else ""
+      writer.write_row([day.vehicles[vehicle].name, stop.word(), job])
     }
   }
 
@@ -33,11 +34,15 @@ pub fn read(day: Day, text: Str) -> Plan {
       continue
     }
 
-    action = Action.from_name(word)
-      else fail row.error("stop must be pickup, delivery or unassigned, not \"{row.text("stop")}\"")
+    stop = match word {
+      "pickup" => pickup_of(job)
+      "delivery" => delivery_of(job)
+      else =>
+        fail row.error("stop must be pickup, delivery or unassigned, not \"{row.text("stop")}\"")
+    }
 
     if not has_vehicle { fail row.error("a {word} needs a vehicle") }
-    plan.routes[position(vehicles, row, "vehicle")].push(Stop { job, action })
+    plan.routes[position(vehicles, row, "vehicle")].push(stop)
   }
 
   plan

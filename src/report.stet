@@ -40,13 +40,12 @@ fn route(day: Day, vehicle: Vehicle, stops: [Stop]) -> Text {
     ["start", "", day.places[vehicle.start], "", "", "", clock.show(vehicle.shift.opens), "0"],
   ]
 
-  for visit in times.visits {
-    site = day.site(visit.stop)
+  for at, visit in times.visits {
     rows.push([
-      visit.stop.action.name,
-      day.jobs[visit.stop.job].name,
-      day.places[site.place],
-      span(site.window),
+      visit.stop.word(),
+      visit.stop.job().map(job => day.jobs[job].name) else "",
+      day.places[day.place(vehicle, visit.stop, at)],
+      day.site(visit.stop).map(site => span(site.window)) else "",
       clock.show(visit.arrival),
       "{visit.wait}",
       clock.show(visit.departure),
@@ -236,16 +235,22 @@ fn problems(day: Day, faults: [Fault]) -> Text {
   text
 }
 
-fn stop_name(day: Day, stop: Stop) -> Text { "the {stop.action.name} of {day.jobs[stop.job].name}" }
+fn stop_name(day: Day, stop: Stop) -> Text {
+  match stop {
+    :pickup(job) | :delivery(job) => "the {stop.word()} of {day.jobs[job].name}"
+    :standby(until) => "a standby until {clock.show(until)}"
+  }
+}
 
 fn route_fault(day: Day, vehicle: Vehicle, fault: RouteFault) -> Text {
   match fault {
-    :unpaired(stop) => match stop.action {
-      :pickup => "{stop_name(day, stop)} has no delivery after it on this route"
-      :delivery => "{stop_name(day, stop)} has no pickup before it on this route"
+    :unpaired(stop) => if stop is :pickup(_) {
+      "{stop_name(day, stop)} has no delivery after it on this route"
+    } else {
+      "{stop_name(day, stop)} has no pickup before it on this route"
     }
     :late(visit) =>
-      "{stop_name(day, visit.stop)} is " + lateness(visit.arrival, day.site(visit.stop).window)
+      "{stop_name(day, visit.stop)} is " + lateness(visit.arrival, rules.missed_window(day, visit))
     :overloaded(visit) => "{stop_name(day, visit.stop)} leaves {visit.load} aboard, "
       + "{visit.load - vehicle.capacity} over capacity"
     :past_shift(finish) =>

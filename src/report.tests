@@ -1,4 +1,4 @@
-import ./day { Action, Job, delivery_of, pickup_of }
+import ./day { Job, delivery_of, pickup_of }
 import ./planner
 import ./samples { extreme_day, job, site, street, van }
 
@@ -23,6 +23,18 @@ test "each stop has its arrival, its wait and the load aboard" {
     The plan keeps every rule. It serves 1 of 1 job with 1 vehicle and 60 minutes of driving.
 
     """
+}
+
+test "a standby has no job or window, and counts in the driving and the waiting" {
+  expect report_on([:standby(5), pickup_of(0), :standby(50), delivery_of(0)], []).starts_with("""
+    van (capacity 10, shift 00:00-16:40): drives 80 minutes, waits 27 minutes
+      Stop      Job    Place  Window       Arrive  Wait  Leave  Load
+      start            p0                                00:00     0
+      standby          p0                   00:00     5  00:05     0
+      pickup    flour  p1     00:30-01:00   00:15    15  00:33     4
+      standby          p0                   00:43     7  00:50     4
+      delivery  flour  p3     00:00-01:00   01:20     0  01:22     0
+    """)
 }
 
 test "each fault on a route says where it is, and by how much" {
@@ -223,15 +235,21 @@ test "an extreme day gets a plan, and every vehicle is in each unassigned job's 
 
 test "any edit of an extreme day's plan gets a line for each fault" (
   seed: u64,
-  rows: List<(u8, u8, Action)>,
+  rows: List<(u8, Stop)>,
 ) {
   day = extreme_day(seed, 2, 3)
   var plan = Plan { routes: [[], []], unassigned: [] }
-  for (vehicle, id, action) in rows {
-    if vehicle % 3 == 2 {
-      plan.unassigned.push(id % 3)
-    } else {
-      plan.routes[vehicle % 3].push(Stop { job: id % 3, action })
+  for (vehicle, drawn) in rows {
+    stop = match drawn {
+      :pickup(id) => pickup_of(id % 3)
+      :delivery(id) => delivery_of(id % 3)
+      :standby(_) => drawn
+    }
+
+    if vehicle % 3 < 2 {
+      plan.routes[vehicle % 3].push(stop)
+    } else if stop.job() is some(id) {
+      plan.unassigned.push(id)
     }
   }
 

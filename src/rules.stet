@@ -1,15 +1,16 @@
 // The rules that a plan has to keep, and the check that finds where it breaks them. The spec
 // functions state the rules, and the check is proved to agree with them.
-import ./day { Day, JobId, Plan, Stop, Vehicle, VehicleId, delivery_of, pickup_of }
+import ./day { Day, JobId, Plan, Stop, Vehicle, VehicleId, Window, delivery_of, pickup_of }
 import ./timetable { Visit, arrival_at, is_visit, load_after, site_of, timetable }
 
 // The stop's job has its other stop on this route too, and the pickup is the earlier one.
 pub spec fn is_paired(stops: [Stop], at: Int) -> Bool {
   require 0 <= at < stops.size
 
-  match stops[at].action {
-    :pickup => stops[at + 1..].has(Stop { job: stops[at].job, action: :delivery })
-    :delivery => stops[..at].has(Stop { job: stops[at].job, action: :pickup })
+  match stops[at] {
+    :pickup(job) => stops[at + 1..].has(Stop.delivery(job))
+    :delivery(job) => stops[..at].has(Stop.pickup(job))
+    :standby(_) => true
   }
 }
 
@@ -17,8 +18,16 @@ pub spec fn is_paired(stops: [Stop], at: Int) -> Bool {
 pub spec fn is_on_time(day: Day, vehicle: Vehicle, stops: [Stop], at: Int) -> Bool {
   require 0 <= at < stops.size
 
-  site_of(day, stops[at]) is some(site)
-    and arrival_at(day, vehicle, stops[..at], site.place) <= site.window.closes
+  stops[at] is :standby(_)
+    or site_of(day, stops[at]) is some(site)
+      and arrival_at(day, vehicle, stops[..at], site.place) <= site.window.closes
+}
+
+// A standby loads nothing, so any overload there is the fault of the stop before it.
+pub spec fn is_overloaded(day: Day, vehicle: Vehicle, stops: [Stop], at: Int) -> Bool {
+  require 0 <= at < stops.size
+
+  stops[at] is not :standby(_) and load_after(day, stops[..at + 1]) > vehicle.capacity
 }
 
 pub spec fn is_valid_stop(day: Day, vehicle: Vehicle, stops: [Stop], at: Int) -> Bool {
@@ -26,7 +35,7 @@ pub spec fn is_valid_stop(day: Day, vehicle: Vehicle, stops: [Stop], at: Int) ->
 
   is_paired(stops, at)
     and is_on_time(day, vehicle, stops, at)
-    and load_after(day, stops[..at + 1]) <= vehicle.capacity
+    and not is_overloaded(day, vehicle, stops, at)
 }
 
 pub spec fn is_valid_route(day: Day, vehicle: Vehicle, stops: [Stop]) -> Bool {
@@ -41,8 +50,8 @@ pub spec fn times_made(plan: Plan, stop: Stop) -> Int {
 // The job is either planned exactly once, or listed once as unassigned.
 pub spec fn is_accounted_for(plan: Plan, job: JobId) -> Bool {
   listings = plan.unassigned.count(listed => listed == job)
-  times_made(plan, Stop { job, action: :pickup }) + listings == 1
-    and times_made(plan, Stop { job, action: :delivery }) + listings == 1
+  times_made(plan, Stop.pickup(job)) + listings == 1
+    and times_made(plan, Stop.delivery(job)) + listings == 1
 }
 
 pub spec fn is_valid_plan(day: Day, plan: Plan) -> Bool {
@@ -72,8 +81,8 @@ pub spec fn is_stop_fault(
     :unpaired(stop) => stop == stops[at] and not is_paired(stops, at)
     :late(visit) =>
       is_visit(visit, day, vehicle, stops, at) and not is_on_time(day, vehicle, stops, at)
-    :overloaded(visit) => is_visit(visit, day, vehicle, stops, at)
-      and load_after(day, stops[..at + 1]) > vehicle.capacity
+    :overloaded(visit) =>
+      is_visit(visit, day, vehicle, stops, at) and is_overloaded(day, vehicle, stops, at)
     :past_shift(_) => false
   }
 }
@@ -95,8 +104,8 @@ pub spec fn is_plan_fault(day: Day, plan: Plan, fault: Fault) -> Bool {
       and is_route_fault(day, vehicle, stops, found)
     :miscounted(job, mentions) => job < day.jobs.size
       and not is_accounted_for(plan, job)
-      and mentions.pickups == times_made(plan, Stop { job, action: :pickup })
-      and mentions.deliveries == times_made(plan, Stop { job, action: :delivery })
+      and mentions.pickups == times_made(plan, Stop.pickup(job))
+      and mentions.deliveries == times_made(plan, Stop.delivery(job))
       and mentions.unassigned == plan.unassigned.count(listed => listed == job)
   }
 }
@@ -114,7 +123,7 @@ pub spec fn lists_stop(
   (is_on_time(day, vehicle, stops, at) or any fault in faults {
     fault is :late(visit) and is_visit(visit, day, vehicle, stops, at)
   })
-    and (load_after(day, stops[..at + 1]) <= vehicle.capacity or any fault in faults {
+    and (not is_overloaded(day, vehicle, stops, at) or any fault in faults {
       fault is :overloaded(visit) and is_visit(visit, day, vehicle, stops, at)
     })
 }
@@ -144,18 +153,24 @@ pub fn route_faults(day: Day, vehicle: Vehicle, stops: [Stop]) -> List<RouteFaul
 
     invariant every done in 0..at { lists_stop(faults, day, vehicle, stops, done) }
 
-    has_partner = match visit.stop.action {
-      :pickup => stops[at + 1..].has(delivery_of(visit.stop.job))
-      :delivery => stops[..at].has(pickup_of(visit.stop.job))
+    (site, has_partner) = match visit.stop {
+      :pickup(job) => (day.jobs[job].pickup, stops[at + 1..].has(delivery_of(job)))
+      :delivery(job) => (day.jobs[job].delivery, stops[..at].has(pickup_of(job)))
+      :standby(_) => continue
     }
 
     if not has_partner { faults.push(:unpaired(visit.stop)) }
-    if visit.arrival > day.site(visit.stop).window.closes { faults.push(:late(visit)) }
+    if visit.arrival > site.window.closes { faults.push(:late(visit)) }
     if visit.load > vehicle.capacity { faults.push(:overloaded(visit)) }
   }
 
   if times.finish > vehicle.shift.closes { faults.push(:past_shift(times.finish)) }
   faults
+}
+
+// For the visit in a `:late` fault.
+pub fn missed_window(day: Day, visit: Visit) -> Window {
+  day.site(visit.stop)?.window else panic("a standby is never late")
 }
 
 fn mentions_of(plan: Plan, job: JobId) -> Mentions {

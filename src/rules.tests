@@ -49,6 +49,12 @@ test "a pickup that's listed twice makes up no overload" {
     == [:miscounted(0, Mentions { pickups: 2, deliveries: 1, unassigned: 0 })]
 }
 
+test "a standby can make a later stop late, but has no fault of its own" {
+  day = street([van(capacity: 3)], [job(4, site(1), site(2, closes: 60))])
+  expect faults_on_first_van(day, [pickup_of(0), :standby(0), :standby(41), delivery_of(0)])
+    is [:overloaded(Visit { stop: :pickup(0), .. }), :late(Visit { arrival: 61, .. })]
+}
+
 fn faults_on_two_vans(first: [Stop], second: [Stop], unassigned: [JobId]) -> List<Fault> {
   day = street([van(), van()], [job(1, site(1), site(2))])
   plan_faults(day, Plan { routes: [copy first, copy second], unassigned: copy unassigned })

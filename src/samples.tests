@@ -111,9 +111,9 @@ pub fn all_insertions(stops: [Stop], job: JobId) -> List<List<Stop>> {
   for first in 0..=stops.size {
     for second in first..=stops.size {
       var route = copy stops[..first]
-      route.push(Stop { job, action: :pickup })
+      route.push(Stop.pickup(job))
       route.extend(stops[first..second])
-      route.push(Stop { job, action: :delivery })
+      route.push(Stop.delivery(job))
       route.extend(stops[second..])
       routes.push(route)
     }

@@ -1,5 +1,5 @@
 // Works out when a vehicle reaches each of its stops, and what it then carries.
-import ./day { Day, PlaceId, Plan, Site, Stop, Vehicle }
+import ./day { Day, Minutes, PlaceId, Plan, Site, Stop, Vehicle }
 
 // `load` is what's aboard when the driver leaves.
 pub data Visit { stop: Stop, arrival: Int, wait: Int, departure: Int, load: Int }
@@ -12,8 +12,11 @@ pub data Timetable { visits: List<Visit>, finish: Int, driving: Int }
 // which the code panics.
 
 pub spec fn site_of(day: Day, stop: Stop) -> Site? {
-  job = try day.jobs.get(stop.job)
-  if stop.action is :pickup { job.pickup } else { job.delivery }
+  match stop {
+    :pickup(job) => day.jobs.get(job)?.pickup
+    :delivery(job) => day.jobs.get(job)?.delivery
+    :standby(_) => none
+  }
 }
 
 pub spec fn leg(day: Day, from: PlaceId, to: PlaceId) -> Int {
@@ -23,16 +26,25 @@ pub spec fn leg(day: Day, from: PlaceId, to: PlaceId) -> Int {
 
 pub spec fn place_after(day: Day, vehicle: Vehicle, stops: [Stop]) -> PlaceId {
   last = stops.last() else return vehicle.start
+  if last is :standby(_) {
+    return if stops.size == 1 { vehicle.start } else { vehicle.end }
+  }
+
   site_of(day, last)?.place else 0
+}
+
+// The minutes of driving to the last of these stops. There's none to a standby that comes first.
+pub spec fn leg_to_last(day: Day, vehicle: Vehicle, stops: [Stop]) -> Int {
+  if stops.size == 0 or stops.size == 1 and stops[0] is :standby(_) { return 0 }
+  leg(day, place_after(day, vehicle, stops[..stops.size - 1]), place_after(day, vehicle, stops))
 }
 
 // When the driver is free to drive on. One who arrives early first waits for the window to open.
 pub spec fn time_after(day: Day, vehicle: Vehicle, stops: [Stop]) -> Int {
   last = stops.last() else return vehicle.shift.opens
-  site = site_of(day, last) else return 0
-  before = stops[..stops.size - 1]
-  arrival =
-    time_after(day, vehicle, before) + leg(day, place_after(day, vehicle, before), site.place)
+  arrival = time_after(day, vehicle, stops[..stops.size - 1]) + leg_to_last(day, vehicle, stops)
+  if last is :standby(until) { return max(arrival, until) }
+  site = site_of(day, last) else return arrival
   max(arrival, site.window.opens) + site.handling
 }
 
@@ -44,9 +56,7 @@ pub spec fn arrival_at(day: Day, vehicle: Vehicle, stops: [Stop], place: PlaceId
 // The minutes of driving from the start place to the last of these stops.
 pub spec fn driven_after(day: Day, vehicle: Vehicle, stops: [Stop]) -> Int {
   if stops.size == 0 { return 0 }
-  before = stops[..stops.size - 1]
-  driven_after(day, vehicle, before)
-    + leg(day, place_after(day, vehicle, before), place_after(day, vehicle, stops))
+  driven_after(day, vehicle, stops[..stops.size - 1]) + leg_to_last(day, vehicle, stops)
 }
 
 // A whole route's driving, with the drive to the end place. A vehicle with no stops drives nothing.
@@ -65,15 +75,18 @@ pub spec fn fleet_driving(day: Day, routes: [List<Stop>]) -> Int {
 // The job has been collected, and not dropped since.
 pub spec fn is_aboard(stops: [Stop], job: Int) -> Bool {
   last = stops.last() else return false
-  if last.job == job { last.action is :pickup } else { is_aboard(stops[..stops.size - 1], job) }
+  match last {
+    :pickup(id) if id == job => true
+    :delivery(id) if id == job => false
+    else => is_aboard(stops[..stops.size - 1], job)
+  }
 }
 
 // An edited plan may collect what's already aboard, or drop what isn't. Neither changes the load.
 pub spec fn load_change(day: Day, stops: [Stop], next: Stop) -> Int {
-  job = day.jobs.get(next.job) else return 0
-  match (next.action, is_aboard(stops, next.job)) {
-    (:pickup, false) => job.load
-    (:delivery, true) => -job.load
+  match next {
+    :pickup(job) if not is_aboard(stops, job) => day.jobs.get(job)?.load else 0
+    :delivery(job) if is_aboard(stops, job) => -(day.jobs.get(job)?.load else 0)
     else => 0
   }
 }
@@ -87,9 +100,15 @@ pub spec fn load_after(day: Day, stops: [Stop]) -> Int {
 // Whether `visit` has the true times and load for `stops[at]`.
 pub spec fn is_visit(visit: Visit, day: Day, vehicle: Vehicle, stops: [Stop], at: Int) -> Bool {
   stops.get(at) == visit.stop
-    and site_of(day, visit.stop) is some(site)
-    and visit.arrival == arrival_at(day, vehicle, stops[..at], site.place)
-    and visit.wait == max(site.window.opens - visit.arrival, 0)
+    and visit.arrival
+      == time_after(day, vehicle, stops[..at]) + leg_to_last(day, vehicle, stops[..at + 1])
+    and (if visit.stop is :standby(until) {
+      visit.wait == max(until - visit.arrival, 0)
+    } else {
+      site_of(day, visit.stop) is some(site)
+        and visit.arrival == arrival_at(day, vehicle, stops[..at], site.place)
+        and visit.wait == max(site.window.opens - visit.arrival, 0)
+    })
     and visit.departure == time_after(day, vehicle, stops[..at + 1])
     and visit.load == load_after(day, stops[..at + 1])
 }
@@ -109,12 +128,16 @@ pub fn timetable(day: Day, vehicle: Vehicle, stops: [Stop]) -> Timetable {
     == result.driving + result.visits.sum(visit => visit.departure - visit.arrival)
 
   // The times can be driven: nobody leaves a stop before its window opens and its handling is
-  // done, or is at the next one before they could have got there.
+  // done, or a standby before its time, or is at the next one before they could have got there.
   claim every visit in result.visits {
-    site_of(day, visit.stop) is some(site)
-      and visit.departure >= site.window.opens + site.handling
-      and visit.departure == visit.arrival + visit.wait + site.handling
-      and visit.arrival >= vehicle.shift.opens
+    visit.arrival >= vehicle.shift.opens
+      and if visit.stop is :standby(until) {
+        visit.departure >= until and visit.departure == visit.arrival + visit.wait
+      } else {
+        site_of(day, visit.stop) is some(site)
+          and visit.departure >= site.window.opens + site.handling
+          and visit.departure == visit.arrival + visit.wait + site.handling
+      }
   }
 
   var visits = List<Visit>(), place = vehicle.start, time: Int = vehicle.shift.opens
@@ -126,18 +149,28 @@ pub fn timetable(day: Day, vehicle: Vehicle, stops: [Stop]) -> Timetable {
     invariant load == load_after(day, stops[..at])
     invariant driving == driven_after(day, vehicle, stops[..at])
 
-    site = day.site(stop)
-    minutes = day.travel[place][site.place]
+    next = day.place(vehicle, stop, at)
+    minutes = if at == 0 and stop is :standby(_) { 0 } else { day.travel[place][next] }
     arrival = time + minutes
-    wait = max(site.window.opens - arrival, 0)
-    match stop.action {
-      :pickup => if not aboard[stop.job] { load += day.jobs[stop.job].load }
-      :delivery => if aboard[stop.job] { load -= day.jobs[stop.job].load }
+    (ready, handling) = match stop {
+      :pickup(id) => {
+        job = day.jobs[id]
+        if not aboard[id] { load += job.load }
+        aboard[id] = true
+        (job.pickup.window.opens, job.pickup.handling)
+      }
+      :delivery(id) => {
+        job = day.jobs[id]
+        if aboard[id] { load -= job.load }
+        aboard[id] = false
+        (job.delivery.window.opens, job.delivery.handling)
+      }
+      :standby(until) => (until, Minutes(0))
     }
 
-    aboard[stop.job] = stop.action is :pickup
-    time = arrival + wait + site.handling
-    place = site.place
+    wait = max(ready - arrival, 0)
+    time = arrival + wait + handling
+    place = next
     driving += minutes
     visits.push(Visit { stop, arrival, wait, departure: time, load })
   }

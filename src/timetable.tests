@@ -37,3 +37,20 @@ test "a plan's driving is that of each vehicle from its own start, and none for 
   routes: List<List<Stop>> = [[pickup_of(0), delivery_of(0)], [], [pickup_of(1), delivery_of(1)]]
   expect total_driving(day, Plan { routes, unassigned: [] }) == 40 + 0 + 50
 }
+
+test "a standby is at the end place, and one that comes first is at the start with no driving" {
+  var day = street([Vehicle { ..van(), end: 4 }], [job(4, site(1), site(2))])
+  day.travel[0][0] = 3
+  stops = [Stop.standby(7), pickup_of(0), Stop.standby(60), Stop.standby(55), delivery_of(0)]
+  expect timetable(day, day.vehicles[0], stops) == Timetable {
+    visits: [
+      Visit { stop: :standby(7), arrival: 0, wait: 7, departure: 7, load: 0 },
+      Visit { stop: pickup_of(0), arrival: 17, wait: 0, departure: 17, load: 4 },
+      Visit { stop: :standby(60), arrival: 47, wait: 13, departure: 60, load: 4 },
+      Visit { stop: :standby(55), arrival: 60, wait: 0, departure: 60, load: 4 },
+      Visit { stop: delivery_of(0), arrival: 80, wait: 0, departure: 80, load: 0 },
+    ],
+    finish: 100,
+    driving: 80,
+  }
+}

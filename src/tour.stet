@@ -46,7 +46,8 @@ spec fn is_reached(point: Point, day: Day, vehicle: Vehicle, made: [Stop]) -> Bo
   point.site.place == place_after(day, vehicle, made)
     and point.departure == time_after(day, vehicle, made)
     and point.load == load_after(day, made)
-    and (made.size == 0 or site_of(day, made[made.size - 1]) == point.site)
+    and (made.last() is not some(:pickup(_) | :delivery(_))
+      or site_of(day, made[made.size - 1]) == point.site)
 }
 
 spec fn leads_to(here: Point, next: Point, day: Day, stops: [Stop]) -> Bool {
@@ -78,7 +79,8 @@ pub fn Tour.new(day: Day, vehicle: Vehicle, take stops: List<Stop>) -> Tour {
     invariant every done in 0..=at { is_reached(points[done], day, vehicle, stops[..done]) }
     invariant every each in points { each.latest == each.site.window.closes }
 
-    points.push(point(day.site(visit.stop), visit.departure, visit.load))
+    site = day.site(visit.stop) else Site { ..start, place: day.place(vehicle, visit.stop, at) }
+    points.push(point(site, visit.departure, visit.load))
   }
 
   points.push(point(Site { ..start, place: vehicle.end }, times.finish, 0))
@@ -119,7 +121,7 @@ pub fn Tour.stops_with(self, job: JobId, insertion: Insertion) -> List<Stop> {
 
 // The job isn't on the route yet.
 pub spec fn Tour.lacks(self, job: JobId) -> Bool {
-  every stop in @stops { stop.job != job }
+  every stop in @stops { stop.job() != job }
 }
 
 // Whether the job can have its pickup in gap `first`, and its delivery in gap `second`.

@@ -23,7 +23,8 @@ fn keeps_limits(leeway: Leeway, day: Day, stops: [Stop]) -> Bool {
   times.finish <= vehicle.shift.closes + leeway.minutes
     and times.visits.all(visit => visit.load <= vehicle.capacity + leeway.load)
     and times.visits.all(
-      visit => visit.arrival <= day.site(visit.stop).window.closes + leeway.minutes
+      visit => day.site(visit.stop) is not some(end)
+        or visit.arrival <= end.window.closes + leeway.minutes
     )
 }
 

@@ -2,7 +2,9 @@
 part of draft
 
 proof fn jobs_are_known(tour: Tour) {
-  claim every stop in tour.stops { stop.job < tour.day.jobs.size }
+  claim every stop in tour.stops {
+    if stop.job() is some(job) { job < tour.day.jobs.size }
+  }
 }
 
 pub proof fn Draft.listed_once(self) {
@@ -15,14 +17,14 @@ proof fn Draft.on_no_route(self, job: JobId) {
   require @unassigned.has(job)
   claim every at in 0..@tours.size { @tours[at].lacks(job) } by {
     prove is_kept_once(@tours, @unassigned, job)
-    swapping_a_tour(@tours, at, @tours[at], Stop { job, action: :pickup })
+    swapping_a_tour(@tours, at, @tours[at], Stop.pickup(job))
   }
 }
 
 // A route has both of a job's stops, or neither.
 proof fn both_or_neither(tour: Tour, job: JobId) {
-  pickup = Stop { job, action: :pickup }
-  delivery = Stop { job, action: :delivery }
+  pickup = Stop.pickup(job)
+  delivery = Stop.delivery(job)
   claim tour.stops.has(pickup) == tour.stops.has(delivery)
 }
 
@@ -47,13 +49,13 @@ proof fn taking_off(
 
   stops = tours[vehicle].stops
 
-  require shorter.stops == stops.filter(stop => not jobs.has(stop.job))
+  require shorter.stops == stops.filter(stop => not is_for(stop, jobs))
 
-  freed = stops.filter(stop => stop.action is :pickup and jobs.has(stop.job)).map(stop => stop.job)
+  freed = stops.filter_map(stop => collected(stop, jobs))
   claim is_kept_once(tours.with_item_at(vehicle, shorter), unassigned + freed, job)
 
-  pickup = Stop { job, action: :pickup }
-  delivery = Stop { job, action: :delivery }
+  pickup = Stop.pickup(job)
+  delivery = Stop.delivery(job)
   swapping_a_tour(tours, vehicle, shorter, pickup)
   swapping_a_tour(tours, vehicle, shorter, delivery)
   both_or_neither(tours[vehicle], job)
@@ -85,8 +87,8 @@ proof fn putting_on(
 
   claim is_kept_once(tours.with_item_at(vehicle, longer), unassigned.swap_removed(listing), job)
 
-  pickup = Stop { job, action: :pickup }
-  delivery = Stop { job, action: :delivery }
+  pickup = Stop.pickup(job)
+  delivery = Stop.delivery(job)
   for_job = unassigned[listing]
   counting_with_job(stops, for_job, insertion.pickup_gap, insertion.delivery_gap, pickup)
   counting_with_job(stops, for_job, insertion.pickup_gap, insertion.delivery_gap, delivery)
@@ -95,7 +97,7 @@ proof fn putting_on(
 proof fn counting_with_job(stops: [Stop], job: JobId, first: Int, second: Int, stop: Stop) {
   require 0 <= first <= second <= stops.size
   claim with_job(stops, job, first, second).count(made => made == stop)
-    == stops.count(made => made == stop) + Int(stop.job == job)
+    == stops.count(made => made == stop) + Int(stop.job() == job)
 
   count_join(stops[..first], stops[first..second], made => made == stop)
   count_join(stops[..first] + stops[first..second], stops[second..], made => made == stop)

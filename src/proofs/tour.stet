@@ -8,7 +8,7 @@ spec fn Tour.carrying(self, job: JobId, first: Int, gap: Int) -> [Stop] {
   require 0 <= first <= gap <= @stops.size
   claim result.size > 0
 
-  @stops[..first] + [Stop { job, action: :pickup }] + @stops[first..gap]
+  @stops[..first] + [Stop.pickup(job)] + @stops[first..gap]
 }
 
 // When a driver who has made these stops, and is in this gap, reaches the route's next point.
@@ -133,12 +133,12 @@ proof fn Tour.pick_up(self, id: JobId, first: Int, leeway: Leeway) {
   prove every second in first..=@stops.size {
     if @fits(id, first, second, leeway) { are_stops_within(@day, @vehicle, made, leeway) }
   } by {
-    rest = @stops[first..second] + [Stop { job: id, action: :delivery }] + @stops[second..]
+    rest = @stops[first..second] + [Stop.delivery(id)] + @stops[second..]
     insertion.earlier_stops_are_within(@day, @vehicle, made, rest, leeway)
   }
 
   @not_aboard_yet(id, first)
-  one_more_stop(@day, @vehicle, @stops[..first], Stop { job: id, action: :pickup }, leeway)
+  one_more_stop(@day, @vehicle, @stops[..first], Stop.pickup(id), leeway)
 }
 
 // What's aboard in each gap, and how much driving the pickup has added.
@@ -201,7 +201,7 @@ proof fn Tour.deliver(self, id: JobId, first: Int, gap: Int, leeway: Leeway) {
       + onward
       - leg(@day, place, next.site.place)
 
-  delivery = Stop { job: id, action: :delivery }
+  delivery = Stop.delivery(id)
   @carry(id, first, gap)
   @not_aboard_yet(id, gap)
   one_more_stop(@day, @vehicle, made, delivery, leeway)
