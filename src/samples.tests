@@ -106,9 +106,9 @@ fn extreme_site(edit rng: random.Rng, minute: Time) -> Site {
 }
 
 // Every route that adds the job to `stops`, pickup first, without reordering them.
-pub fn all_insertions(stops: [Stop], job: JobId) -> List<List<Stop>> {
+pub fn all_insertions(stops: [Stop], job: JobId, fixed: Size = 0) -> List<List<Stop>> {
   var routes = List<List<Stop>>()
-  for first in 0..=stops.size {
+  for first in fixed..=stops.size {
     for second in first..=stops.size {
       var route = copy stops[..first]
       route.push(Stop.pickup(job))

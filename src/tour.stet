@@ -1,7 +1,8 @@
 // A route that keeps the rules, with what's needed to try a new job in it quickly.
 part proofs/tour
 
-import ./day { Day, JobId, PlaceId, Site, Stop, Vehicle, delivery_of, pickup_of }
+import ./day { Day, JobId, PlaceId, Site, Stop, Time, Vehicle, delivery_of, pickup_of }
+import ./fixed { fixed_count, is_fixed, ready_for_work, without_idle_standbys, worked }
 import ./insertion { Insertion, Leeway, are_stops_within, is_within, one_more_stop, with_job }
 import ./rules
 import ./timetable {
@@ -22,14 +23,22 @@ data Point {
 pub type Tour {
   pub readonly day: ProofOnly<Day>,
   pub readonly vehicle: ProofOnly<Vehicle>,
-  pub readonly stops: List<Stop>,
+  pub readonly stops: List<Stop>,  // Standbys at the end only count once a job follows them.
+  pub readonly fixed: Size,        // How many stops have to come before any new one.
   pub readonly driving: Int,
+  standby_driving: Int,  // What the standbys at the end would add to `driving`.
   capacity: Int,
   points: List<Point>,
 }
-  claim rules.is_valid_route(@day, @vehicle, @stops)
-  claim @driving == route_driving(@day, @vehicle, @stops) and @capacity == @vehicle.capacity
+  claim rules.is_valid_route(@day, @vehicle, worked(@stops)) and fixes_standbys(@stops, @fixed)
+  claim @driving == route_driving(@day, @vehicle, worked(@stops)) and @capacity == @vehicle.capacity
+  claim @driving + @standby_driving == route_driving(@day, @vehicle, @stops)
   claim @points.size == @stops.size + 2 and are_points(@points, @day, @vehicle, @stops)
+
+// Every standby is among the fixed stops.
+pub spec fn fixes_standbys(stops: [Stop], fixed: Int) -> Bool {
+  0 <= fixed <= stops.size and every at in fixed..stops.size { stops[at] is not :standby(_) }
+}
 
 // Whether the points have the route's true places, times and loads.
 spec fn are_points(points: [Point], day: Day, vehicle: Vehicle, stops: [Stop]) -> Bool {
@@ -56,22 +65,41 @@ spec fn leads_to(here: Point, next: Point, day: Day, stops: [Stop]) -> Bool {
       == min(here.site.window.closes, next.latest - here.next_leg - here.site.handling)
 }
 
+// The route as it stands at `now`, with a standby if more work would need one.
+pub fn Tour.at(day: Day, vehicle: Vehicle, route: [Stop], now: Time) -> Tour {
+  proved require rules.is_valid_route(day, vehicle, worked(route))
+  claim result.day == day and result.vehicle == vehicle
+
+  stops = ready_for_work(day, vehicle, route, now)
+  Tour(day, vehicle, stops, fixed_count(day, vehicle, stops, now))
+}
+
 // Returns none if the route breaks a rule.
-pub fn Tour.of(day: Day, vehicle: Vehicle, take stops: List<Stop>) -> Tour? {
-  claim (result is not none) == rules.is_valid_route(day, vehicle, old stops)
+pub fn Tour.of(day: Day, vehicle: Vehicle, take stops: List<Stop>, fixed: Size = 0) -> Tour? {
+  proved require fixes_standbys(stops, fixed)
+  claim (result is not none) == rules.is_valid_route(day, vehicle, worked(old stops))
   claim if result is some(tour) {
-    tour.day == day and tour.vehicle == vehicle and tour.stops == old stops
+    tour.day == day and tour.vehicle == vehicle and tour.stops == old stops and tour.fixed == fixed
   }
 
-  if rules.route_faults(day, vehicle, stops).is_empty() { Tour(day, vehicle, stops) } else { none }
+  if not rules.route_faults(day, vehicle, without_idle_standbys(stops)).is_empty() { return none }
+  Tour(day, vehicle, stops, fixed)
 }
 
 // For a route that's known to keep the rules.
-pub fn Tour.new(day: Day, vehicle: Vehicle, take stops: List<Stop>) -> Tour {
-  proved require rules.is_valid_route(day, vehicle, stops)
-  claim result.day == day and result.vehicle == vehicle and result.stops == old stops
+pub fn Tour.new(day: Day, vehicle: Vehicle, take stops: List<Stop>, fixed: Size = 0) -> Tour {
+  proved require rules.is_valid_route(day, vehicle, worked(stops)), fixes_standbys(stops, fixed)
+  claim result.day == day and result.vehicle == vehicle
+  claim result.stops == old stops and result.fixed == fixed
 
   times = timetable(day, vehicle, stops)
+  route = without_idle_standbys(stops)
+  driving = if route.size == stops.size {
+    times.driving
+  } else {
+    timetable(day, vehicle, route).driving
+  }
+
   start = Site { place: vehicle.start, window: vehicle.shift, handling: 0 }
   var points: List<Point> = [point(start, vehicle.shift.opens, 0)]
   for at, visit in times.visits {
@@ -99,7 +127,9 @@ pub fn Tour.new(day: Day, vehicle: Vehicle, take stops: List<Stop>) -> Tour {
     day: proof_only(day),
     vehicle: proof_only(vehicle),
     stops,
-    driving: times.driving,
+    fixed,
+    driving,
+    standby_driving: times.driving - driving,
     capacity: vehicle.capacity,
     points,
   }
@@ -127,7 +157,7 @@ pub spec fn Tour.lacks(self, job: JobId) -> Bool {
 // Whether the job can have its pickup in gap `first`, and its delivery in gap `second`.
 pub spec fn Tour.fits(self, job: JobId, first: Int, second: Int, leeway: Leeway) -> Bool {
   opaque
-  0 <= first <= second <= @stops.size
+  @fixed <= first <= second <= @stops.size
     and is_within(@day, @vehicle, with_job(@stops, job, first, second), leeway)
 }
 
@@ -139,7 +169,7 @@ pub spec fn Tour.added_by(self, job: JobId, first: Int, second: Int) -> Int {
   route_driving(@day, @vehicle, with_job(@stops, job, first, second)) - @driving
 }
 
-// The job fits nowhere in the route.
+// The job fits nowhere after the fixed stops.
 pub spec fn Tour.refuses(self, job: JobId, leeway: Leeway) -> Bool {
   every first in 0..=@stops.size {
     every second in first..=@stops.size { not @fits(job, first, second, leeway) }
@@ -157,7 +187,7 @@ pub spec fn Tour.adds_at_least(self, job: JobId, least: Int, leeway: Leeway) -> 
 
 // The job fits there, and adds the driving that the insertion says.
 pub spec fn Tour.allows(self, job: JobId, insertion: Insertion, leeway: Leeway) -> Bool {
-  insertion.pickup_gap <= insertion.delivery_gap <= @stops.size
+  @fixed <= insertion.pickup_gap <= insertion.delivery_gap <= @stops.size
     and @fits(job, insertion.pickup_gap, insertion.delivery_gap, leeway)
     and @added_by(job, insertion.pickup_gap, insertion.delivery_gap) == insertion.added_driving
 }
@@ -165,8 +195,9 @@ pub spec fn Tour.allows(self, job: JobId, insertion: Insertion, leeway: Leeway) 
 // More than any insertion can add, and small enough to add minutes to.
 pub const unlimited = 1 << 60
 
-// Returns the insertion that adds the least driving, of those that keep the rules and add less
-// than `below`. It misses none, even where a detour is quicker than the direct leg.
+// Returns the insertion after the fixed stops that adds the least driving, of those that keep the
+// rules and add less than `below`. It misses none, even where a detour is quicker than the direct
+// leg.
 pub fn Tour.cheapest_insertion(
   self,
   day: Day,
@@ -188,7 +219,7 @@ pub fn Tour.cheapest_insertion(
 
   // The latest arrival at the stop after the pickup that leaves time to deliver beyond that stop.
   var deadline = too_early
-  for pickup_gap in reverse 0..@points.size - 1 {
+  for pickup_gap in reverse @fixed..@points.size - 1 {
     invariant if best is some(found) { @allows(id, found, leeway) and limit < below }
     invariant every gap in pickup_gap + 1..=@stops.size {
       least_detour <= @detour_by(gap, job.delivery.place)
@@ -217,7 +248,7 @@ pub fn Tour.cheapest_insertion(
     // Drive on with the load aboard, and try its delivery in each gap. `added` leaves out the
     // drive across the current gap.
     var place = job.pickup.place, time = departure(job.pickup, before.departure + to_pickup)
-    var added = to_pickup - before.next_leg
+    var added = @standby_driving + to_pickup - before.next_leg
     spec earlier_limit = limit
     for delivery_gap in pickup_gap..@points.size - 1 {
       invariant limit == (best?.added_driving else below) and limit <= earlier_limit

@@ -59,3 +59,35 @@ test "the cheapest insertion is the one that trying them all finds" {
   // Both answers are common, or the comparison would show little.
   expect fitted > 1500 and refused > 1500
 }
+
+test "later in the day, it's the cheapest of those after the fixed stops" {
+  var fitted = 0, after_standby = 0, refused = 0
+  for seed in 0..1000 {
+    day = random_day(u64(seed), 1, 8)
+    vehicle = day.vehicles[0]
+    var route = List<Stop>()
+    for id in 0..day.jobs.size {
+      now = id * (seed % 12)
+      tour = Tour.at(day, vehicle, route, now)
+      driving = timetable(day, vehicle, route).driving
+      expect tour.driving == driving
+
+      routes = all_insertions(tour.stops, id, tour.fixed)
+        .filter(stops => keeps_limits(Leeway {}, day, stops))
+      found = tour.cheapest_insertion(day, id)
+      expect found?.added_driving
+        == routes.map(stops => timetable(day, vehicle, stops).driving - driving).min()
+
+      insertion = found else {
+        refused += 1
+        continue
+      }
+
+      if tour.stops == route { fitted += 1 } else { after_standby += 1 }
+      route = tour.stops_with(id, insertion)
+      expect routes.has(route)
+    }
+  }
+
+  expect fitted > 500 and after_standby > 100 and refused > 500
+}

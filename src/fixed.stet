@@ -1,0 +1,53 @@
+// Which of a route's stops are fixed at some time of the day, and what has to come before new work.
+import ./day { Day, Stop, Time, Vehicle }
+import ./timetable { time_after, timetable }
+
+// The driver set off for the stop before now, or it's a standby or comes before one.
+pub spec fn is_fixed(day: Day, vehicle: Vehicle, stops: [Stop], at: Int, now: Time) -> Bool {
+  require 0 <= at < stops.size
+
+  time_after(day, vehicle, stops[..at]) < now
+    or any later in at..stops.size { stops[later] is :standby(_) }
+}
+
+// The fixed stops come first, so this says which they are.
+pub fn fixed_count(day: Day, vehicle: Vehicle, stops: [Stop], now: Time) -> Size {
+  claim result <= stops.size
+  claim every at in 0..stops.size { (at < result) == is_fixed(day, vehicle, stops, at, now) }
+
+  var count: Size = 0, sets_off: Int = vehicle.shift.opens
+  for at, visit in timetable(day, vehicle, stops).visits {
+    if sets_off < now or visit.stop is :standby(_) { count = at + 1 }
+    sets_off = visit.departure
+  }
+
+  count
+}
+
+// Adds the standby that any more work would need, if the driver ran out of stops before now.
+pub fn ready_for_work(day: Day, vehicle: Vehicle, stops: [Stop], now: Time) -> List<Stop> {
+  claim result
+    == if time_after(day, vehicle, stops) < now { stops + [Stop.standby(now)] } else { stops }
+
+  free_at = timetable(day, vehicle, stops).visits.last()?.departure else vehicle.shift.opens
+  var ready = copy stops
+  if free_at < now { ready.push(:standby(now)) }
+  ready
+}
+
+// The route as far as its last pickup or delivery.
+pub spec fn worked(stops: [Stop]) -> [Stop] {
+  claim result.size <= stops.size and result == stops[..result.size]
+  claim every at in result.size..stops.size { stops[at] is :standby(_) }
+  claim result.last() is not some(:standby(_))
+
+  if stops.last() is some(:standby(_)) { worked(stops[..stops.size - 1]) } else { stops }
+}
+
+// Leaves out each standby that has no pickup or delivery anywhere after it.
+pub fn without_idle_standbys(stops: [Stop]) -> [Stop] {
+  claim result == worked(stops)
+
+  last_job = stops.find_last_where(stop => stop is not :standby(_)) else return stops[..0]
+  stops[..last_job + 1]
+}
