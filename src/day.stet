@@ -72,3 +72,7 @@ pub fn Day.place(self, vehicle: Vehicle, stop: Stop, at: Size) -> PlaceId {
 // `routes` has each vehicle's stops, in the order of the day's vehicles. A plan that was edited by
 // hand may break any of the rules.
 pub data Plan { routes: List<List<Stop>>, unassigned: List<JobId> }
+
+pub fn Plan.has_standby(self) -> Bool {
+  @routes.any(stops => stops.any(stop => stop is :standby(_)))
+}

@@ -3,8 +3,8 @@ part proofs/obstacles
 
 import ./day { Day, JobId, Stop, Vehicle, delivery_of, pickup_of }
 import ./rules { RouteFault }
-import ./insertion { Insertion, Leeway, are_stops_within, is_within, with_job }
-import ./timetable { site_of }
+import ./insertion { Insertion, Leeway, is_within, with_job }
+import ./timetable { arrival_at, load_after, site_of }
 import ./tour { Tour }
 
 // The worst fault of the try that came closest. `excess` is in minutes, or load for an overload.
@@ -15,8 +15,9 @@ pub type Obstacle =
   | nothing(Insertion)  // The job fits, though a plan that was edited by hand leaves it out.
   | too_big             // Its load is over the capacity by itself.
   | no_room(Miss)       // It can be on time, but only by overloading.
-  | out_of_reach(Miss)  // It would be late even with no other jobs, and is no less late with them.
-  | no_time(Miss)       // Wherever it goes in the route, something is late.
+  // It would be late even as the only job left, and is no less late with more.
+  | out_of_reach(Miss)
+  | no_time(Miss)  // Wherever it goes in the route, something is late.
 
 // What a job is allowed to go past, to see how near it came.
 type Limit = time | capacity
@@ -65,12 +66,36 @@ spec fn is_nearest(route: Tour, id: JobId, limit: Limit, miss: Miss) -> Bool {
     }
 }
 
-spec fn by_itself(job: JobId) -> [Stop] { [Stop.pickup(job), Stop.delivery(job)] }
+// Just the fixed stops and the job. Any load that's aboard stays there.
+spec fn by_itself(route: Tour, job: JobId) -> [Stop] {
+  route.stops[..route.fixed] + [Stop.pickup(job), Stop.delivery(job)]
+}
+
+// The route goes no further than this past the limit, whatever it does to the other one.
+spec fn is_at_most(day: Day, vehicle: Vehicle, stops: [Stop], limit: Limit, amount: Int) -> Bool {
+  match limit {
+    :time => (every at in 0..stops.size {
+      stops[at] is :standby(_)
+        or site_of(day, stops[at]) is some(site)
+          and arrival_at(day, vehicle, stops[..at], site.place) <= site.window.closes + amount
+    })
+      and (stops.size == 0
+        or arrival_at(day, vehicle, stops, vehicle.end) <= vehicle.shift.closes + amount)
+    :capacity => every at in 0..stops.size {
+      stops[at] is :standby(_) or load_after(day, stops[..at + 1]) <= vehicle.capacity + amount
+    }
+  }
+}
+
+// The route has this miss, and goes no further past that limit.
+spec fn is_greatest(day: Day, vehicle: Vehicle, stops: [Stop], limit: Limit, miss: Miss) -> Bool {
+  is_miss(day, vehicle, stops, limit, miss) and is_at_most(day, vehicle, stops, limit, miss.excess)
+}
 
 // What each obstacle tells the dispatcher.
 pub spec fn is_true(route: Tour, id: JobId, obstacle: Obstacle) -> Bool {
   job = route.day.jobs.get(id) else return false
-  alone = by_itself(id)
+  alone = by_itself(route, id)
   is_too_big = job.load > route.vehicle.capacity
   is_always_late = every load: Size { route.refuses(id, Leeway { load }) }
   match obstacle {
@@ -79,12 +104,12 @@ pub spec fn is_true(route: Tour, id: JobId, obstacle: Obstacle) -> Bool {
     :too_big => is_too_big
     :no_room(miss) => not is_too_big and is_nearest(route, id, :capacity, miss)
     :out_of_reach(miss) => is_always_late
-      and is_worst(route.day, route.vehicle, alone, :time, miss)
+      and is_greatest(route.day, route.vehicle, alone, :time, miss)
       and route.refuses(id, only_past(:time, miss.excess - 1))
     :no_time(miss) => is_always_late
       and is_nearest(route, id, :time, miss)
-      and (rules.is_valid_route(route.day, route.vehicle, alone)
-        or not is_within(route.day, route.vehicle, alone, only_past(:time, miss.excess)))
+      and (is_at_most(route.day, route.vehicle, alone, :time, 0)
+        or not is_at_most(route.day, route.vehicle, alone, :time, miss.excess))
   }
 }
 
@@ -109,8 +134,9 @@ pub fn obstacle(day: Day, vehicle: Vehicle, route: Tour, id: JobId) -> Obstacle 
 
   // The job may do better in the route than by itself, if the other stops are a shortcut.
   nearest = nearest_miss(day, vehicle, route, id, :time)
-  if worst_miss(day, vehicle, [pickup_of(id), delivery_of(id)]) is some(miss) {
-    proof late_alone(day, vehicle, id, miss)
+  var alone = copy route.stops[..route.fixed]
+  alone.extend([pickup_of(id), delivery_of(id)])
+  if worst_miss(day, vehicle, alone, :time) is some(miss) {
     proof route.less_time_is_no_help(id, miss.excess - 1, nearest.excess - 1)
     if miss.excess <= nearest.excess { return :out_of_reach(miss) }
   }
@@ -145,39 +171,35 @@ fn nearest_miss(day: Day, vehicle: Vehicle, route: Tour, id: JobId, limit: Limit
   insertion = route.cheapest_insertion(day, id, leeway: limit.leeway(enough))
     else panic("the job has fitted with this leeway")
   stops = route.stops_with(id, insertion)
-  miss = worst_miss(day, vehicle, stops) else panic("the job doesn't fit without leeway")
+  miss = worst_miss(day, vehicle, stops, limit) else panic("the job doesn't fit without leeway")
   prove not route.fits(id, insertion.pickup_gap, insertion.delivery_gap, limit.leeway(too_little))
   proof needs_all_its_leeway(day, vehicle, stops, limit, enough, miss)
   miss
 }
 
-// The route has this miss, and no greater one of either kind.
-spec fn is_greatest(day: Day, vehicle: Vehicle, stops: [Stop], miss: Miss) -> Bool {
-  (is_miss(day, vehicle, stops, :time, miss) or is_miss(day, vehicle, stops, :capacity, miss))
-    and is_within(day, vehicle, stops, Leeway { minutes: miss.excess, load: miss.excess })
-}
-
-// Of two faults that are as bad, it returns the earlier, which is likelier to be the cause.
-fn worst_miss(day: Day, vehicle: Vehicle, stops: [Stop]) -> Miss? {
-  claim (result is none) == rules.is_valid_route(day, vehicle, stops)
-  claim if result is some(miss) { is_greatest(day, vehicle, stops, miss) }
+// Looks at just the one limit. Of two faults that are as bad, it returns the earlier, which is
+// likelier to be the cause.
+fn worst_miss(day: Day, vehicle: Vehicle, stops: [Stop], limit: Limit) -> Miss? {
+  claim (result is none) == is_at_most(day, vehicle, stops, limit, 0)
+  claim if result is some(miss) { is_greatest(day, vehicle, stops, limit, miss) }
 
   faults = rules.route_faults(day, vehicle, stops)
-  misses = faults.map(fault => Miss { fault, excess: excess(day, vehicle, fault) })
+  misses = faults.map(fault => Miss { fault, excess: excess(day, vehicle, fault, limit) })
   worst = try misses.min_by(miss => -miss.excess)
   prove every at, fault in faults {
     misses[at].fault == fault and misses[at].excess <= worst.excess
   }
 
-  proof no_fault_is_greater(day, vehicle, stops, faults, worst.excess)
-  worst
+  proof no_fault_is_greater(day, vehicle, stops, faults, limit, worst.excess)
+  if worst.excess > 0 { worst } else { none }
 }
 
-fn excess(day: Day, vehicle: Vehicle, fault: RouteFault) -> Size {
-  match fault {
-    :late(visit) => visit.arrival - rules.missed_window(day, visit).closes
-    :overloaded(visit) => visit.load - vehicle.capacity
-    :past_shift(finish) => finish - vehicle.shift.closes
-    :unpaired(_) => panic("a job is tried with both of its stops, in order")
+// How far the fault goes past this limit, which is 0 for a fault of another kind.
+fn excess(day: Day, vehicle: Vehicle, fault: RouteFault, limit: Limit) -> Size {
+  match (limit, fault) {
+    (:time, :late(visit)) => visit.arrival - rules.missed_window(day, visit).closes
+    (:time, :past_shift(finish)) => finish - vehicle.shift.closes
+    (:capacity, :overloaded(visit)) => visit.load - vehicle.capacity
+    else => 0
   }
 }

@@ -1,10 +1,12 @@
+import ./day { Time }
+import ./fixed
 import ./planner
 import ./samples { all_insertions, job, random_day, site, street, van }
 import ./timetable { Visit, timetable }
 
-fn obstacle_on(day: Day, stops: [Stop], id: JobId) -> Obstacle {
-  route = Tour.of(day, day.vehicles[0], copy stops) else panic("the route keeps the rules")
-  obstacle(day, day.vehicles[0], route, id)
+fn obstacle_on(day: Day, stops: [Stop], id: JobId, now: Time = 0) -> Obstacle {
+  expect rules.route_faults(day, day.vehicles[0], stops) == []
+  obstacle(day, day.vehicles[0], Tour.at(day, day.vehicles[0], stops, now), id)
 }
 
 test "a job can be beyond an empty vehicle" {
@@ -52,19 +54,42 @@ fn overrun(day: Day, stops: [Stop]) -> Overrun {
   worst
 }
 
+test "the only job left is tried after the fixed stops, whatever is still aboard" {
+  day = street([van()], [job(6, site(2), site(4)), job(6, site(0, closes: 33), site(1))])
+  stops = [pickup_of(0), delivery_of(0)]
+  expect obstacle_on(day, stops, 1) is :nothing(_)
+  expect obstacle_on(day, stops, 1, now: 1) is :out_of_reach(Miss { fault: :late(_), excess: 7 })
+}
+
+test "a load that's aboard can be in the way of a job that's in reach" {
+  day = street(
+    [van()],
+    [job(6, site(2), site(4, closes: 40)), job(6, site(1, closes: 30), site(1))],
+  )
+  expect obstacle_on(day, [pickup_of(0), delivery_of(0)], 1, now: 1)
+    is :no_time(Miss { fault: :late(_), excess: 40 })
+}
+
 test "each obstacle is what trying every position shows" {
+  step = each(0, 1)
   var seen = Map<Text, Int>()
   for seed in 0..300 {
-    // Plan some of the jobs, and ask about the rest.
+    // Plan some of the jobs, and ask about the rest, at the start of the day or during it.
     day = random_day(u64(seed), 1, 12)
+    now = step * (seed % 80)
     stops = planner.make_plan(Day { ..day, jobs: copy day.jobs[..6] }, 0, 1).routes[0]
+    ready = fixed.ready_for_work(day, day.vehicles[0], stops, now)
+    count = fixed.fixed_count(day, day.vehicles[0], ready, now)
     for id in 6..12 {
-      tries = all_insertions(stops, id).map(longer => overrun(day, longer))
+      tries = all_insertions(ready, id, count).map(longer => overrun(day, longer))
       least_overload = tries.filter(each => each.minutes == 0).map(each => each.load).min()
       least_lateness = tries.filter(each => each.load == 0).map(each => each.minutes).min()
-      alone = overrun(day, [pickup_of(id), delivery_of(id)])
+      alone = Overrun {
+        minutes: overrun(day, all_insertions(ready[..count], id, count)[0]).minutes,
+        load: overrun(day, [pickup_of(id), delivery_of(id)]).load,
+      }
 
-      found = obstacle_on(day, stops, id)
+      found = obstacle_on(day, stops, id, now)
       expect (found is :nothing(_)) == (least_overload == 0)
       match found {
         :nothing(_) => seen.increment("nothing")

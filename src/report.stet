@@ -1,7 +1,7 @@
 // Words a plan for the dispatcher: each driver's stops, the unassigned jobs and any broken rules.
 import unicode
 import ./clock
-import ./day { Day, JobId, Plan, Stop, Vehicle, VehicleId, Window }
+import ./day { Day, JobId, Plan, Stop, Time, Vehicle, VehicleId, Window }
 import ./harm
 import ./obstacles { Obstacle }
 import ./rules { Fault, Mentions, RouteFault }
@@ -9,8 +9,8 @@ import ./timetable { timetable, total_driving }
 import ./insertion { Insertion }
 import ./tour { Tour }
 
-// `faults` are the plan's own, from `rules.plan_faults`.
-pub fn report(day: Day, plan: Plan, faults: [Fault]) -> Text {
+// `faults` are the plan's own, from `rules.plan_faults`. `now` only affects the reasons.
+pub fn report(day: Day, plan: Plan, faults: [Fault], now: Time? = none) -> Text {
   // So no report says that a plan keeps every rule unless it does.
   proved require faults.is_empty() == rules.is_valid_plan(day, plan)
 
@@ -18,7 +18,7 @@ pub fn report(day: Day, plan: Plan, faults: [Fault]) -> Text {
   for vehicle, stops in plan.routes { sections.push(route(day, day.vehicles[vehicle], stops)) }
   if not plan.unassigned.is_empty() {
     sections.push(
-      if faults.is_empty() { explained_jobs(day, plan) } else { listed_jobs(day, plan) }
+      if faults.is_empty() { explained_jobs(day, plan, now) } else { listed_jobs(day, plan) }
     )
   }
 
@@ -74,21 +74,22 @@ fn listed_jobs(day: Day, plan: Plan) -> Text {
     + plan.unassigned.map(job => job_line(day, job)).join("")
 }
 
-fn explained_jobs(day: Day, plan: Plan) -> Text {
+fn explained_jobs(day: Day, plan: Plan, now: Time?) -> Text {
   proved require rules.is_valid_plan(day, plan)
 
   var tours = List<Tour>()
   for vehicle, stops in plan.routes {
     invariant tours.size == vehicle and every at, tour in tours { tour.stops == plan.routes[at] }
 
-    tours.push(Tour.of(day, day.vehicles[vehicle], stops) else panic("the plan has no faults"))
+    tours.push(Tour.at(day, day.vehicles[vehicle], stops, now else 0))
   }
 
+  is_under_way = now is not none or plan.has_standby()
   var text = "Unassigned\n"
   for job in plan.unassigned {
     text.add(job_line(day, job))
     proof harm.no_job_is_forgotten(day, plan, job)
-    for reason in reasons(day, tours, job) { text.add("    {reason}\n") }
+    for reason in reasons(day, tours, job, is_under_way) { text.add("    {reason}\n") }
   }
 
   text
@@ -98,7 +99,7 @@ data Blocked { vehicle: VehicleId, obstacle: Obstacle }
 
 // Gives one line for each kind of obstacle, so that a large fleet doesn't bury the answer. The
 // line has the details of the vehicle that came closest.
-fn reasons(day: Day, tours: [Tour], job: JobId) -> List<Text> {
+fn reasons(day: Day, tours: [Tour], job: JobId, is_under_way: Bool = false) -> List<Text> {
   proved require every at, tour in tours {
     tour.day == day and day.vehicles.get(at) == tour.vehicle and tour.lacks(job)
   }
@@ -113,7 +114,7 @@ fn reasons(day: Day, tours: [Tour], job: JobId) -> List<Text> {
     })
   }
 
-  by_kind(day, all).map(group => reason(day, tours, group))
+  by_kind(day, all).map(group => reason(day, tours, group, is_under_way))
 }
 
 // Both have the same kind of obstacle, and the first came at least as close to taking the job.
@@ -175,7 +176,7 @@ fn rank(day: Day, blocked: Blocked) -> (Int, Int) {
   }
 }
 
-fn reason(day: Day, tours: [Tour], group: [Blocked]) -> Text {
+fn reason(day: Day, tours: [Tour], group: [Blocked], is_under_way: Bool) -> Text {
   // So "at best" is never said of a vehicle that another one beats.
   proved require every other in group { is_as_close(day, group[0], other) }
 
@@ -187,12 +188,13 @@ fn reason(day: Day, tours: [Tour], group: [Blocked]) -> Text {
   }
 
   on_closest = if group.size > 1 { " on {closest.name}" } else { "" }
+  only_job = if is_under_way { "the only job left" } else { "the only job" }
   match group[0].obstacle {
     :nothing(insertion) =>
       "Fits on {names}. To add it{on_closest}, {placing(day, tours[group[0].vehicle], insertion)}."
     :no_room(miss) => "No room on {names} at a time that works. At best{on_closest}, {route_fault(day, closest, miss.fault)}."
     :no_time(miss) => "No time on {names} between other jobs. At best{on_closest}, {route_fault(day, closest, miss.fault)}."
-    :out_of_reach(miss) => "Out of reach for {names}. Even as the only job{on_closest}, {route_fault(day, closest, miss.fault)}."
+    :out_of_reach(miss) => "Out of reach for {names}. Even as {only_job}{on_closest}, {route_fault(day, closest, miss.fault)}."
     :too_big => "Too big for {names}. The capacity of {closest.name} is {closest.capacity}."
   }
 }

@@ -204,6 +204,31 @@ test "a job that fits is placed by the stops of the vehicle that's named" {
   )
 }
 
+// Flour is on the van's route, and bran has to be collected by 01:00.
+fn report_at(now: Time?, stops: [Stop]) -> Text {
+  flour = Job { ..job(1, site(1), site(2)), name: "flour" }
+  bran = Job { ..job(1, site(1, closes: 60), site(2)), name: "bran" }
+  report(street([van()], [flour, bran]), Plan { routes: [copy stops], unassigned: [1] }, [], now)
+}
+
+test "a job is placed after the fixed stops, and after a standby if it needs one" {
+  expect report_at(20, flour_stops).contains("pick it up after the delivery of flour, and")
+  expect report_at(21, flour_stops).contains("pick it up after a standby until 00:21, and")
+  expect report_at(none, [Stop.standby(9)] + flour_stops)
+    .contains("    Fits on van. To add it, pick it up after ")
+}
+
+test "a job is the only one left if the time is given, or the plan has a standby" {
+  late = "Even as the only job left, the pickup of bran is 1 minute late (arrives 01:01,"
+  expect report_at(51, flour_stops).contains(late)
+  expect report_at(none, [Stop.standby(51)] + flour_stops).contains(late)
+
+  day = street([van()], [job(1, site(1, closes: 9), site(2))])
+  plan = Plan { routes: [[]], unassigned: [0] }
+  expect report(day, plan, [], 0).contains("Even as the only job left, the")
+  expect report(day, plan, []).contains("Even as the only job, the")
+}
+
 test "a broken plan's unassigned jobs are listed without reasons" {
   expect report_on([pickup_of(0)], [0]).contains("""
     Unassigned (mend the plan's problems to see what blocks these)
