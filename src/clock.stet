@@ -14,6 +14,19 @@ pub fn parse(text: Str) -> Time? {
 
 pub fn show(time: Int) -> Text { "{(time / 60).zero_pad(2)}:{(time % 60).zero_pad(2)}" }
 
+// A time on the command line.
+pub data Argument { time: Time }
+
+pub Argument is Shown {
+  fn text(self) -> Text { show(@time) }
+}
+
+pub Argument is FromText {
+  misfit = "must be a time such as 08:30"
+
+  fn read(text: Str) -> Argument? { Argument { time: try parse(text) } }
+}
+
 expect parse("8:05") == 485 and parse("08:05:00") == 485 and parse("25:30") == 1530
 expect parse(each("", "8", "8:5", ":05", "8:60", "-1:00", "100:00", "8:05:30", "8:05 pm")) is none
 expect show(485) == "08:05" and show(1530) == "25:30"

@@ -2,6 +2,7 @@
 import cli
 import io
 import system
+import ./clock
 import ./day { Day, Plan, max_number }
 import ./input
 import ./plan_file
@@ -28,7 +29,13 @@ data PlanOptions {
 
 type Rounds = Int where 0 <= it <= max_number
 
-data CheckOptions { vehicles: cli.File, jobs: cli.File, travel: cli.File, plan: cli.File }
+data CheckOptions {
+  vehicles: cli.File,
+  jobs: cli.File,
+  travel: cli.File,
+  plan: cli.File,
+  now: clock.Argument?,  // give the reasons for unassigned jobs as of this time
+}
 
 Options is cli.Cli { command as "COMMAND" }
 
@@ -37,7 +44,7 @@ PlanOptions is cli.Cli {
 }
 
 CheckOptions is cli.Cli {
-  vehicles as "VEHICLES", jobs as "JOBS", travel as "TRAVEL", plan as "PLAN"
+  vehicles as "VEHICLES", jobs as "JOBS", travel as "TRAVEL", plan as "PLAN", now as "--now TIME"
 }
 
 const exit_broken_plan: u8 = 1
@@ -108,7 +115,7 @@ fn run_check(options: CheckOptions) -> u8 {
   day = read_day(options.vehicles, options.jobs, options.travel)
   plan = read_file(options.plan, text => plan_file.read(day, text))
   faults = rules.plan_faults(day, plan)
-  print(report.report(day, plan, faults))
+  print(report.report(day, plan, faults, options.now?.time))
   if faults.is_empty() { 0 } else { exit_broken_plan }
 }
 

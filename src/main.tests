@@ -117,3 +117,76 @@ test "whatever fails, the plan file is the old one or the new one" with scenario
     check_all_or_nothing("plan {day_files} --rounds 5 --out plan.csv")
   })
 }
+
+// The cases below are days that are under way, on the example's map.
+
+const van = "van,100,Depot,Depot,08:00,13:00"
+const bike = "bike,15,Station,Station,09:00,12:00"
+
+const flour = "flour,80,Mill,08:30,08:45,10,Bakery,08:30,09:30,10"
+const crate = "crate,60,Mill,08:00,10:30,5,Station,08:00,11:00,5"
+const samples = "samples,2,Clinic,09:10,09:15,3,Station,09:30,10:00,3"
+const post = "post,3,Station,08:00,10:30,2,Clinic,08:00,12:00,2"
+
+// Keeps the header of the example's file.
+fn write_rows(name: Str, example: [u8], rows: [Str]) {
+  write_file(name, "{example.cut('\n').0.utf8_lossy()}\n{rows.join("\n")}\n")
+}
+
+fn write_day(vehicles: [Str], jobs: [Str]) {
+  write_rows("vehicles.csv", vehicles_csv, vehicles)
+  write_rows("jobs.csv", jobs_csv, jobs)
+}
+
+test "check reads a standby, and gives its reasons as of now" with scenarios {
+  with_example(() => {
+    write_day([van, bike], [flour, crate, samples, post])
+    write_file(
+      "plan.csv",
+      """
+        vehicle,stop,job,until
+        van,pickup,flour,
+        van,delivery,flour,
+        van,standby,,10:00
+        van,pickup,crate,
+        van,delivery,crate,
+        ,unassigned,samples,
+        ,unassigned,post,
+        """,
+    )
+    expect run_command("check {day_files} plan.csv --now 10:20") == CommandResult {
+      exit_code: 0,
+      stdout: """
+        van (capacity 100, shift 08:00-13:00): drives 87 minutes, waits 55 minutes
+          Stop      Job    Place    Window       Arrive  Wait  Leave  Load
+          start            Depot                               08:00     0
+          pickup    flour  Mill     08:30-08:45   08:12    18  08:40    80
+          delivery  flour  Bakery   08:30-09:30   08:55     0  09:05     0
+          standby          Depot                  09:23    37  10:00     0
+          pickup    crate  Mill     08:00-10:30   10:12     0  10:17    60
+          delivery  crate  Station  08:00-11:00   10:37     0  10:42     0
+          end              Depot                  10:52
+
+        bike (capacity 15, shift 09:00-12:00): no stops
+
+        Unassigned
+          samples (load 2, Clinic to Station)
+            Out of reach for bike and van. Even as the only job left on bike, the pickup of samples is 77 minutes late (arrives 10:32, due by 09:15).
+          post (load 3, Station to Clinic)
+            Fits on bike. To add it, pick it up after a standby until 10:20, and deliver it next.
+            Out of reach for van. Even as the only job left, the pickup of post is 12 minutes late (arrives 10:42, due by 10:30).
+
+        The plan keeps every rule. It serves 2 of 4 jobs with 1 vehicle and 87 minutes of driving.
+
+        """,
+    }
+  })
+}
+
+test "now has to be a time" with scenarios {
+  with_example(() => {
+    write_file("plan.csv", edited_plan)
+    result = run_command("check {day_files} plan.csv --now 9:60")
+    expect result.exit_code == 2 and result.stderr.contains("a time such as 08:30")
+  })
+}

@@ -1,20 +1,28 @@
 // The plan as a CSV file that the dispatcher can edit. It has only the order of the stops, so no
 // edit can leave a stale time or load in it.
 import csv
+import ./clock
 import ./day { Day, Plan, Stop, delivery_of, pickup_of }
-import ./sheet { Names }
+import ./fixed { without_idle_standbys }
+import ./sheet { Names, Row }
 
 pub fn write(day: Day, plan: Plan) -> Text {
+  width = if plan.has_standby() { 4 } else { 3 }
   var writer = csv.Writer.for_people(',', line_ending: :lf)
-  writer.write_row(["vehicle", "stop", "job"])
+  header: List<Text> = ["vehicle", "stop", "job", "until"]
+  writer.write_row(header[..width])
   for vehicle, stops in plan.routes {
     for stop in stops {
       job = stop.job().map(id => day.jobs[id].name) else ""
-      writer.write_row([day.vehicles[vehicle].name, stop.word(), job])
+      until = if stop is :standby(time) { clock.show(time) } else { "" }
+      writer.write_row([day.vehicles[vehicle].name, stop.word(), job, until][..width])
     }
   }
 
-  for job in plan.unassigned { writer.write_row(["", "unassigned", day.jobs[job].name]) }
+  for job in plan.unassigned {
+    writer.write_row(["", "unassigned", day.jobs[job].name, ""][..width])
+  }
+
   writer.take_text()
 }
 
@@ -24,31 +32,42 @@ pub fn read(day: Day, text: Str) -> Plan {
   jobs = Names.of("job", day.jobs.map(job => job.name[..]))
 
   var plan = Plan { routes: List.filled(day.vehicles.size, List<Stop>()), unassigned: [] }
-  for row in sheet.read_rows(text, ["vehicle", "stop", "job"]) {
-    job = position(jobs, row, "job")
+  for row in plan_rows(text) {
     word = row.text("stop").lower_ascii()
     has_vehicle = not row.text("vehicle").is_empty()
-    if word == "unassigned" {
-      if has_vehicle { fail row.error("an unassigned job can't have a vehicle") }
-      plan.unassigned.push(job)
-      continue
-    }
-
     stop = match word {
-      "pickup" => pickup_of(job)
-      "delivery" => delivery_of(job)
-      else =>
-        fail row.error("stop must be pickup, delivery or unassigned, not \"{row.text("stop")}\"")
+      "pickup" => pickup_of(position(jobs, row, "job"))
+      "delivery" => delivery_of(position(jobs, row, "job"))
+      "standby" => {
+        if not row.text("job").is_empty() { fail row.error("a standby can't have a job") }
+        Stop.standby(row.time("until"))
+      }
+      "unassigned" => {
+        plan.unassigned.push(position(jobs, row, "job"))
+        if has_vehicle { fail row.error("an unassigned job can't have a vehicle") }
+        continue
+      }
+      else => fail row.error(
+        "stop must be pickup, delivery, standby or unassigned, not \"{row.text("stop")}\""
+      )
     }
 
     if not has_vehicle { fail row.error("a {word} needs a vehicle") }
     plan.routes[position(vehicles, row, "vehicle")].push(stop)
   }
 
+  for edit stops in plan.routes { stops.truncate(without_idle_standbys(stops).size) }
   plan
 }
 
+// Only a plan with a standby needs the last column. In others it's ignored, like any extra one.
+fn plan_rows(text: Str) -> List<Row> {
+  rows = sheet.read_rows(text, ["vehicle", "stop", "job"])
+  if rows.all(row => row.text("stop").lower_ascii() != "standby") { return rows }
+  sheet.read_rows(text, ["vehicle", "stop", "job", "until"])
+}
+
 // The writer puts a ' before a name that a spreadsheet would run as a formula.
-fn position(names: Names, row: sheet.Row, column: Str) -> Size {
+fn position(names: Names, row: Row, column: Str) -> Size {
   names.position(row.line, csv.unescape_formula(row.text(column)))
 }

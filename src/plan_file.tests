@@ -40,8 +40,53 @@ test "a row that makes no sense is refused" {
 
   expect read_rows("van,drop,a") fails BadInput {
     line: 2,
-    message: "stop must be pickup, delivery or unassigned, not \"drop\"",
+    message: "stop must be pickup, delivery, standby or unassigned, not \"drop\"",
   }
+}
+
+fn read_with_until(rows: Str) -> Plan {
+  read(day_with_names(["van", "bike"], ["a", "b"]), "vehicle,stop,job,until\n{rows}")
+}
+
+test "a standby's time is saved in a fourth column" {
+  day = day_with_names(["van", "bike"], ["a", "b"])
+  plan = Plan { routes: [[], [:standby(600), pickup_of(1)]], unassigned: [0] }
+  expect write(day, plan)
+    == "vehicle,stop,job,until\nbike,standby,,10:00\nbike,pickup,b,\n,unassigned,a,\n"
+  expect read(day, write(day, plan)) == plan
+}
+
+test "the fourth column is ignored on other rows" {
+  expect read_with_until("van,Standby,,9:05\nvan,pickup,a,soon\n,unassigned,b,10:00")
+    == Plan { routes: [[:standby(545), pickup_of(0)], []], unassigned: [1] }
+  expect read(day_with_names([], ["a"]), "vehicle,stop,job,until,until\n,unassigned,a,,").unassigned
+    == [0]
+}
+
+test "a standby with no work after it on its own route is left out" {
+  expect read_with_until(
+    "van,pickup,a,\nvan,standby,,9:00\nvan,standby,,9:30\nbike,pickup,b,"
+  ).routes == [[pickup_of(0)], [pickup_of(1)]]
+}
+
+test "a standby needs a vehicle and a time, and can't have a job" {
+  expect read_with_until("van,standby,a,10:00") fails BadInput {
+    message: "a standby can't have a job",
+    ..,
+  }
+
+  expect read_with_until(",standby,,10:00") fails BadInput {
+    message: "a standby needs a vehicle",
+    ..,
+  }
+
+  expect read_rows("van,standby,") fails BadInput {
+    message: "the header has no column \"until\"",
+    ..,
+  }
+
+  time = each("", "soon", "10:60")
+  expect read_with_until("van,standby,,{time}") fails BadInput { line: 2, .. }
 }
 
 fn expect_names_to_read_back(first: Str, second: Str) {

@@ -109,7 +109,7 @@ pub fn not_a_number(what: Str, found: Str) -> Text {
   "{what} must be a whole number from 0 to {max_number.with_commas()}, not \"{found}\""
 }
 
-fn Row.time(self, column: Str) -> Time {
+pub fn Row.time(self, column: Str) -> Time {
   clock.parse(@text(column))
     else fail @error("{column} must be a time such as 08:30, not \"{@text(column)}\"")
 }
