@@ -1,7 +1,8 @@
-// A plan that's being worked on. It keeps every rule after every change.
+// A plan that's being worked on. It keeps every rule, and its fixed stops, after every change.
 part proofs/draft
 
-import ./day { Day, JobId, Plan, Stop, VehicleId }
+import ./day { Day, JobId, Plan, Stop, Time, VehicleId }
+import ./fixed { is_valid_once_trimmed, trimmed, worked }
 import ./insertion { Insertion, Leeway, fitting_is_keeping_the_rules, with_job }
 import ./rules
 import ./timetable { fleet_driving }
@@ -40,17 +41,33 @@ pub fn Draft.new(day: Day) -> Draft {
   }
 }
 
+// Starts with the plan's routes, as they stand at `now`.
+pub fn Draft.at(day: Day, plan: Plan, now: Time) -> Draft {
+  proved require is_valid_once_trimmed(day, plan)
+  require plan.unassigned.all(job => job < day.jobs.size)
+  claim result.day == day and result.unassigned == plan.unassigned
+
+  var tours = List<Frozen<Tour>>()
+  for vehicle, stops in plan.routes {
+    tours.push(Frozen.of(Tour.at(day, day.vehicles[vehicle], stops, now)))
+  }
+
+  Draft { day: proof_only(day), tours, unassigned: plan.unassigned }
+}
+
 pub fn Draft.plan(self) -> Plan {
   claim rules.is_valid_plan(@day, result)
   claim result.routes.size == @tours.size
-    and every at, tour in @tours { result.routes[at] == tour.stops }
+    and every at, tour in @tours { result.routes[at] == worked(tour.stops) }
   claim is_permutation(result.unassigned, @unassigned)
 
-  Plan { routes: @tours.map(tour => tour.stops), unassigned: @unassigned.sorted() }
+  trimmed(Plan { routes: @tours.map(tour => tour.stops), unassigned: @unassigned.sorted() })
 }
 
 // The driving that the report would give for this draft's routes.
-pub spec fn Draft.true_driving(self) -> Int { fleet_driving(@day, @tours.map(tour => tour.stops)) }
+pub spec fn Draft.true_driving(self) -> Int {
+  fleet_driving(@day, @tours.map(tour => worked(tour.stops)))
+}
 
 pub fn Draft.driving(self) -> Int {
   claim result == @true_driving()
@@ -62,7 +79,7 @@ pub fn Draft.driving(self) -> Int {
 pub fn Draft.score(self) -> (Int, Int) { (@unassigned.size, @driving()) }
 
 // Takes these jobs off their routes. A route stays as it is if it would be late without them, as
-// it can be when one of their stops is a shortcut.
+// it can be when one of their stops is a shortcut, or if one of their stops is fixed.
 pub fn Draft.unassign(edit self, day: Day, jobs: Set<JobId>) {
   proved require day == @day
   claim @day == day
@@ -76,10 +93,11 @@ pub fn Draft.unassign(edit self, day: Day, jobs: Set<JobId>) {
 
     stops = @tours[vehicle].stops
     freed = stops.filter_map(stop => collected(stop, jobs))
-    if freed.is_empty() { continue }
+    fixed = @tours[vehicle].fixed
+    if freed.is_empty() or stops[..fixed].any(stop => is_for(stop, jobs)) { continue }
 
     kept = stops.filter(stop => not is_for(stop, jobs))
-    shorter = Frozen.of(Tour.of(day, day.vehicles[vehicle], kept) else continue)
+    shorter = Frozen.of(Tour.of(day, day.vehicles[vehicle], kept, fixed) else continue)
     prove shorter.stops == stops.filter(stop => not is_for(stop, jobs))
     proof jobs_are_known(@tours[vehicle])
     prove every job in 0..day.jobs.size {
@@ -141,7 +159,8 @@ pub fn Draft.assign(edit self, day: Day, job: JobId, skips: fn(VehicleId) -> Boo
     insertion.pickup_gap,
     insertion.delivery_gap,
   )
-  longer = Frozen.of(Tour(day, day.vehicles[vehicle], @tours[vehicle].stops_with(job, insertion)))
+  stops = @tours[vehicle].stops_with(job, insertion)
+  longer = Frozen.of(Tour(day, day.vehicles[vehicle], stops, @tours[vehicle].fixed))
   listing = @unassigned.find(job) else panic("callers prove that the job is unassigned")
   prove every each in 0..day.jobs.size {
     is_kept_once(@tours.with_item_at(vehicle, longer), @unassigned.swap_removed(listing), each)

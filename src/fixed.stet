@@ -1,5 +1,6 @@
 // Which of a route's stops are fixed at some time of the day, and what has to come before new work.
-import ./day { Day, Stop, Time, Vehicle }
+import ./day { Day, Plan, Stop, Time, Vehicle }
+import ./rules { is_accounted_for, is_valid_plan, is_valid_route }
 import ./timetable { time_after, timetable }
 
 // The driver set off for the stop before now, or it's a standby or comes before one.
@@ -50,4 +51,22 @@ pub fn without_idle_standbys(stops: [Stop]) -> [Stop] {
 
   last_job = stops.find_last_where(stop => stop is not :standby(_)) else return stops[..0]
   stops[..last_job + 1]
+}
+
+// The plan keeps the rules, once its idle standbys are left out.
+pub spec fn is_valid_once_trimmed(day: Day, plan: Plan) -> Bool {
+  plan.routes.size == day.vehicles.size
+    and (every at, stops in plan.routes { is_valid_route(day, day.vehicles[at], worked(stops)) })
+    and (every job in 0..day.jobs.size { is_accounted_for(plan, job) })
+}
+
+// The plan without its idle standbys.
+pub fn trimmed(plan: Plan) -> Plan {
+  claim result.routes.size == plan.routes.size and result.unassigned == plan.unassigned
+  claim every at, stops in plan.routes { result.routes[at] == worked(stops) }
+  claim every day: Day {
+    is_valid_plan(day, result) == is_valid_once_trimmed(day, plan)
+  }
+
+  Plan { ..plan, routes: plan.routes.map(stops => copy without_idle_standbys(stops)) }
 }

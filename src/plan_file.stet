@@ -3,7 +3,7 @@
 import csv
 import ./clock
 import ./day { Day, Plan, Stop, delivery_of, pickup_of }
-import ./fixed { without_idle_standbys }
+import ./fixed { trimmed }
 import ./sheet { Names, Row }
 
 pub fn write(day: Day, plan: Plan) -> Text {
@@ -56,8 +56,7 @@ pub fn read(day: Day, text: Str) -> Plan {
     plan.routes[position(vehicles, row, "vehicle")].push(stop)
   }
 
-  for edit stops in plan.routes { stops.truncate(without_idle_standbys(stops).size) }
-  plan
+  trimmed(plan)
 }
 
 // Only a plan with a standby needs the last column. In others it's ignored, like any extra one.

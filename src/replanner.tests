@@ -1,0 +1,88 @@
+import ./day { Job, JobId, Stop, Vehicle, delivery_of, pickup_of }
+import ./planner
+import ./samples { all_insertions, extreme_day, job, random_day, site, street, van }
+import ./timetable { Visit, timetable }
+
+fn both(id: JobId) -> List<Stop> { [pickup_of(id), delivery_of(id)] }
+
+// One van has these stops, and the last job is new.
+fn route_after(jobs: [Job], stops: [Stop], now: Time) -> List<Stop> {
+  before = Plan { routes: [copy stops], unassigned: [jobs.size - 1] }
+  replan(street([van()], jobs), before, now).routes[0]
+}
+
+test "a new job goes after the stop that the driver has set off for" {
+  jobs = [job(1, site(2), site(3)), job(1, site(1), site(1))]
+  expect route_after(jobs, both(0), 1) == both(0) + both(1)
+}
+
+test "a driver who ran out of stops takes work after a standby until now" {
+  jobs = [job(1, site(2), site(3)), job(1, site(1), site(1))]
+  expect route_after(jobs, both(0), 30) == both(0) + both(1)
+  expect route_after(jobs, both(0), 31) == both(0) + [Stop.standby(31)] + both(1)
+  expect route_after(jobs[..1], [], 0) == both(0)
+  expect route_after(jobs[..1], [], 1) == [Stop.standby(1)] + both(0)
+}
+
+test "a driver who gets no work gets no standby" {
+  expect route_after([job(1, site(1, closes: 20), site(1))], [], 11) == []
+}
+
+test "a standby whose work was cancelled is kept for new work, or else left out" {
+  done = job(1, site(1), site(1))
+  stops = both(0) + [Stop.standby(100)]
+  expect route_after([done, job(1, site(1, closes: 110), site(1))], stops, 50) == stops + both(1)
+  expect route_after([done, job(1, site(1, closes: 59), site(1))], stops, 50) == both(0)
+  expect route_after([done, job(1, site(1, closes: 109), site(1))], stops, 50)
+    == both(0) + [Stop.standby(50)] + both(1)
+}
+
+// The visits that the driver set off for before now, as far as the last pickup or delivery.
+fn begun(day: Day, vehicle: Vehicle, stops: [Stop], now: Time) -> List<Visit> {
+  var visits = List<Visit>(), sets_off: Int = vehicle.shift.opens
+  for visit in timetable(day, vehicle, stops).visits {
+    if sets_off < now { visits.push(visit) }
+    sets_off = visit.departure
+  }
+
+  while visits.last()?.stop is some(:standby(_)) { _ = visits.pop() }
+  visits
+}
+
+fn expect_a_fair_replan(day: Day, before: Plan, after: Plan, now: Time) {
+  expect rules.plan_faults(day, after) == []
+  expect after.unassigned.is_sorted() and after.unassigned.all(id => before.unassigned.has(id))
+  for at, stops in after.routes {
+    vehicle = day.vehicles[at]
+    expect begun(day, vehicle, stops, now) == begun(day, vehicle, before.routes[at], now)
+    expect stops.last() is not some(:standby(_))
+
+    ready = fixed.ready_for_work(day, vehicle, stops, now)
+    for id in after.unassigned {
+      for longer in all_insertions(ready, id, fixed.fixed_count(day, vehicle, ready, now)) {
+        expect rules.route_faults(day, vehicle, longer) != []
+      }
+    }
+  }
+}
+
+test "jobs may keep coming, at any times, and no replan changes the past or drops a job" (
+  seed: u64,
+  is_extreme: Bool,
+  times: [u8; 4],
+) {
+  whole_day = if is_extreme { extreme_day(seed, 3, 12) } else { random_day(seed, 3, 12) }
+  var day = Day { ..whole_day, jobs: copy whole_day.jobs[..4] }
+  var plan = planner.make_plan(day, 5, 1)
+  for time in times {
+    for _ in 0..2 {
+      plan.unassigned.push(day.jobs.size)
+      day.jobs.push(whole_day.jobs[day.jobs.size])
+    }
+
+    now = Int(time % 80)
+    after = replan(day, plan, now)
+    expect_a_fair_replan(day, plan, after, now)
+    plan = after
+  }
+}
