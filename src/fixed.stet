@@ -25,14 +25,27 @@ pub fn fixed_count(day: Day, vehicle: Vehicle, stops: [Stop], now: Time) -> Size
   count
 }
 
+// Whether one stop is fixed. It needs no times from that stop on, so the day may lack those jobs.
+pub fn has_fixed(day: Day, vehicle: Vehicle, stops: [Stop], at: Size, now: Time) -> Bool {
+  require at < stops.size
+  claim result == is_fixed(day, vehicle, stops, at, now)
+
+  free_at(day, vehicle, stops[..at]) < now or stops[at..].any(stop => stop is :standby(_))
+}
+
+fn free_at(day: Day, vehicle: Vehicle, stops: [Stop]) -> Int {
+  claim result == time_after(day, vehicle, stops)
+
+  timetable(day, vehicle, stops).visits.last()?.departure else vehicle.shift.opens
+}
+
 // Adds the standby that any more work would need, if the driver ran out of stops before now.
 pub fn ready_for_work(day: Day, vehicle: Vehicle, stops: [Stop], now: Time) -> List<Stop> {
   claim result
     == if time_after(day, vehicle, stops) < now { stops + [Stop.standby(now)] } else { stops }
 
-  free_at = timetable(day, vehicle, stops).visits.last()?.departure else vehicle.shift.opens
   var ready = copy stops
-  if free_at < now { ready.push(:standby(now)) }
+  if free_at(day, vehicle, stops) < now { ready.push(:standby(now)) }
   ready
 }
 

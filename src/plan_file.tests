@@ -1,7 +1,6 @@
 import unicode
 import ./day { Job, Vehicle, delivery_of, pickup_of }
 import ./samples { job, site, street, van }
-import ./sheet { BadInput }
 
 fn day_with_names(vehicles: [Str], jobs: [Str]) -> Day {
   street(
@@ -87,6 +86,18 @@ test "a standby needs a vehicle and a time, and can't have a job" {
 
   time = each("", "soon", "10:60")
   expect read_with_until("van,standby,,{time}") fails BadInput { line: 2, .. }
+}
+
+test "a cancelled job needs a name that a job could have had" {
+  day = day_with_names(["van"], [])
+  expect read_old(
+    day,
+    "vehicle,stop,job\nvan,pickup,'=x\n,unassigned,y\nvan,delivery,'=x",
+  ).cancelled == ["=x", "y"]
+  expect read_old(day, "vehicle,stop,job\nvan,pickup,{each("", "a\tb")}") fails BadInput {
+    line: 2,
+    ..,
+  }
 }
 
 fn expect_names_to_read_back(first: Str, second: Str) {

@@ -138,6 +138,8 @@ pub fn Names.of(take kind: Text, names: [Str]) -> Names {
 
 pub fn Names.list(self) -> List<Text> { @positions.keys() }
 
+pub fn Names.has(self, name: Str) -> Bool { @positions.has(name) }
+
 pub fn Names.add(edit self, line: Int, name: Str) {
   if name.is_empty() { fail BadInput { line, message: "a {@kind} has no name" } }
   if name.chars.any(char => char.is_unsafe_to_print()) {

@@ -1,0 +1,72 @@
+// What has changed since a plan was saved: its new and cancelled jobs, and what replanning did.
+import ./day { Day, JobId, Plan, Stop, Time, VehicleId }
+import ./fixed { has_fixed }
+
+// A saved plan, which may be out of date. `cancelled` names its jobs that the day no longer has, in
+// the order of its rows. In `plan`, they're numbered on from the day's own jobs.
+pub data OldPlan { plan: Plan, cancelled: List<Text> }
+
+fn is_cancelled(day: Day, stop: Stop) -> Bool { stop.job() is some(job) and job >= day.jobs.size }
+
+// Names the first cancelled job on each route, if its stop is fixed. If it isn't, no later one is.
+pub fn OldPlan.cancelled_too_late(self, day: Day, now: Time) -> List<Text> {
+  var names = List<Text>()
+  for vehicle, stops in @plan.routes {
+    first = stops.find_where(stop => is_cancelled(day, stop)) else continue
+    if has_fixed(day, day.vehicles[vehicle], stops, first, now) {
+      job = stops[first].job() else panic("a cancelled stop has a job")
+      names.push_unique(@cancelled[job - day.jobs.size])
+    }
+  }
+
+  names
+}
+
+// The plan without its cancelled jobs, and with the new ones unassigned.
+pub fn OldPlan.brought_up_to_date(self, day: Day) -> Plan {
+  routes = @plan.routes.map(stops => stops.filter(stop => not is_cancelled(day, stop)))
+  var unassigned = @plan.unassigned.filter(job => job < day.jobs.size)
+  listed = Set.of(unassigned)
+  for job, driver in drivers(day, @plan) {
+    if driver is none and not listed.has(job) { unassigned.push(job) }
+  }
+
+  Plan { routes, unassigned }
+}
+
+// The vehicle that has each of the day's jobs on its route, if any does.
+pub fn drivers(day: Day, plan: Plan) -> List<VehicleId?> {
+  var found = List<VehicleId?>.filled(day.jobs.size, none)
+  for vehicle, stops in plan.routes {
+    for stop in stops {
+      if stop.job() is some(job) and job < day.jobs.size { found[job] = vehicle }
+    }
+  }
+
+  found
+}
+
+pub type Change =
+  | cancelled(name: Text)
+  | added(JobId, to: VehicleId)
+  | moved(JobId, from: VehicleId, to: VehicleId)
+  | route_changed(VehicleId)
+
+// In the order that the report lists them.
+pub fn OldPlan.changes(self, day: Day, after: Plan) -> List<Change> {
+  var changes = @cancelled.map(name => Change.cancelled(name))
+  old_drivers = drivers(day, @plan)
+  for job, driver in drivers(day, after) {
+    match (old_drivers[job], driver) {
+      (none, some(to)) => changes.push(:added(job, to))
+      (some(from), some(to)) if from != to => changes.push(:moved(job, from, to))
+      else => {}
+    }
+  }
+
+  for vehicle, stops in after.routes {
+    if stops != @plan.routes[vehicle] { changes.push(:route_changed(vehicle)) }
+  }
+
+  changes
+}
