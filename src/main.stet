@@ -4,9 +4,11 @@ import io
 import system
 import ./clock
 import ./day { Day, Plan, max_number }
+import ./fixed
 import ./input
 import ./plan_file
 import ./planner
+import ./replanner
 import ./report
 import ./rules
 import ./sheet { BadInput }
@@ -15,8 +17,9 @@ import ./sheet { BadInput }
 data Options { command: Command }
 
 type Command =
-  | plan(PlanOptions)    // plan the day's jobs, and print each driver's stops
-  | check(CheckOptions)  // check a plan that was edited by hand, and print its routes
+  | plan(PlanOptions)      // plan the day's jobs, and print each driver's stops
+  | replan(ReplanOptions)  // fit new and cancelled jobs into a plan that's under way
+  | check(CheckOptions)    // check a plan that was edited by hand, and print its routes
 
 data PlanOptions {
   vehicles: cli.File,
@@ -25,6 +28,15 @@ data PlanOptions {
   out: cli.File?,           // save the plan as a CSV file, to edit and check
   rounds: Rounds = 20_000,  // how many times to try to improve the plan
   seed: u64 = 1,            // another seed may find another plan
+}
+
+data ReplanOptions {
+  vehicles: cli.File,
+  jobs: cli.File,
+  travel: cli.File,
+  plan: cli.File,
+  now: clock.Argument?,  // the time of day, which is 00:00 unless given
+  out: cli.File?,        // save the new plan as a CSV file, which may be PLAN itself
 }
 
 type Rounds = Int where 0 <= it <= max_number
@@ -41,6 +53,15 @@ Options is cli.Cli { command as "COMMAND" }
 
 PlanOptions is cli.Cli {
   vehicles as "VEHICLES", jobs as "JOBS", travel as "TRAVEL", out as "-o --out PLAN"
+}
+
+ReplanOptions is cli.Cli {
+  vehicles as "VEHICLES",
+  jobs as "JOBS",
+  travel as "TRAVEL",
+  plan as "PLAN",
+  now as "--now TIME",
+  out as "-o --out FILE"
 }
 
 CheckOptions is cli.Cli {
@@ -111,6 +132,38 @@ fn run_plan(options: PlanOptions) -> u8 {
   0
 }
 
+fn run_replan(options: ReplanOptions) -> u8 {
+  day = read_day(options.vehicles, options.jobs, options.travel)
+  if options.out is some(out) {
+    refuse_to_replace(options.vehicles, out)
+    refuse_to_replace(options.jobs, out)
+    refuse_to_replace(options.travel, out)
+  }
+
+  saved = read_file(options.plan, text => plan_file.read_old(day, text))
+  now = options.now?.time else 0
+  too_late = saved.cancelled_too_late(day, now)
+  if not too_late.is_empty() {
+    names = too_late.map(name => "\"{name}\"").join(", ")
+    message =
+      "{options.jobs.text()} no longer has {names}, but a job with a fixed stop can't be cancelled"
+    fail Failure { exit_code: exit_bad_input, message }
+  }
+
+  before = saved.brought_up_to_date(day)
+  checked = fixed.trimmed(before)
+  faults = rules.plan_faults(day, checked)
+  if not faults.is_empty() {
+    print(report.report(day, checked, faults))
+    return exit_broken_plan
+  }
+
+  plan = replanner.replan(day, before, now)
+  if options.out is some(out) { save_plan(out, day, plan) }
+  print(report.report(day, plan, [], options.now?.time, saved.changes(day, plan)))
+  0
+}
+
 fn run_check(options: CheckOptions) -> u8 {
   day = read_day(options.vehicles, options.jobs, options.travel)
   plan = read_file(options.plan, text => plan_file.read(day, text))
@@ -122,6 +175,7 @@ fn run_check(options: CheckOptions) -> u8 {
 fn run(command: Command) -> u8 {
   match command {
     :plan(options) => run_plan(options)
+    :replan(options) => run_replan(options)
     :check(options) => run_check(options)
   }
 }

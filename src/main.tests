@@ -126,6 +126,9 @@ const bike = "bike,15,Station,Station,09:00,12:00"
 const flour = "flour,80,Mill,08:30,08:45,10,Bakery,08:30,09:30,10"
 const crate = "crate,60,Mill,08:00,10:30,5,Station,08:00,11:00,5"
 const samples = "samples,2,Clinic,09:10,09:15,3,Station,09:30,10:00,3"
+const rolls = "rolls,5,Bakery,09:20,09:30,2,Harbour,09:50,10:10,2"
+const ice = "ice,50,Harbour,10:30,11:00,5,Depot,10:30,12:00,5"
+const bolts = "bolts,50,Mill,09:00,11:00,5,Clinic,09:00,12:00,5"
 const post = "post,3,Station,08:00,10:30,2,Clinic,08:00,12:00,2"
 
 // Keeps the header of the example's file.
@@ -188,5 +191,228 @@ test "now has to be a time" with scenarios {
     write_file("plan.csv", edited_plan)
     result = run_command("check {day_files} plan.csv --now 9:60")
     expect result.exit_code == 2 and result.stderr.contains("a time such as 08:30")
+  })
+}
+
+// Each vehicle serves its jobs one after the other.
+fn write_plan(jobs: [(Str, Str)]) {
+  rows = jobs.map(((vehicle, job)) => "{vehicle},pickup,{job}\n{vehicle},delivery,{job}\n")
+  write_file("plan.csv", "vehicle,stop,job\n{rows.join("")}")
+}
+
+fn replan(options: Str) -> CommandResult { run_command("replan {day_files} plan.csv {options}") }
+
+test "replan drops a cancelled job, adds a new one and lists the changes" with scenarios {
+  with_example(() => {
+    write_day([van, bike], [flour, rolls, ice])
+    write_plan([("van", "flour"), ("van", "fish"), ("bike", "rolls")])
+    expect replan("") == CommandResult {
+      exit_code: 0,
+      stdout: """
+        van (capacity 100, shift 08:00-13:00): drives 94 minutes, waits 73 minutes
+          Stop      Job    Place    Window       Arrive  Wait  Leave  Load
+          start            Depot                               08:00     0
+          pickup    flour  Mill     08:30-08:45   08:12    18  08:40    80
+          delivery  flour  Bakery   08:30-09:30   08:55     0  09:05     0
+          pickup    ice    Harbour  10:30-11:00   09:35    55  10:35    50
+          delivery  ice    Depot    10:30-12:00   11:12     0  11:17     0
+          end              Depot                  11:17
+
+        bike (capacity 15, shift 09:00-12:00): drives 65 minutes, waits 11 minutes
+          Stop      Job    Place    Window       Arrive  Wait  Leave  Load
+          start            Station                             09:00     0
+          pickup    rolls  Bakery   09:20-09:30   09:09    11  09:22     5
+          delivery  rolls  Harbour  09:50-10:10   09:52     0  09:54     0
+          end              Station                10:20
+
+        Changes
+          fish: cancelled.
+          ice: added to van.
+          van: route changed.
+
+        The plan keeps every rule. It serves 3 of 3 jobs with 2 vehicles and 159 minutes of driving.
+
+        """,
+    }
+  })
+}
+
+test "a driver who's heading home gets a standby, which a later replan keeps" with scenarios {
+  with_example(() => {
+    write_day([van, bike], [flour, samples, crate])
+    write_plan([("van", "flour"), ("bike", "samples")])
+    expect replan("--now 09:15 --out plan.csv") == CommandResult {
+      exit_code: 0,
+      stdout: """
+        van (capacity 100, shift 08:00-13:00): drives 87 minutes, waits 18 minutes
+          Stop      Job    Place    Window       Arrive  Wait  Leave  Load
+          start            Depot                               08:00     0
+          pickup    flour  Mill     08:30-08:45   08:12    18  08:40    80
+          delivery  flour  Bakery   08:30-09:30   08:55     0  09:05     0
+          standby          Depot                  09:23     0  09:23     0
+          pickup    crate  Mill     08:00-10:30   09:35     0  09:40    60
+          delivery  crate  Station  08:00-11:00   10:00     0  10:05     0
+          end              Depot                  10:15
+
+        bike (capacity 15, shift 09:00-12:00): drives 25 minutes, waits 2 minutes
+          Stop      Job      Place    Window       Arrive  Wait  Leave  Load
+          start              Station                             09:00     0
+          pickup    samples  Clinic   09:10-09:15   09:12     0  09:15     2
+          delivery  samples  Station  09:30-10:00   09:28     2  09:33     0
+          end                Station                09:33
+
+        Changes
+          crate: added to van.
+          van: route changed.
+
+        The plan keeps every rule. It serves 3 of 3 jobs with 2 vehicles and 112 minutes of driving.
+
+        """,
+    }
+
+    write_day([van, bike], [flour, samples, crate, bolts])
+    expect replan("--now 09:45") == CommandResult {
+      exit_code: 0,
+      stdout: """
+        van (capacity 100, shift 08:00-13:00): drives 147 minutes, waits 18 minutes
+          Stop      Job    Place    Window       Arrive  Wait  Leave  Load
+          start            Depot                               08:00     0
+          pickup    flour  Mill     08:30-08:45   08:12    18  08:40    80
+          delivery  flour  Bakery   08:30-09:30   08:55     0  09:05     0
+          standby          Depot                  09:23     0  09:23     0
+          pickup    crate  Mill     08:00-10:30   09:35     0  09:40    60
+          delivery  crate  Station  08:00-11:00   10:00     0  10:05     0
+          pickup    bolts  Mill     09:00-11:00   10:25     0  10:30    50
+          delivery  bolts  Clinic   09:00-12:00   10:58     0  11:03     0
+          end              Depot                  11:25
+
+        bike (capacity 15, shift 09:00-12:00): drives 25 minutes, waits 2 minutes
+          Stop      Job      Place    Window       Arrive  Wait  Leave  Load
+          start              Station                             09:00     0
+          pickup    samples  Clinic   09:10-09:15   09:12     0  09:15     2
+          delivery  samples  Station  09:30-10:00   09:28     2  09:33     0
+          end                Station                09:33
+
+        Changes
+          bolts: added to van.
+          van: route changed.
+
+        The plan keeps every rule. It serves 4 of 4 jobs with 2 vehicles and 172 minutes of driving.
+
+        """,
+    }
+  })
+}
+
+test "a job keeps its driver, even if two others could have its place" with scenarios {
+  with_example(() => {
+    write_day(
+      [van],
+      [
+        flour,
+        "fish,40,Harbour,09:30,09:45,10,Depot,10:00,11:45,5",
+        "oats,40,Mill,09:20,09:30,5,Depot,09:30,10:00,5",
+        "rye,40,Mill,09:20,09:35,5,Depot,09:30,10:00,5",
+      ],
+    )
+    write_plan([("van", "flour"), ("van", "fish")])
+    expect replan("--now 08:35") == CommandResult {
+      exit_code: 0,
+      stdout: """
+        van (capacity 100, shift 08:00-13:00): drives 94 minutes, waits 18 minutes
+          Stop      Job    Place    Window       Arrive  Wait  Leave  Load
+          start            Depot                               08:00     0
+          pickup    flour  Mill     08:30-08:45   08:12    18  08:40    80
+          delivery  flour  Bakery   08:30-09:30   08:55     0  09:05     0
+          pickup    fish   Harbour  09:30-09:45   09:35     0  09:45    40
+          delivery  fish   Depot    10:00-11:45   10:22     0  10:27     0
+          end              Depot                  10:27
+
+        Unassigned
+          oats (load 40, Mill to Depot)
+            No time on van between other jobs. At best, the pickup of fish is 33 minutes late (arrives 10:18, due by 09:45).
+          rye (load 40, Mill to Depot)
+            No time on van between other jobs. At best, the pickup of fish is 33 minutes late (arrives 10:18, due by 09:45).
+
+        Changes
+          None.
+
+        The plan keeps every rule. It serves 2 of 4 jobs with 1 vehicle and 94 minutes of driving.
+
+        """,
+    }
+  })
+}
+
+test "it's too late to cancel a job that its driver has set off for" with scenarios {
+  with_example(() => {
+    write_day([van], [flour])
+    write_plan([("van", "flour"), ("van", "fish")])
+    before = read_file_bytes("plan.csv")
+    expect replan("--now 09:06 --out plan.csv") == CommandResult {
+      exit_code: 2,
+      stderr: "routes: jobs.csv no longer has \"fish\", "
+        + "but a job with a fixed stop can't be cancelled\n",
+    }
+
+    expect read_file_bytes("plan.csv") == before
+    expect replan("--now 09:05").exit_code == 0
+  })
+}
+
+test "a plan with problems gets check's report, and isn't replaced" with scenarios {
+  with_example(() => {
+    write_day(
+      ["van,100,Depot,Depot,08:00,10:45"],
+      [flour, "fish,40,Harbour,10:00,10:30,10,Depot,10:30,11:45,5", post],
+    )
+    write_plan([("van", "flour"), ("van", "fish")])
+    before = read_file_bytes("plan.csv")
+    expect replan("--now 08:35 --out plan.csv") == CommandResult {
+      exit_code: 1,
+      stdout: """
+        van (capacity 100, shift 08:00-10:45): drives 94 minutes, waits 43 minutes
+          Stop      Job    Place    Window       Arrive  Wait  Leave  Load
+          start            Depot                               08:00     0
+          pickup    flour  Mill     08:30-08:45   08:12    18  08:40    80
+          delivery  flour  Bakery   08:30-09:30   08:55     0  09:05     0
+          pickup    fish   Harbour  10:00-10:30   09:35    25  10:10    40
+          delivery  fish   Depot    10:30-11:45   10:47     0  10:52     0
+          end              Depot                  10:52
+
+        Unassigned (mend the plan's problems to see what blocks these)
+          post (load 3, Station to Clinic)
+
+        The plan has 1 problem:
+          van: the end of the shift at Depot is 7 minutes late (arrives 10:52, due by 10:45).
+
+        """,
+    }
+
+    expect read_file_bytes("plan.csv") == before
+  })
+}
+
+test "check prints a saved replan's report, without its changes" with scenarios {
+  with_example(() => {
+    write_day([van, bike], [post, flour, samples, bolts, crate, ice])
+    write_plan([("van", "flour")])
+    now = each("", "--now 00:00", "--now 09:16", "--now 10:20", "--now 99:59")
+    (routes, some(rest)) = replan("{now} --out plan.csv").stdout.cut_text("Changes\n")
+      else panic("a replan lists its changes")
+    expect run_command("check {day_files} plan.csv {now}")
+      == CommandResult { exit_code: 0, stdout: "{routes}{rest.cut_text("\n\n").1 else ""}" }
+  })
+}
+
+test "a replan is never saved over the day's files, or saved in part" with scenarios {
+  with_example(() => {
+    write_file("plan.csv", edited_plan)
+    for name in day_files.words() {
+      expect replan("--out ./{name}")
+        == CommandResult { exit_code: 2, stderr: "routes: --out would replace {name}\n" }
+    }
+
+    check_all_or_nothing("replan {day_files} plan.csv --now 09:06 --out plan.csv")
   })
 }

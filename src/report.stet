@@ -1,5 +1,6 @@
 // Words a plan for the dispatcher: each driver's stops, the unassigned jobs and any broken rules.
 import unicode
+import ./changes { Change }
 import ./clock
 import ./day { Day, JobId, Plan, Stop, Time, Vehicle, VehicleId, Window }
 import ./harm
@@ -9,8 +10,15 @@ import ./timetable { timetable, total_driving }
 import ./insertion { Insertion }
 import ./tour { Tour }
 
-// `faults` are the plan's own, from `rules.plan_faults`. `now` only affects the reasons.
-pub fn report(day: Day, plan: Plan, faults: [Fault], now: Time? = none) -> Text {
+// `faults` are the plan's own, from `rules.plan_faults`. `now` only affects the reasons. Only a
+// replanned day has `changes`.
+pub fn report(
+  day: Day,
+  plan: Plan,
+  faults: [Fault],
+  now: Time? = none,
+  changes: List<Change>? = none,
+) -> Text {
   // So no report says that a plan keeps every rule unless it does.
   proved require faults.is_empty() == rules.is_valid_plan(day, plan)
 
@@ -22,6 +30,7 @@ pub fn report(day: Day, plan: Plan, faults: [Fault], now: Time? = none) -> Text 
     )
   }
 
+  if changes is some(made) { sections.push(listed_changes(day, made)) }
   sections.push(if faults.is_empty() { summary(day, plan) } else { problems(day, faults) })
   sections.join("\n")
 }
@@ -213,6 +222,25 @@ fn placing(day: Day, tour: Tour, insertion: Insertion) -> Text {
   }
 
   "pick it up {pickup}, and deliver it {delivery}"
+}
+
+fn listed_changes(day: Day, changes: [Change]) -> Text {
+  if changes.is_empty() { return "Changes\n  None.\n" }
+
+  var text = "Changes\n"
+  for change in changes {
+    sentence = match change {
+      :cancelled(name) => "{name}: cancelled"
+      :added(job, to) => "{day.jobs[job].name}: added to {day.vehicles[to].name}"
+      :moved(job, from, to) =>
+        "{day.jobs[job].name}: moved from {day.vehicles[from].name} to {day.vehicles[to].name}"
+      :route_changed(vehicle) => "{day.vehicles[vehicle].name}: route changed"
+    }
+
+    text.add("  {sentence}.\n")
+  }
+
+  text
 }
 
 fn summary(day: Day, plan: Plan) -> Text {
