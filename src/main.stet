@@ -25,9 +25,9 @@ data PlanOptions {
   vehicles: cli.File,
   jobs: cli.File,
   travel: cli.File,
-  out: cli.File?,           // save the plan as a CSV file, to edit and check
-  rounds: Rounds = 20_000,  // how many times to try to improve the plan
-  seed: u64 = 1,            // another seed may find another plan
+  out: cli.File?,                   // save the plan as a CSV file, to edit and check
+  rounds: Rounds = default_rounds,  // how many times to try to improve the plan
+  seed: u64 = 1,                    // another seed may find another plan
 }
 
 data ReplanOptions {
@@ -35,9 +35,13 @@ data ReplanOptions {
   jobs: cli.File,
   travel: cli.File,
   plan: cli.File,
-  now: clock.Argument?,  // the time of day, which is 00:00 unless given
-  out: cli.File?,        // save the new plan as a CSV file, which may be PLAN itself
+  now: clock.Argument?,             // the time of day, which is 00:00 unless given
+  out: cli.File?,                   // save the new plan as a CSV file, which may be PLAN itself
+  rounds: Rounds = default_rounds,  // how many times to try to improve the plan
+  seed: u64 = 1,                    // another seed may find another plan
 }
+
+const default_rounds = 20_000
 
 type Rounds = Int where 0 <= it <= max_number
 
@@ -158,7 +162,7 @@ fn run_replan(options: ReplanOptions) -> u8 {
     return exit_broken_plan
   }
 
-  plan = replanner.replan(day, before, now)
+  plan = replanner.replan(day, before, now, options.rounds, options.seed)
   if options.out is some(out) { save_plan(out, day, plan) }
   print(report.report(day, plan, [], options.now?.time, saved.changes(day, plan)))
   0

@@ -413,6 +413,50 @@ test "a replan is never saved over the day's files, or saved in part" with scena
         == CommandResult { exit_code: 2, stderr: "routes: --out would replace {name}\n" }
     }
 
-    check_all_or_nothing("replan {day_files} plan.csv --now 09:06 --out plan.csv")
+    check_all_or_nothing("replan {day_files} plan.csv --now 09:06 --rounds 5 --out plan.csv")
+  })
+}
+
+test "a job is moved to an idle driver to make room for a new one" with scenarios {
+  with_example(() => {
+    write_day(
+      [van, bike],
+      [
+        flour,
+        "keys,1,Clinic,09:15,09:45,2,Harbour,09:30,10:15,2",
+        "sacks,60,Mill,09:15,09:30,5,Depot,09:30,09:50,5",
+      ],
+    )
+    write_plan([("van", "flour"), ("van", "keys")])
+    expect replan("--now 09:05") == CommandResult {
+      exit_code: 0,
+      stdout: """
+        van (capacity 100, shift 08:00-13:00): drives 55 minutes, waits 18 minutes
+          Stop      Job    Place   Window       Arrive  Wait  Leave  Load
+          start            Depot                              08:00     0
+          pickup    flour  Mill    08:30-08:45   08:12    18  08:40    80
+          delivery  flour  Bakery  08:30-09:30   08:55     0  09:05     0
+          pickup    sacks  Mill    09:15-09:30   09:21     0  09:26    60
+          delivery  sacks  Depot   09:30-09:50   09:38     0  09:43     0
+          end              Depot                 09:43
+
+        bike (capacity 15, shift 09:00-12:00): drives 58 minutes, waits 5 minutes
+          Stop      Job   Place    Window       Arrive  Wait  Leave  Load
+          start           Station                             09:00     0
+          standby         Station                09:00     5  09:05     0
+          pickup    keys  Clinic   09:15-09:45   09:17     0  09:19     1
+          delivery  keys  Harbour  09:30-10:15   09:39     0  09:41     0
+          end             Station                10:07
+
+        Changes
+          keys: moved from van to bike.
+          sacks: added to van.
+          van: route changed.
+          bike: route changed.
+
+        The plan keeps every rule. It serves 3 of 3 jobs with 2 vehicles and 113 minutes of driving.
+
+        """,
+    }
   })
 }

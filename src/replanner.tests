@@ -8,7 +8,7 @@ fn both(id: JobId) -> List<Stop> { [pickup_of(id), delivery_of(id)] }
 // One van has these stops, and the last job is new.
 fn route_after(jobs: [Job], stops: [Stop], now: Time) -> List<Stop> {
   before = Plan { routes: [copy stops], unassigned: [jobs.size - 1] }
-  replan(street([van()], jobs), before, now).routes[0]
+  replan(street([van()], jobs), before, now, 0, 1).routes[0]
 }
 
 test "a new job goes after the stop that the driver has set off for" {
@@ -81,7 +81,7 @@ test "jobs may keep coming, at any times, and no replan changes the past or drop
     }
 
     now = Int(time % 80)
-    after = replan(day, plan, now)
+    after = replan(day, plan, now, 20, seed)
     expect_a_fair_replan(day, plan, after, now)
     plan = after
   }

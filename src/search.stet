@@ -9,7 +9,7 @@ const max_removed = 15
 const max_retried = 8
 
 // Passing over a vehicle now and then lets a job try one that isn't the cheapest for it alone.
-const skip_chance = 0.1
+pub const skip_chance = 0.1
 
 // The amounts below are in units of an average job's driving, so they suit a town or a country.
 
@@ -38,7 +38,7 @@ pub fn improve(day: Day, take start: Draft, rounds: Size, seed: u64) -> Draft {
 
   if day.jobs.is_empty() { return start }
 
-  unit = max(F64(start.driving()) / F64(max(day.jobs.size - start.unassigned.size, 1)), 1.0)
+  unit = driving_per_job(day, start)
   var rng = random.new(seed), penalties = List.filled(day.jobs.size, first_penalty)
   var best = start, current = start
   for round in 0..rounds {
@@ -54,19 +54,41 @@ pub fn improve(day: Day, take start: Draft, rounds: Size, seed: u64) -> Draft {
   best
 }
 
+pub fn driving_per_job(day: Day, draft: Draft) -> F64 {
+  max(F64(draft.driving()) / F64(max(day.jobs.size - draft.unassigned.size, 1)), 1.0)
+}
+
 fn cost(draft: Draft, unit: F64, penalties: [F64]) -> F64 {
   var total = F64(draft.driving()) / unit
   for job in draft.unassigned { total += penalties[job] }
   total
 }
 
-fn temperature(round: Int, rounds: Int) -> F64 {
+pub fn temperature(round: Int, rounds: Int) -> F64 {
   first_temperature * (last_temperature / first_temperature).pow(F64(round) / F64(rounds))
 }
 
 fn rework(edit draft: Draft, day: Day, edit rng: Rng) {
   proved require draft.day == day
   claim draft.day == day
+
+  order = jobs_by_interest(day, edit rng)
+  waiting = ruin(edit draft, day, order, edit rng)
+  for at, job in waiting {
+    invariant draft.day == day
+    invariant every later in at..waiting.size { draft.unassigned.has(waiting[later]) }
+
+    draft.assign(day, job, _ => rng.chance(skip_chance))
+  }
+}
+
+// Takes the first few jobs in `order` off their routes. Returns them with the first few that were
+// already unassigned, in an order to try them in.
+pub fn ruin(edit draft: Draft, day: Day, order: [JobId], edit rng: Rng) -> List<JobId> {
+  proved require draft.day == day, order.all_distinct(job => job)
+  proved require every job in order { job < day.jobs.size }
+  claim draft.day == day
+  claim result.all_distinct(job => job) and every job in result { draft.unassigned.has(job) }
 
   var is_assigned = List.filled(day.jobs.size, true)
   for job in draft.unassigned {
@@ -76,7 +98,6 @@ fn rework(edit draft: Draft, day: Day, edit rng: Rng) {
     is_assigned[job] = false
   }
 
-  order = jobs_by_interest(day, edit rng)
   removed = Set.of(order.filter(job => is_assigned[job]).first_items(rng.between(1, max_removed)))
   draft.unassign(day, removed)
   proof draft.listed_once()
@@ -92,17 +113,11 @@ fn rework(edit draft: Draft, day: Day, edit rng: Rng) {
     else => {}
   }
 
-  prove waiting.all_distinct(job => job)
-  for at, job in waiting {
-    invariant draft.day == day
-    invariant every later in at..waiting.size { draft.unassigned.has(waiting[later]) }
-
-    draft.assign(day, job, _ => rng.chance(skip_chance))
-  }
+  waiting
 }
 
 // Returns every job, starting with those that this round should move.
-fn jobs_by_interest(day: Day, edit rng: Rng) -> List<JobId> {
+pub fn jobs_by_interest(day: Day, edit rng: Rng) -> List<JobId> {
   claim result.all_distinct(job => job)
   claim every job in result { job < day.jobs.size }
 
