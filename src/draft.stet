@@ -172,6 +172,19 @@ pub fn Draft.assign(edit self, day: Day, job: JobId, skips: fn(VehicleId) -> Boo
   _ = @unassigned.swap_remove(listing)
 }
 
+// Takes the stop at `from` to position `to` in its route, unless that would break a rule.
+pub fn Draft.reorder(edit self, day: Day, vehicle: VehicleId, from: Size, to: Size) {
+  proved require day == @day
+  require vehicle < @tours.size
+  require @tours[vehicle].fixed <= min(from, to), max(from, to) < @tours[vehicle].stops.size
+  claim @day == day and @unassigned == old @unassigned
+
+  var stops = copy @tours[vehicle].stops
+  stops.insert(to, stops.remove(from))
+  reordered = Tour.of(day, day.vehicles[vehicle], stops, @tours[vehicle].fixed) else return
+  @tours[vehicle] = Frozen.of(reordered)
+}
+
 // No unassigned job fits into any route.
 pub spec fn Draft.is_full(self) -> Bool {
   every job in @unassigned {

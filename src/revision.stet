@@ -5,6 +5,9 @@ import ./day { Day, JobId, Stop, VehicleId }
 import ./draft { Draft }
 import ./search { jobs_by_interest, skip_chance, temperature }
 
+// How often a round begins by reordering the deliveries of loads that are aboard.
+const reorder_chance = 0.3
+
 // Lower is better, and each part outweighs any amount of the next.
 pub data Score { unassigned: Int, moved: Int, driving: Int }
 
@@ -84,6 +87,7 @@ fn rework(edit draft: Draft, day: Day, drivers: [VehicleId?], is_fixed: [Bool], 
 
   order = jobs_by_interest(day, edit rng).filter(job => not is_fixed[job])
   var waiting = search.ruin(edit draft, day, order, edit rng)
+  if rng.chance(reorder_chance) { reorder_deliveries(edit draft, day, is_fixed, edit rng) }
 
   // New jobs that went first would usually take all the room, so at most one does.
   if rng.chance(0.8) {
@@ -100,5 +104,23 @@ fn rework(edit draft: Draft, day: Day, drivers: [VehicleId?], is_fixed: [Bool], 
 
     // The round is lost, so there's no need to finish it.
     if draft.unassigned.size == left and drivers[job] is not none { return }
+  }
+}
+
+// A load that's aboard can't be taken off its route and put back, so this shifts a few of one
+// driver's deliveries directly.
+fn reorder_deliveries(edit draft: Draft, day: Day, is_fixed: [Bool], edit rng: Rng) {
+  proved require draft.day == day
+  claim draft.day == day and draft.unassigned == old draft.unassigned
+
+  if draft.tours.is_empty() { return }
+  vehicle = rng.below(draft.tours.size)
+  for _ in 0..rng.between(1, 3) {
+    tour = draft.tours[vehicle]
+    open = List.filled_by(tour.stops.size - tour.fixed, at => tour.fixed + at)
+    aboard = open.filter(at => tour.stops[at] is :delivery(job) and is_fixed[job])
+    from = rng.choice(aboard) else return
+    to = rng.between(tour.fixed, tour.stops.size - 1)
+    draft.reorder(day, vehicle, from, to)
   }
 }
