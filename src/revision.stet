@@ -1,12 +1,15 @@
 // Improves a draft whose drivers already know their jobs. It works in rounds as search.stet does,
-// but never takes a job's driver away, and only moves a job to another vehicle to serve more.
+// but leaves every such job with a driver, and only moves one to another vehicle to serve more.
 import random { Rng }
 import ./day { Day, JobId, Stop, VehicleId }
 import ./draft { Draft }
-import ./search { jobs_by_interest, skip_chance, temperature }
+import ./search { cost, jobs_by_interest, skip_chance, temperature }
 
 // How often a round begins by reordering the deliveries of loads that are aboard.
 const reorder_chance = 0.3
+
+// What it costs to move a job to another vehicle, in units of an average job's driving.
+const move_penalty = 1.0
 
 // Lower is better, and each part outweighs any amount of the next.
 pub data Score { unassigned: Int, moved: Int, driving: Int }
@@ -27,6 +30,12 @@ fn is_moved(stop: Stop, vehicle: Int, drivers: [VehicleId?]) -> Bool {
   stop is :pickup(job) and drivers.get(job) is some(some(driver)) and driver != vehicle
 }
 
+// Moves are only tried once the search has failed to serve every job without them.
+type Stage =
+  | staying   // No job moves to another vehicle.
+  | moving    // Any job may.
+  | settling  // The jobs that are served stay served, with no more moves than before.
+
 // Returns the best draft that it met. The same arguments always give the same one.
 pub fn revise(
   day: Day,
@@ -40,30 +49,58 @@ pub fn revise(
 
   if day.jobs.is_empty() { return start }
 
+  // One fifth of the rounds goes unused, to pay for the work that planning afresh doesn't have.
+  share = rounds.ceil_div(5)
+  var rng = random.new(seed)
+  var draft = anneal(day, start, drivers, :staying, share, edit rng)
+  if not draft.unassigned.is_empty() and day.vehicles.size > 1 {
+    draft = anneal(day, draft, drivers, :moving, 2 * share, edit rng)
+  }
+
+  anneal(day, draft, drivers, :settling, share, edit rng)
+}
+
+// A job may lose its driver for a few rounds, but never in the draft that's returned.
+fn anneal(
+  day: Day,
+  take start: Draft,
+  drivers: [VehicleId?],
+  stage: Stage,
+  rounds: Size,
+  edit rng: Rng,
+) -> Draft {
+  proved require start.day == day
+  claim result.day == day
+
   is_fixed = fixed_jobs(day, start)
   unit = search.driving_per_job(day, start)
-  var rng = random.new(seed), best = start, current = start
-  var best_score = score(start, drivers), current_score = best_score
+  var penalties = List.filled(day.jobs.size, search.first_penalty)
+  var best = start, best_score = score(start, drivers)
+  var current = start, current_moves = best_score.moved
   for round in 0..rounds {
     var candidate = current
-    rework(edit candidate, day, drivers, is_fixed, edit rng)
-    if candidate.unassigned.any(job => drivers[job] is not none) { continue }
-
+    rework(edit candidate, day, drivers, is_fixed, stage, edit rng)
     found = score(candidate, drivers)
-    if found < best_score {
+    keeps_drivers = candidate.unassigned.all(job => drivers[job] is none)
+    is_best = keeps_drivers and found < best_score
+    if is_best {
       best = candidate
       best_score = found
     }
 
-    // Only the driving may get worse for a while.
-    slack = -rng.float().ln() * temperature(round, rounds) * unit
-    if found < Score {
-      ..current_score,
-      driving: current_score.driving + slack.to_int_clamped(0, 1 << 50) + 1,
-    } {
+    is_settled =
+      keeps_drivers and (found.unassigned, found.moved) == (best_score.unassigned, best_score.moved)
+    if stage is :settling and not is_settled { continue }
+
+    worsening = cost(candidate, unit, penalties)
+      - cost(current, unit, penalties)
+      + move_penalty * F64(found.moved - current_moves)
+    if is_best or rng.float() < (-worsening / temperature(round, rounds)).exp() {
       current = candidate
-      current_score = found
+      current_moves = found.moved
     }
+
+    for job in current.unassigned { penalties[job] += search.penalty_per_round }
   }
 
   best
@@ -81,7 +118,14 @@ fn fixed_jobs(day: Day, draft: Draft) -> List<Bool> {
   is_fixed
 }
 
-fn rework(edit draft: Draft, day: Day, drivers: [VehicleId?], is_fixed: [Bool], edit rng: Rng) {
+fn rework(
+  edit draft: Draft,
+  day: Day,
+  drivers: [VehicleId?],
+  is_fixed: [Bool],
+  stage: Stage,
+  edit rng: Rng,
+) {
   proved require draft.day == day
   claim draft.day == day
 
@@ -97,13 +141,12 @@ fn rework(edit draft: Draft, day: Day, drivers: [VehicleId?], is_fixed: [Bool], 
 
   for job in waiting {
     left = draft.unassigned.size
-    if drivers[job] is some(driver) { draft.assign(day, job, vehicle => vehicle != driver) }
-    if draft.unassigned.size == left {
-      draft.assign(day, job, vehicle => drivers[job] == vehicle or rng.chance(skip_chance))
+    if drivers[job] is some(driver) {
+      draft.assign(day, job, vehicle => vehicle != driver)
+      if draft.unassigned.size < left or stage is :staying { continue }
     }
 
-    // The round is lost, so there's no need to finish it.
-    if draft.unassigned.size == left and drivers[job] is not none { return }
+    draft.assign(day, job, vehicle => drivers[job] == vehicle or rng.chance(skip_chance))
   }
 }
 

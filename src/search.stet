@@ -20,8 +20,8 @@ const last_temperature = 0.01
 
 // What it costs to leave a job unassigned. That grows with each round that the job is left out, so
 // an awkward job ends up pushing out easier ones, which then find room elsewhere.
-const first_penalty = 3.0
-const penalty_per_round = 0.01
+pub const first_penalty = 3.0
+pub const penalty_per_round = 0.01
 
 // It serves more jobs, or as many with no more driving.
 spec fn is_no_worse(draft: Draft, other: Draft) -> Bool {
@@ -58,7 +58,7 @@ pub fn driving_per_job(day: Day, draft: Draft) -> F64 {
   max(F64(draft.driving()) / F64(max(day.jobs.size - draft.unassigned.size, 1)), 1.0)
 }
 
-fn cost(draft: Draft, unit: F64, penalties: [F64]) -> F64 {
+pub fn cost(draft: Draft, unit: F64, penalties: [F64]) -> F64 {
   var total = F64(draft.driving()) / unit
   for job in draft.unassigned { total += penalties[job] }
   total

@@ -1,5 +1,5 @@
 #!/usr/bin/env python3
-"""Plans made-up days with the built program, and follows each printed route from the day's files."""
+"""Plans and replans made-up days with the built program, and follows each printed route."""
 import csv
 import os
 import subprocess
@@ -29,8 +29,16 @@ def follow_route(vehicle, lines, jobs, travel):
     """Checks a route's printed lines, and returns the jobs that it serves and its driving."""
     place, time = vehicle["start_place"], minutes(vehicle["shift_start"])
     aboard, served, driving = set(), [], 0
-    for line in lines[2:-1]:
+    for at, line in enumerate(lines[2:-1]):
         action, name, *printed = line.split()
+        if action == "standby":
+            to = vehicle["end_place"] if at else place
+            leg = int(travel[place][to]) if at else 0
+            arrival, wait = time + leg, int(printed[1])
+            place, time, driving = to, arrival + wait, driving + leg
+            assert not aboard and wait >= 0
+            assert [name, *printed] == [to, clock(arrival), str(wait), clock(time), "0"], line
+            continue
         job = jobs[name]
         to, opens, closes = (job[f"{action}_{part}"] for part in ("place", "from", "until"))
         leg = int(travel[place][to])
@@ -57,7 +65,10 @@ def plan_day(*options):
     """Returns the number of jobs that the plan serves, and its driving."""
     report = run("plan", *DAY_FILES, "--out", "plan.csv", *options)
     assert run("check", *DAY_FILES, "plan.csv") == report
+    return follow_report(report)
 
+
+def follow_report(report):
     vehicles, jobs = rows("vehicles.csv", "vehicle"), rows("jobs.csv", "job")
     travel = rows("travel.csv", "from")
     *sections, summary = report.split("\n\n")
@@ -76,6 +87,49 @@ def plan_day(*options):
     return len(served), driving
 
 
+def plan_without_last(count, *options):
+    """Saves the plan that was made before the last few jobs came in, and returns its report."""
+    with open("jobs.csv") as file, open("earlier.csv", "w") as earlier:
+        earlier.writelines(file.readlines()[:-count])
+    return run("plan", "vehicles.csv", "earlier.csv", "travel.csv", "--out", "plan.csv", *options)
+
+
+def drivers():
+    planned = rows("plan.csv", "job").items()
+    return {job: row["vehicle"] for job, row in planned if job and row["vehicle"]}
+
+
+def begun(report, now):
+    """Each vehicle's pickups and deliveries that its driver set off for before now, as printed."""
+    found = []
+    for section in report.split("\n\n"):
+        heading, *lines = section.splitlines()
+        if "(capacity" in heading:
+            stops = [line.split() for line in lines[1:-1]]
+            found += [
+                (heading.split()[0], stop)
+                for before, stop in zip(stops, stops[1:])
+                if minutes(before[-2]) < minutes(now) and stop[0] != "standby"
+            ]
+    return found
+
+
+def replan_day(old_report, now, *options):
+    """Replaces plan.csv. Returns the number of jobs that it then serves, and how many were moved."""
+    old_drivers = drivers()
+    output = run("replan", *DAY_FILES, "plan.csv", "--now", now, "--out", "plan.csv", *options)
+    *sections, changes, summary = output.split("\n\n")
+    report = "\n\n".join([*sections, summary])
+    assert run("check", *DAY_FILES, "plan.csv", "--now", now) == report
+    assert begun(report, now) == begun(old_report, now)
+
+    new_drivers = drivers()
+    moved = sum(new_drivers[job] != driver for job, driver in old_drivers.items())
+    assert changes.count(": moved from") == moved
+    assert changes.count(": added to") == len(new_drivers) - len(old_drivers)
+    return follow_report(report)[0], moved
+
+
 # The search serves every job of a tight day that the first draft can't, with less driving than the
 # hidden routes take.
 hidden_driving = make_day(vehicles=10, jobs=200, places=300, slack=30)
@@ -91,3 +145,16 @@ make_day(vehicles=50, jobs=1000, places=2000, slack=60, spare_jobs=1000)
 assert 1000 <= plan_day("--rounds", "1000")[0] < 2000
 make_day(vehicles=1, jobs=500, places=200, slack=3000, spare_jobs=300, size=10)
 assert 500 <= plan_day("--rounds", "200")[0] < 800
+
+# New jobs are fitted into a tight day by moving just a few others, and none if reordering will do.
+make_day(vehicles=10, jobs=150, places=300, slack=30)
+served, moved = replan_day(plan_without_last(5), "00:00")
+assert served == 150 and 0 < moved <= 10, (served, moved)
+make_day(vehicles=2, jobs=20, places=200, slack=300)
+assert replan_day(plan_without_last(5), "00:00") == (20, 0)
+
+# Half of a large day's work comes in late, when some drivers are on their way home.
+make_day(vehicles=50, jobs=1000, places=500, slack=240)
+served, _ = replan_day(plan_without_last(500, "--rounds", "500"), "10:00", "--rounds", "1000")
+with open("plan.csv") as file:
+    assert served > 500 and ",standby,,10:00" in file.read(), served
