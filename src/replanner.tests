@@ -49,6 +49,25 @@ fn begun(day: Day, vehicle: Vehicle, stops: [Stop], now: Time) -> List<Visit> {
   visits
 }
 
+fn is_standby(stop: Stop) -> Bool { stop is :standby(_) }
+
+// A standby and all before it are kept while any of its work is. A new one is until now, and only
+// follows stops that the driver had finished by then.
+fn expect_fair_standbys(day: Day, vehicle: Vehicle, before: [Stop], after: [Stop], now: Time) {
+  for at, stop in before {
+    if is_standby(stop) and before[at..].any(later => not is_standby(later) and after.has(later)) {
+      expect after.first_items(at + 1) == before[..at + 1]
+    }
+  }
+
+  for at, stop in after {
+    if is_standby(stop) and before.first_items(at + 1) != after[..at + 1] {
+      free_at = timetable(day, vehicle, after[..at]).visits.last()?.departure
+      expect stop == Stop.standby(now) and (free_at else vehicle.shift.opens) < now
+    }
+  }
+}
+
 fn expect_a_fair_replan(day: Day, before: Plan, after: Plan, now: Time) {
   expect rules.plan_faults(day, after) == []
   expect after.unassigned.is_sorted() and after.unassigned.all(id => before.unassigned.has(id))
@@ -56,6 +75,7 @@ fn expect_a_fair_replan(day: Day, before: Plan, after: Plan, now: Time) {
     vehicle = day.vehicles[at]
     expect begun(day, vehicle, stops, now) == begun(day, vehicle, before.routes[at], now)
     expect stops.last() is not some(:standby(_))
+    expect_fair_standbys(day, vehicle, before.routes[at], stops, now)
 
     ready = fixed.ready_for_work(day, vehicle, stops, now)
     for id in after.unassigned {
@@ -84,5 +104,22 @@ test "jobs may keep coming, at any times, and no replan changes the past or drop
     after = replan(day, plan, now, 20, seed)
     expect_a_fair_replan(day, plan, after, now)
     plan = after
+  }
+}
+
+test "no job is moved unless more are served, or if the only new one fits a route as it stands" (
+  seed: u64,
+  time: u8,
+) {
+  day = random_day(seed, 3, 7)
+  var before = planner.make_plan(Day { ..day, jobs: copy day.jobs[..6] }, 0, 1)
+  before.unassigned.push(6)
+  now = Int(time % 40)
+  after = replan(day, before, now, 50, seed)
+  new_drivers = changes.drivers(day, after)
+  for id, driver in changes.drivers(day, before) {
+    if driver is not none and new_drivers[id] != driver {
+      expect after.unassigned.size < replan(day, before, now, 0, seed).unassigned.size
+    }
   }
 }

@@ -1,7 +1,7 @@
 // Improves a draft whose drivers already know their jobs. It works in rounds as search.stet does,
 // but leaves every such job with a driver, and only moves one to another vehicle to serve more.
 import random { Rng }
-import ./day { Day, JobId, Stop, VehicleId }
+import ./day { Day, JobId, VehicleId }
 import ./draft { Draft }
 import ./search { cost, jobs_by_interest, skip_chance, temperature }
 
@@ -18,16 +18,21 @@ pub Score is Ordered
 
 // `drivers` has the vehicle that each job had in the dispatcher's plan, if it had one.
 pub fn score(draft: Draft, drivers: [VehicleId?]) -> Score {
-  var moved = 0
-  for vehicle, tour in draft.tours {
-    moved += tour.stops.count(stop => is_moved(stop, vehicle, drivers))
-  }
-
+  moved = moved_jobs(draft, drivers).size
   Score { unassigned: draft.unassigned.size, moved, driving: draft.driving() }
 }
 
-fn is_moved(stop: Stop, vehicle: Int, drivers: [VehicleId?]) -> Bool {
-  stop is :pickup(job) and drivers.get(job) is some(some(driver)) and driver != vehicle
+fn moved_jobs(draft: Draft, drivers: [VehicleId?]) -> List<JobId> {
+  var moved = List<JobId>()
+  for vehicle, tour in draft.tours {
+    for stop in tour.stops {
+      if stop is :pickup(job) and drivers[job] is some(driver) and driver != vehicle {
+        moved.push(job)
+      }
+    }
+  }
+
+  moved
 }
 
 // Moves are only tried once the search has failed to serve every job without them.
@@ -57,7 +62,29 @@ pub fn revise(
     draft = anneal(day, draft, drivers, :moving, 2 * share, edit rng)
   }
 
-  anneal(day, draft, drivers, :settling, share, edit rng)
+  draft = anneal(day, draft, drivers, :settling, share, edit rng)
+  undo_needless_moves(edit draft, day, drivers)
+  draft
+}
+
+// Gives each moved job back to its own driver, if it fits there. That may make room for another.
+fn undo_needless_moves(edit draft: Draft, day: Day, drivers: [VehicleId?]) {
+  proved require draft.day == day
+  claim draft.day == day
+
+  for _ in 0..moved_jobs(draft, drivers).size {
+    moved = moved_jobs(draft, drivers)
+    for job in moved {
+      var undone = draft
+      undone.unassign(day, Set.of([job]))
+      if not undone.unassigned.has(job) { continue }
+
+      undone.assign(day, job, vehicle => drivers[job] != vehicle)
+      if not undone.unassigned.has(job) { draft = undone }
+    }
+
+    if moved_jobs(draft, drivers).size == moved.size { return }
+  }
 }
 
 // A job may lose its driver for a few rounds, but never in the draft that's returned.

@@ -1,5 +1,5 @@
 import ./changes
-import ./day { Plan, Time, delivery_of, pickup_of }
+import ./day { Plan, Stop, Time, delivery_of, pickup_of }
 import ./fixed { fixed_count, ready_for_work, without_idle_standbys }
 import ./planner
 import ./rules
@@ -114,4 +114,13 @@ test "a load that's aboard is delivered later, if that saves driving" {
 
   expect revised(street([van()], jobs), before, 1, 0).driving() == 140
   expect revised(street([van()], jobs), before, 1, 100).driving() == 80
+}
+
+test "a moved job goes back to its own driver, once another has made room for it" {
+  timed = job(10, site(1, 10, 10), site(2, 20, 20))
+  day = street([van(), van(), van()], [timed, timed])
+  first: List<Stop> = [pickup_of(0), delivery_of(0)]
+  second: List<Stop> = [pickup_of(1), delivery_of(1)]
+  shifted = Draft.at(day, Plan { routes: [first, second, []], unassigned: [] }, 0)
+  expect revise(day, shifted, [1, 2], 0, 1).plan().routes == [[], first, second]
 }
