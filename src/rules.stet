@@ -173,12 +173,28 @@ pub fn missed_window(day: Day, visit: Visit) -> Window {
   day.site(visit.stop)?.window else panic("a standby is never late")
 }
 
-fn mentions_of(plan: Plan, job: JobId) -> Mentions {
-  Mentions {
-    pickups: plan.routes.sum(route => route.count(stop => stop == pickup_of(job))),
-    deliveries: plan.routes.sum(route => route.count(stop => stop == delivery_of(job))),
-    unassigned: plan.unassigned.count(listed => listed == job),
+// Counts every job's mentions in one pass over the plan.
+fn count_mentions(day: Day, plan: Plan) -> List<Mentions> {
+  claim result.size == day.jobs.size
+  claim every job, mentions in result {
+    mentions.pickups == times_made(plan, Stop.pickup(job))
+      and mentions.deliveries == times_made(plan, Stop.delivery(job))
+      and mentions.unassigned == plan.unassigned.count(listed => listed == job)
   }
+
+  var counts = List.filled(day.jobs.size, Mentions { pickups: 0, deliveries: 0, unassigned: 0 })
+  for stops in plan.routes {
+    for stop in stops {
+      match stop {
+        :pickup(job) => counts[job].pickups += 1
+        :delivery(job) => counts[job].deliveries += 1
+        :standby(_) => {}
+      }
+    }
+  }
+
+  for job in plan.unassigned { counts[job].unassigned += 1 }
+  counts
 }
 
 // Returns every way in which the plan breaks the rules.
@@ -208,7 +224,7 @@ pub fn plan_faults(day: Day, plan: Plan) -> List<Fault> {
   }
 
   spec are_routes_valid = faults.is_empty()
-  for job in 0..day.jobs.size {
+  for job, mentions in count_mentions(day, plan) {
     invariant faults.is_empty()
       == (are_routes_valid and every done in 0..job { is_accounted_for(plan, done) })
     invariant every fault in faults { is_plan_fault(day, plan, fault) }
@@ -218,7 +234,6 @@ pub fn plan_faults(day: Day, plan: Plan) -> List<Fault> {
       }
     }
 
-    mentions = mentions_of(plan, job)
     if mentions.pickups != mentions.deliveries or mentions.pickups + mentions.unassigned != 1 {
       faults.push(:miscounted(job, mentions))
     }
