@@ -2,22 +2,29 @@
 part proofs/draft
 
 import ./day { Day, JobId, Plan, Stop, Time, VehicleId }
-import ./fixed { is_valid_once_trimmed, trimmed, worked }
-import ./insertion { Insertion, Leeway, fitting_is_keeping_the_rules, with_job }
+import ./fixed { idle_standbys_spoil_no_stop, is_valid_once_trimmed, same_work, trimmed, worked }
+import ./insertion { Insertion, Leeway, with_job }
 import ./rules
 import ./timetable { fleet_driving }
-import ./tour { Tour }
+import ./tour { Tour, fixes_standbys }
 
-// The tours are shared, so that a copy to experiment on is cheap. Only proofs see `day`.
+// The tours are shared, so that a copy to experiment on is cheap. Only proofs see `day`, and
+// `pasts`, which has each vehicle's fixed stops.
 pub type Draft {
   pub readonly day: ProofOnly<Day>,
+  pub readonly pasts: ProofOnly<List<List<Stop>>>,
   pub readonly tours: List<Frozen<Tour>>,
   pub readonly unassigned: List<JobId>,
 }
   claim @tours.size == @day.vehicles.size
   claim every at, tour in @tours { tour.day == @day and @day.vehicles.get(at) == tour.vehicle }
+  claim have_pasts(@tours, @pasts)
   claim every job in @unassigned { job < @day.jobs.size }
   claim every job in 0..@day.jobs.size { is_kept_once(@tours, @unassigned, job) }
+
+pub spec fn have_pasts(tours: [Frozen<Tour>], pasts: [List<Stop>]) -> Bool {
+  tours.size == pasts.size and every at, tour in tours { tour.stops[..tour.fixed] == pasts[at] }
+}
 
 spec fn times_made(tours: [Frozen<Tour>], stop: Stop) -> Int {
   tours.sum(tour => tour.stops.count(made => made == stop))
@@ -31,11 +38,12 @@ spec fn is_kept_once(tours: [Frozen<Tour>], unassigned: [JobId], job: JobId) -> 
 
 // Starts with every job unassigned.
 pub fn Draft.new(day: Day) -> Draft {
-  claim result.day == day
+  claim result.day == day and every past in result.pasts { past.size == 0 }
 
   tours = day.vehicles.map(vehicle => Frozen.of(Tour(day, vehicle, List<Stop>())))
   Draft {
     day: proof_only(day),
+    pasts: proof_only(tours.map(tour => tour.stops)),
     tours,
     unassigned: List.filled_by(day.jobs.size, job => JobId(job)),
   }
@@ -46,13 +54,27 @@ pub fn Draft.at(day: Day, plan: Plan, now: Time) -> Draft {
   proved require is_valid_once_trimmed(day, plan)
   require plan.unassigned.all(job => job < day.jobs.size)
   claim result.day == day and result.unassigned == plan.unassigned
+  claim result.tours.size == plan.routes.size
+  claim every at, tour in result.tours { tour.is_at(plan.routes[at], now) }
 
   var tours = List<Frozen<Tour>>()
   for vehicle, stops in plan.routes {
+    invariant tours.size == vehicle and every at, tour in tours {
+      tour.day == day and day.vehicles.get(at) == tour.vehicle and tour.is_at(plan.routes[at], now)
+    }
+
     tours.push(Frozen.of(Tour.at(day, day.vehicles[vehicle], stops, now)))
   }
 
-  Draft { day: proof_only(day), tours, unassigned: plan.unassigned }
+  prove every job in 0..day.jobs.size { is_kept_once(tours, plan.unassigned, job) } by {
+    same_work(tours.map(tour => tour.stops), plan.routes, Stop.pickup(job))
+    same_work(tours.map(tour => tour.stops), plan.routes, Stop.delivery(job))
+    counting_routes(tours, Stop.pickup(job))
+    counting_routes(tours, Stop.delivery(job))
+  }
+
+  spec pasts = tours.map(tour => tour.stops[..tour.fixed])
+  Draft { day: proof_only(day), pasts: proof_only(pasts), tours, unassigned: plan.unassigned }
 }
 
 pub fn Draft.plan(self) -> Plan {
@@ -82,12 +104,13 @@ pub fn Draft.score(self) -> (Int, Int) { (@unassigned.size, @driving()) }
 // it can be when one of their stops is a shortcut, or if one of their stops is fixed.
 pub fn Draft.unassign(edit self, day: Day, jobs: Set<JobId>) {
   proved require day == @day
-  claim @day == day
+  claim @day == day and @pasts == old @pasts
   claim every job in old @unassigned { @unassigned.has(job) }
 
   for vehicle in 0..@tours.size {
     invariant @day == day and @tours.size == day.vehicles.size
     invariant every at, tour in @tours { tour.day == day and day.vehicles.get(at) == tour.vehicle }
+    invariant have_pasts(@tours, @pasts)
     invariant every job in @unassigned { job < day.jobs.size }
     invariant every job in 0..day.jobs.size { is_kept_once(@tours, @unassigned, job) }
 
@@ -97,6 +120,7 @@ pub fn Draft.unassign(edit self, day: Day, jobs: Set<JobId>) {
     if freed.is_empty() or stops[..fixed].any(stop => is_for(stop, jobs)) { continue }
 
     kept = stops.filter(stop => not is_for(stop, jobs))
+    proof keeping_the_fixed_stops(stops, fixed, jobs)
     shorter = Frozen.of(Tour.of(day, day.vehicles[vehicle], kept, fixed) else continue)
     prove shorter.stops == stops.filter(stop => not is_for(stop, jobs))
     proof jobs_are_known(@tours[vehicle])
@@ -122,8 +146,9 @@ fn collected(stop: Stop, jobs: Set<JobId>) -> JobId? {
 // the vehicles for which `skips` is true.
 pub fn Draft.assign(edit self, day: Day, job: JobId, skips: fn(VehicleId) -> Bool) {
   proved require day == @day, @unassigned.has(job)
-  claim @day == day
+  claim @day == day and @pasts == old @pasts
   claim every other in old @unassigned { other == job or @unassigned.has(other) }
+  claim every other in @unassigned { (old @unassigned).has(other) }
 
   // The job is assigned, or else nothing changes and it fits no vehicle that was tried. The last
   // part covers `fill`, which relies on it, and not a `skips` that draws random numbers.
@@ -151,14 +176,7 @@ pub fn Draft.assign(edit self, day: Day, job: JobId, skips: fn(VehicleId) -> Boo
   }
 
   (vehicle, insertion) = best else return
-  proof fitting_is_keeping_the_rules(
-    day,
-    day.vehicles[vehicle],
-    @tours[vehicle].stops,
-    job,
-    insertion.pickup_gap,
-    insertion.delivery_gap,
-  )
+  proof @tours[vehicle].taking_on(job, insertion)
   stops = @tours[vehicle].stops_with(job, insertion)
   longer = Frozen.of(Tour(day, day.vehicles[vehicle], stops, @tours[vehicle].fixed))
   listing = @unassigned.find(job) else panic("callers prove that the job is unassigned")
@@ -177,12 +195,22 @@ pub fn Draft.reorder(edit self, day: Day, vehicle: VehicleId, from: Size, to: Si
   proved require day == @day
   require vehicle < @tours.size
   require @tours[vehicle].fixed <= min(from, to), max(from, to) < @tours[vehicle].stops.size
-  claim @day == day and @unassigned == old @unassigned
+  claim @day == day and @pasts == old @pasts and @unassigned == old @unassigned
 
   var stops = copy @tours[vehicle].stops
   stops.insert(to, stops.remove(from))
-  reordered = Tour.of(day, day.vehicles[vehicle], stops, @tours[vehicle].fixed) else return
-  @tours[vehicle] = Frozen.of(reordered)
+  fixed = @tours[vehicle].fixed
+  prove is_permutation(stops, @tours[vehicle].stops)
+  prove stops[..fixed] == @tours[vehicle].stops[..fixed] and fixes_standbys(stops, fixed)
+  reordered = Frozen.of(Tour.of(day, day.vehicles[vehicle], stops, fixed) else return)
+  prove every job in 0..day.jobs.size {
+    is_kept_once(@tours.with_item_at(vehicle, reordered), @unassigned, job)
+  } by {
+    reordering(@tours, vehicle, reordered, Stop.pickup(job))
+    reordering(@tours, vehicle, reordered, Stop.delivery(job))
+  }
+
+  @tours[vehicle] = reordered
 }
 
 // No unassigned job fits into any route.
@@ -196,11 +224,13 @@ pub spec fn Draft.is_full(self) -> Bool {
 // stop can open a shortcut for a job that didn't fit before.
 pub fn Draft.fill(edit self, day: Day) {
   proved require day == @day
-  claim @day == day
+  claim @day == day and @pasts == old @pasts
   claim @is_full()
   claim @unassigned.size < old @unassigned.size or identical(self, old self)
+  claim every job in @unassigned { (old @unassigned).has(job) }
 
   loop {
+    invariant every job in @unassigned { (old @unassigned).has(job) }
     decreases @unassigned.size
 
     spec before = self
@@ -208,6 +238,7 @@ pub fn Draft.fill(edit self, day: Day) {
     proof @listed_once()
     for at, job in waiting {
       invariant every later in at..waiting.size { @unassigned.has(waiting[later]) }
+      invariant every other in @unassigned { (old @unassigned).has(other) }
       invariant @unassigned.size < waiting.size or identical(self, before)
       invariant if @unassigned.size == waiting.size {
         every done in waiting[..at] {

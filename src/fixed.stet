@@ -1,6 +1,6 @@
 // Which of a route's stops are fixed at some time of the day, and what has to come before new work.
-import ./day { Day, Plan, Stop, Time, Vehicle }
-import ./rules { is_accounted_for, is_valid_plan, is_valid_route }
+import ./day { Day, JobId, Plan, Stop, Time, Vehicle }
+import ./rules { is_accounted_for, is_valid_plan, is_valid_route, is_valid_stop }
 import ./timetable { time_after, timetable }
 
 // The driver set off for the stop before now, or it's a standby or comes before one.
@@ -11,18 +11,47 @@ pub spec fn is_fixed(day: Day, vehicle: Vehicle, stops: [Stop], at: Int, now: Ti
     or any later in at..stops.size { stops[later] is :standby(_) }
 }
 
-// The fixed stops come first, so this says which they are.
+// The fixed stops are the first few, and there are this many.
+pub spec fn is_fixed_count(
+  day: Day,
+  vehicle: Vehicle,
+  stops: [Stop],
+  count: Int,
+  now: Time,
+) -> Bool {
+  0 <= count <= stops.size
+    and every at in 0..stops.size { (at < count) == is_fixed(day, vehicle, stops, at, now) }
+}
+
 pub fn fixed_count(day: Day, vehicle: Vehicle, stops: [Stop], now: Time) -> Size {
-  claim result <= stops.size
-  claim every at in 0..stops.size { (at < result) == is_fixed(day, vehicle, stops, at, now) }
+  claim is_fixed_count(day, vehicle, stops, result, now)
 
   var count: Size = 0, sets_off: Int = vehicle.shift.opens
   for at, visit in timetable(day, vehicle, stops).visits {
+    invariant count <= at and sets_off == time_after(day, vehicle, stops[..at])
+    invariant count == 0 or is_fixed(day, vehicle, stops, count - 1, now)
+    invariant every later in count..at {
+      time_after(day, vehicle, stops[..later]) >= now and stops[later] is not :standby(_)
+    }
+
     if sets_off < now or visit.stop is :standby(_) { count = at + 1 }
     sets_off = visit.departure
   }
 
+  prove every at in 0..count { is_fixed(day, vehicle, stops, at, now) } by {
+    time_moves_on(day, vehicle, stops, at, count - 1)
+  }
+
   count
+}
+
+// Nobody sets off for a stop before they've set off for the earlier ones.
+pub proof fn time_moves_on(day: Day, vehicle: Vehicle, stops: [Stop], earlier: Int, later: Int) {
+  require 0 <= earlier <= later <= stops.size
+  claim time_after(day, vehicle, stops[..earlier]) <= time_after(day, vehicle, stops[..later])
+  decreases later
+
+  if earlier < later { time_moves_on(day, vehicle, stops, earlier, later - 1) }
 }
 
 // Whether one stop is fixed. It needs no times from that stop on, so the day may lack those jobs.
@@ -39,10 +68,13 @@ fn free_at(day: Day, vehicle: Vehicle, stops: [Stop]) -> Int {
   timetable(day, vehicle, stops).visits.last()?.departure else vehicle.shift.opens
 }
 
-// Adds the standby that any more work would need, if the driver ran out of stops before now.
+// The route with the standby that any more work would need, if its stops ran out before now.
+pub spec fn readied(day: Day, vehicle: Vehicle, stops: [Stop], now: Time) -> [Stop] {
+  if time_after(day, vehicle, stops) < now { stops + [Stop.standby(now)] } else { stops }
+}
+
 pub fn ready_for_work(day: Day, vehicle: Vehicle, stops: [Stop], now: Time) -> List<Stop> {
-  claim result
-    == if time_after(day, vehicle, stops) < now { stops + [Stop.standby(now)] } else { stops }
+  claim result == readied(day, vehicle, stops, now)
 
   var ready = copy stops
   if free_at(day, vehicle, stops) < now { ready.push(:standby(now)) }
@@ -81,5 +113,62 @@ pub fn trimmed(plan: Plan) -> Plan {
     is_valid_plan(day, result) == is_valid_once_trimmed(day, plan)
   }
 
-  Plan { ..plan, routes: plan.routes.map(stops => copy without_idle_standbys(stops)) }
+  shorter = Plan { ..plan, routes: plan.routes.map(stops => copy without_idle_standbys(stops)) }
+  prove every job: JobId {
+    is_accounted_for(shorter, job) == is_accounted_for(plan, job)
+  } by {
+    same_work(shorter.routes, plan.routes, Stop.pickup(job))
+    same_work(shorter.routes, plan.routes, Stop.delivery(job))
+  }
+
+  shorter
+}
+
+// Idle standbys make no difference to how often any other stop is made.
+pub proof fn same_work(routes: [List<Stop>], others: [List<Stop>], stop: Stop) {
+  require stop is not :standby(_), routes.size == others.size
+  require every at, stops in routes { worked(stops) == worked(others[at]) }
+  claim routes.sum(route => route.count(made => made == stop))
+    == others.sum(route => route.count(made => made == stop))
+
+  if routes.size > 0 {
+    last = routes.size - 1
+    same_work(routes[..last], others[..last], stop)
+    all_work_is_kept(routes[last], stop)
+    all_work_is_kept(others[last], stop)
+  }
+}
+
+proof fn all_work_is_kept(stops: [Stop], stop: Stop) {
+  require stop is not :standby(_)
+  claim worked(stops).count(made => made == stop) == stops.count(made => made == stop)
+
+  if stops.last() is some(:standby(_)) { all_work_is_kept(stops[..stops.size - 1], stop) }
+}
+
+// Leaving out idle standbys makes nobody late.
+pub proof fn trimming_is_safe(day: Day, vehicle: Vehicle, stops: [Stop]) {
+  require is_valid_route(day, vehicle, stops)
+  claim is_valid_route(day, vehicle, worked(stops))
+
+  if stops.last() is some(:standby(_)) {
+    shorter = stops[..stops.size - 1]
+    prove every at in 0..shorter.size { is_valid_stop(day, vehicle, shorter, at) } by {
+      prove is_valid_stop(day, vehicle, stops, at)
+      prove shorter[..at] == stops[..at] and shorter[..at + 1] == stops[..at + 1]
+    }
+
+    trimming_is_safe(day, vehicle, shorter)
+  }
+}
+
+// An idle standby can run past the shift, but it breaks no other rule.
+pub proof fn idle_standbys_spoil_no_stop(day: Day, vehicle: Vehicle, stops: [Stop]) {
+  require is_valid_route(day, vehicle, worked(stops))
+  claim every at in 0..stops.size { is_valid_stop(day, vehicle, stops, at) } by {
+    if at < worked(stops).size {
+      prove is_valid_stop(day, vehicle, worked(stops), at)
+      prove worked(stops)[..at] == stops[..at] and worked(stops)[..at + 1] == stops[..at + 1]
+    }
+  }
 }

@@ -82,6 +82,13 @@ pub proof fn cargo_always_fits(day: Day, plan: Plan, vehicle: Int, made: Int) {
   require is_valid_plan(day, plan), 0 <= vehicle < plan.routes.size
   require 0 <= made <= plan.routes[vehicle].size
   claim cargo(day, plan.routes[vehicle][..made]) <= day.vehicles[vehicle].capacity
+  decreases made
+
+  if made > 0 {
+    prove is_valid_stop(day, day.vehicles[vehicle], plan.routes[vehicle], made - 1)
+    cargo_always_fits(day, plan, vehicle, made - 1)
+    load_is_the_cargo(day, plan.routes[vehicle][..made - 1])
+  }
 
   load_is_the_cargo(day, plan.routes[vehicle][..made])
 }

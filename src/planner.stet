@@ -1,14 +1,21 @@
 // Makes a day's plan. A draft always keeps the rules, so the search is free to try anything.
 import ./day { Day, JobId, Plan, Stop, Vehicle }
 import ./draft { Draft }
+import ./fixed { worked }
 import ./insertion { Leeway, fitting_is_keeping_the_rules, with_job }
 import ./rules
 import ./search
 import ./tour { Tour }
 
-// Wherever the job goes in the route, it breaks a rule.
-spec fn cannot_take(day: Day, vehicle: Vehicle, stops: [Stop], job: JobId) -> Bool {
-  every first in 0..=stops.size {
+// Wherever the job goes in the route, after its fixed stops, it breaks a rule.
+pub spec fn cannot_take(
+  day: Day,
+  vehicle: Vehicle,
+  stops: [Stop],
+  job: JobId,
+  fixed: Size,
+) -> Bool {
+  every first in fixed..=stops.size {
     every second in first..=stops.size {
       not rules.is_valid_route(day, vehicle, with_job(stops, job, first, second))
     }
@@ -22,7 +29,7 @@ pub fn make_plan(day: Day, rounds: Size, seed: u64) -> Plan {
   // No job is left out that fits into a route.
   claim every job in result.unassigned {
     every at, stops in result.routes {
-      day.vehicles.get(at) is some(vehicle) and cannot_take(day, vehicle, stops, job)
+      day.vehicles.get(at) is some(vehicle) and cannot_take(day, vehicle, stops, job, 0)
     }
   }
 
@@ -32,8 +39,9 @@ pub fn make_plan(day: Day, rounds: Size, seed: u64) -> Plan {
 
   // A round only retries a few unassigned jobs, so there may now be room for others.
   draft.fill(day)
+  prove every tour in draft.tours { tour.fixed == 0 and worked(tour.stops) == tour.stops }
   prove every job in draft.unassigned {
-    every tour in draft.tours { cannot_take(day, tour.vehicle, tour.stops, job) }
+    every tour in draft.tours { cannot_take(day, tour.vehicle, tour.stops, job, 0) }
   } by {
     refusal_is_true(tour, job)
   }
@@ -41,11 +49,11 @@ pub fn make_plan(day: Day, rounds: Size, seed: u64) -> Plan {
   draft.plan()
 }
 
-proof fn refusal_is_true(tour: Tour, job: JobId) {
+pub proof fn refusal_is_true(tour: Tour, job: JobId) {
   require tour.refuses(job, Leeway {})
-  claim cannot_take(tour.day, tour.vehicle, tour.stops, job)
+  claim cannot_take(tour.day, tour.vehicle, tour.stops, job, tour.fixed)
 
-  prove every first in 0..=tour.stops.size {
+  prove every first in tour.fixed..=tour.stops.size {
     every second in first..=tour.stops.size {
       not rules.is_valid_route(tour.day, tour.vehicle, with_job(tour.stops, job, first, second))
     }

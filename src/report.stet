@@ -3,6 +3,7 @@ import unicode
 import ./changes { Change }
 import ./clock
 import ./day { Day, JobId, Plan, Stop, Time, Vehicle, VehicleId, Window }
+import ./fixed { readied, trimming_is_safe }
 import ./harm
 import ./obstacles { Obstacle }
 import ./rules { Fault, Mentions, RouteFault }
@@ -88,8 +89,13 @@ fn explained_jobs(day: Day, plan: Plan, now: Time?) -> Text {
 
   var tours = List<Tour>()
   for vehicle, stops in plan.routes {
-    invariant tours.size == vehicle and every at, tour in tours { tour.stops == plan.routes[at] }
+    invariant tours.size == vehicle and every at, tour in tours {
+      tour.day == day
+        and day.vehicles.get(at) == tour.vehicle
+        and tour.stops == readied(day, tour.vehicle, plan.routes[at], now else 0)
+    }
 
+    proof trimming_is_safe(day, day.vehicles[vehicle], stops)
     tours.push(Tour.at(day, day.vehicles[vehicle], stops, now else 0))
   }
 

@@ -35,6 +35,13 @@ fn moved_jobs(draft: Draft, drivers: [VehicleId?]) -> List<JobId> {
   moved
 }
 
+// Any job that's newly unassigned had no driver in the dispatcher's plan.
+pub spec fn drops_no_job(draft: Draft, earlier: Draft, drivers: [VehicleId?]) -> Bool {
+  every job in draft.unassigned {
+    earlier.unassigned.has(job) or drivers.get(job) is some(none)
+  }
+}
+
 // Moves are only tried once the search has failed to serve every job without them.
 type Stage =
   | staying   // No job moves to another vehicle.
@@ -50,7 +57,8 @@ pub fn revise(
   seed: u64,
 ) -> Draft {
   proved require start.day == day
-  claim result.day == day
+  claim result.day == day and result.pasts == old start.pasts
+  claim drops_no_job(result, old start, drivers)
 
   if day.jobs.is_empty() { return start }
 
@@ -70,7 +78,8 @@ pub fn revise(
 // Gives each moved job back to its own driver, if it fits there. That may make room for another.
 fn undo_needless_moves(edit draft: Draft, day: Day, drivers: [VehicleId?]) {
   proved require draft.day == day
-  claim draft.day == day
+  claim draft.day == day and draft.pasts == old draft.pasts
+  claim every job in draft.unassigned { (old draft.unassigned).has(job) }
 
   for _ in 0..moved_jobs(draft, drivers).size {
     moved = moved_jobs(draft, drivers)
@@ -80,7 +89,7 @@ fn undo_needless_moves(edit draft: Draft, day: Day, drivers: [VehicleId?]) {
       if not undone.unassigned.has(job) { continue }
 
       undone.assign(day, job, vehicle => drivers[job] != vehicle)
-      if not undone.unassigned.has(job) { draft = undone }
+      if undone.unassigned == draft.unassigned { draft = undone }
     }
 
     if moved_jobs(draft, drivers).size == moved.size { return }
@@ -97,7 +106,8 @@ fn anneal(
   edit rng: Rng,
 ) -> Draft {
   proved require start.day == day
-  claim result.day == day
+  claim result.day == day and result.pasts == old start.pasts
+  claim drops_no_job(result, old start, drivers)
 
   is_fixed = fixed_jobs(day, start)
   unit = search.driving_per_job(day, start)
@@ -154,7 +164,7 @@ fn rework(
   edit rng: Rng,
 ) {
   proved require draft.day == day
-  claim draft.day == day
+  claim draft.day == day and draft.pasts == old draft.pasts
 
   order = jobs_by_interest(day, edit rng).filter(job => not is_fixed[job])
   var waiting = search.ruin(edit draft, day, order, edit rng)
@@ -166,7 +176,11 @@ fn rework(
     if waiting.size > 0 and rng.chance(0.5) { waiting.insert(0, waiting.remove(waiting.size - 1)) }
   }
 
-  for job in waiting {
+  prove waiting.all_distinct(job => job)
+  for at, job in waiting {
+    invariant draft.day == day and draft.pasts == old draft.pasts
+    invariant every later in at..waiting.size { draft.unassigned.has(waiting[later]) }
+
     left = draft.unassigned.size
     if drivers[job] is some(driver) {
       draft.assign(day, job, vehicle => vehicle != driver)
@@ -181,7 +195,9 @@ fn rework(
 // driver's deliveries directly.
 fn reorder_deliveries(edit draft: Draft, day: Day, is_fixed: [Bool], edit rng: Rng) {
   proved require draft.day == day
-  claim draft.day == day and draft.unassigned == old draft.unassigned
+  claim draft.day == day
+    and draft.pasts == old draft.pasts
+    and draft.unassigned == old draft.unassigned
 
   if draft.tours.is_empty() { return }
   vehicle = rng.below(draft.tours.size)

@@ -128,6 +128,14 @@ pub spec fn lists_stop(
     })
 }
 
+// If the route ends after the shift, the faults say so, with its true time.
+pub spec fn lists_finish(faults: [RouteFault], day: Day, vehicle: Vehicle, stops: [Stop]) -> Bool {
+  finish = arrival_at(day, vehicle, stops, vehicle.end)
+  stops.size == 0
+    or finish <= vehicle.shift.closes
+    or any fault in faults { fault is :past_shift(listed) and listed == finish }
+}
+
 // Returns a route's faults, in the order that its driver would meet them.
 pub fn route_faults(day: Day, vehicle: Vehicle, stops: [Stop]) -> List<RouteFault> {
   claim result.is_empty() == is_valid_route(day, vehicle, stops)
@@ -139,6 +147,7 @@ pub fn route_faults(day: Day, vehicle: Vehicle, stops: [Stop]) -> List<RouteFaul
   }
 
   claim every at in 0..stops.size { lists_stop(result, day, vehicle, stops, at) }
+  claim lists_finish(result, day, vehicle, stops)
 
   times = timetable(day, vehicle, stops)
   var faults = List<RouteFault>()

@@ -2,7 +2,10 @@
 part proofs/tour
 
 import ./day { Day, JobId, PlaceId, Site, Stop, Time, Vehicle, delivery_of, pickup_of }
-import ./fixed { fixed_count, is_fixed, ready_for_work, without_idle_standbys, worked }
+import ./fixed {
+  fixed_count, idle_standbys_spoil_no_stop, is_fixed_count, readied, ready_for_work,
+  without_idle_standbys, worked,
+}
 import ./insertion { Insertion, Leeway, are_stops_within, is_within, one_more_stop, with_job }
 import ./rules
 import ./timetable {
@@ -65,10 +68,16 @@ spec fn leads_to(here: Point, next: Point, day: Day, stops: [Stop]) -> Bool {
       == min(here.site.window.closes, next.latest - here.next_leg - here.site.handling)
 }
 
-// The route as it stands at `now`, with a standby if more work would need one.
+// The tour is the route as it stands at `now`, with a standby if more work would need one.
+pub spec fn Tour.is_at(self, route: [Stop], now: Time) -> Bool {
+  @stops == readied(@day, @vehicle, route, now)
+    and worked(@stops) == worked(route)
+    and is_fixed_count(@day, @vehicle, @stops, @fixed, now)
+}
+
 pub fn Tour.at(day: Day, vehicle: Vehicle, route: [Stop], now: Time) -> Tour {
   proved require rules.is_valid_route(day, vehicle, worked(route))
-  claim result.day == day and result.vehicle == vehicle
+  claim result.day == day and result.vehicle == vehicle and result.is_at(route, now)
 
   stops = ready_for_work(day, vehicle, route, now)
   Tour(day, vehicle, stops, fixed_count(day, vehicle, stops, now))
@@ -303,7 +312,7 @@ pub fn Tour.cheapest_insertion(
     }
   }
 
-  proof @adds_little(id)
+  proof @adds_little(id, leeway)
   best
 }
 
@@ -317,7 +326,7 @@ fn Tour.detour(self, day: Day, gap: Size, place: PlaceId) -> Int {
 // The latest that a driver with the job aboard can reach the stop after this gap, and still deliver
 // it further on with nothing late. `later` is the same for the next gap.
 fn Tour.deadline_in(self, day: Day, id: JobId, gap: Size, later: Int, leeway: Leeway) -> Int {
-  proved require day == @day, @lacks(id), gap < @stops.size
+  proved require day == @day, @lacks(id), @fixed <= gap < @stops.size
   proved require @is_deadline(id, gap + 1, later, leeway)
   claim @is_deadline(id, gap, result, leeway)
 
@@ -328,7 +337,7 @@ fn Tour.deadline_in(self, day: Day, id: JobId, gap: Size, later: Int, leeway: Le
   deliver_by = latest_arrival(delivery, next.latest + leeway.minutes - onward, leeway)
   leave_by = max(deliver_by - day.travel[here.site.place][delivery.place], later - here.next_leg)
   deadline = latest_arrival(here.site, leave_by, leeway)
-  prove every first in 0..=gap {
+  prove every first in @fixed..=gap {
     every second in gap + 1..=@stops.size {
       if @fits(id, first, second, leeway) {
         @next_arrival(@carrying(id, first, gap), gap) <= deadline

@@ -10,6 +10,7 @@ proof fn no_fault_is_greater(
   most: Size,
 ) {
   require every at in 0..stops.size { rules.lists_stop(faults, day, vehicle, stops, at) }
+  require rules.lists_finish(faults, day, vehicle, stops)
   require every fault in faults {
     match (limit, fault) {
       (:time, :late(visit)) =>

@@ -20,7 +20,7 @@ spec fn Tour.next_arrival(self, made: [Stop], gap: Int) -> Int {
 
 // Wherever the job is carried from this gap to a later one, the next stop is reached by then.
 spec fn Tour.is_deadline(self, id: JobId, gap: Size, deadline: Int, leeway: Leeway) -> Bool {
-  every first in 0..=gap {
+  every first in @fixed..=gap {
     every second in gap + 1..=@stops.size {
       if @fits(id, first, second, leeway) {
         @next_arrival(@carrying(id, first, gap), gap) <= deadline
@@ -38,7 +38,7 @@ spec fn Tour.detour_by(self, gap: Int, place: PlaceId) -> Int {
 }
 
 proof fn Tour.ends_of_gap(self, gap: Int) {
-  require 0 <= gap <= @stops.size
+  require @fixed <= gap <= @stops.size
   claim is_reached(@points[gap], @day, @vehicle, @stops[..gap])
   claim leads_to(@points[gap], @points[gap + 1], @day, @stops)
   claim if gap < @stops.size {
@@ -57,12 +57,13 @@ proof fn Tour.starts_within(self, gap: Int, leeway: Leeway) {
   claim load_after(@day, @stops[..gap]) <= @vehicle.capacity
   decreases gap
 
+  idle_standbys_spoil_no_stop(@day, @vehicle, @stops)
   if gap > 0 { @starts_within(gap - 1, leeway) }
 }
 
 // The route is never later than `latest`, even after a wait. So a wait can't make it late.
 proof fn Tour.waiting_is_safe(self, gap: Int) {
-  require 0 <= gap <= @stops.size, @stops.size > 0
+  require @fixed <= gap <= @stops.size, @fixed < @stops.size
   claim @next_arrival(@stops[..gap], gap) <= @points[gap + 1].latest
   claim if gap < @stops.size {
     @points[gap + 1].site.window.opens <= @points[gap + 1].latest
@@ -70,12 +71,14 @@ proof fn Tour.waiting_is_safe(self, gap: Int) {
 
   decreases @stops.size - gap
 
+  prove worked(@stops) == @stops
+
   if gap < @stops.size { @waiting_is_safe(gap + 1) }
 }
 
 // A driver who rejoins the route with its usual load finishes it if they're in by `latest`.
 proof fn Tour.rejoin(self, made: [Stop], gap: Int, leeway: Leeway) {
-  require 0 <= gap <= @stops.size, made.size > 0
+  require @fixed <= gap <= @stops.size, made.size > 0
   require load_after(@day, made) == load_after(@day, @stops[..gap])
   require every job: JobId { is_aboard(made, job) == is_aboard(@stops[..gap], job) }
   claim is_within(@day, @vehicle, made + @stops[gap..], leeway)
@@ -92,8 +95,8 @@ proof fn Tour.rejoin(self, made: [Stop], gap: Int, leeway: Leeway) {
 
 // From its next point on, that driver drives just as far as before.
 proof fn Tour.rejoin_driving(self, made: [Stop], gap: Int) {
-  require 0 <= gap <= @stops.size, made.size > 0
-  claim route_driving(@day, @vehicle, made + @stops[gap..]) - @driving
+  require @fixed <= gap <= @stops.size, made.size > 0
+  claim route_driving(@day, @vehicle, made + @stops[gap..]) - @driving - @standby_driving
     == driven_after(@day, @vehicle, made)
       + leg(@day, place_after(@day, @vehicle, made), @points[gap + 1].site.place)
       - driven_after(@day, @vehicle, @stops[..gap])
@@ -113,7 +116,7 @@ proof fn Tour.not_aboard_yet(self, id: JobId, gap: Int) {
 
 // Where the driver is on leaving the new pickup.
 proof fn Tour.pick_up(self, id: JobId, first: Int, leeway: Leeway) {
-  require id < @day.jobs.size, @lacks(id), 0 <= first <= @stops.size
+  require id < @day.jobs.size, @lacks(id), @fixed <= first <= @stops.size
 
   job = @day.jobs[id]
   made = @carrying(id, first, first)
@@ -143,7 +146,7 @@ proof fn Tour.pick_up(self, id: JobId, first: Int, leeway: Leeway) {
 
 // What's aboard in each gap, and how much driving the pickup has added.
 proof fn Tour.carry(self, id: JobId, first: Int, gap: Int) {
-  require id < @day.jobs.size, @lacks(id), 0 <= first <= gap <= @stops.size
+  require id < @day.jobs.size, @lacks(id), @fixed <= first <= gap <= @stops.size
 
   made = @carrying(id, first, gap)
   claim load_after(@day, made) == load_after(@day, @stops[..gap]) + @day.jobs[id].load
@@ -164,7 +167,7 @@ proof fn Tour.carry(self, id: JobId, first: Int, gap: Int) {
 
 // Where the driver is after carrying the job past one more of the route's stops.
 proof fn Tour.drive_on(self, id: JobId, first: Int, gap: Int, leeway: Leeway) {
-  require id < @day.jobs.size, @lacks(id), 0 <= first <= gap < @stops.size
+  require id < @day.jobs.size, @lacks(id), @fixed <= first <= gap < @stops.size
 
   before = @carrying(id, first, gap)
   made = @carrying(id, first, gap + 1)
@@ -183,7 +186,7 @@ proof fn Tour.drive_on(self, id: JobId, first: Int, gap: Int, leeway: Leeway) {
 
 // Whether the delivery fits in a gap, and what the job then adds.
 proof fn Tour.deliver(self, id: JobId, first: Int, gap: Int, leeway: Leeway) {
-  require id < @day.jobs.size, @lacks(id), 0 <= first <= gap <= @stops.size
+  require id < @day.jobs.size, @lacks(id), @fixed <= first <= gap <= @stops.size
 
   site = @day.jobs[id].delivery
   made = @carrying(id, first, gap)
@@ -196,7 +199,8 @@ proof fn Tour.deliver(self, id: JobId, first: Int, gap: Int, leeway: Leeway) {
       and arrival <= site.window.closes + leeway.minutes
       and max(arrival, site.window.opens) + site.handling + onward <= next.latest + leeway.minutes)
   claim @added_by(id, first, gap)
-    == @detour_by(first, @day.jobs[id].pickup.place)
+    == @standby_driving
+      + @detour_by(first, @day.jobs[id].pickup.place)
       + leg(@day, place, site.place)
       + onward
       - leg(@day, place, next.site.place)
@@ -212,14 +216,15 @@ proof fn Tour.deliver(self, id: JobId, first: Int, gap: Int, leeway: Leeway) {
 // What has to be true in a gap, if the delivery is to fit in a later one. Only the delivery's own
 // detour can make up for a delay, and only if it's a shortcut.
 proof fn Tour.deliver_later(self, id: JobId, first: Int, gap: Int, second: Int, leeway: Leeway) {
-  require id < @day.jobs.size, @lacks(id), 0 <= first <= gap < second <= @stops.size
+  require id < @day.jobs.size, @lacks(id), @fixed <= first <= gap < second <= @stops.size
   require @fits(id, first, second, leeway)
 
   detour = @detour_by(second, @day.jobs[id].delivery.place)
   claim are_stops_within(@day, @vehicle, @carrying(id, first, gap + 1), leeway)
   claim @next_arrival(@carrying(id, first, gap), gap) + min(detour, 0)
     <= @points[gap + 1].latest + leeway.minutes
-  claim @added_by(id, first, second) == @detour_by(first, @day.jobs[id].pickup.place) + detour
+  claim @added_by(id, first, second)
+    == @standby_driving + @detour_by(first, @day.jobs[id].pickup.place) + detour
 
   decreases second - gap
 
@@ -249,16 +254,39 @@ spec fn Tour.is_carrying(
     and place == place_after(@day, @vehicle, made)
     and time == time_after(@day, @vehicle, made)
     and added + leg(@day, place, @points[gap + 1].site.place)
-      == @detour_by(first, @day.jobs[id].pickup.place)
+      == @standby_driving + @detour_by(first, @day.jobs[id].pickup.place)
 }
 
-proof fn Tour.adds_little(self, id: JobId) {
-  require id < @day.jobs.size, @lacks(id)
+// Driving takes time, so a route that ends in time can't have much of it.
+proof fn Tour.adds_little(self, id: JobId, leeway: Leeway) {
   claim every first in 0..=@stops.size {
-    every second in first..=@stops.size { @added_by(id, first, second) < unlimited }
+    every second in first..=@stops.size {
+      if @fits(id, first, second, leeway) { @added_by(id, first, second) < unlimited }
+    }
   } by {
-    @deliver(id, first, second, Leeway {})
+    driving_takes_time(@day, @vehicle, with_job(@stops, id, first, second))
+    driving_takes_time(@day, @vehicle, worked(@stops))
   }
+}
+
+proof fn driving_takes_time(day: Day, vehicle: Vehicle, stops: [Stop]) {
+  claim 0 <= driven_after(day, vehicle, stops) <= time_after(day, vehicle, stops)
+
+  if stops.size > 0 { driving_takes_time(day, vehicle, stops[..stops.size - 1]) }
+}
+
+// The route with the job added keeps the rules, and the same fixed stops.
+pub proof fn Tour.taking_on(self, job: JobId, place: Insertion) {
+  require @allows(job, place, Leeway {})
+
+  longer = with_job(@stops, job, place.pickup_gap, place.delivery_gap)
+  claim rules.is_valid_route(@day, @vehicle, worked(longer))
+  claim fixes_standbys(longer, @fixed) and longer[..@fixed] == @stops[..@fixed]
+
+  prove worked(longer) == longer
+  insertion.fitting_is_keeping_the_rules(
+    @day, @vehicle, @stops, job, place.pickup_gap, place.delivery_gap,
+  )
 }
 
 pub proof fn Tour.less_time_is_no_help(self, id: JobId, less: Size, more: Size) {
@@ -272,7 +300,7 @@ pub proof fn Tour.room_is_no_help(self, id: JobId, load: Size) {
   require id < @day.jobs.size, @lacks(id), @refuses(id, Leeway { load: @day.jobs[id].load })
   claim @refuses(id, Leeway { load })
 
-  prove every first in 0..=@stops.size {
+  prove every first in @fixed..=@stops.size {
     every second in first..=@stops.size { not @fits(id, first, second, Leeway { load }) }
   } by {
     @own_load_is_enough(id, first, second, load)
@@ -282,7 +310,7 @@ pub proof fn Tour.room_is_no_help(self, id: JobId, load: Size) {
 }
 
 proof fn Tour.own_load_is_enough(self, id: JobId, first: Int, gap: Int, load: Size) {
-  require id < @day.jobs.size, @lacks(id), 0 <= first <= gap <= @stops.size
+  require id < @day.jobs.size, @lacks(id), @fixed <= first <= gap <= @stops.size
 
   own = Leeway { load: @day.jobs[id].load }
   made = @carrying(id, first, gap)
