@@ -34,8 +34,17 @@ pub fn OldPlan.brought_up_to_date(self, day: Day) -> Plan {
   Plan { routes, unassigned }
 }
 
+pub spec fn has_no_driver(plan: Plan, job: JobId) -> Bool {
+  every stops in plan.routes {
+    every stop in stops { stop.job() != job }
+  }
+}
+
 // The vehicle that has each of the day's jobs on its route, if any does.
 pub fn drivers(day: Day, plan: Plan) -> List<VehicleId?> {
+  claim result.size == day.jobs.size
+  claim every job, driver in result { (driver is none) == has_no_driver(plan, job) }
+
   var found = List<VehicleId?>.filled(day.jobs.size, none)
   for vehicle, stops in plan.routes {
     for stop in stops {

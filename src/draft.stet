@@ -78,7 +78,7 @@ pub fn Draft.at(day: Day, plan: Plan, now: Time) -> Draft {
 }
 
 pub fn Draft.plan(self) -> Plan {
-  claim rules.is_valid_plan(@day, result)
+  claim rules.is_valid_plan(@day, result) and is_valid_once_trimmed(@day, result)
   claim result.routes.size == @tours.size
     and every at, tour in @tours { result.routes[at] == worked(tour.stops) }
   claim is_permutation(result.unassigned, @unassigned)

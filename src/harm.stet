@@ -33,7 +33,7 @@ pub proof fn no_job_is_forgotten(day: Day, plan: Plan, job: JobId) {
   }
 }
 
-proof fn made_somewhere(routes: [List<Stop>], stop: Stop) {
+pub proof fn made_somewhere(routes: [List<Stop>], stop: Stop) {
   claim routes.sum(route => route.count(made => made == stop)) >= 0
   claim (routes.sum(route => route.count(made => made == stop)) > 0)
     == any stops in routes { stops.has(stop) }

@@ -37,7 +37,7 @@ data ReplanOptions {
   plan: cli.File,
   now: clock.Argument?,             // the time of day, which is 00:00 unless given
   out: cli.File?,                   // save the new plan as a CSV file, which may be PLAN itself
-  rounds: Rounds = default_rounds,  // how many times to try to improve the plan
+  rounds: Rounds = default_rounds,  // the most times to try to improve the plan
   seed: u64 = 1,                    // another seed may find another plan
 }
 

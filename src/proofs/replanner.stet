@@ -1,0 +1,83 @@
+// Why keeping a draft's fixed stops keeps the past, and why a full draft is a full plan.
+part of replanner
+
+proof fn route_keeps_its_past(route: [Stop], start: Tour, end: Tour, now: Time) {
+  require start.is_at(route, now), end.stops[..end.fixed] == start.stops[..start.fixed]
+
+  day = start.day
+  vehicle = start.vehicle
+  after = worked(end.stops)
+  claim is_begun_in(day, vehicle, route, after, now)
+  claim is_begun_in(day, vehicle, after, route, now)
+
+  prove time_after(day, vehicle, start.stops[..start.fixed]) >= now
+  prove every at in end.fixed..after.size { time_after(day, vehicle, after[..at]) >= now } by {
+    time_moves_on(day, vehicle, after, end.fixed, at)
+  }
+}
+
+// `start` was made from `before`, and was changed into `end`, whose plan is `after`.
+proof fn past_is_kept(before: Plan, start: Draft, end: Draft, after: Plan, now: Time) {
+  require start.day == end.day, start.pasts == end.pasts
+  require before.routes.size == start.tours.size, after.routes.size == end.tours.size
+  require every at, tour in start.tours { tour.is_at(before.routes[at], now) }
+  require every at, tour in end.tours { after.routes[at] == worked(tour.stops) }
+  claim has_same_past(start.day, before, after, now)
+
+  prove every at, vehicle in start.day.vehicles {
+    is_begun_in(start.day, vehicle, before.routes[at], after.routes[at], now)
+      and is_begun_in(start.day, vehicle, after.routes[at], before.routes[at], now)
+  } by {
+    route_keeps_its_past(before.routes[at], start.tours[at], end.tours[at], now)
+  }
+}
+
+proof fn pasts_carry_over(day: Day, first: Plan, second: Plan, third: Plan, now: Time) {
+  require has_same_past(day, first, second, now), has_same_past(day, second, third, now)
+  claim has_same_past(day, first, third, now)
+
+  prove every at, vehicle in day.vehicles {
+    is_begun_in(day, vehicle, first.routes[at], third.routes[at], now)
+      and is_begun_in(day, vehicle, third.routes[at], first.routes[at], now)
+  } by {
+    begun_carries_over(day, vehicle, first.routes[at], second.routes[at], third.routes[at], now)
+    begun_carries_over(day, vehicle, third.routes[at], second.routes[at], first.routes[at], now)
+  }
+}
+
+proof fn begun_carries_over(
+  day: Day,
+  vehicle: Vehicle,
+  first: [Stop],
+  second: [Stop],
+  third: [Stop],
+  now: Time,
+) {
+  require is_begun_in(day, vehicle, first, second, now),
+    is_begun_in(day, vehicle, second, third, now)
+  claim is_begun_in(day, vehicle, first, third, now)
+}
+
+proof fn nothing_fits(plan: Plan, draft: Draft, now: Time) {
+  require draft.is_full(), plan.unassigned == draft.unassigned, plan.routes.size == draft.tours.size
+  require every at, tour in draft.tours { tour.is_at(plan.routes[at], now) }
+  claim is_full(draft.day, plan, now)
+
+  prove every job in plan.unassigned {
+    every at, tour in draft.tours {
+      fits_nowhere(draft.day, tour.vehicle, plan.routes[at], job, now)
+    }
+  } by {
+    refusal_is_true(tour, job)
+  }
+}
+
+// A job that's on no route is listed as unassigned.
+proof fn was_unassigned(day: Day, plan: Plan, job: JobId) {
+  require is_valid_once_trimmed(day, plan), job < day.jobs.size
+  claim if changes.has_no_driver(plan, job) { plan.unassigned.has(job) }
+
+  prove rules.is_accounted_for(plan, job)
+
+  harm.made_somewhere(plan.routes, Stop.pickup(job))
+}
