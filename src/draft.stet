@@ -213,6 +213,40 @@ pub fn Draft.reorder(edit self, day: Day, vehicle: VehicleId, from: Size, to: Si
   @tours[vehicle] = reordered
 }
 
+// Goes back to the earlier route wherever the same stops have been reordered for no gain.
+pub fn Draft.undo_needless_reordering(edit self, earlier: Draft) {
+  proved require earlier.day == @day, earlier.pasts == @pasts
+  claim @day == old @day and @pasts == old @pasts and @unassigned == old @unassigned
+
+  for vehicle, tour in earlier.tours {
+    invariant @tours.size == earlier.tours.size and have_pasts(@tours, @pasts)
+    invariant every at, each in @tours {
+      each.day == @day and @day.vehicles.get(at) == each.vehicle
+    }
+
+    invariant every job in 0..@day.jobs.size { is_kept_once(@tours, @unassigned, job) }
+
+    later = @tours[vehicle]
+    if later.driving < tour.driving or not are_same_stops(tour.stops, later.stops) { continue }
+
+    prove every job in 0..@day.jobs.size {
+      is_kept_once(@tours.with_item_at(vehicle, tour), @unassigned, job)
+    } by {
+      reordering(@tours, vehicle, tour, Stop.pickup(job))
+      reordering(@tours, vehicle, tour, Stop.delivery(job))
+    }
+
+    @tours[vehicle] = tour
+  }
+}
+
+// In any order. The sort is stable, so each job's pickup stays before its delivery.
+fn are_same_stops(stops: [Stop], others: [Stop]) -> Bool {
+  claim if result { is_permutation(stops, others) }
+
+  stops.sorted_by(stop => stop.job() else 0) == others.sorted_by(stop => stop.job() else 0)
+}
+
 // No unassigned job fits into any route.
 pub spec fn Draft.is_full(self) -> Bool {
   every job in @unassigned {

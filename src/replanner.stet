@@ -62,10 +62,11 @@ pub fn replan(day: Day, before: Plan, now: Time, rounds: Size, seed: u64) -> Pla
   claim every job in result.unassigned { before.unassigned.has(job) }
 
   drivers = changes.drivers(day, before)
-  var draft = Draft.at(day, before, now)
-  spec start = draft
+  start = Draft.at(day, before, now)
+  var draft = start
   draft.fill(day)
-  improved = revise(day, draft, drivers, rounds, seed)
+  var improved = revise(day, draft, drivers, rounds, seed)
+  improved.undo_needless_reordering(start)
   prove every job in improved.unassigned { before.unassigned.has(job) } by {
     was_unassigned(day, before, job)
   }

@@ -123,3 +123,28 @@ test "no job is moved unless more are served, or if the only new one fits a rout
     }
   }
 }
+
+test "one driver's shorter route doesn't bring a new order for another, who'd gain nothing" {
+  tied = job(1, site(1), site(2))
+  jobs = [
+    job(1, site(3), site(4)),
+    job(1, site(1), site(1)),
+    job(1, site(3), site(4)),
+    tied,
+    tied,
+    tied,
+  ]
+  day = street([van(), van()], jobs)
+  together = [
+    pickup_of(3),
+    pickup_of(4),
+    pickup_of(5),
+    delivery_of(3),
+    delivery_of(4),
+    delivery_of(5),
+  ]
+  before = Plan { routes: [both(0) + both(1) + both(2), copy together[..]], unassigned: [] }
+  after = replan(day, before, 0, 100, u64(each(1..=5)))
+  expect timetable(day, van(), after.routes[0]).driving == 80
+  expect after.routes[1] == before.routes[1]
+}

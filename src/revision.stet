@@ -63,7 +63,7 @@ pub fn revise(
   if day.jobs.is_empty() { return start }
 
   // One fifth of the rounds goes unused, to pay for the work that planning afresh doesn't have.
-  share = rounds.ceil_div(5)
+  share = rounds / 5
   var rng = random.new(seed)
   var draft = anneal(day, start, drivers, :staying, share, edit rng)
   if not draft.unassigned.is_empty() and day.vehicles.size > 1 {
