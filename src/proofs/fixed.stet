@@ -1,0 +1,60 @@
+// Why the fixed stops come first, and why idle standbys can be left out.
+part of fixed
+
+// Nobody sets off for a stop before they've set off for the earlier ones.
+pub proof fn time_moves_on(day: Day, vehicle: Vehicle, stops: [Stop], earlier: Int, later: Int) {
+  require 0 <= earlier <= later <= stops.size
+  claim time_after(day, vehicle, stops[..earlier]) <= time_after(day, vehicle, stops[..later])
+  decreases later
+
+  if earlier < later { time_moves_on(day, vehicle, stops, earlier, later - 1) }
+}
+
+// Idle standbys make no difference to how often any other stop is made.
+pub proof fn same_work(routes: [List<Stop>], others: [List<Stop>], stop: Stop) {
+  require stop is not :standby(_), routes.size == others.size
+  require every at, stops in routes { worked(stops) == worked(others[at]) }
+  claim routes.sum(route => route.count(made => made == stop))
+    == others.sum(route => route.count(made => made == stop))
+
+  if routes.size > 0 {
+    last = routes.size - 1
+    same_work(routes[..last], others[..last], stop)
+    all_work_is_kept(routes[last], stop)
+    all_work_is_kept(others[last], stop)
+  }
+}
+
+proof fn all_work_is_kept(stops: [Stop], stop: Stop) {
+  require stop is not :standby(_)
+  claim worked(stops).count(made => made == stop) == stops.count(made => made == stop)
+
+  if stops.last() is some(:standby(_)) { all_work_is_kept(stops[..stops.size - 1], stop) }
+}
+
+// Leaving out idle standbys makes nobody late.
+pub proof fn trimming_is_safe(day: Day, vehicle: Vehicle, stops: [Stop]) {
+  require is_valid_route(day, vehicle, stops)
+  claim is_valid_route(day, vehicle, worked(stops))
+
+  if stops.last() is some(:standby(_)) {
+    shorter = stops[..stops.size - 1]
+    prove every at in 0..shorter.size { is_valid_stop(day, vehicle, shorter, at) } by {
+      prove is_valid_stop(day, vehicle, stops, at)
+      prove shorter[..at] == stops[..at] and shorter[..at + 1] == stops[..at + 1]
+    }
+
+    trimming_is_safe(day, vehicle, shorter)
+  }
+}
+
+// An idle standby can run past the shift, but it breaks no other rule.
+pub proof fn idle_standbys_spoil_no_stop(day: Day, vehicle: Vehicle, stops: [Stop]) {
+  require is_valid_route(day, vehicle, worked(stops))
+  claim every at in 0..stops.size { is_valid_stop(day, vehicle, stops, at) } by {
+    if at < worked(stops).size {
+      prove is_valid_stop(day, vehicle, worked(stops), at)
+      prove worked(stops)[..at] == stops[..at] and worked(stops)[..at + 1] == stops[..at + 1]
+    }
+  }
+}
