@@ -2,7 +2,7 @@
 part proofs/draft
 
 import ./day { Day, JobId, Plan, Stop, Time, VehicleId }
-import ./fixed { idle_standbys_spoil_no_stop, is_valid_once_trimmed, same_work, trimmed, worked }
+import ./fixed { is_valid_once_trimmed, same_work, trimmed, worked }
 import ./insertion { Insertion, Leeway, with_job }
 import ./rules
 import ./timetable { fleet_driving }
@@ -69,8 +69,6 @@ pub fn Draft.at(day: Day, plan: Plan, now: Time) -> Draft {
   prove every job in 0..day.jobs.size { is_kept_once(tours, plan.unassigned, job) } by {
     same_work(tours.map(tour => tour.stops), plan.routes, Stop.pickup(job))
     same_work(tours.map(tour => tour.stops), plan.routes, Stop.delivery(job))
-    counting_routes(tours, Stop.pickup(job))
-    counting_routes(tours, Stop.delivery(job))
   }
 
   spec pasts = tours.map(tour => tour.stops[..tour.fixed])
@@ -200,14 +198,9 @@ pub fn Draft.reorder(edit self, day: Day, vehicle: VehicleId, from: Size, to: Si
   var stops = copy @tours[vehicle].stops
   stops.insert(to, stops.remove(from))
   fixed = @tours[vehicle].fixed
-  prove is_permutation(stops, @tours[vehicle].stops)
-  prove stops[..fixed] == @tours[vehicle].stops[..fixed] and fixes_standbys(stops, fixed)
   reordered = Frozen.of(Tour.of(day, day.vehicles[vehicle], stops, fixed) else return)
   prove every job in 0..day.jobs.size {
     is_kept_once(@tours.with_item_at(vehicle, reordered), @unassigned, job)
-  } by {
-    reordering(@tours, vehicle, reordered, Stop.pickup(job))
-    reordering(@tours, vehicle, reordered, Stop.delivery(job))
   }
 
   @tours[vehicle] = reordered
@@ -232,6 +225,7 @@ pub fn Draft.undo_needless_reordering(edit self, earlier: Draft) {
     prove every job in 0..@day.jobs.size {
       is_kept_once(@tours.with_item_at(vehicle, tour), @unassigned, job)
     } by {
+      // Both of a job's stops are made as often as before.
       reordering(@tours, vehicle, tour, Stop.pickup(job))
       reordering(@tours, vehicle, tour, Stop.delivery(job))
     }
@@ -264,7 +258,6 @@ pub fn Draft.fill(edit self, day: Day) {
   claim every job in @unassigned { (old @unassigned).has(job) }
 
   loop {
-    invariant every job in @unassigned { (old @unassigned).has(job) }
     decreases @unassigned.size
 
     spec before = self
@@ -272,7 +265,6 @@ pub fn Draft.fill(edit self, day: Day) {
     proof @listed_once()
     for at, job in waiting {
       invariant every later in at..waiting.size { @unassigned.has(waiting[later]) }
-      invariant every other in @unassigned { (old @unassigned).has(other) }
       invariant @unassigned.size < waiting.size or identical(self, before)
       invariant if @unassigned.size == waiting.size {
         every done in waiting[..at] {

@@ -2,7 +2,7 @@
 part proofs/fixed
 
 import ./day { Day, JobId, Plan, Stop, Time, Vehicle }
-import ./rules { is_accounted_for, is_valid_plan, is_valid_route, is_valid_stop }
+import ./rules { is_accounted_for, is_valid_plan, is_valid_route }
 import ./timetable { time_after, timetable }
 
 // The driver set off for the stop before now, or it's a standby or comes before one.
@@ -40,6 +40,7 @@ pub fn fixed_count(day: Day, vehicle: Vehicle, stops: [Stop], now: Time) -> Size
     sets_off = visit.departure
   }
 
+  // The stops before a fixed one are fixed too.
   prove every at in 0..count { is_fixed(day, vehicle, stops, at, now) } by {
     time_moves_on(day, vehicle, stops, at, count - 1)
   }
@@ -107,6 +108,8 @@ pub fn trimmed(plan: Plan) -> Plan {
   }
 
   shorter = Plan { ..plan, routes: plan.routes.map(stops => copy without_idle_standbys(stops)) }
+
+  // Only standbys have gone, so each job is counted as before.
   prove every job: JobId {
     is_accounted_for(shorter, job) == is_accounted_for(plan, job)
   } by {

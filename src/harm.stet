@@ -33,7 +33,7 @@ pub proof fn no_job_is_forgotten(day: Day, plan: Plan, job: JobId) {
   }
 }
 
-pub proof fn made_somewhere(routes: [List<Stop>], stop: Stop) {
+proof fn made_somewhere(routes: [List<Stop>], stop: Stop) {
   claim routes.sum(route => route.count(made => made == stop)) >= 0
   claim (routes.sum(route => route.count(made => made == stop)) > 0)
     == any stops in routes { stops.has(stop) }
@@ -84,6 +84,7 @@ pub proof fn cargo_always_fits(day: Day, plan: Plan, vehicle: Int, made: Int) {
   claim cargo(day, plan.routes[vehicle][..made]) <= day.vehicles[vehicle].capacity
   decreases made
 
+  // A stop is checked for overloading, unless it's a standby, which leaves the load as it was.
   if made > 0 {
     prove is_valid_stop(day, day.vehicles[vehicle], plan.routes[vehicle], made - 1)
     cargo_always_fits(day, plan, vehicle, made - 1)

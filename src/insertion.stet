@@ -1,7 +1,7 @@
 // What it means to add a job to a route. Claims use these terms, which are slow and obvious, to say
 // what the quick search in tour.stet finds.
 import ./day { Day, JobId, Stop, Vehicle }
-import ./fixed { idle_standbys_spoil_no_stop, worked }
+import ./fixed { worked }
 import ./rules { is_paired, is_valid_route }
 import ./timetable {
   arrival_at, driven_after, is_aboard, leg, load_after, load_change, place_after, site_of,
@@ -72,7 +72,6 @@ pub proof fn fitting_is_keeping_the_rules(
   claim is_valid_route(day, vehicle, with_job(stops, job, first, second))
     == is_within(day, vehicle, with_job(stops, job, first, second), Leeway {})
 
-  idle_standbys_spoil_no_stop(day, vehicle, stops)
   stays_paired(stops, job, first, second)
 }
 

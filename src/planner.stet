@@ -1,7 +1,6 @@
 // Makes a day's plan. A draft always keeps the rules, so the search is free to try anything.
 import ./day { Day, JobId, Plan, Stop, Vehicle }
 import ./draft { Draft }
-import ./fixed { worked }
 import ./insertion { Leeway, fitting_is_keeping_the_rules, with_job }
 import ./rules
 import ./search
@@ -39,7 +38,6 @@ pub fn make_plan(day: Day, rounds: Size, seed: u64) -> Plan {
 
   // A round only retries a few unassigned jobs, so there may now be room for others.
   draft.fill(day)
-  prove every tour in draft.tours { tour.fixed == 0 and worked(tour.stops) == tour.stops }
   prove every job in draft.unassigned {
     every tour in draft.tours { cannot_take(day, tour.vehicle, tour.stops, job, 0) }
   } by {

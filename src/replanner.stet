@@ -5,7 +5,6 @@ import ./changes
 import ./day { Day, JobId, Plan, Stop, Time, Vehicle }
 import ./draft { Draft }
 import ./fixed { is_fixed_count, is_valid_once_trimmed, readied, time_moves_on, worked }
-import ./harm
 import ./planner { cannot_take, refusal_is_true }
 import ./revision { revise, score }
 import ./rules
@@ -76,6 +75,8 @@ pub fn replan(day: Day, before: Plan, now: Time, rounds: Size, seed: u64) -> Pla
   proof past_is_kept(before, start, improved, improved_plan, now)
   unrevised = topped_up(day, filled_plan, now)
   revised = topped_up(day, improved_plan, now)
+
+  // Each plan has the same past as the one that it came from.
   proof pasts_carry_over(day, before, filled_plan, unrevised, now)
   proof pasts_carry_over(day, before, improved_plan, revised, now)
 
@@ -97,9 +98,6 @@ fn topped_up(day: Day, start: Plan, now: Time) -> Plan {
 
   var plan = start
   loop {
-    invariant rules.is_valid_plan(day, plan) and is_valid_once_trimmed(day, plan)
-    invariant has_same_past(day, start, plan, now)
-    invariant every job in plan.unassigned { start.unassigned.has(job) }
     decreases plan.unassigned.size
 
     var draft = Draft.at(day, plan, now)

@@ -178,7 +178,6 @@ fn rework(
 
   prove waiting.all_distinct(job => job)
   for at, job in waiting {
-    invariant draft.day == day and draft.pasts == old draft.pasts
     invariant every later in at..waiting.size { draft.unassigned.has(waiting[later]) }
 
     left = draft.unassigned.size

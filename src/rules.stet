@@ -153,7 +153,6 @@ pub fn route_faults(day: Day, vehicle: Vehicle, stops: [Stop]) -> List<RouteFaul
   var faults = List<RouteFault>()
   for at, visit in times.visits {
     invariant faults.is_empty() == every done in 0..at { is_valid_stop(day, vehicle, stops, done) }
-    invariant every fault in faults { is_route_fault(day, vehicle, stops, fault) }
     invariant every fault: RouteFault {
       every done in 0..at {
         if is_stop_fault(day, vehicle, stops, done, fault) { faults.has(fault) }
@@ -236,7 +235,6 @@ pub fn plan_faults(day: Day, plan: Plan) -> List<Fault> {
   for job, mentions in count_mentions(day, plan) {
     invariant faults.is_empty()
       == (are_routes_valid and every done in 0..job { is_accounted_for(plan, done) })
-    invariant every fault in faults { is_plan_fault(day, plan, fault) }
     invariant every fault: Fault {
       if is_plan_fault(day, plan, fault) {
         faults.has(fault) or fault is :miscounted(id, _) and id >= job

@@ -75,7 +75,6 @@ fn rework(edit draft: Draft, day: Day, edit rng: Rng) {
   order = jobs_by_interest(day, edit rng)
   waiting = ruin(edit draft, day, order, edit rng)
   for at, job in waiting {
-    invariant draft.day == day and draft.pasts == old draft.pasts
     invariant every later in at..waiting.size { draft.unassigned.has(waiting[later]) }
 
     draft.assign(day, job, _ => rng.chance(skip_chance))
@@ -91,12 +90,7 @@ pub fn ruin(edit draft: Draft, day: Day, order: [JobId], edit rng: Rng) -> List<
   claim result.all_distinct(job => job) and every job in result { draft.unassigned.has(job) }
 
   var is_assigned = List.filled(day.jobs.size, true)
-  for job in draft.unassigned {
-    invariant is_assigned.size == day.jobs.size
-    invariant every id in 0..day.jobs.size { is_assigned[id] or draft.unassigned.has(id) }
-
-    is_assigned[job] = false
-  }
+  for job in draft.unassigned { is_assigned[job] = false }
 
   removed = Set.of(order.filter(job => is_assigned[job]).first_items(rng.between(1, max_removed)))
   draft.unassign(day, removed)

@@ -3,8 +3,7 @@ part proofs/tour
 
 import ./day { Day, JobId, PlaceId, Site, Stop, Time, Vehicle, delivery_of, pickup_of }
 import ./fixed {
-  fixed_count, idle_standbys_spoil_no_stop, is_fixed_count, readied, ready_for_work,
-  without_idle_standbys, worked,
+  fixed_count, is_fixed_count, readied, ready_for_work, without_idle_standbys, worked,
 }
 import ./insertion { Insertion, Leeway, are_stops_within, is_within, one_more_stop, with_job }
 import ./rules

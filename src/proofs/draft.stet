@@ -5,8 +5,6 @@ proof fn jobs_are_known(tour: Tour) {
   claim every stop in tour.stops {
     if stop.job() is some(job) { job < tour.day.jobs.size }
   }
-
-  idle_standbys_spoil_no_stop(tour.day, tour.vehicle, tour.stops)
 }
 
 pub proof fn Draft.listed_once(self) {
@@ -28,8 +26,6 @@ proof fn both_or_neither(tour: Tour, job: JobId) {
   pickup = Stop.pickup(job)
   delivery = Stop.delivery(job)
   claim tour.stops.has(pickup) == tour.stops.has(delivery)
-
-  idle_standbys_spoil_no_stop(tour.day, tour.vehicle, tour.stops)
 }
 
 proof fn swapping_a_tour(tours: [Frozen<Tour>], vehicle: Int, other: Frozen<Tour>, stop: Stop) {
@@ -82,22 +78,11 @@ proof fn keeping_the_fixed_stops(stops: [Stop], fixed: Int, jobs: Set<JobId>) {
 
   kept = stops.filter(stop => not is_for(stop, jobs))
   claim fixes_standbys(kept, fixed) and kept[..fixed] == stops[..fixed]
-
-  filter_join(stops[..fixed], stops[fixed..], stop => not is_for(stop, jobs))
-  filter_all(stops[..fixed], stop => not is_for(stop, jobs))
-  prove kept == stops[..fixed] + stops[fixed..].filter(stop => not is_for(stop, jobs))
 }
 
 proof fn reordering(tours: [Frozen<Tour>], vehicle: Int, other: Frozen<Tour>, stop: Stop) {
   require 0 <= vehicle < tours.size, is_permutation(other.stops, tours[vehicle].stops)
   claim times_made(tours.with_item_at(vehicle, other), stop) == times_made(tours, stop)
-
-  swapping_a_tour(tours, vehicle, other, stop)
-}
-
-proof fn counting_routes(tours: [Frozen<Tour>], stop: Stop) {
-  claim tours.map(tour => tour.stops).sum(route => route.count(made => made == stop))
-    == times_made(tours, stop)
 }
 
 proof fn putting_on(

@@ -20,6 +20,8 @@ pub proof fn same_work(routes: [List<Stop>], others: [List<Stop>], stop: Stop) {
   if routes.size > 0 {
     last = routes.size - 1
     same_work(routes[..last], others[..last], stop)
+
+    // Each of the last two routes makes the stop as often as the work that they share.
     all_work_is_kept(routes[last], stop)
     all_work_is_kept(others[last], stop)
   }
@@ -37,24 +39,5 @@ pub proof fn trimming_is_safe(day: Day, vehicle: Vehicle, stops: [Stop]) {
   require is_valid_route(day, vehicle, stops)
   claim is_valid_route(day, vehicle, worked(stops))
 
-  if stops.last() is some(:standby(_)) {
-    shorter = stops[..stops.size - 1]
-    prove every at in 0..shorter.size { is_valid_stop(day, vehicle, shorter, at) } by {
-      prove is_valid_stop(day, vehicle, stops, at)
-      prove shorter[..at] == stops[..at] and shorter[..at + 1] == stops[..at + 1]
-    }
-
-    trimming_is_safe(day, vehicle, shorter)
-  }
-}
-
-// An idle standby can run past the shift, but it breaks no other rule.
-pub proof fn idle_standbys_spoil_no_stop(day: Day, vehicle: Vehicle, stops: [Stop]) {
-  require is_valid_route(day, vehicle, worked(stops))
-  claim every at in 0..stops.size { is_valid_stop(day, vehicle, stops, at) } by {
-    if at < worked(stops).size {
-      prove is_valid_stop(day, vehicle, worked(stops), at)
-      prove worked(stops)[..at] == stops[..at] and worked(stops)[..at + 1] == stops[..at + 1]
-    }
-  }
+  if stops.last() is some(:standby(_)) { trimming_is_safe(day, vehicle, stops[..stops.size - 1]) }
 }

@@ -10,6 +10,7 @@ proof fn route_keeps_its_past(route: [Stop], start: Tour, end: Tour, now: Time) 
   claim is_begun_in(day, vehicle, route, after, now)
   claim is_begun_in(day, vehicle, after, route, now)
 
+  // The driver isn't free until now, so whatever follows the fixed stops is begun no earlier.
   prove time_after(day, vehicle, start.stops[..start.fixed]) >= now
   prove every at in end.fixed..after.size { time_after(day, vehicle, after[..at]) >= now } by {
     time_moves_on(day, vehicle, after, end.fixed, at)
@@ -35,27 +36,6 @@ proof fn past_is_kept(before: Plan, start: Draft, end: Draft, after: Plan, now: 
 proof fn pasts_carry_over(day: Day, first: Plan, second: Plan, third: Plan, now: Time) {
   require has_same_past(day, first, second, now), has_same_past(day, second, third, now)
   claim has_same_past(day, first, third, now)
-
-  prove every at, vehicle in day.vehicles {
-    is_begun_in(day, vehicle, first.routes[at], third.routes[at], now)
-      and is_begun_in(day, vehicle, third.routes[at], first.routes[at], now)
-  } by {
-    begun_carries_over(day, vehicle, first.routes[at], second.routes[at], third.routes[at], now)
-    begun_carries_over(day, vehicle, third.routes[at], second.routes[at], first.routes[at], now)
-  }
-}
-
-proof fn begun_carries_over(
-  day: Day,
-  vehicle: Vehicle,
-  first: [Stop],
-  second: [Stop],
-  third: [Stop],
-  now: Time,
-) {
-  require is_begun_in(day, vehicle, first, second, now),
-    is_begun_in(day, vehicle, second, third, now)
-  claim is_begun_in(day, vehicle, first, third, now)
 }
 
 proof fn nothing_fits(plan: Plan, draft: Draft, now: Time) {
@@ -78,6 +58,4 @@ proof fn was_unassigned(day: Day, plan: Plan, job: JobId) {
   claim if changes.has_no_driver(plan, job) { plan.unassigned.has(job) }
 
   prove rules.is_accounted_for(plan, job)
-
-  harm.made_somewhere(plan.routes, Stop.pickup(job))
 }

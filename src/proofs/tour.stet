@@ -57,7 +57,6 @@ proof fn Tour.starts_within(self, gap: Int, leeway: Leeway) {
   claim load_after(@day, @stops[..gap]) <= @vehicle.capacity
   decreases gap
 
-  idle_standbys_spoil_no_stop(@day, @vehicle, @stops)
   if gap > 0 { @starts_within(gap - 1, leeway) }
 }
 
@@ -70,8 +69,6 @@ proof fn Tour.waiting_is_safe(self, gap: Int) {
   }
 
   decreases @stops.size - gap
-
-  prove worked(@stops) == @stops
 
   if gap < @stops.size { @waiting_is_safe(gap + 1) }
 }
@@ -263,16 +260,7 @@ proof fn Tour.adds_little(self, id: JobId, leeway: Leeway) {
     every second in first..=@stops.size {
       if @fits(id, first, second, leeway) { @added_by(id, first, second) < unlimited }
     }
-  } by {
-    driving_takes_time(@day, @vehicle, with_job(@stops, id, first, second))
-    driving_takes_time(@day, @vehicle, worked(@stops))
   }
-}
-
-proof fn driving_takes_time(day: Day, vehicle: Vehicle, stops: [Stop]) {
-  claim 0 <= driven_after(day, vehicle, stops) <= time_after(day, vehicle, stops)
-
-  if stops.size > 0 { driving_takes_time(day, vehicle, stops[..stops.size - 1]) }
 }
 
 // The route with the job added keeps the rules, and the same fixed stops.
@@ -283,7 +271,6 @@ pub proof fn Tour.taking_on(self, job: JobId, place: Insertion) {
   claim rules.is_valid_route(@day, @vehicle, worked(longer))
   claim fixes_standbys(longer, @fixed) and longer[..@fixed] == @stops[..@fixed]
 
-  prove worked(longer) == longer
   insertion.fitting_is_keeping_the_rules(
     @day, @vehicle, @stops, job, place.pickup_gap, place.delivery_gap,
   )
