@@ -55,6 +55,8 @@
 - A standby has no window and loads nothing, so `check` never calls one late or overloaded.
 - Replanning prefers more jobs served, then fewer jobs moved to another vehicle, then less driving.
   It moves jobs only to serve more, and none if the only job to add fits a route as it stands.
+- Replanning may reorder any route's stops that aren't fixed, even if no job is new or cancelled. But
+  a driver whose jobs are the same only gets a new order if it saves driving on that route.
 - A cancelled job with a fixed stop is refused before any other problem with the plan. Times past
   its stop can't be worked out, so only the first such job on each route is named.
 - A cancelled job is listed under "Changes" even if it was unassigned.

@@ -2,7 +2,7 @@
 
 Plans a day's courier routes for paired pickups and deliveries, within their time windows and the
 vehicles' shifts and capacities. It prints each driver's stops, says what blocks any job that it
-leaves unassigned, and checks a plan that you've edited.
+leaves unassigned, checks a plan that you've edited, and replans a day that's under way.
 
 ## Running it
 
@@ -37,9 +37,43 @@ if a vehicle has hundreds of stops. Use `--rounds N` for more or fewer tries, an
 another search. The same files and options always give the same plan. It may not be the best
 possible one.
 
-The exit code is 0 for a plan that keeps the rules, even with unassigned jobs, 1 if `check` found
-problems, 2 for a bad file or option, and 3 if the output couldn't be written. If the report's
-reader stops early, as `head` does, it's 141, and the plan has been saved by then.
+**`--out` replaces a plan without asking,** even one that you've edited. Copy it first to keep it.
+
+The exit code is 0 for a plan that keeps the rules, even with unassigned jobs, 1 if `check` or
+`replan` found problems, 2 for a bad file or option or a job that it's too late to cancel, and 3 if
+the output couldn't be written. If the report's reader stops early, as `head` does, it's 141, and
+the plan has been saved by then.
+
+## Replanning
+
+Add new jobs to the jobs file, delete the cancelled ones, and give the saved plan and the time:
+
+    tmp/routes replan vehicles.csv jobs.csv travel.csv plan.csv --now 09:05 --out plan.csv
+
+It prints the usual report, with a section like this before the last line:
+
+    Changes
+      fish: cancelled.
+      keys: moved from van to bike.
+      sacks: added to van.
+      van: route changed.
+      bike: route changed.
+
+**Replanning assumes that drivers are on time.** It works out where they are from the plan's
+timetable, so if one is running late, the new times will be wrong too. Without `--now` it's 00:00,
+and stops that have been made may be rewritten.
+
+- A stop is fixed if its driver set off for it before now, and so is everything up to a route's last
+  standby. Other stops may be reordered or moved, but a load that's aboard stays with its driver.
+- Every job that had a driver still has one. After that it prefers more jobs served, then fewer jobs
+  moved to another vehicle, then less driving.
+- A driver who has run out of stops can take work after a *standby* until now. That sends them to
+  the end place to wait, or as a route's first row, keeps them at the start place.
+- A job with a fixed stop can't be cancelled. If the plan has other problems, you get `check`'s
+  report. Nothing is saved in either case.
+
+It takes `plan`'s options, and makes fewer tries, so it's quicker: 7 to 40 seconds to add 200 jobs
+to 7,800. `check --now TIME` gives the reasons for unassigned jobs as of that time.
 
 ## The files
 
@@ -50,7 +84,7 @@ They're all comma-separated UTF-8, with a header. [example/](example) has a day 
 | Vehicles | `vehicle`, `capacity`, `start_place`, `end_place`, `shift_start`, `shift_end` |
 | Jobs | `job`, `load`, `pickup_place`, `pickup_from`, `pickup_until`, `pickup_minutes`, and the same four for `delivery_` |
 | Travel | A label, and then one for each place. Each place also has a row, with the minutes to drive from it to each column's place. Only the time from a place to itself may be blank |
-| Plan | `vehicle`, `stop`, `job`. The stop is `pickup` or `delivery`, and each vehicle's rows are in driving order. A job that's left out has one row, with no vehicle and the stop `unassigned` |
+| Plan | `vehicle`, `stop`, `job`. The stop is `pickup` or `delivery`, and each vehicle's rows are in driving order. A job that's left out has one row, with no vehicle and the stop `unassigned`. A standby is written as `van,standby,,10:00`, under a fourth column, `until` |
 
 - `_from` and `_until` are the window for arriving, and `_minutes` is the handling time.
 - Times are written as `08:30`. After midnight, count on: 1 a.m. is `25:00`, and the last is `99:59`.
@@ -62,7 +96,7 @@ They're all comma-separated UTF-8, with a header. [example/](example) has a day 
 
 Proved, for every day and plan as they've been read from the files:
 - A route's arrivals, waits, departures, loads and minutes of driving are worked out correctly, with
-  each wait carried through the later stops. So is a plan's total driving (src/timetable.stet).
+  each wait or standby carried through the later stops. So is a plan's total driving (src/timetable.stet).
 - The check finds no problem exactly when every pickup has its delivery later on the same vehicle,
   no stop is late or overloaded, every driver finishes within their shift, and every job is planned
   once or listed once as unassigned. Each problem that it finds is real, with the true times, loads
@@ -75,14 +109,21 @@ Proved, for every day and plan as they've been read from the files:
 - That plan leaves out no job that could be added to one of its routes, with the other stops in the
   same order (src/planner.stet). The search for a job's place in a route misses no position that
   works, and finds one that adds the least driving (src/tour.stet).
+- A route's fixed stops are worked out correctly for any time, and so is whether more work would
+  need a standby (src/fixed.stet). "Position", here and above, means one after those.
 - The obstacle that's found for an unassigned job on each vehicle is true, and the job is said to fit
   exactly when it does. A miss is a real one, and no other position comes nearer: for "No room", of
   those that are on time, and for "No time" and "Out of reach", of those that overload nothing.
   Those two are only given if no position is on time, even with an overload (src/obstacles.stet).
 - When a job's obstacles are grouped by kind, none is dropped, and the vehicle that's picked for
   each group's details is one that came closest (src/report.stet).
-- The improving rounds never end with fewer jobs than they began with, or with as many jobs and
-  more driving (src/search.stet).
+- `plan`'s improving rounds never end with fewer jobs than they began with, or with as many jobs
+  and more driving (src/search.stet).
+- Once the cancelled jobs are taken out of a plan, replanning it comes to an end, and its result
+  would pass the check. Every pickup or delivery that a driver set off for before now is still on
+  that vehicle, after the same stops and so at the same times, and nobody sets off for another one
+  before now. No job that had a driver loses one, and no job is left out that fits after a route's
+  fixed stops (src/replanner.stet).
 
 The proofs begin after the files are read, and stop before the answers are put into words. They're
 about runs that finish, so they don't rule out a crash. Indexes and arithmetic are checked as the
@@ -92,8 +133,12 @@ Only tested:
 - Reading and writing the files, the exit codes, and the report's text, including its totals of
   waiting and the names and numbers in its sentences. test/large_day.py follows the printed routes
   of days with up to 2,000 jobs by its own arithmetic.
+- Finding the new and cancelled jobs, refusing one that it's too late to cancel, and "Changes".
+- That replanning keeps a standby, and all before it, while any of the work after it is kept, and
+  only adds one where it's needed.
+- That replanning only moves jobs to serve more, and only reorders a driver's same jobs to drive less.
 - That nothing crashes, and that working out the obstacles comes to an end. The tests include
   damaged files, and days with the largest numbers that the files allow.
-- How good the plans are, against the best possible on tiny days and known routes on larger ones.
+- How good the plans and replans are, against the best possible on tiny days and known routes on larger ones.
 - That an overbooked van isn't many times slower to plan for one kind of work than for another
   (test/full_vans.py). The times above were measured by hand.
