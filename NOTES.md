@@ -1,11 +1,10 @@
 # Notes
 
 ## Open questions about the spec
-- **Does a standby still fix anything once the work after it has gone?** That happens when the jobs
-  after it are cancelled or moved. Taken as yes while replanning: it and the stops before it stay
-  fixed, and new work goes after it. If it gets none, it's left out, and the saved route then has
-  fewer fixed stops. A job that fits only that route is added to it, since rule 6 comes first. That
-  can delay stops that only the standby had fixed, but none that the driver has set off for.
+- **What if nobody else can take a released vehicle's job?** The ticket says that its remaining work
+  is handed over, but rules 1, 2 and 9 come first. So it delivers the loads that are aboard, and
+  keeps any job that no room is found for, or without whose shortcut it would be late. The replan
+  still succeeds, and only the route and its finishing time show that the driver has work left.
 
 ## Rules that must always hold
 1. A job's pickup and delivery ride on the same vehicle, pickup first.
@@ -15,12 +14,13 @@
    much later.
 5. Every job is either planned exactly once or listed as unassigned, never both and never neither.
 6. What's said to block an unassigned job is true, and no job is left out that fits into a route,
-   after its fixed stops.
+   after its fixed stops. A released vehicle's route doesn't count.
 7. The check passes a plan that I edited if it keeps rules 1 to 5, and only then.
 8. Replanning never changes the past. Fixed stops keep their vehicle, order and times, and nobody
    sets off for any other stop before now.
 9. No job that had a driver loses one, unless I cancelled it.
 10. Rules 1 to 7 hold for a replanned day too.
+11. A released vehicle gets no job that it didn't already have.
 
 ## Other rules
 - Handling has to start inside the window, both ends included, and may run past its end.
@@ -52,9 +52,15 @@
   before now, or who has no stops and whose shift began before now.
 - A standby with no pickup or delivery anywhere after it is left out. One that's like that in the
   file fixes nothing, and leaving it out isn't a change of route.
+- A standby whose work is cancelled or moved stays fixed during that replan, with the stops before
+  it, even on a released vehicle. New work goes after it. If it gets none, it's left out, and a job
+  that fits only the shorter route is handed over or added to it. That can delay stops that only the
+  standby had fixed, but none that the driver has set off for.
 - A standby has no window and loads nothing, so `check` never calls one late or overloaded.
-- Replanning prefers more jobs served, then fewer jobs moved to another vehicle, then less driving.
-  It moves jobs only to serve more, and none if the only job to add fits a route as it stands.
+- Replanning prefers fewer jobs left with released vehicles, however late those then finish. Next
+  come more jobs served, then fewer jobs moved to another vehicle, then less driving. It moves other
+  drivers' jobs only to hand over or serve more, and none if the only job to place fits a route as
+  it stands.
 - Replanning may reorder any route's stops that aren't fixed, even if no job is new or cancelled. But
   a driver whose jobs are the same only gets a new order if it saves driving on that route.
 - A cancelled job with a fixed stop is refused before any other problem with the plan. Times past
