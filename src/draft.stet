@@ -4,15 +4,17 @@ part proofs/draft
 import ./day { Day, JobId, Plan, Stop, Time, VehicleId }
 import ./fixed { is_valid_once_trimmed, same_work, trimmed, worked }
 import ./insertion { Insertion, Leeway, with_job }
+import ./release { Releases }
 import ./rules
 import ./timetable { fleet_driving }
 import ./tour { Tour, fixes_standbys }
 
-// The tours are shared, so that a copy to experiment on is cheap. Only proofs see `day`, and
-// `pasts`, which has each vehicle's fixed stops.
+// The releases and tours are shared, so that a copy to experiment on is cheap. Only proofs see
+// `day`, and `pasts`, which has each vehicle's fixed stops.
 pub type Draft {
   pub readonly day: ProofOnly<Day>,
   pub readonly pasts: ProofOnly<List<List<Stop>>>,
+  pub readonly releases: Frozen<Releases>,
   pub readonly tours: List<Frozen<Tour>>,
   pub readonly unassigned: List<JobId>,
 }
@@ -44,13 +46,14 @@ pub fn Draft.new(day: Day) -> Draft {
   Draft {
     day: proof_only(day),
     pasts: proof_only(tours.map(tour => tour.stops)),
+    releases: Frozen.of(Releases {}),
     tours,
     unassigned: List.filled_by(day.jobs.size, job => JobId(job)),
   }
 }
 
 // Starts with the plan's routes, as they stand at `now`.
-pub fn Draft.at(day: Day, plan: Plan, now: Time) -> Draft {
+pub fn Draft.at(day: Day, plan: Plan, now: Time, releases: Releases = Releases {}) -> Draft {
   proved require is_valid_once_trimmed(day, plan)
   require plan.unassigned.all(job => job < day.jobs.size)
   claim result.day == day and result.unassigned == plan.unassigned
@@ -72,7 +75,13 @@ pub fn Draft.at(day: Day, plan: Plan, now: Time) -> Draft {
   }
 
   spec pasts = tours.map(tour => tour.stops[..tour.fixed])
-  Draft { day: proof_only(day), pasts: proof_only(pasts), tours, unassigned: plan.unassigned }
+  Draft {
+    day: proof_only(day),
+    pasts: proof_only(pasts),
+    releases: Frozen.of(releases),
+    tours,
+    unassigned: plan.unassigned,
+  }
 }
 
 pub fn Draft.plan(self) -> Plan {
@@ -141,7 +150,7 @@ fn collected(stop: Stop, jobs: Set<JobId>) -> JobId? {
 }
 
 // Puts an unassigned job wherever it adds the least driving, if it fits anywhere. It passes over
-// the vehicles for which `skips` is true.
+// the vehicles for which `skips` is true, and released ones that didn't have the job.
 pub fn Draft.assign(edit self, day: Day, job: JobId, skips: fn(VehicleId) -> Bool) {
   proved require day == @day, @unassigned.has(job)
   claim @day == day and @pasts == old @pasts
@@ -152,22 +161,25 @@ pub fn Draft.assign(edit self, day: Day, job: JobId, skips: fn(VehicleId) -> Boo
   // part covers `fill`, which relies on it, and not a `skips` that draws random numbers.
   claim @unassigned.size == old @unassigned.size - 1 or identical(self, old self)
   claim if @unassigned.size == old @unassigned.size {
-    every vehicle, tour in @tours { skips(vehicle) or tour.refuses(job, Leeway {}) }
+    every vehicle, tour in @tours {
+      skips(vehicle) or not @releases.allows(vehicle, job) or tour.refuses(job, Leeway {})
+    }
   }
 
   proof @on_no_route(job)
   var best: (VehicleId, Insertion)? = none, limit = tour.unlimited
   for vehicle, candidate in @tours {
     invariant if best is none {
-      limit == tour.unlimited
-        and every done in 0..vehicle { skips(done) or @tours[done].refuses(job, Leeway {}) }
+      limit == tour.unlimited and every done in 0..vehicle {
+        skips(done) or not @releases.allows(done, job) or @tours[done].refuses(job, Leeway {})
+      }
     }
 
     invariant if best is some((chosen, place)) {
       chosen < @tours.size and @tours[chosen].allows(job, place, Leeway {})
     }
 
-    if skips(vehicle) { continue }
+    if skips(vehicle) or not @releases.allows(vehicle, job) { continue }
     insertion = candidate.cheapest_insertion(day, job, limit) else continue
     best = (vehicle, insertion)
     limit = insertion.added_driving
@@ -241,10 +253,12 @@ fn are_same_stops(stops: [Stop], others: [Stop]) -> Bool {
   stops.sorted_by(stop => stop.job() else 0) == others.sorted_by(stop => stop.job() else 0)
 }
 
-// No unassigned job fits into any route.
+// No unassigned job fits into any route that may have it.
 pub spec fn Draft.is_full(self) -> Bool {
   every job in @unassigned {
-    every tour in @tours { tour.refuses(job, Leeway {}) }
+    every vehicle, tour in @tours {
+      not @releases.allows(vehicle, job) or tour.refuses(job, Leeway {})
+    }
   }
 }
 
@@ -268,7 +282,9 @@ pub fn Draft.fill(edit self, day: Day) {
       invariant @unassigned.size < waiting.size or identical(self, before)
       invariant if @unassigned.size == waiting.size {
         every done in waiting[..at] {
-          every tour in @tours { tour.refuses(done, Leeway {}) }
+          every vehicle, tour in @tours {
+            not @releases.allows(vehicle, done) or tour.refuses(done, Leeway {})
+          }
         }
       }
 

@@ -2,10 +2,11 @@
 part proofs/replanner
 
 import ./changes
-import ./day { Day, JobId, Plan, Stop, Time, Vehicle }
+import ./day { Day, JobId, Plan, Stop, Time, Vehicle, VehicleId }
 import ./draft { Draft }
 import ./fixed { is_fixed_count, is_valid_once_trimmed, readied, time_moves_on, worked }
 import ./planner { cannot_take, refusal_is_true }
+import ./release { Releases }
 import ./revision { revise, score }
 import ./rules
 import ./timetable { time_after }
@@ -39,29 +40,38 @@ spec fn fits_nowhere(day: Day, vehicle: Vehicle, route: [Stop], job: JobId, now:
   }
 }
 
-// No job is left out that fits into a route.
-spec fn is_full(day: Day, plan: Plan, now: Time) -> Bool {
+// No job is left out that fits into the route of a vehicle that isn't released.
+spec fn is_full(day: Day, plan: Plan, now: Time, released: [VehicleId]) -> Bool {
   every job in plan.unassigned {
     every at, stops in plan.routes {
-      day.vehicles.get(at) is some(vehicle) and fits_nowhere(day, vehicle, stops, job, now)
+      released.has(at)
+        or day.vehicles.get(at) is some(vehicle) and fits_nowhere(day, vehicle, stops, job, now)
     }
   }
 }
 
 // `before` may have a standby that a cancellation has left with no work after it. That stays fixed
 // for as long as it may get some.
-pub fn replan(day: Day, before: Plan, now: Time, rounds: Size, seed: u64) -> Plan {
+pub fn replan(
+  day: Day,
+  before: Plan,
+  now: Time,
+  rounds: Size,
+  seed: u64,
+  released: [VehicleId] = [],
+) -> Plan {
   proved require is_valid_once_trimmed(day, before)
   claim terminates
   claim rules.is_valid_plan(day, result)
   claim has_same_past(day, before, result, now)
-  claim is_full(day, result, now)
+  claim is_full(day, result, now, released)
 
   // No job that had a driver loses one.
   claim every job in result.unassigned { before.unassigned.has(job) }
 
   drivers = changes.drivers(day, before)
-  start = Draft.at(day, before, now)
+  releases = Releases(before, released)
+  start = Draft.at(day, before, now, releases)
   var draft = start
   draft.fill(day)
   var improved = revise(day, draft, drivers, rounds, seed)
@@ -73,8 +83,8 @@ pub fn replan(day: Day, before: Plan, now: Time, rounds: Size, seed: u64) -> Pla
   (filled_plan, improved_plan) = (draft.plan(), improved.plan())
   proof past_is_kept(before, start, draft, filled_plan, now)
   proof past_is_kept(before, start, improved, improved_plan, now)
-  unrevised = topped_up(day, filled_plan, now)
-  revised = topped_up(day, improved_plan, now)
+  unrevised = topped_up(day, filled_plan, now, releases)
+  revised = topped_up(day, improved_plan, now, releases)
 
   // Each plan has the same past as the one that it came from.
   proof pasts_carry_over(day, before, filled_plan, unrevised, now)
@@ -90,17 +100,17 @@ pub fn replan(day: Day, before: Plan, now: Time, rounds: Size, seed: u64) -> Pla
 
 // Adds any job that fits the plan as it will be saved. That may have more room than its draft had,
 // since a standby that's left out no longer fixes anything.
-fn topped_up(day: Day, start: Plan, now: Time) -> Plan {
+fn topped_up(day: Day, start: Plan, now: Time, releases: Releases) -> Plan {
   proved require rules.is_valid_plan(day, start), is_valid_once_trimmed(day, start)
   claim rules.is_valid_plan(day, result) and is_valid_once_trimmed(day, result)
-  claim has_same_past(day, start, result, now) and is_full(day, result, now)
+  claim has_same_past(day, start, result, now) and is_full(day, result, now, releases.vehicles())
   claim every job in result.unassigned { start.unassigned.has(job) }
 
   var plan = start
   loop {
     decreases plan.unassigned.size
 
-    var draft = Draft.at(day, plan, now)
+    var draft = Draft.at(day, plan, now, releases)
     spec unfilled = draft
     draft.fill(day)
     if draft.unassigned.size == plan.unassigned.size {

@@ -148,3 +148,12 @@ test "one driver's shorter route doesn't bring a new order for another, who'd ga
   expect timetable(day, van(), after.routes[0]).driving == 80
   expect after.routes[1] == before.routes[1]
 }
+
+test "a new job goes to a driver who isn't released, or else stays unassigned" {
+  day = street([van(), Vehicle { ..van(), start: 4, end: 4 }], [job(1, site(1), site(1))])
+  before = Plan { routes: [[], []], unassigned: [0] }
+  rounds = each(0, 100)
+  expect replan(day, before, 0, rounds, 1).routes == [both(0), []]
+  expect replan(day, before, 0, rounds, 1, [0]).routes == [[], both(0)]
+  expect replan(day, before, 0, rounds, 1, [0, 1]) == before
+}

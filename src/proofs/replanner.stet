@@ -41,7 +41,7 @@ proof fn pasts_carry_over(day: Day, first: Plan, second: Plan, third: Plan, now:
 proof fn nothing_fits(plan: Plan, draft: Draft, now: Time) {
   require draft.is_full(), plan.unassigned == draft.unassigned, plan.routes.size == draft.tours.size
   require every at, tour in draft.tours { tour.is_at(plan.routes[at], now) }
-  claim is_full(draft.day, plan, now)
+  claim is_full(draft.day, plan, now, draft.releases.vehicles())
 
   prove every job in plan.unassigned {
     every at, tour in draft.tours {
