@@ -1,6 +1,7 @@
 // What has changed since a plan was saved: its new and cancelled jobs, and what replanning did.
 import ./day { Day, JobId, Plan, Stop, Time, VehicleId }
 import ./fixed { has_fixed }
+import ./timetable { timetable }
 
 // A saved plan, which may be out of date. `cancelled` names its jobs that the day no longer has, in
 // the order of its rows. In `plan`, they're numbered on from the day's own jobs.
@@ -60,9 +61,10 @@ pub type Change =
   | added(JobId, to: VehicleId)
   | moved(JobId, from: VehicleId, to: VehicleId)
   | route_changed(VehicleId)
+  | released(VehicleId, finish: Int?)  // A vehicle with no stops has no finish.
 
 // In the order that the report lists them.
-pub fn OldPlan.changes(self, day: Day, after: Plan) -> List<Change> {
+pub fn OldPlan.changes(self, day: Day, after: Plan, released: [VehicleId] = []) -> List<Change> {
   var changes = @cancelled.map(name => Change.cancelled(name))
   old_drivers = drivers(day, @plan)
   for job, driver in drivers(day, after) {
@@ -75,6 +77,12 @@ pub fn OldPlan.changes(self, day: Day, after: Plan) -> List<Change> {
 
   for vehicle, stops in after.routes {
     if stops != @plan.routes[vehicle] { changes.push(:route_changed(vehicle)) }
+  }
+
+  for vehicle, stops in after.routes {
+    if not released.has(vehicle) { continue }
+    finish = timetable(day, day.vehicles[vehicle], stops).finish
+    changes.push(:released(vehicle, if stops.is_empty() { none } else { finish }))
   }
 
   changes

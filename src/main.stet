@@ -2,8 +2,9 @@
 import cli
 import io
 import system
+import unicode
 import ./clock
-import ./day { Day, Plan, max_number }
+import ./day { Day, Plan, VehicleId, max_number }
 import ./fixed
 import ./input
 import ./plan_file
@@ -36,6 +37,7 @@ data ReplanOptions {
   travel: cli.File,
   plan: cli.File,
   now: clock.Argument?,             // the time of day, which is 00:00 unless given
+  release: List<Text>,              // hand this vehicle's remaining work to the others
   out: cli.File?,                   // save the new plan as a CSV file, which may be PLAN itself
   rounds: Rounds = default_rounds,  // the most times to try to improve the plan
   seed: u64 = 1,                    // another seed may find another plan
@@ -65,6 +67,7 @@ ReplanOptions is cli.Cli {
   travel as "TRAVEL",
   plan as "PLAN",
   now as "--now TIME",
+  release as "--release VEHICLE",
   out as "-o --out FILE"
 }
 
@@ -136,6 +139,20 @@ fn run_plan(options: PlanOptions) -> u8 {
   0
 }
 
+fn released_vehicles(day: Day, options: ReplanOptions) -> List<VehicleId> {
+  var released = List<VehicleId>()
+  for name in options.release {
+    found = day.vehicles.find_where(vehicle => vehicle.name == unicode.trim(name)) else {
+      message = "{options.vehicles.text()} has no vehicle called \"{name}\" to release"
+      fail Failure { exit_code: exit_bad_input, message }
+    }
+
+    released.push(found)
+  }
+
+  released
+}
+
 fn run_replan(options: ReplanOptions) -> u8 {
   day = read_day(options.vehicles, options.jobs, options.travel)
   if options.out is some(out) {
@@ -144,6 +161,7 @@ fn run_replan(options: ReplanOptions) -> u8 {
     refuse_to_replace(options.travel, out)
   }
 
+  released = released_vehicles(day, options)
   saved = read_file(options.plan, text => plan_file.read_old(day, text))
   now = options.now?.time else 0
   too_late = saved.cancelled_too_late(day, now)
@@ -162,9 +180,11 @@ fn run_replan(options: ReplanOptions) -> u8 {
     return exit_broken_plan
   }
 
-  plan = replanner.replan(day, before, now, options.rounds, options.seed)
+  plan = replanner.replan(day, before, now, options.rounds, options.seed, released)
   if options.out is some(out) { save_plan(out, day, plan) }
-  print(report.report(day, plan, [], options.now?.time, saved.changes(day, plan)))
+  print(
+    report.report(day, plan, [], options.now?.time, saved.changes(day, plan, released), released)
+  )
   0
 }
 

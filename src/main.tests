@@ -460,3 +460,102 @@ test "a job is moved to an idle driver to make room for a new one" with scenario
     }
   })
 }
+
+// The cases below release vehicles.
+
+const keys = "keys,1,Clinic,09:20,09:40,2,Station,09:30,10:00,2"
+const sacks = "sacks,60,Mill,10:00,11:00,5,Depot,10:00,12:00,5"
+
+test "a job that fits only a released vehicle stays unassigned" with scenarios {
+  with_example(() => {
+    write_day([van, bike], [flour, keys, sacks])
+    write_plan([("van", "flour"), ("bike", "keys")])
+    expect replan("--now 09:30 --release van") == CommandResult {
+      exit_code: 0,
+      stdout: """
+        van (capacity 100, shift 08:00-13:00): drives 45 minutes, waits 18 minutes
+          Stop      Job    Place   Window       Arrive  Wait  Leave  Load
+          start            Depot                              08:00     0
+          pickup    flour  Mill    08:30-08:45   08:12    18  08:40    80
+          delivery  flour  Bakery  08:30-09:30   08:55     0  09:05     0
+          end              Depot                 09:23
+
+        bike (capacity 15, shift 09:00-12:00): drives 25 minutes, waits 8 minutes
+          Stop      Job   Place    Window       Arrive  Wait  Leave  Load
+          start           Station                             09:00     0
+          pickup    keys  Clinic   09:20-09:40   09:12     8  09:22     1
+          delivery  keys  Station  09:30-10:00   09:35     0  09:37     0
+          end             Station                09:37
+
+        Unassigned
+          sacks (load 60, Mill to Depot)
+            Too big for bike. The capacity of bike is 15.
+
+        Changes
+          van: released, finishes at 09:23.
+
+        The plan keeps every rule. It serves 2 of 3 jobs with 2 vehicles and 70 minutes of driving.
+
+        """,
+    }
+  })
+}
+
+test "with every vehicle released, each is listed once, and there's one reason" with scenarios {
+  with_example(() => {
+    write_day([van, bike], [flour, sacks])
+    write_plan([("van", "flour"), ("van", "fish")])
+    expect replan("--now 09:00 --release bike --release van --release bike") == CommandResult {
+      exit_code: 0,
+      stdout: """
+        van (capacity 100, shift 08:00-13:00): drives 45 minutes, waits 18 minutes
+          Stop      Job    Place   Window       Arrive  Wait  Leave  Load
+          start            Depot                              08:00     0
+          pickup    flour  Mill    08:30-08:45   08:12    18  08:40    80
+          delivery  flour  Bakery  08:30-09:30   08:55     0  09:05     0
+          end              Depot                 09:23
+
+        bike (capacity 15, shift 09:00-12:00): no stops
+
+        Unassigned
+          sacks (load 60, Mill to Depot)
+            Every vehicle is released.
+
+        Changes
+          fish: cancelled.
+          van: route changed.
+          van: released, finishes at 09:23.
+          bike: released, no stops.
+
+        The plan keeps every rule. It serves 1 of 2 jobs with 1 vehicle and 45 minutes of driving.
+
+        """,
+    }
+  })
+}
+
+test "an unknown vehicle can't be released, and nothing is saved" with scenarios {
+  with_example(() => {
+    write_day([van, bike], [flour, keys, sacks])
+    write_plan([("van", "flour"), ("bike", "keys")])
+    before = read_file_bytes("plan.csv")
+    expect replan("--now 08:00 --release bike --release lorry --out plan.csv") == CommandResult {
+      exit_code: 2,
+      stderr: "routes: vehicles.csv has no vehicle called \"lorry\" to release\n",
+    }
+
+    expect read_file_bytes("plan.csv") == before
+  })
+}
+
+test "a release isn't saved, and only replan takes one" with scenarios {
+  with_example(() => {
+    write_day([van, bike], [flour, sacks])
+    write_plan([("van", "flour")])
+    expect replan("--now 09:00 --release van --out plan.csv").exit_code == 0
+    expect run_command("check {day_files} plan.csv").stdout.contains("Fits on van.")
+    expect replan("--now 09:00").stdout.contains("sacks: added to van.")
+    expect run_command("check {day_files} plan.csv --release van").exit_code == 2
+    expect run_command("plan {day_files} --release van").exit_code == 2
+  })
+}

@@ -11,14 +11,15 @@ import ./timetable { timetable, total_driving }
 import ./insertion { Insertion }
 import ./tour { Tour }
 
-// `faults` are the plan's own, from `rules.plan_faults`. `now` only affects the reasons. Only a
-// replanned day has `changes`.
+// `faults` are the plan's own, from `rules.plan_faults`. `now` and `released` only affect the
+// reasons. Only a replanned day has `changes`.
 pub fn report(
   day: Day,
   plan: Plan,
   faults: [Fault],
   now: Time? = none,
   changes: List<Change>? = none,
+  released: [VehicleId] = [],
 ) -> Text {
   // So no report says that a plan keeps every rule unless it does.
   proved require faults.is_empty() == rules.is_valid_plan(day, plan)
@@ -27,7 +28,11 @@ pub fn report(
   for vehicle, stops in plan.routes { sections.push(route(day, day.vehicles[vehicle], stops)) }
   if not plan.unassigned.is_empty() {
     sections.push(
-      if faults.is_empty() { explained_jobs(day, plan, now) } else { listed_jobs(day, plan) }
+      if faults.is_empty() {
+        explained_jobs(day, plan, now, released)
+      } else {
+        listed_jobs(day, plan)
+      }
     )
   }
 
@@ -84,7 +89,7 @@ fn listed_jobs(day: Day, plan: Plan) -> Text {
     + plan.unassigned.map(job => job_line(day, job)).join("")
 }
 
-fn explained_jobs(day: Day, plan: Plan, now: Time?) -> Text {
+fn explained_jobs(day: Day, plan: Plan, now: Time?, released: [VehicleId]) -> Text {
   proved require rules.is_valid_plan(day, plan)
 
   var tours = List<Tour>()
@@ -104,7 +109,7 @@ fn explained_jobs(day: Day, plan: Plan, now: Time?) -> Text {
   for job in plan.unassigned {
     text.add(job_line(day, job))
     proof harm.no_job_is_forgotten(day, plan, job)
-    for reason in reasons(day, tours, job, is_under_way) { text.add("    {reason}\n") }
+    for reason in reasons(day, tours, job, is_under_way, released) { text.add("    {reason}\n") }
   }
 
   text
@@ -114,7 +119,13 @@ data Blocked { vehicle: VehicleId, obstacle: Obstacle }
 
 // Gives one line for each kind of obstacle, so that a large fleet doesn't bury the answer. The
 // line has the details of the vehicle that came closest.
-fn reasons(day: Day, tours: [Tour], job: JobId, is_under_way: Bool = false) -> List<Text> {
+fn reasons(
+  day: Day,
+  tours: [Tour],
+  job: JobId,
+  is_under_way: Bool = false,
+  released: [VehicleId] = [],
+) -> List<Text> {
   proved require every at, tour in tours {
     tour.day == day and day.vehicles.get(at) == tour.vehicle and tour.lacks(job)
   }
@@ -123,12 +134,14 @@ fn reasons(day: Day, tours: [Tour], job: JobId, is_under_way: Bool = false) -> L
 
   var all = List<Blocked>()
   for vehicle, tour in tours {
+    if released.has(vehicle) { continue }
     all.push(Blocked {
       vehicle,
       obstacle: obstacles.obstacle(day, day.vehicles[vehicle], tour, job),
     })
   }
 
+  if all.is_empty() { return ["Every vehicle is released."] }
   by_kind(day, all).map(group => reason(day, tours, group, is_under_way))
 }
 
@@ -241,6 +254,9 @@ fn listed_changes(day: Day, changes: [Change]) -> Text {
       :moved(job, from, to) =>
         "{day.jobs[job].name}: moved from {day.vehicles[from].name} to {day.vehicles[to].name}"
       :route_changed(vehicle) => "{day.vehicles[vehicle].name}: route changed"
+      :released(vehicle, none) => "{day.vehicles[vehicle].name}: released, no stops"
+      :released(vehicle, some(finish)) =>
+        "{day.vehicles[vehicle].name}: released, finishes at {clock.show(finish)}"
     }
 
     text.add("  {sentence}.\n")
