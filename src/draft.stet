@@ -294,3 +294,53 @@ pub fn Draft.fill(edit self, day: Day) {
     if @unassigned.size == waiting.size { return }
   }
 }
+
+// The jobs that released vehicles still have to hand over.
+pub fn Draft.not_handed_over(self) -> List<JobId> {
+  var jobs = List<JobId>()
+  for vehicle, entry in @releases.by_vehicle {
+    if entry is some(release) { jobs.append(release.work_left(@tours[vehicle].stops)) }
+  }
+
+  jobs
+}
+
+// Takes a job off its route, and puts it on a vehicle for which `skips` is false. Returns false if
+// either can't be done.
+pub fn Draft.move(edit self, day: Day, job: JobId, skips: fn(VehicleId) -> Bool) -> Bool {
+  proved require day == @day
+  claim @day == day and @pasts == old @pasts and @unassigned == old @unassigned
+  claim result or identical(self, old self)
+
+  var moved = self
+  moved.unassign(day, Set.of([job]))
+  if not moved.unassigned.has(job) { return false }
+
+  moved.assign(day, job, skips)
+  if moved.unassigned != @unassigned { return false }
+
+  self = moved
+  true
+}
+
+// Moves these jobs to vehicles that aren't released, until none that's left fits, and returns the
+// rest. As in `fill`, shortcuts may take more than one pass.
+pub fn Draft.hand_over(edit self, day: Day, jobs: [JobId]) -> List<JobId> {
+  proved require day == @day
+  claim @day == day and @pasts == old @pasts and @unassigned == old @unassigned
+  claim result.size < jobs.size or result.size == jobs.size and identical(self, old self)
+
+  releases = @releases
+  var waiting = copy jobs
+  loop {
+    decreases waiting.size
+
+    var left = List<JobId>()
+    for job in waiting {
+      if not @move(day, job, vehicle => releases.has(vehicle)) { left.push(job) }
+    }
+
+    if left.size == waiting.size { return left }
+    waiting = left
+  }
+}

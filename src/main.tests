@@ -463,6 +463,9 @@ test "a job is moved to an idle driver to make room for a new one" with scenario
 
 // The cases below release vehicles.
 
+const truck = "truck,200,Depot,Depot,08:30,12:00"
+
+const fish = "fish,40,Harbour,10:00,10:30,10,Depot,10:30,11:45,5"
 const keys = "keys,1,Clinic,09:20,09:40,2,Station,09:30,10:00,2"
 const sacks = "sacks,60,Mill,10:00,11:00,5,Depot,10:00,12:00,5"
 
@@ -557,5 +560,126 @@ test "a release isn't saved, and only replan takes one" with scenarios {
     expect replan("--now 09:00").stdout.contains("sacks: added to van.")
     expect run_command("check {day_files} plan.csv --release van").exit_code == 2
     expect run_command("plan {day_files} --release van").exit_code == 2
+  })
+}
+
+test "a released driver who hasn't set off is left with no stops" with scenarios {
+  with_example(() => {
+    write_day([van, bike], [flour, keys])
+    write_plan([("van", "flour"), ("bike", "keys")])
+    expect replan("--release bike") == CommandResult {
+      exit_code: 0,
+      stdout: """
+        van (capacity 100, shift 08:00-13:00): drives 64 minutes, waits 19 minutes
+          Stop      Job    Place    Window       Arrive  Wait  Leave  Load
+          start            Depot                               08:00     0
+          pickup    flour  Mill     08:30-08:45   08:12    18  08:40    80
+          delivery  flour  Bakery   08:30-09:30   08:55     0  09:05     0
+          pickup    keys   Clinic   09:20-09:40   09:19     1  09:22     1
+          delivery  keys   Station  09:30-10:00   09:35     0  09:37     0
+          end              Depot                  09:47
+
+        bike (capacity 15, shift 09:00-12:00): no stops
+
+        Changes
+          keys: moved from bike to van.
+          van: route changed.
+          bike: route changed.
+          bike: released, no stops.
+
+        The plan keeps every rule. It serves 2 of 2 jobs with 1 vehicle and 64 minutes of driving.
+
+        """,
+    }
+  })
+}
+
+test "a released driver finishes the fixed stops, and another takes the rest" with scenarios {
+  with_example(() => {
+    write_day([van, truck], [flour, fish])
+    write_plan([("van", "flour"), ("van", "fish")])
+    expect replan("--now 09:00 --release van") == CommandResult {
+      exit_code: 0,
+      stdout: """
+        van (capacity 100, shift 08:00-13:00): drives 45 minutes, waits 18 minutes
+          Stop      Job    Place   Window       Arrive  Wait  Leave  Load
+          start            Depot                              08:00     0
+          pickup    flour  Mill    08:30-08:45   08:12    18  08:40    80
+          delivery  flour  Bakery  08:30-09:30   08:55     0  09:05     0
+          end              Depot                 09:23
+
+        truck (capacity 200, shift 08:30-12:00): drives 72 minutes, waits 55 minutes
+          Stop      Job   Place    Window       Arrive  Wait  Leave  Load
+          start           Depot                               08:30     0
+          standby         Depot                  08:30    30  09:00     0
+          pickup    fish  Harbour  10:00-10:30   09:35    25  10:10    40
+          delivery  fish  Depot    10:30-11:45   10:47     0  10:52     0
+          end             Depot                  10:52
+
+        Changes
+          fish: moved from van to truck.
+          van: route changed.
+          truck: route changed.
+          van: released, finishes at 09:23.
+
+        The plan keeps every rule. It serves 2 of 2 jobs with 2 vehicles and 117 minutes of driving.
+
+        """,
+    }
+  })
+}
+
+test "handing work over comes before adding a job" with scenarios {
+  with_example(() => {
+    write_day([van, truck], [flour, fish, "piano,150,Mill,10:00,10:15,20,Clinic,10:30,11:00,20"])
+    write_plan([("van", "flour"), ("van", "fish")])
+    expect replan("--now 09:05 --release van") == CommandResult {
+      exit_code: 0,
+      stdout: """
+        van (capacity 100, shift 08:00-13:00): drives 45 minutes, waits 18 minutes
+          Stop      Job    Place   Window       Arrive  Wait  Leave  Load
+          start            Depot                              08:00     0
+          pickup    flour  Mill    08:30-08:45   08:12    18  08:40    80
+          delivery  flour  Bakery  08:30-09:30   08:55     0  09:05     0
+          end              Depot                 09:23
+
+        truck (capacity 200, shift 08:30-12:00): drives 72 minutes, waits 55 minutes
+          Stop      Job   Place    Window       Arrive  Wait  Leave  Load
+          start           Depot                               08:30     0
+          standby         Depot                  08:30    35  09:05     0
+          pickup    fish  Harbour  10:00-10:30   09:40    20  10:10    40
+          delivery  fish  Depot    10:30-11:45   10:47     0  10:52     0
+          end             Depot                  10:52
+
+        Unassigned
+          piano (load 150, Mill to Clinic)
+            No time on truck between other jobs. At best, the pickup of fish is 30 minutes late (arrives 11:00, due by 10:30).
+
+        Changes
+          fish: moved from van to truck.
+          van: route changed.
+          truck: route changed.
+          van: released, finishes at 09:23.
+
+        The plan keeps every rule. It serves 2 of 3 jobs with 2 vehicles and 117 minutes of driving.
+
+        """,
+    }
+  })
+}
+
+test "a job that nobody else can take stays with its released driver" with scenarios {
+  with_example(() => {
+    write_day([van, bike], [flour, fish])
+    write_plan([("van", "flour"), ("van", "fish")])
+    result = replan("--now 09:00 --release van")
+    expect result.exit_code == 0 and result.stderr == ""
+    expect result.stdout.ends_with("""
+      Changes
+        van: released, finishes at 10:52.
+
+      The plan keeps every rule. It serves 2 of 2 jobs with 1 vehicle and 94 minutes of driving.
+
+      """)
   })
 }

@@ -1,16 +1,37 @@
 // The vehicles whose drivers are going home early, for one replan.
-import ./day { JobId, Plan, Stop, VehicleId, pickup_of }
+import ./day { Day, JobId, Plan, Stop, Time, VehicleId, pickup_of }
+import ./fixed { fixed_count }
 
-// `route` is the one that the vehicle had in the dispatcher's plan.
-pub data Release { route: List<Stop> }
+// `route` is the one that the vehicle had in the dispatcher's plan. `work` has the jobs to hand
+// over, which are those with no fixed stop there.
+pub data Release { route: List<Stop>, work: Set<JobId> }
+
+fn Release.new(route: [Stop], fixed: Size) -> Release {
+  Release { route: copy route, work: Set.of(collected(route[fixed..])) }
+}
+
+// The work that hasn't been handed over, if the vehicle now has these stops.
+pub fn Release.work_left(self, stops: [Stop]) -> List<JobId> {
+  collected(stops).filter(job => @work.has(job))
+}
+
+fn collected(stops: [Stop]) -> List<JobId> {
+  stops.filter_map(stop => if stop is :pickup(job) { some(job) } else { none })
+}
 
 // By default, nobody is released.
 pub data Releases { by_vehicle: List<Release?> = [] }
 
-pub fn Releases.new(plan: Plan, released: [VehicleId]) -> Releases {
+pub fn Releases.new(day: Day, plan: Plan, now: Time, released: [VehicleId]) -> Releases {
   var by_vehicle = List<Release?>()
   for vehicle, route in plan.routes {
-    by_vehicle.push(if released.has(vehicle) { Release { route } } else { none })
+    by_vehicle.push(
+      if released.has(vehicle) {
+        Release(route, fixed_count(day, day.vehicles[vehicle], route, now))
+      } else {
+        none
+      }
+    )
   }
 
   Releases { by_vehicle }

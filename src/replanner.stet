@@ -70,9 +70,10 @@ pub fn replan(
   claim every job in result.unassigned { before.unassigned.has(job) }
 
   drivers = changes.drivers(day, before)
-  releases = Releases(before, released)
+  releases = Releases(day, before, now, released)
   start = Draft.at(day, before, now, releases)
   var draft = start
+  _ = draft.hand_over(day, start.not_handed_over())
   draft.fill(day)
   var improved = revise(day, draft, drivers, rounds, seed)
   improved.undo_needless_reordering(start)
@@ -91,29 +92,31 @@ pub fn replan(
   proof pasts_carry_over(day, before, improved_plan, revised, now)
 
   // The rounds may have moved jobs for one that fits anyway, once an idle standby is left out.
-  if score(Draft.at(day, unrevised, now), drivers) < score(Draft.at(day, revised, now), drivers) {
+  if score(Draft.at(day, unrevised, now, releases), drivers)
+      < score(Draft.at(day, revised, now, releases), drivers) {
     unrevised
   } else {
     revised
   }
 }
 
-// Adds any job that fits the plan as it will be saved. That may have more room than its draft had,
-// since a standby that's left out no longer fixes anything.
+// Hands over or adds any job that fits the plan as it will be saved. That may have more room than
+// its draft had, since a standby that's left out no longer fixes anything.
 fn topped_up(day: Day, start: Plan, now: Time, releases: Releases) -> Plan {
   proved require rules.is_valid_plan(day, start), is_valid_once_trimmed(day, start)
   claim rules.is_valid_plan(day, result) and is_valid_once_trimmed(day, result)
   claim has_same_past(day, start, result, now) and is_full(day, result, now, releases.vehicles())
   claim every job in result.unassigned { start.unassigned.has(job) }
 
-  var plan = start
+  var plan = start, waiting = Draft.at(day, start, now, releases).not_handed_over()
   loop {
-    decreases plan.unassigned.size
+    decreases waiting.size + plan.unassigned.size
 
     var draft = Draft.at(day, plan, now, releases)
     spec unfilled = draft
+    left = draft.hand_over(day, waiting)
     draft.fill(day)
-    if draft.unassigned.size == plan.unassigned.size {
+    if left.size == waiting.size and draft.unassigned.size == plan.unassigned.size {
       proof nothing_fits(plan, draft, now)
       return plan
     }
@@ -122,5 +125,6 @@ fn topped_up(day: Day, start: Plan, now: Time, releases: Releases) -> Plan {
     proof past_is_kept(plan, unfilled, draft, fuller, now)
     proof pasts_carry_over(day, start, plan, fuller, now)
     plan = fuller
+    waiting = left
   }
 }

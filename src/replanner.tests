@@ -157,3 +157,29 @@ test "a new job goes to a driver who isn't released, or else stays unassigned" {
   expect replan(day, before, 0, rounds, 1, [0]).routes == [[], both(0)]
   expect replan(day, before, 0, rounds, 1, [0, 1]) == before
 }
+
+test "a released driver delivers a load that's aboard, or that they've set off to collect" {
+  day = street([van(), van()], [job(1, site(1), site(4)), job(1, site(2), site(3))])
+  before = Plan { routes: [[pickup_of(0)] + both(1) + [delivery_of(0)], []], unassigned: [] }
+  expect replan(day, before, 5, each(0, 100), 1, [0]).routes
+    == [both(0), [Stop.standby(5)] + both(1)]
+}
+
+test "one released driver doesn't take another's work" {
+  day = street([van(), Vehicle { ..van(), start: 4, end: 4 }], [job(1, site(4), site(4))])
+  before = Plan { routes: [both(0), []], unassigned: [] }
+  expect replan(day, before, 0, each(0, 100), 1, [0, 1]) == before
+}
+
+test "a released driver keeps a job whose shortcut gets a load that's aboard there in time" {
+  var day = street([van(), van()], [job(1, site(1), site(4, closes: 40)), job(1, site(2), site(3))])
+  day.travel[1][4] = 500
+  before = Plan { routes: [[pickup_of(0)] + both(1) + [delivery_of(0)], []], unassigned: [] }
+  expect replan(day, before, 5, each(0, 100), 1, [0]) == before
+}
+
+test "a released driver keeps the stops that a standby fixed, though the standby goes" {
+  day = street([van(), van()], [job(1, site(1), site(2)), job(1, site(1), site(2))])
+  before = Plan { routes: [both(0) + [Stop.standby(100)] + both(1), []], unassigned: [] }
+  expect replan(day, before, 0, each(0, 100), 1, [0]).routes == [both(0), both(1)]
+}

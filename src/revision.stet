@@ -3,7 +3,7 @@
 import random { Rng }
 import ./day { Day, JobId, VehicleId }
 import ./draft { Draft }
-import ./search { cost, jobs_by_interest, skip_chance, temperature }
+import ./search { jobs_by_interest, skip_chance, temperature }
 
 // How often a round begins by reordering the deliveries of loads that are aboard.
 const reorder_chance = 0.3
@@ -12,21 +12,28 @@ const reorder_chance = 0.3
 const move_penalty = 1.0
 
 // Lower is better, and each part outweighs any amount of the next.
-pub data Score { unassigned: Int, moved: Int, driving: Int }
+pub data Score { not_handed_over: Int, unassigned: Int, moved: Int, driving: Int }
 
 pub Score is Ordered
+
+fn Score.job_counts(self) -> (Int, Int, Int) { (@not_handed_over, @unassigned, @moved) }
 
 // `drivers` has the vehicle that each job had in the dispatcher's plan, if it had one.
 pub fn score(draft: Draft, drivers: [VehicleId?]) -> Score {
   moved = moved_jobs(draft, drivers).size
-  Score { unassigned: draft.unassigned.size, moved, driving: draft.driving() }
+  not_handed_over = draft.not_handed_over().size
+  Score { not_handed_over, unassigned: draft.unassigned.size, moved, driving: draft.driving() }
 }
 
+// A job that's handed over doesn't count, since it has to move.
 fn moved_jobs(draft: Draft, drivers: [VehicleId?]) -> List<JobId> {
   var moved = List<JobId>()
   for vehicle, tour in draft.tours {
     for stop in tour.stops {
-      if stop is :pickup(job) and drivers[job] is some(driver) and driver != vehicle {
+      if stop is :pickup(job)
+          and drivers[job] is some(driver)
+          and driver != vehicle
+          and not draft.releases.has(driver) {
         moved.push(job)
       }
     }
@@ -83,15 +90,7 @@ fn undo_needless_moves(edit draft: Draft, day: Day, drivers: [VehicleId?]) {
 
   for _ in 0..moved_jobs(draft, drivers).size {
     moved = moved_jobs(draft, drivers)
-    for job in moved {
-      var undone = draft
-      undone.unassign(day, Set.of([job]))
-      if not undone.unassigned.has(job) { continue }
-
-      undone.assign(day, job, vehicle => drivers[job] != vehicle)
-      if undone.unassigned == draft.unassigned { draft = undone }
-    }
-
+    for job in moved { _ = draft.move(day, job, vehicle => drivers[job] != vehicle) }
     if moved_jobs(draft, drivers).size == moved.size { return }
   }
 }
@@ -125,8 +124,7 @@ fn anneal(
       best_score = found
     }
 
-    is_settled =
-      keeps_drivers and (found.unassigned, found.moved) == (best_score.unassigned, best_score.moved)
+    is_settled = keeps_drivers and found.job_counts() == best_score.job_counts()
     if stage is :settling and not is_settled { continue }
 
     worsening = cost(candidate, unit, penalties)
@@ -138,9 +136,17 @@ fn anneal(
     }
 
     for job in current.unassigned { penalties[job] += search.penalty_per_round }
+    for job in current.not_handed_over() { penalties[job] += search.penalty_per_round }
   }
 
   best
+}
+
+// Leaving a job with a released driver costs as much as leaving it unassigned.
+fn cost(draft: Draft, unit: F64, penalties: [F64]) -> F64 {
+  var total = search.cost(draft, unit, penalties)
+  for job in draft.not_handed_over() { total += penalties[job] }
+  total
 }
 
 // Whether each job has a fixed stop.
@@ -181,6 +187,13 @@ fn rework(
     invariant every later in at..waiting.size { draft.unassigned.has(waiting[later]) }
 
     left = draft.unassigned.size
+    if drivers[job] is some(driver) and draft.releases.has(driver) {
+      // A released driver is tried last, where any other is tried first.
+      draft.assign(day, job, vehicle => vehicle == driver or rng.chance(skip_chance))
+      if draft.unassigned.size == left { draft.assign(day, job, vehicle => vehicle != driver) }
+      continue
+    }
+
     if drivers[job] is some(driver) {
       draft.assign(day, job, vehicle => vehicle != driver)
       if draft.unassigned.size < left or stage is :staying { continue }

@@ -27,7 +27,7 @@ test "loads that are aboard are delivered in another order, to make time for a n
 data Model { day: Day, drivers: List<VehicleId?>, fixed: List<Size> }
 
 fn Model.score(self, routes: [List<Stop>]) -> Score? {
-  var total = Score { unassigned: @day.jobs.size, moved: 0, driving: 0 }
+  var total = Score { not_handed_over: 0, unassigned: @day.jobs.size, moved: 0, driving: 0 }
   for at, route in routes {
     stops = without_idle_standbys(route)
     if rules.route_faults(@day, @day.vehicles[at], stops) != [] { return none }
