@@ -683,3 +683,41 @@ test "a job that nobody else can take stays with its released driver" with scena
       """)
   })
 }
+
+test "another driver's job is moved to make room for a released driver's" with scenarios {
+  with_example(() => {
+    write_day([van, bike, truck], [fish, "vials,2,Mill,10:10,10:20,2,Bakery,10:20,10:45,2"])
+    write_plan([("van", "fish"), ("truck", "vials")])
+    expect replan("--now 08:00 --release van") == CommandResult {
+      exit_code: 0,
+      stdout: """
+        van (capacity 100, shift 08:00-13:00): no stops
+
+        bike (capacity 15, shift 09:00-12:00): drives 44 minutes, waits 50 minutes
+          Stop      Job    Place    Window       Arrive  Wait  Leave  Load
+          start            Station                             09:00     0
+          pickup    vials  Mill     10:10-10:20   09:20    50  10:12     2
+          delivery  vials  Bakery   10:20-10:45   10:27     0  10:29     0
+          end              Station                10:38
+
+        truck (capacity 200, shift 08:30-12:00): drives 72 minutes, waits 55 minutes
+          Stop      Job   Place    Window       Arrive  Wait  Leave  Load
+          start           Depot                               08:30     0
+          pickup    fish  Harbour  10:00-10:30   09:05    55  10:10    40
+          delivery  fish  Depot    10:30-11:45   10:47     0  10:52     0
+          end             Depot                  10:52
+
+        Changes
+          fish: moved from van to truck.
+          vials: moved from truck to bike.
+          van: route changed.
+          bike: route changed.
+          truck: route changed.
+          van: released, no stops.
+
+        The plan keeps every rule. It serves 2 of 2 jobs with 2 vehicles and 116 minutes of driving.
+
+        """,
+    }
+  })
+}

@@ -73,7 +73,12 @@ pub fn replan(
   releases = Releases(day, before, now, released)
   start = Draft.at(day, before, now, releases)
   var draft = start
-  _ = draft.hand_over(day, start.not_handed_over())
+  left = draft.hand_over(day, start.not_handed_over())
+  if not left.is_empty() {
+    draft = revise(day, draft, drivers, rounds, seed, :hand_over)
+    draft.undo_needless_reordering(start)
+  }
+
   draft.fill(day)
   var improved = revise(day, draft, drivers, rounds, seed)
   improved.undo_needless_reordering(start)

@@ -1,5 +1,6 @@
 // Improves a draft whose drivers already know their jobs. It works in rounds as search.stet does,
-// but leaves every such job with a driver, and only moves one to another vehicle to serve more.
+// but leaves every such job with a driver, and only moves one to another vehicle to hand over or
+// serve more.
 import random { Rng }
 import ./day { Day, JobId, VehicleId }
 import ./draft { Draft }
@@ -49,7 +50,19 @@ pub spec fn drops_no_job(draft: Draft, earlier: Draft, drivers: [VehicleId?]) ->
   }
 }
 
-// Moves are only tried once the search has failed to serve every job without them.
+pub type Goal =
+  | hand_over  // Room is made for the released vehicles' work, and no job is added.
+  | serve      // Room is made for the unassigned jobs.
+
+// The jobs that still need room.
+fn Goal.jobs_left(self, draft: Draft) -> List<JobId> {
+  match self {
+    :hand_over => draft.not_handed_over()
+    :serve => draft.unassigned
+  }
+}
+
+// Moves are only tried once the search has failed to reach its goal without them.
 type Stage =
   | staying   // No job moves to another vehicle.
   | moving    // Any job may.
@@ -62,6 +75,7 @@ pub fn revise(
   drivers: [VehicleId?],
   rounds: Size,
   seed: u64,
+  goal: Goal = :serve,
 ) -> Draft {
   proved require start.day == day
   claim result.day == day and result.pasts == old start.pasts
@@ -72,12 +86,12 @@ pub fn revise(
   // One fifth of the rounds goes unused, to pay for the work that planning afresh doesn't have.
   share = rounds / 5
   var rng = random.new(seed)
-  var draft = anneal(day, start, drivers, :staying, share, edit rng)
-  if not draft.unassigned.is_empty() and day.vehicles.size > 1 {
-    draft = anneal(day, draft, drivers, :moving, 2 * share, edit rng)
+  var draft = anneal(day, start, drivers, goal, :staying, share, edit rng)
+  if not goal.jobs_left(draft).is_empty() and day.vehicles.size > 1 {
+    draft = anneal(day, draft, drivers, goal, :moving, 2 * share, edit rng)
   }
 
-  draft = anneal(day, draft, drivers, :settling, share, edit rng)
+  draft = anneal(day, draft, drivers, goal, :settling, share, edit rng)
   undo_needless_moves(edit draft, day, drivers)
   draft
 }
@@ -100,6 +114,7 @@ fn anneal(
   day: Day,
   take start: Draft,
   drivers: [VehicleId?],
+  goal: Goal,
   stage: Stage,
   rounds: Size,
   edit rng: Rng,
@@ -115,7 +130,7 @@ fn anneal(
   var current = start, current_moves = best_score.moved
   for round in 0..rounds {
     var candidate = current
-    rework(edit candidate, day, drivers, is_fixed, stage, edit rng)
+    rework(edit candidate, day, drivers, is_fixed, goal, stage, edit rng)
     found = score(candidate, drivers)
     keeps_drivers = candidate.unassigned.all(job => drivers[job] is none)
     is_best = keeps_drivers and found < best_score
@@ -166,19 +181,27 @@ fn rework(
   day: Day,
   drivers: [VehicleId?],
   is_fixed: [Bool],
+  goal: Goal,
   stage: Stage,
   edit rng: Rng,
 ) {
   proved require draft.day == day
   claim draft.day == day and draft.pasts == old draft.pasts
 
-  order = jobs_by_interest(day, edit rng).filter(job => not is_fixed[job])
+  jobs = match goal {
+    :hand_over => jobs_in_the_way(day, draft, edit rng).filter(job => drivers[job] is not none)
+    :serve => jobs_by_interest(day, edit rng)
+  }
+
+  wanted = Set.of(draft.not_handed_over())
+  order = jobs.filter(job => not is_fixed[job])
   var waiting = search.ruin(edit draft, day, order, edit rng)
   if rng.chance(reorder_chance) { reorder_deliveries(edit draft, day, is_fixed, edit rng) }
 
-  // New jobs that went first would usually take all the room, so at most one does.
+  // Jobs to add or hand over would usually take all the room if they went first, so at most one
+  // does.
   if rng.chance(0.8) {
-    waiting.sort_by(job => drivers[job] is none)
+    waiting.sort_by(job => drivers[job] is none or wanted.has(job))
     if waiting.size > 0 and rng.chance(0.5) { waiting.insert(0, waiting.remove(waiting.size - 1)) }
   }
 
@@ -201,6 +224,18 @@ fn rework(
 
     draft.assign(day, job, vehicle => drivers[job] == vehicle or rng.chance(skip_chance))
   }
+}
+
+// Returns every job, starting with one that's still to be handed over, and then those near it. On a
+// large day, a round would seldom come upon one by chance.
+fn jobs_in_the_way(day: Day, draft: Draft, edit rng: Rng) -> List<JobId> {
+  claim result.all_distinct(job => job)
+  claim every job in result { job < day.jobs.size }
+
+  first = rng.choice(draft.not_handed_over())
+  var jobs = jobs_by_interest(day, edit rng, first)
+  jobs.sort_by_int(job => Int(first != job))
+  jobs
 }
 
 // A load that's aboard can't be taken off its route and put back, so this shifts a few of one

@@ -2,6 +2,7 @@ import ./changes
 import ./day { Plan, Stop, Time, delivery_of, pickup_of }
 import ./fixed { fixed_count, ready_for_work, without_idle_standbys }
 import ./planner
+import ./replanner
 import ./rules
 import ./samples { all_insertions, job, random_day, site, street, van }
 import ./timetable { timetable }
@@ -24,7 +25,7 @@ test "loads that are aboard are delivered in another order, to make time for a n
 }
 
 // The slow model below tries every way to finish the day, in the ticket's own terms.
-data Model { day: Day, drivers: List<VehicleId?>, fixed: List<Size> }
+data Model { day: Day, drivers: List<VehicleId?>, fixed: List<Size>, released: List<VehicleId> }
 
 fn Model.score(self, routes: [List<Stop>]) -> Score? {
   var total = Score { not_handed_over: 0, unassigned: @day.jobs.size, moved: 0, driving: 0 }
@@ -32,10 +33,16 @@ fn Model.score(self, routes: [List<Stop>]) -> Score? {
     stops = without_idle_standbys(route)
     if rules.route_faults(@day, @day.vehicles[at], stops) != [] { return none }
     total.driving += timetable(@day, @day.vehicles[at], stops).driving
-    for stop in stops {
+    for position, stop in stops {
+      if @released.has(at) and position >= @fixed[at] and stop is :pickup(_) {
+        total.not_handed_over += 1
+      }
+
       :delivery(id) = stop else continue
       total.unassigned -= 1
-      if @drivers[id] is not none and @drivers[id] != at { total.moved += 1 }
+      if @drivers[id] == at { continue }
+      if @released.has(at) { return none }
+      if @drivers[id] is some(driver) and not @released.has(driver) { total.moved += 1 }
     }
   }
 
@@ -74,17 +81,26 @@ fn Model.best(self, routes: [List<Stop>], id: JobId) -> Score? {
   scores.min()
 }
 
-fn best_possible_score(day: Day, before: Plan, now: Time) -> Score? {
+// Also returns the fixed stops, which every replan starts from.
+fn model_of(
+  day: Day,
+  before: Plan,
+  now: Time,
+  released: List<VehicleId>,
+) -> (Model, List<List<Stop>>) {
   var pasts = List<List<Stop>>()
   for at, stops in before.routes {
     ready = ready_for_work(day, day.vehicles[at], stops, now)
     pasts.push(copy ready[..fixed_count(day, day.vehicles[at], ready, now)])
   }
 
-  Model { day, drivers: changes.drivers(day, before), fixed: pasts.map(past => past.size) }.best(
-    pasts,
-    0,
-  )
+  drivers = changes.drivers(day, before)
+  (Model { day, drivers, fixed: pasts.map(past => past.size), released }, pasts)
+}
+
+fn best_possible_score(day: Day, before: Plan, now: Time) -> Score? {
+  (model, pasts) = model_of(day, before, now, [])
+  model.best(pasts, 0)
 }
 
 test "on small days with no shortcuts, the rounds find the best replan that there is" {
@@ -102,6 +118,26 @@ test "on small days with no shortcuts, the rounds find the best replan that ther
   }
 
   expect improved >= 5 and with_moves >= 3
+}
+
+test "on small days with no shortcuts, a release gets the best replan that there is" {
+  set_time_limit(120s)
+  var with_work_left = 0, with_moves = 0
+  for seed in 0..600 {
+    day = Day { ..random_day(u64(seed), 3, 4), travel: street([], []).travel }
+    var before = planner.make_plan(Day { ..day, jobs: copy day.jobs[..3] }, 0, 1)
+    before.unassigned.push(3)
+    now = seed % 3 * 10
+    busy = before.routes.find_where(stops => not stops.is_empty()) else continue
+    (model, pasts) = model_of(day, before, now, [busy])
+    after = replanner.replan(day, before, now, 300, 1, [busy])
+    found = model.score(after.routes) else panic("the replan breaks a rule")
+    expect model.best(pasts, 0) == found
+    if found.not_handed_over > 0 { with_work_left += 1 }
+    if found.moved > 0 { with_moves += 1 }
+  }
+
+  expect with_work_left >= 5 and with_moves >= 3
 }
 
 test "a load that's aboard is delivered later, if that saves driving" {

@@ -110,8 +110,9 @@ pub fn ruin(edit draft: Draft, day: Day, order: [JobId], edit rng: Rng) -> List<
   waiting
 }
 
-// Returns every job, starting with those that this round should move.
-pub fn jobs_by_interest(day: Day, edit rng: Rng) -> List<JobId> {
+// Returns every job, starting with those that this round should move. They're usually the ones
+// close to `near`, or else to any one job.
+pub fn jobs_by_interest(day: Day, edit rng: Rng, near: JobId? = none) -> List<JobId> {
   claim result.all_distinct(job => job)
   claim every job in result { job < day.jobs.size }
 
@@ -119,7 +120,7 @@ pub fn jobs_by_interest(day: Day, edit rng: Rng) -> List<JobId> {
   if rng.chance(0.2) {
     rng.shuffle(edit jobs)
   } else {
-    center = day.jobs[rng.below(day.jobs.size)]
+    center = day.jobs[near else rng.below(day.jobs.size)]
     distances = day.jobs.map(job => distance(day, center, job) * rng.between(100, 200))
     jobs.sort_by_int(job => distances[job])
   }
