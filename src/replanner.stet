@@ -72,37 +72,58 @@ pub fn replan(
   drivers = changes.drivers(day, before)
   releases = Releases(day, before, now, released)
   start = Draft.at(day, before, now, releases)
-  var draft = start
-  left = draft.hand_over(day, start.not_handed_over())
+  var relieved = copy start
+  left = relieved.hand_over(day, start.not_handed_over())
+  var draft = relieved
+  draft.fill(day)
+  unrevised = finished(day, before, start, draft, now)
   if not left.is_empty() {
-    draft = revise(day, draft, drivers, rounds, seed, :hand_over)
-    draft.undo_needless_reordering(start)
+    relieved = revise(day, relieved, drivers, rounds, seed, :hand_over)
+    draft = relieved
+    draft.fill(day)
   }
 
-  draft.fill(day)
   var improved = revise(day, draft, drivers, rounds, seed)
   improved.undo_needless_reordering(start)
-  prove every job in improved.unassigned { before.unassigned.has(job) } by {
+  revised = finished(day, before, start, improved, now)
+  unrevised_score = score(Draft.at(day, unrevised, now, releases), drivers)
+  revised_score = score(Draft.at(day, revised, now, releases), drivers)
+
+  // A job that was added after an idle standby keeps it, and that mustn't block a handover.
+  if not left.is_empty() {
+    relieved.undo_needless_reordering(start)
+    unblocked = finished(day, before, start, relieved, now)
+    fewest = min(unrevised_score.not_handed_over, revised_score.not_handed_over)
+    if Draft.at(day, unblocked, now, releases).not_handed_over().size < fewest { return unblocked }
+  }
+
+  // The rounds may have moved jobs for one that fits anyway, once an idle standby is left out.
+  if unrevised_score < revised_score { unrevised } else { revised }
+}
+
+// The plan to save for `end`, which came from `start`, the draft of `before`.
+fn finished(day: Day, before: Plan, start: Draft, end: Draft, now: Time) -> Plan {
+  proved require is_valid_once_trimmed(day, before), start.day == day, end.day == day
+  proved require before.routes.size == start.tours.size, start.pasts == end.pasts
+  proved require every at, tour in start.tours { tour.is_at(before.routes[at], now) }
+  proved require every job in end.unassigned {
+    before.unassigned.has(job) or changes.has_no_driver(before, job)
+  }
+
+  claim rules.is_valid_plan(day, result) and is_valid_once_trimmed(day, result)
+  claim has_same_past(day, before, result, now)
+    and is_full(day, result, now, end.releases.vehicles())
+  claim every job in result.unassigned { before.unassigned.has(job) }
+
+  prove every job in end.unassigned { before.unassigned.has(job) } by {
     was_unassigned(day, before, job)
   }
 
-  (filled_plan, improved_plan) = (draft.plan(), improved.plan())
-  proof past_is_kept(before, start, draft, filled_plan, now)
-  proof past_is_kept(before, start, improved, improved_plan, now)
-  unrevised = topped_up(day, filled_plan, now, releases)
-  revised = topped_up(day, improved_plan, now, releases)
-
-  // Each plan has the same past as the one that it came from.
-  proof pasts_carry_over(day, before, filled_plan, unrevised, now)
-  proof pasts_carry_over(day, before, improved_plan, revised, now)
-
-  // The rounds may have moved jobs for one that fits anyway, once an idle standby is left out.
-  if score(Draft.at(day, unrevised, now, releases), drivers)
-      < score(Draft.at(day, revised, now, releases), drivers) {
-    unrevised
-  } else {
-    revised
-  }
+  plan = end.plan()
+  proof past_is_kept(before, start, end, plan, now)
+  fuller = topped_up(day, plan, now, end.releases)
+  proof pasts_carry_over(day, before, plan, fuller, now)
+  fuller
 }
 
 // Hands over or adds any job that fits the plan as it will be saved. That may have more room than

@@ -68,7 +68,26 @@ fn expect_fair_standbys(day: Day, vehicle: Vehicle, before: [Stop], after: [Stop
   }
 }
 
-fn expect_a_fair_replan(day: Day, before: Plan, after: Plan, now: Time) {
+// The vehicle's jobs that had no fixed stop, and that its new route would keep the rules without.
+fn could_give_up(day: Day, at: VehicleId, before: Plan, after: Plan, now: Time) -> List<JobId> {
+  past = fixed.fixed_count(day, day.vehicles[at], before.routes[at], now)
+  var jobs = List<JobId>()
+  for position, stop in after.routes[at] {
+    :pickup(id) = stop else continue
+    rest = after.routes[at].filter(other => other.job() != id)
+    if position >= past and rules.route_faults(day, day.vehicles[at], rest) == [] { jobs.push(id) }
+  }
+
+  jobs
+}
+
+fn expect_a_fair_replan(
+  day: Day,
+  before: Plan,
+  after: Plan,
+  now: Time,
+  released: [VehicleId] = [],
+) {
   expect rules.plan_faults(day, after) == []
   expect after.unassigned.is_sorted() and after.unassigned.all(id => before.unassigned.has(id))
   for at, stops in after.routes {
@@ -77,8 +96,14 @@ fn expect_a_fair_replan(day: Day, before: Plan, after: Plan, now: Time) {
     expect stops.last() is not some(:standby(_))
     expect_fair_standbys(day, vehicle, before.routes[at], stops, now)
 
+    if released.has(at) {
+      expect stops.all(stop => before.routes[at].has(stop))
+      continue
+    }
+
     ready = fixed.ready_for_work(day, vehicle, stops, now)
-    for id in after.unassigned {
+    for id in after.unassigned
+        + released.flat_map(other => could_give_up(day, other, before, after, now)) {
       for longer in all_insertions(ready, id, fixed.fixed_count(day, vehicle, ready, now)) {
         expect rules.route_faults(day, vehicle, longer) != []
       }
@@ -182,4 +207,35 @@ test "a released driver keeps the stops that a standby fixed, though the standby
   day = street([van(), van()], [job(1, site(1), site(2)), job(1, site(1), site(2))])
   before = Plan { routes: [both(0) + [Stop.standby(100)] + both(1), []], unassigned: [] }
   expect replan(day, before, 0, each(0, 100), 1, [0]).routes == [both(0), both(1)]
+}
+
+test "an idle standby is left out for a handover, though a new job could have gone after it" {
+  day = street(
+    [van(), van()],
+    [job(1, site(1, closes: 50), site(2)), job(1, site(3, 200), site(3))],
+  )
+  before = Plan { routes: [both(0), [Stop.standby(100)]], unassigned: [1] }
+  expect replan(day, before, 0, each(0, 100), 1, [0]).routes == [[], both(0) + both(1)]
+}
+
+test "whoever is released, and when, they get no new job and keep none that fits elsewhere" (
+  seed: u64,
+  is_extreme: Bool,
+  turns: [(u8, [Bool; 4]); 3],
+) {
+  whole_day = if is_extreme { extreme_day(seed, 4, 14) } else { random_day(seed, 4, 14) }
+  var day = Day { ..whole_day, jobs: copy whole_day.jobs[..8] }
+  var plan = planner.make_plan(day, 5, 1)
+  for (time, is_released) in turns {
+    for _ in 0..2 {
+      plan.unassigned.push(day.jobs.size)
+      day.jobs.push(whole_day.jobs[day.jobs.size])
+    }
+
+    now = Int(time % 50)
+    released = List.filled_by(4, at => VehicleId(at)).filter(at => is_released[at])
+    after = replan(day, plan, now, 20, seed, released)
+    expect_a_fair_replan(day, plan, after, now, released)
+    plan = after
+  }
 }
