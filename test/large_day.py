@@ -130,6 +130,28 @@ def replan_day(old_report, now, *options):
     return follow_report(report)[0], moved
 
 
+def release(old_report, now, vehicles, *options):
+    """Replaces plan.csv. Returns how many jobs the vehicles have yet to set off for."""
+    old_drivers = drivers()
+    options += tuple(word for vehicle in vehicles for word in ("--release", vehicle))
+    output = run("replan", *DAY_FILES, "plan.csv", "--now", now, "--out", "plan.csv", *options)
+    *sections, changes, summary = output.split("\n\n")
+    report = "\n\n".join([*sections, summary])
+    follow_report(report)
+    assert begun(report, now) == begun(old_report, now)
+
+    for vehicle, line in zip(vehicles, changes.splitlines()[-len(vehicles):]):
+        route = next(section for section in sections if section.startswith(f"{vehicle} ("))
+        ending = "no stops" if route.endswith("no stops") else f"finishes at {route.split()[-1]}"
+        assert line == f"  {vehicle}: released, {ending}."
+
+    new_drivers = drivers()
+    kept = {job for job, driver in new_drivers.items() if driver in vehicles}
+    assert old_drivers.keys() <= new_drivers.keys()
+    assert all(old_drivers[job] == new_drivers[job] for job in kept)
+    return len(kept - {stop[1] for _, stop in begun(report, now)})
+
+
 # The search serves every job of a tight day that the first draft can't, with less driving than the
 # hidden routes take.
 hidden_driving = make_day(vehicles=10, jobs=200, places=300, slack=30)
@@ -158,3 +180,15 @@ make_day(vehicles=50, jobs=1000, places=500, slack=240)
 served, _ = replan_day(plan_without_last(500, "--rounds", "500"), "10:00", "--rounds", "1000")
 with open("plan.csv") as file:
     assert served > 500 and ",standby,,10:00" in file.read(), served
+
+# The hidden routes need no spare vehicle, but other jobs have to move before it can go home.
+make_day(vehicles=10, jobs=100, places=200, slack=30)
+with open("vehicles.csv", "a") as file:
+    print("spare,100,p0,p0,08:00,20:00", file=file)
+assert release(plan_without_last(1, "--rounds", "3000"), "00:00", ["spare"], "--rounds", "0") > 0
+assert release(plan_without_last(1, "--rounds", "3000"), "00:00", ["spare"]) == 0
+
+# Three drivers go home, though there's more new work than the others can take.
+make_day(vehicles=50, jobs=1000, places=500, slack=120, spare_jobs=1000)
+report = plan_without_last(1300, "--rounds", "500")
+assert release(report, "08:30", ["v0", "v7", "v20"], "--rounds", "1000") == 0
