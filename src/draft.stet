@@ -21,11 +21,21 @@ pub type Draft {
   claim @tours.size == @day.vehicles.size
   claim every at, tour in @tours { tour.day == @day and @day.vehicles.get(at) == tour.vehicle }
   claim have_pasts(@tours, @pasts)
+  claim are_allowed(@tours, @releases)
   claim every job in @unassigned { job < @day.jobs.size }
   claim every job in 0..@day.jobs.size { is_kept_once(@tours, @unassigned, job) }
 
 pub spec fn have_pasts(tours: [Frozen<Tour>], pasts: [List<Stop>]) -> Bool {
   tours.size == pasts.size and every at, tour in tours { tour.stops[..tour.fixed] == pasts[at] }
+}
+
+// No released vehicle has a job that it didn't already have.
+pub spec fn are_allowed(tours: [Frozen<Tour>], releases: Releases) -> Bool {
+  every at, tour in tours {
+    every stop in tour.stops {
+      if stop is :pickup(job) { releases.allows(at, job) }
+    }
+  }
 }
 
 spec fn times_made(tours: [Frozen<Tour>], stop: Stop) -> Int {
@@ -41,6 +51,7 @@ spec fn is_kept_once(tours: [Frozen<Tour>], unassigned: [JobId], job: JobId) -> 
 // Starts with every job unassigned.
 pub fn Draft.new(day: Day) -> Draft {
   claim result.day == day and every past in result.pasts { past.size == 0 }
+  claim result.releases.by_vehicle.is_empty()
 
   tours = day.vehicles.map(vehicle => Frozen.of(Tour(day, vehicle, List<Stop>())))
   Draft {
@@ -54,9 +65,11 @@ pub fn Draft.new(day: Day) -> Draft {
 
 // Starts with the plan's routes, as they stand at `now`.
 pub fn Draft.at(day: Day, plan: Plan, now: Time, releases: Releases = Releases {}) -> Draft {
-  proved require is_valid_once_trimmed(day, plan)
+  proved require is_valid_once_trimmed(day, plan), releases.allows_plan(plan)
   require plan.unassigned.all(job => job < day.jobs.size)
-  claim result.day == day and result.unassigned == plan.unassigned
+  claim result.day == day
+    and result.unassigned == plan.unassigned
+    and result.releases == Frozen.of(releases)
   claim result.tours.size == plan.routes.size
   claim every at, tour in result.tours { tour.is_at(plan.routes[at], now) }
 
@@ -111,13 +124,13 @@ pub fn Draft.score(self) -> (Int, Int) { (@unassigned.size, @driving()) }
 // it can be when one of their stops is a shortcut, or if one of their stops is fixed.
 pub fn Draft.unassign(edit self, day: Day, jobs: Set<JobId>) {
   proved require day == @day
-  claim @day == day and @pasts == old @pasts
+  claim @day == day and @pasts == old @pasts and @releases == old @releases
   claim every job in old @unassigned { @unassigned.has(job) }
 
   for vehicle in 0..@tours.size {
     invariant @day == day and @tours.size == day.vehicles.size
     invariant every at, tour in @tours { tour.day == day and day.vehicles.get(at) == tour.vehicle }
-    invariant have_pasts(@tours, @pasts)
+    invariant have_pasts(@tours, @pasts) and are_allowed(@tours, @releases)
     invariant every job in @unassigned { job < day.jobs.size }
     invariant every job in 0..day.jobs.size { is_kept_once(@tours, @unassigned, job) }
 
@@ -153,7 +166,7 @@ fn collected(stop: Stop, jobs: Set<JobId>) -> JobId? {
 // the vehicles for which `skips` is true, and released ones that didn't have the job.
 pub fn Draft.assign(edit self, day: Day, job: JobId, skips: fn(VehicleId) -> Bool) {
   proved require day == @day, @unassigned.has(job)
-  claim @day == day and @pasts == old @pasts
+  claim @day == day and @pasts == old @pasts and @releases == old @releases
   claim every other in old @unassigned { other == job or @unassigned.has(other) }
   claim every other in @unassigned { (old @unassigned).has(other) }
 
@@ -176,7 +189,9 @@ pub fn Draft.assign(edit self, day: Day, job: JobId, skips: fn(VehicleId) -> Boo
     }
 
     invariant if best is some((chosen, place)) {
-      chosen < @tours.size and @tours[chosen].allows(job, place, Leeway {})
+      chosen < @tours.size
+        and @tours[chosen].allows(job, place, Leeway {})
+        and @releases.allows(chosen, job)
     }
 
     if skips(vehicle) or not @releases.allows(vehicle, job) { continue }
@@ -196,6 +211,7 @@ pub fn Draft.assign(edit self, day: Day, job: JobId, skips: fn(VehicleId) -> Boo
     putting_on(@tours, @unassigned, vehicle, longer, listing, insertion, each)
   }
 
+  proof staying_allowed(@tours, @releases, vehicle, longer, job, insertion)
   @tours[vehicle] = longer
   _ = @unassigned.swap_remove(listing)
 }
@@ -205,7 +221,10 @@ pub fn Draft.reorder(edit self, day: Day, vehicle: VehicleId, from: Size, to: Si
   proved require day == @day
   require vehicle < @tours.size
   require @tours[vehicle].fixed <= min(from, to), max(from, to) < @tours[vehicle].stops.size
-  claim @day == day and @pasts == old @pasts and @unassigned == old @unassigned
+  claim @day == day
+    and @pasts == old @pasts
+    and @releases == old @releases
+    and @unassigned == old @unassigned
 
   var stops = copy @tours[vehicle].stops
   stops.insert(to, stops.remove(from))
@@ -220,11 +239,15 @@ pub fn Draft.reorder(edit self, day: Day, vehicle: VehicleId, from: Size, to: Si
 
 // Goes back to the earlier route wherever the same stops have been reordered for no gain.
 pub fn Draft.undo_needless_reordering(edit self, earlier: Draft) {
-  proved require earlier.day == @day, earlier.pasts == @pasts
-  claim @day == old @day and @pasts == old @pasts and @unassigned == old @unassigned
+  proved require earlier.day == @day, earlier.pasts == @pasts, earlier.releases == @releases
+  claim @day == old @day
+    and @pasts == old @pasts
+    and @releases == old @releases
+    and @unassigned == old @unassigned
 
   for vehicle, tour in earlier.tours {
     invariant @tours.size == earlier.tours.size and have_pasts(@tours, @pasts)
+    invariant are_allowed(@tours, @releases)
     invariant every at, each in @tours {
       each.day == @day and @day.vehicles.get(at) == each.vehicle
     }
@@ -266,7 +289,7 @@ pub spec fn Draft.is_full(self) -> Bool {
 // stop can open a shortcut for a job that didn't fit before.
 pub fn Draft.fill(edit self, day: Day) {
   proved require day == @day
-  claim @day == day and @pasts == old @pasts
+  claim @day == day and @pasts == old @pasts and @releases == old @releases
   claim @is_full()
   claim @unassigned.size < old @unassigned.size or identical(self, old self)
   claim every job in @unassigned { (old @unassigned).has(job) }
@@ -309,7 +332,10 @@ pub fn Draft.not_handed_over(self) -> List<JobId> {
 // either can't be done.
 pub fn Draft.move(edit self, day: Day, job: JobId, skips: fn(VehicleId) -> Bool) -> Bool {
   proved require day == @day
-  claim @day == day and @pasts == old @pasts and @unassigned == old @unassigned
+  claim @day == day
+    and @pasts == old @pasts
+    and @releases == old @releases
+    and @unassigned == old @unassigned
   claim result or identical(self, old self)
 
   var moved = self
@@ -327,16 +353,23 @@ pub fn Draft.move(edit self, day: Day, job: JobId, skips: fn(VehicleId) -> Bool)
 // rest. As in `fill`, shortcuts may take more than one pass.
 pub fn Draft.hand_over(edit self, day: Day, jobs: [JobId]) -> List<JobId> {
   proved require day == @day
-  claim @day == day and @pasts == old @pasts and @unassigned == old @unassigned
+  claim @day == day
+    and @pasts == old @pasts
+    and @releases == old @releases
+    and @unassigned == old @unassigned
   claim result.size < jobs.size or result.size == jobs.size and identical(self, old self)
 
   releases = @releases
   var waiting = copy jobs
   loop {
     decreases waiting.size
+    invariant waiting.size < jobs.size or waiting.size == jobs.size and identical(self, old self)
 
+    spec before = self
     var left = List<JobId>()
-    for job in waiting {
+    for at, job in waiting {
+      invariant left.size < at or left.size == at and identical(self, before)
+
       if not @move(day, job, vehicle => releases.has(vehicle)) { left.push(job) }
     }
 

@@ -22,7 +22,20 @@ fn collected(stops: [Stop]) -> List<JobId> {
 // By default, nobody is released.
 pub data Releases { by_vehicle: List<Release?> = [] }
 
+// Just these vehicles are released, each with its route in the plan.
+pub spec fn Releases.are_for(self, plan: Plan, released: [VehicleId]) -> Bool {
+  @by_vehicle.size == plan.routes.size and every at, entry in @by_vehicle {
+    if entry is some(release) {
+      released.has(at) and release.route == plan.routes[at]
+    } else {
+      not released.has(at)
+    }
+  }
+}
+
 pub fn Releases.new(day: Day, plan: Plan, now: Time, released: [VehicleId]) -> Releases {
+  claim result.are_for(plan, released)
+
   var by_vehicle = List<Release?>()
   for vehicle, route in plan.routes {
     by_vehicle.push(
@@ -39,12 +52,16 @@ pub fn Releases.new(day: Day, plan: Plan, now: Time, released: [VehicleId]) -> R
 
 pub fn Releases.has(self, vehicle: VehicleId) -> Bool { @by_vehicle.get(vehicle) is some(some(_)) }
 
-pub spec fn Releases.vehicles(self) -> [Int] {
-  range_list(0, @by_vehicle.size).filter(vehicle => @by_vehicle.get(vehicle) is some(some(_)))
-}
-
 // A released vehicle may only have a job that it already had.
 pub fn Releases.allows(self, vehicle: VehicleId, job: JobId) -> Bool {
   some(some(release)) = @by_vehicle.get(vehicle) else return true
   release.route.has(pickup_of(job))
+}
+
+pub spec fn Releases.allows_plan(self, plan: Plan) -> Bool {
+  every at, stops in plan.routes {
+    every stop in stops {
+      if stop is :pickup(job) { @allows(at, job) }
+    }
+  }
 }

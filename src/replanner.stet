@@ -50,6 +50,17 @@ spec fn is_full(day: Day, plan: Plan, now: Time, released: [VehicleId]) -> Bool 
   }
 }
 
+// Each job that's on a released vehicle's route was on it before.
+spec fn adds_no_job_to(released: [VehicleId], before: Plan, after: Plan) -> Bool {
+  every at, stops in after.routes {
+    every stop in stops {
+      if released.has(at) and stop.job() is some(job) {
+        before.routes.get(at) is some(route) and route.has(Stop.pickup(job))
+      }
+    }
+  }
+}
+
 // `before` may have a standby that a cancellation has left with no work after it. That stays fixed
 // for as long as it may get some.
 pub fn replan(
@@ -65,6 +76,7 @@ pub fn replan(
   claim rules.is_valid_plan(day, result)
   claim has_same_past(day, before, result, now)
   claim is_full(day, result, now, released)
+  claim adds_no_job_to(released, before, result)
 
   // No job that had a driver loses one.
   claim every job in result.unassigned { before.unassigned.has(job) }
@@ -76,7 +88,7 @@ pub fn replan(
   left = relieved.hand_over(day, start.not_handed_over())
   var draft = relieved
   draft.fill(day)
-  unrevised = finished(day, before, start, draft, now)
+  unrevised = finished(day, before, start, draft, now, released)
   if not left.is_empty() {
     relieved = revise(day, relieved, drivers, rounds, seed, :hand_over)
     draft = relieved
@@ -85,14 +97,14 @@ pub fn replan(
 
   var improved = revise(day, draft, drivers, rounds, seed)
   improved.undo_needless_reordering(start)
-  revised = finished(day, before, start, improved, now)
+  revised = finished(day, before, start, improved, now, released)
   unrevised_score = score(Draft.at(day, unrevised, now, releases), drivers)
   revised_score = score(Draft.at(day, revised, now, releases), drivers)
 
   // A job that was added after an idle standby keeps it, and that mustn't block a handover.
   if not left.is_empty() {
     relieved.undo_needless_reordering(start)
-    unblocked = finished(day, before, start, relieved, now)
+    unblocked = finished(day, before, start, relieved, now, released)
     fewest = min(unrevised_score.not_handed_over, revised_score.not_handed_over)
     if Draft.at(day, unblocked, now, releases).not_handed_over().size < fewest { return unblocked }
   }
@@ -102,7 +114,15 @@ pub fn replan(
 }
 
 // The plan to save for `end`, which came from `start`, the draft of `before`.
-fn finished(day: Day, before: Plan, start: Draft, end: Draft, now: Time) -> Plan {
+fn finished(
+  day: Day,
+  before: Plan,
+  start: Draft,
+  end: Draft,
+  now: Time,
+  released: [VehicleId],
+) -> Plan {
+  proved require end.releases.are_for(before, released)
   proved require is_valid_once_trimmed(day, before), start.day == day, end.day == day
   proved require before.routes.size == start.tours.size, start.pasts == end.pasts
   proved require every at, tour in start.tours { tour.is_at(before.routes[at], now) }
@@ -111,8 +131,8 @@ fn finished(day: Day, before: Plan, start: Draft, end: Draft, now: Time) -> Plan
   }
 
   claim rules.is_valid_plan(day, result) and is_valid_once_trimmed(day, result)
-  claim has_same_past(day, before, result, now)
-    and is_full(day, result, now, end.releases.vehicles())
+  claim has_same_past(day, before, result, now) and is_full(day, result, now, released)
+  claim end.releases.allows_plan(result) and adds_no_job_to(released, before, result)
   claim every job in result.unassigned { before.unassigned.has(job) }
 
   prove every job in end.unassigned { before.unassigned.has(job) } by {
@@ -130,8 +150,10 @@ fn finished(day: Day, before: Plan, start: Draft, end: Draft, now: Time) -> Plan
 // its draft had, since a standby that's left out no longer fixes anything.
 fn topped_up(day: Day, start: Plan, now: Time, releases: Releases) -> Plan {
   proved require rules.is_valid_plan(day, start), is_valid_once_trimmed(day, start)
+  proved require releases.allows_plan(start)
   claim rules.is_valid_plan(day, result) and is_valid_once_trimmed(day, result)
-  claim has_same_past(day, start, result, now) and is_full(day, result, now, releases.vehicles())
+  claim has_same_past(day, start, result, now) and releases.allows_plan(result)
+  claim is_full_where_allowed(day, result, now, releases)
   claim every job in result.unassigned { start.unassigned.has(job) }
 
   var plan = start, waiting = Draft.at(day, start, now, releases).not_handed_over()

@@ -78,7 +78,9 @@ pub fn revise(
   goal: Goal = :serve,
 ) -> Draft {
   proved require start.day == day
-  claim result.day == day and result.pasts == old start.pasts
+  claim result.day == day
+    and result.pasts == old start.pasts
+    and result.releases == old start.releases
   claim drops_no_job(result, old start, drivers)
 
   if day.jobs.is_empty() { return start }
@@ -99,7 +101,7 @@ pub fn revise(
 // Gives each moved job back to its own driver, if it fits there. That may make room for another.
 fn undo_needless_moves(edit draft: Draft, day: Day, drivers: [VehicleId?]) {
   proved require draft.day == day
-  claim draft.day == day and draft.pasts == old draft.pasts
+  claim draft.day == day and draft.pasts == old draft.pasts and draft.releases == old draft.releases
   claim every job in draft.unassigned { (old draft.unassigned).has(job) }
 
   for _ in 0..moved_jobs(draft, drivers).size {
@@ -120,7 +122,9 @@ fn anneal(
   edit rng: Rng,
 ) -> Draft {
   proved require start.day == day
-  claim result.day == day and result.pasts == old start.pasts
+  claim result.day == day
+    and result.pasts == old start.pasts
+    and result.releases == old start.releases
   claim drops_no_job(result, old start, drivers)
 
   is_fixed = fixed_jobs(day, start)
@@ -186,7 +190,7 @@ fn rework(
   edit rng: Rng,
 ) {
   proved require draft.day == day
-  claim draft.day == day and draft.pasts == old draft.pasts
+  claim draft.day == day and draft.pasts == old draft.pasts and draft.releases == old draft.releases
 
   jobs = match goal {
     :hand_over => jobs_in_the_way(day, draft, edit rng).filter(job => drivers[job] is not none)
@@ -244,6 +248,7 @@ fn reorder_deliveries(edit draft: Draft, day: Day, is_fixed: [Bool], edit rng: R
   proved require draft.day == day
   claim draft.day == day
     and draft.pasts == old draft.pasts
+    and draft.releases == old draft.releases
     and draft.unassigned == old draft.unassigned
 
   if draft.tours.is_empty() { return }

@@ -1,4 +1,4 @@
-// Why no change to a draft can lose a job, or plan one twice.
+// Why no change to a draft can lose a job, plan one twice or give one to a released vehicle.
 part of draft
 
 proof fn jobs_are_known(tour: Tour) {
@@ -120,4 +120,24 @@ proof fn counting_with_job(stops: [Stop], job: JobId, first: Int, second: Int, s
 
   count_join(stops[..first], stops[first..second], made => made == stop)
   count_join(stops[..first] + stops[first..second], stops[second..], made => made == stop)
+}
+
+proof fn staying_allowed(
+  tours: [Frozen<Tour>],
+  releases: Releases,
+  vehicle: VehicleId,
+  longer: Frozen<Tour>,
+  job: JobId,
+  insertion: Insertion,
+) {
+  require vehicle < tours.size, are_allowed(tours, releases), releases.allows(vehicle, job)
+
+  stops = tours[vehicle].stops
+
+  require insertion.pickup_gap <= insertion.delivery_gap <= stops.size
+  require longer.stops == with_job(stops, job, insertion.pickup_gap, insertion.delivery_gap)
+
+  claim are_allowed(tours.with_item_at(vehicle, longer), releases)
+
+  prove every stop in longer.stops { stops.has(stop) or stop.job() == job }
 }

@@ -38,14 +38,27 @@ proof fn pasts_carry_over(day: Day, first: Plan, second: Plan, third: Plan, now:
   claim has_same_past(day, first, third, now)
 }
 
+// The same as `is_full`, in a draft's terms.
+spec fn is_full_where_allowed(day: Day, plan: Plan, now: Time, releases: Releases) -> Bool {
+  every job in plan.unassigned {
+    every at, stops in plan.routes {
+      if releases.allows(at, job) {
+        day.vehicles.get(at) is some(vehicle) and fits_nowhere(day, vehicle, stops, job, now)
+      }
+    }
+  }
+}
+
 proof fn nothing_fits(plan: Plan, draft: Draft, now: Time) {
   require draft.is_full(), plan.unassigned == draft.unassigned, plan.routes.size == draft.tours.size
   require every at, tour in draft.tours { tour.is_at(plan.routes[at], now) }
-  claim is_full(draft.day, plan, now, draft.releases.vehicles())
+  claim is_full_where_allowed(draft.day, plan, now, draft.releases)
 
   prove every job in plan.unassigned {
     every at, tour in draft.tours {
-      fits_nowhere(draft.day, tour.vehicle, plan.routes[at], job, now)
+      if draft.releases.allows(at, job) {
+        fits_nowhere(draft.day, tour.vehicle, plan.routes[at], job, now)
+      }
     }
   } by {
     refusal_is_true(tour, job)
