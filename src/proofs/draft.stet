@@ -138,6 +138,4 @@ proof fn staying_allowed(
   require longer.stops == with_job(stops, job, insertion.pickup_gap, insertion.delivery_gap)
 
   claim are_allowed(tours.with_item_at(vehicle, longer), releases)
-
-  prove every stop in longer.stops { stops.has(stop) or stop.job() == job }
 }

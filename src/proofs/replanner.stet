@@ -12,6 +12,8 @@ proof fn route_keeps_its_past(route: [Stop], start: Tour, end: Tour, now: Time) 
 
   // The driver isn't free until now, so whatever follows the fixed stops is begun no earlier.
   prove time_after(day, vehicle, start.stops[..start.fixed]) >= now
+
+  // That goes for each later stop too, since time only moves on.
   prove every at in end.fixed..after.size { time_after(day, vehicle, after[..at]) >= now } by {
     time_moves_on(day, vehicle, after, end.fixed, at)
   }
