@@ -75,6 +75,26 @@ and stops that have been made may be rewritten.
 It takes `plan`'s options, and makes fewer tries, so it's quicker: 7 to 40 seconds to add 200 jobs
 to 7,800. `check --now TIME` gives the reasons for unassigned jobs as of that time.
 
+### Letting a driver go home early
+
+    tmp/routes replan vehicles.csv jobs.csv travel.csv plan.csv --now 09:00 --release van --out plan.csv
+
+`--release VEHICLE` hands that vehicle's work after its fixed stops to the others, and gives it no
+new job. Repeat it for more vehicles. Handing over comes before adding any unassigned job, and other
+jobs may move to make room. The reasons for unassigned jobs leave released vehicles out, and
+"Changes" ends with a line for each, such as `van: released, finishes at 09:23.`
+
+**A release isn't saved.** Give it again at each later replan, or the driver may get work back.
+`plan` and `check` don't take it, so `check` may say that a job fits a vehicle that you released.
+
+**Look at a released driver's route before you send them home.** They still deliver any load that's
+aboard, and keep any job that couldn't be handed over, since no job loses its driver. On a tight
+day, more `--rounds` or another `--seed` may find room. Otherwise cancel the job, or list it as
+unassigned in the plan, and replan with the release again.
+
+If the work doesn't all fit the other routes as they stand, making room gets `--rounds` of its own,
+and the replan takes two or three times as long: up to 4 minutes for 8,000 jobs.
+
 ## The files
 
 They're all comma-separated UTF-8, with a header. [example/](example) has a day to start from.
@@ -123,7 +143,8 @@ Proved, for every day and plan as they've been read from the files:
   would pass the check. Every pickup or delivery that a driver set off for before now is still on
   that vehicle, after the same stops and so at the same times, and nobody sets off for another one
   before now. No job that had a driver loses one, and no job is left out that fits after a route's
-  fixed stops (src/replanner.stet).
+  fixed stops, unless that vehicle is released (src/replanner.stet).
+- A released vehicle gets no job that it didn't already have (src/replanner.stet).
 
 The proofs begin after the files are read, and stop before the answers are put into words. They're
 about runs that finish, so they don't rule out a crash. Indexes and arithmetic are checked as the
@@ -136,7 +157,10 @@ Only tested:
 - Finding the new and cancelled jobs, refusing one that it's too late to cancel, and "Changes".
 - That replanning keeps a standby, and all before it, while any of the work after it is kept, and
   only adds one where it's needed.
-- That replanning only moves jobs to serve more, and only reorders a driver's same jobs to drive less.
+- That a released vehicle keeps no job that could simply move to another route, that handing over
+  comes before adding jobs, and that the reasons leave released vehicles out.
+- That replanning only moves jobs to hand over or serve more, and only reorders a driver's same jobs
+  to drive less.
 - That nothing crashes, and that working out the obstacles comes to an end. The tests include
   damaged files, and days with the largest numbers that the files allow.
 - How good the plans and replans are, against the best possible on tiny days and known routes on larger ones.
