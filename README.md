@@ -114,7 +114,8 @@ They're all comma-separated UTF-8, with a header. [example/](example) has a day 
 
 ## What's proved, and what's tested
 
-Proved, for every day and plan as they've been read from the files:
+These are proved for every day and plan, as they've been read from the files. A job *fits* a route if
+it can be added at some position after the fixed stops, with the other stops in the same order.
 - A route's arrivals, waits, departures, loads and minutes of driving are worked out correctly, with
   each wait or standby carried through the later stops. So is a plan's total driving (src/timetable.stet).
 - The check finds no problem exactly when every pickup has its delivery later on the same vehicle,
@@ -126,41 +127,48 @@ Proved, for every day and plan as they've been read from the files:
   nobody is still at a stop after their shift (src/harm.stet).
 - The search keeps those rules after every change that it makes (src/draft.stet). It comes to an
   end, and its plan would pass the check (src/planner.stet).
-- That plan leaves out no job that could be added to one of its routes, with the other stops in the
-  same order (src/planner.stet). The search for a job's place in a route misses no position that
-  works, and finds one that adds the least driving (src/tour.stet).
+- That plan leaves out no job that fits one of its routes (src/planner.stet). The search for a job's
+  place in a route misses no position that works, and finds one that adds the least driving
+  (src/tour.stet).
 - A route's fixed stops are worked out correctly for any time, and so is whether more work would
-  need a standby (src/fixed.stet). "Position", here and above, means one after those.
-- The obstacle that's found for an unassigned job on each vehicle is true, and the job is said to fit
-  exactly when it does. A miss is a real one, and no other position comes nearer: for "No room", of
-  those that are on time, and for "No time" and "Out of reach", of those that overload nothing.
-  Those two are only given if no position is on time, even with an overload (src/obstacles.stet).
+  need a standby (src/fixed.stet).
+- An unassigned job is said to fit a vehicle exactly when it does, and otherwise the obstacle is
+  true. "No room" means that the job can be on time, but only with an overload. "No time" and "Out of
+  reach" mean that something would be late wherever it went (src/obstacles.stet).
+- No position after the fixed stops does better than a reason says: none is on time with less
+  overload, or within capacity and less late (src/obstacles.stet). That the "At best" figure can be
+  had without disturbing the fixed stops is only tested.
 - When a job's obstacles are grouped by kind, none is dropped, and the vehicle that's picked for
   each group's details is one that came closest (src/report.stet).
 - `plan`'s improving rounds never end with fewer jobs than they began with, or with as many jobs
   and more driving (src/search.stet).
-- Once the cancelled jobs are taken out of a plan, replanning it comes to an end, and its result
-  would pass the check. Every pickup or delivery that a driver set off for before now is still on
-  that vehicle, after the same stops and so at the same times, and nobody sets off for another one
-  before now. No job that had a driver loses one, and no job is left out that fits after a route's
-  fixed stops, unless that vehicle is released (src/replanner.stet).
-- A released vehicle gets no job that it didn't already have (src/replanner.stet).
 
-The proofs begin after the files are read, and stop before the answers are put into words. They're
-about runs that finish, so they don't rule out a crash. Indexes and arithmetic are checked as the
-program runs, and a slip there would stop it with an error.
+These are proved of replanning, once the cancelled jobs are out of the plan (src/replanner.stet):
+- It comes to an end, and its result would pass the check.
+- A pickup or delivery that a driver set off for before now keeps its vehicle, its place in the route
+  and its times. Nobody sets off for any other before now.
+- No job that had a driver loses one, though that driver may be a released one.
+- No job is left out that fits the route of a vehicle that isn't released.
+- A released vehicle gets no job that it didn't already have. It isn't proved to give any up.
+
+The proofs begin after the files and options are read, and stop before the answers are put into
+words. They're about runs that finish, so they don't rule out a crash. Indexes and arithmetic are
+checked as the program runs, and a slip there would stop it with an error.
 
 Only tested:
 - Reading and writing the files, the exit codes, and the report's text, including its totals of
   waiting and the names and numbers in its sentences. test/large_day.py follows the printed routes
   of days with up to 2,000 jobs by its own arithmetic.
+- That `--now` and `--release` are applied as you gave them, both to the replan and to the reasons.
 - Finding the new and cancelled jobs, refusing one that it's too late to cancel, and "Changes".
 - That replanning keeps a standby, and all before it, while any of the work after it is kept, and
   only adds one where it's needed.
-- That a released vehicle keeps no job that could simply move to another route, that handing over
-  comes before adding jobs, and that the reasons leave released vehicles out.
-- That replanning only moves jobs to hand over or serve more, and only reorders a driver's same jobs
-  to drive less.
+- That a released vehicle keeps no job that could simply move to another route, and that the reasons
+  leave released vehicles out.
+- That handing over comes before adding jobs, and that replanning only moves jobs to hand over or
+  serve more. **On a busy day, a release can fall short of both.** The driver may keep jobs while new
+  ones are added, even if an idle van could take their whole route (see [REVIEWS.md](REVIEWS.md)).
+- That a driver whose jobs are the same only gets a new order if it saves driving.
 - That nothing crashes, and that working out the obstacles comes to an end. The tests include
   damaged files, and days with the largest numbers that the files allow.
 - How good the plans and replans are, against the best possible on tiny days and known routes on larger ones.
