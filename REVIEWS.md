@@ -87,3 +87,68 @@ Each of these follows the tickets or the notes, exits with 0 and could hurt.
    "Changes" says `None.`
 7. **A release can take longer than `plan`,** which the replanning ticket ruled out: 17 seconds against
    11, for 600 jobs on two vans.
+
+## 2027-01-06, at a8fb647
+
+This looked where the review above didn't. Tried, with the built program:
+- `check` on 10,000 random edited plans, a quarter of them broken, with standbys, `--now`, closed roads
+  and shifts past midnight. The timetables, route problems and reasons all matched a separate model,
+  including the "At best" figures after fixed stops, which aren't proved.
+- About 60 odd vehicles, jobs and travel files (line ends, encodings, stray quotes, numbers, times,
+  empty and doubled), and output to a full device, a folder and standard output.
+- `plan` on days with a known answer: mixed fleets, exact packing, a ring road and impossible jobs.
+- 56 replans that add five jobs to days of 90 to 1,000. None moved jobs just among vehicles that
+  gained no work. Then 120 replans with a whole van's worth of new jobs, which found the bug below.
+- Times for depot rounds, overbooked days and 8,000 jobs on 50 to 400 vans. At worst, `plan` took 97
+  seconds, `replan` 53, a release 75 and `check` 12. Nothing crashed.
+
+### Bug: `replan` moves drivers' jobs and serves no more by it, though an idle van could take all the new ones
+
+This is a minor one, since the result keeps rules 1 to 11. It's like the last row of the table above,
+but needs no `--release`. With the same tmp/day.py, cut v0's rows out of a plan, so that v0 is idle
+and its jobs are new:
+
+```sh
+python3 tmp/day.py 4 210 15
+tmp/main plan tmp/v.csv tmp/j.csv tmp/t.csv --out tmp/whole.csv
+grep -v ^v0, tmp/whole.csv > tmp/p.csv
+tmp/main replan tmp/v.csv tmp/j.csv tmp/t.csv tmp/p.csv
+```
+
+**The right answer** moves no job. tmp/whole.csv passes `check`, and serves all 210 without touching
+v1, v2 or v3. The best plan isn't required, but NOTES.md says that replanning "moves other drivers'
+jobs only to hand over or serve more", and README.md's one exception to that is a release.
+
+**The program** serves the same 210, but moves nine, as in `j15: moved from v2 to v3.`, and exits with 0.
+
+| day.py's arguments | Served by whole.csv, with no moves | Served by `replan` | Jobs moved |
+|-|-|-|-|
+| `2 90 0` | 90 | 90 | 1 |
+| `3 150 15` | 150 | 150 | 7 |
+| `4 210 15` | 210 | 210 | 9 |
+| `4 210 5` | 208 | 205 | 5 |
+
+On 20 of the 120 days, it moved jobs and served no more than whole.csv. `--rounds 200000` mends the
+first three rows. `--seed 2` mends the second, but makes the third worse, with 13 moved and 209 served.
+
+### For the owner to decide
+
+Each of these follows the spec or the tickets, and could hurt.
+1. **`plan` can leave jobs out while much of a mixed fleet is idle, depending on the order of VEHICLES.**
+   List 50 trucks of capacity 100 and then 50 bikes of 10, all at one depot from 08:00 to 10:00. There
+   are 50 loads of 10 due by 09:00, and then 50 of 100 due by 09:30. All are collected by 08:20 at a
+   place 10 minutes away, and go to one that's 30 from both, with 2 minutes at each end. It serves 93:
+   seven trucks carry 35 small loads while 35 bikes have no stops. With the bikes listed first, it
+   serves all 100. With 25 of each, both orders serve them all.
+2. **Changing the row of a job that's done rewrites the past.** The example's samples is delivered by
+   09:33. Reuse its row for a second run, as `samples,5,Depot,09:00,10:40,3,Station,09:00,11:00,3`, and
+   replan at 10:00. It's shown as collected at 09:10 and counted as served, and "Changes" says `None.`
+   Nobody is sent for it. README.md warns only of drivers who are late.
+3. **So does changing a travel time.** At 10:05, the van is loading fish, and cancelling it is refused.
+   Raise Bakery to Harbour from 30 to 50, for a jam that began after the van got through, and the
+   cancellation is accepted.
+4. **A break that's written as a standby stops any earlier job from being cancelled.** Give the van
+   flour, a standby until 09:40 and fish. Cancelling flour is refused even at 07:00, before the shift.
+5. **A jobs file that has lost its last rows cancels those jobs,** unless one has a fixed stop. With
+   only flour left, a replan of the example at 08:30 cancels the other five and exits with 0. "Changes"
+   lists them, but with `--out` onto PLAN, their places in the routes would be gone by then.
