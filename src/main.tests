@@ -721,3 +721,101 @@ test "another driver's job is moved to make room for a released driver's" with s
     }
   })
 }
+
+// The rows are separated by spaces.
+fn write_stops(rows: Str) {
+  write_file("plan.csv", "vehicle,stop,job\n{rows.replace(" ", "\n")}")
+}
+
+const morning_van = "van,100,Depot,Depot,08:00,12:00"
+
+test "an idle van takes a released van's whole route, even with no rounds" with scenarios {
+  with_example(() => {
+    write_day(
+      [morning_van, "relief,100,Depot,Depot,08:00,12:00"],
+      [
+        "flour,60,Clinic,08:30,10:30,5,Station,08:30,10:00,5",
+        "bread,60,Clinic,08:00,08:30,5,Mill,08:00,11:00,5",
+        "fish,40,Bakery,09:00,09:30,5,Harbour,09:00,11:00,5",
+      ],
+    )
+    write_stops(
+      "van,pickup,bread van,delivery,bread van,pickup,fish "
+        + "van,pickup,flour van,delivery,flour van,delivery,fish"
+    )
+    expect replan("--release van --rounds 0") == CommandResult {
+      exit_code: 0,
+      stdout: """
+        van (capacity 100, shift 08:00-12:00): no stops
+
+        relief (capacity 100, shift 08:00-12:00): drives 155 minutes, waits 0 minutes
+          Stop      Job    Place    Window       Arrive  Wait  Leave  Load
+          start            Depot                               08:00     0
+          pickup    bread  Clinic   08:00-08:30   08:22     0  08:27    60
+          delivery  bread  Mill     08:00-11:00   08:55     0  09:00     0
+          pickup    fish   Bakery   09:00-09:30   09:15     0  09:20    40
+          pickup    flour  Clinic   08:30-10:30   09:34     0  09:39   100
+          delivery  flour  Station  08:30-10:00   09:52     0  09:57    40
+          delivery  fish   Harbour  09:00-11:00   10:23     0  10:28     0
+          end              Depot                  11:05
+
+        Changes
+          flour: moved from van to relief.
+          bread: moved from van to relief.
+          fish: moved from van to relief.
+          van: route changed.
+          relief: route changed.
+          van: released, no stops.
+
+        The plan keeps every rule. It serves 3 of 3 jobs with 1 vehicle and 155 minutes of driving.
+
+        """,
+    }
+  })
+}
+
+test "an idle van whose shift has begun takes the whole route after a standby" with scenarios {
+  with_example(() => {
+    write_day(
+      [morning_van, "relief,100,Depot,Depot,07:30,12:00"],
+      [
+        "flour,40,Mill,09:30,11:30,5,Bakery,09:30,11:00,5",
+        "bread,40,Bakery,09:30,10:30,5,Station,09:30,12:30,5",
+        "fish,30,Harbour,09:30,11:30,5,Station,09:30,11:00,5",
+      ],
+    )
+    write_stops(
+      "van,pickup,fish van,delivery,fish van,pickup,bread "
+        + "van,pickup,flour van,delivery,flour van,delivery,bread"
+    )
+    expect replan("--now 08:00 --release van --rounds 0") == CommandResult {
+      exit_code: 0,
+      stdout: """
+        van (capacity 100, shift 08:00-12:00): no stops
+
+        relief (capacity 100, shift 07:30-12:00): drives 120 minutes, waits 85 minutes
+          Stop      Job    Place    Window       Arrive  Wait  Leave  Load
+          start            Depot                               07:30     0
+          standby          Depot                  07:30    30  08:00     0
+          pickup    fish   Harbour  09:30-11:30   08:35    55  09:35    30
+          delivery  fish   Station  09:30-11:00   10:01     0  10:06     0
+          pickup    bread  Bakery   09:30-10:30   10:15     0  10:20    40
+          pickup    flour  Mill     09:30-11:30   10:36     0  10:41    80
+          delivery  flour  Bakery   09:30-11:00   10:56     0  11:01    40
+          delivery  bread  Station  09:30-12:30   11:10     0  11:15     0
+          end              Depot                  11:25
+
+        Changes
+          flour: moved from van to relief.
+          bread: moved from van to relief.
+          fish: moved from van to relief.
+          van: route changed.
+          relief: route changed.
+          van: released, no stops.
+
+        The plan keeps every rule. It serves 3 of 3 jobs with 1 vehicle and 120 minutes of driving.
+
+        """,
+    }
+  })
+}

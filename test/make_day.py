@@ -17,10 +17,6 @@ def make_day(vehicles, jobs, places, slack, spare_jobs=0, size=30):
     rng = random.Random(1)
     points = [(rng.uniform(0, size), rng.uniform(0, size)) for _ in range(places)]
     travel = [[round(math.dist(a, b) * rng.uniform(1, 1.2)) for b in points] for a in points]
-    with open("travel.csv", "w") as file:
-        print("from", *(f"p{to}" for to in range(places)), sep=",", file=file)
-        for place, row in enumerate(travel):
-            print(f"p{place}", *row, sep=",", file=file)
 
     vehicle_rows, job_rows, driving = [], [], 0
     for vehicle in range(vehicles):
@@ -45,6 +41,31 @@ def make_day(vehicles, jobs, places, slack, spare_jobs=0, size=30):
 
     job_rows += rng.choices(job_rows, k=spare_jobs)
     rng.shuffle(job_rows)
+    write_day(vehicle_rows, job_rows, travel)
+    return driving
+
+
+def make_busy_day(vans, jobs, seed):
+    """Identical vans, and jobs with ordinary windows and no shortcuts. They may not all fit."""
+    rng = random.Random(seed)
+    points = [(rng.uniform(0, 20), rng.uniform(0, 20)) for _ in range(40)]
+    job_rows = []
+    for _ in range(jobs):
+        opens = rng.randrange(480, 900, 15)
+        load, *places = rng.randint(1, 30), rng.randrange(40), rng.randrange(40)
+        ends = zip(places, (opens + 120, opens + 240))
+        sites = (f"p{place},{clock(opens)},{clock(closes)},2" for place, closes in ends)
+        job_rows.append(f"{load},{','.join(sites)}")
+    travel = [[math.ceil(math.dist(a, b)) for b in points] for a in points]
+    write_day([f"v{van},100,p0,p0,08:00,17:00" for van in range(vans)], job_rows, travel)
+
+
+def write_day(vehicle_rows, job_rows, travel):
+    """The jobs are named j0, j1 and so on, and the places p0, p1 and so on."""
+    with open("travel.csv", "w") as file:
+        print("from", *(f"p{to}" for to in range(len(travel))), sep=",", file=file)
+        for place, row in enumerate(travel):
+            print(f"p{place}", *row, sep=",", file=file)
     with open("vehicles.csv", "w") as file:
         print("vehicle,capacity,start_place,end_place,shift_start,shift_end", file=file)
         print(*vehicle_rows, sep="\n", file=file)
@@ -54,4 +75,3 @@ def make_day(vehicles, jobs, places, slack, spare_jobs=0, size=30):
         print("job", "load", *columns, sep=",", file=file)
         for number, row in enumerate(job_rows):
             print(f"j{number},{row}", file=file)
-    return driving
