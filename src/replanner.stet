@@ -7,6 +7,7 @@ import ./draft { Draft }
 import ./fixed { is_fixed_count, is_valid_once_trimmed, readied, time_moves_on, worked }
 import ./planner { cannot_take, refusal_is_true }
 import ./release { Releases }
+import ./relief { uses_relief }
 import ./revision { revise, score }
 import ./rules
 import ./timetable { time_after }
@@ -77,6 +78,7 @@ pub fn replan(
   claim has_same_past(day, before, result, now)
   claim is_full(day, result, now, released)
   claim adds_no_job_to(released, before, result)
+  claim uses_relief(day, before, result, now, released)
 
   // No job that had a driver loses one.
   claim every job in result.unassigned { before.unassigned.has(job) }

@@ -1,3 +1,4 @@
+import random
 import ./day { Job, JobId, Stop, Vehicle, delivery_of, pickup_of }
 import ./planner
 import ./samples { all_insertions, extreme_day, job, random_day, site, street, van }
@@ -238,4 +239,72 @@ test "whoever is released, and when, they get no new job and keep none that fits
     expect_a_fair_replan(day, plan, after, now, released)
     plan = after
   }
+}
+
+// The stops of the vehicle's jobs that have no fixed stop.
+fn work_of(day: Day, plan: Plan, at: VehicleId, now: Time) -> List<Stop> {
+  route = plan.routes[at]
+  open = route[fixed.fixed_count(day, day.vehicles[at], route, now)..]
+  open.filter(stop => stop.job() is some(id) and open.has(pickup_of(id)))
+}
+
+// Tries every way to give each released vehicle's work, as it stands, to a different idle one.
+fn most_relieved(day: Day, plan: Plan, now: Time, released: [VehicleId], idle: [VehicleId]) -> Int {
+  from = released.first() else return 0
+  work = work_of(day, plan, from, now)
+  rest = plan.routes[from].filter(stop => not work.has(stop))
+  var most = most_relieved(day, plan, now, released[1..], idle)
+  if rules.route_faults(day, day.vehicles[from], fixed.without_idle_standbys(rest)) != [] {
+    return most
+  }
+
+  for to in idle {
+    stops = fixed.ready_for_work(day, day.vehicles[to], [], now) + work
+    if rules.route_faults(day, day.vehicles[to], stops) != [] { continue }
+    others = idle.filter(other => other != to)
+    most = max(most, 1 + most_relieved(day, plan, now, released[1..], others))
+  }
+
+  most
+}
+
+test "as many released drivers hand over all their work as idle vehicles could take whole" {
+  set_time_limit(120s)
+  var with_one = 0, with_two = 0
+  for seed in 0..400 {
+    var rng = random.new(u64(seed)), day = random_day(u64(seed), 3, 16)
+    var before = planner.make_plan(day, 30, 1)
+
+    // Each idle vehicle is much like a busy one, and may have a standby whose work was cancelled.
+    idle = List.filled_by(rng.between(1, 3), at => VehicleId(3 + at))
+    for _ in idle {
+      like = day.vehicles[rng.below(3)]
+      day.vehicles.push(Vehicle { ..like, capacity: like.capacity + rng.below(3) })
+      before.routes.push(if rng.chance(0.3) { [Stop.standby(rng.below(60))] } else { [] })
+    }
+
+    now = rng.below(25)
+    released = List
+      .filled_by(3, at => VehicleId(at))
+      .filter(at => rng.chance(0.6) and work_of(day, before, at, now) != [])
+    after = replan(day, before, now, seed % 2 * 30, 1, released)
+    expect_a_fair_replan(day, before, after, now, released)
+
+    most = most_relieved(day, before, now, released, idle)
+    expect most <= released.count(at => {
+      not work_of(day, before, at, now).any(stop => after.routes[at].has(stop))
+    })
+
+    if most == released.size and after.unassigned.size == before.unassigned.size {
+      drivers = changes.drivers(day, after)
+      for id, driver in changes.drivers(day, before) {
+        if driver is some(at) and not released.has(at) { expect drivers[id] == at }
+      }
+    }
+
+    if most == 1 { with_one += 1 }
+    if most >= 2 { with_two += 1 }
+  }
+
+  expect with_one >= 100 and with_two >= 20
 }
