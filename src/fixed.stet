@@ -119,3 +119,29 @@ pub fn trimmed(plan: Plan) -> Plan {
 
   shorter
 }
+
+// If the driver sets off for a pickup or a delivery before now, the other route has that stop too,
+// after just the same stops, and so at the same times.
+pub spec fn is_begun_in(
+  day: Day,
+  vehicle: Vehicle,
+  stops: [Stop],
+  other: [Stop],
+  now: Time,
+) -> Bool {
+  every at in 0..stops.size {
+    if stops[at] is not :standby(_) and time_after(day, vehicle, stops[..at]) < now {
+      at < other.size and other[..at + 1] == stops[..at + 1]
+    }
+  }
+}
+
+// Nothing that was begun before now is changed, and nothing else is begun before now.
+pub spec fn has_same_past(day: Day, before: Plan, after: Plan, now: Time) -> Bool {
+  before.routes.size == day.vehicles.size
+    and after.routes.size == day.vehicles.size
+    and every at, vehicle in day.vehicles {
+      is_begun_in(day, vehicle, before.routes[at], after.routes[at], now)
+        and is_begun_in(day, vehicle, after.routes[at], before.routes[at], now)
+    }
+}

@@ -65,3 +65,14 @@ pub spec fn Releases.allows_plan(self, plan: Plan) -> Bool {
     }
   }
 }
+
+// Each job that's on a released vehicle's route was on it before.
+pub spec fn adds_no_job_to(released: [VehicleId], before: Plan, after: Plan) -> Bool {
+  every at, stops in after.routes {
+    every stop in stops {
+      if released.has(at) and stop.job() is some(job) {
+        before.routes.get(at) is some(route) and route.has(Stop.pickup(job))
+      }
+    }
+  }
+}

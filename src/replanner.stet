@@ -4,34 +4,16 @@ part proofs/replanner
 import ./changes
 import ./day { Day, JobId, Plan, Stop, Time, Vehicle, VehicleId }
 import ./draft { Draft }
-import ./fixed { is_fixed_count, is_valid_once_trimmed, readied, time_moves_on, worked }
+import ./fixed {
+  has_same_past, is_begun_in, is_fixed_count, is_valid_once_trimmed, readied, time_moves_on, worked,
+}
 import ./planner { cannot_take, refusal_is_true }
-import ./release { Releases }
+import ./release { Releases, adds_no_job_to }
 import ./relief { uses_relief }
 import ./revision { revise, score }
 import ./rules
 import ./timetable { time_after }
 import ./tour { Tour }
-
-// If the driver sets off for a pickup or a delivery before now, the other route has that stop too,
-// after just the same stops, and so at the same times.
-spec fn is_begun_in(day: Day, vehicle: Vehicle, stops: [Stop], other: [Stop], now: Time) -> Bool {
-  every at in 0..stops.size {
-    if stops[at] is not :standby(_) and time_after(day, vehicle, stops[..at]) < now {
-      at < other.size and other[..at + 1] == stops[..at + 1]
-    }
-  }
-}
-
-// Nothing that was begun before now is changed, and nothing else is begun before now.
-spec fn has_same_past(day: Day, before: Plan, after: Plan, now: Time) -> Bool {
-  before.routes.size == day.vehicles.size
-    and after.routes.size == day.vehicles.size
-    and every at, vehicle in day.vehicles {
-      is_begun_in(day, vehicle, before.routes[at], after.routes[at], now)
-        and is_begun_in(day, vehicle, after.routes[at], before.routes[at], now)
-    }
-}
 
 // The job fits nowhere after the route's fixed stops, with a standby if it would need one.
 spec fn fits_nowhere(day: Day, vehicle: Vehicle, route: [Stop], job: JobId, now: Time) -> Bool {
@@ -47,17 +29,6 @@ spec fn is_full(day: Day, plan: Plan, now: Time, released: [VehicleId]) -> Bool 
     every at, stops in plan.routes {
       released.has(at)
         or day.vehicles.get(at) is some(vehicle) and fits_nowhere(day, vehicle, stops, job, now)
-    }
-  }
-}
-
-// Each job that's on a released vehicle's route was on it before.
-spec fn adds_no_job_to(released: [VehicleId], before: Plan, after: Plan) -> Bool {
-  every at, stops in after.routes {
-    every stop in stops {
-      if released.has(at) and stop.job() is some(job) {
-        before.routes.get(at) is some(route) and route.has(Stop.pickup(job))
-      }
     }
   }
 }
