@@ -1,10 +1,7 @@
 # Notes
 
 ## Open questions about the spec
-- **What if nobody else can take a released vehicle's job?** The ticket says that its remaining work
-  is handed over, but rules 1, 2 and 9 come first. So it delivers the loads that are aboard, and
-  keeps any job that no room is found for, or without whose shortcut it would be late. The replan
-  still succeeds, and only the route and its finishing time show that the driver has work left.
+None.
 
 ## Rules that must always hold
 1. A job's pickup and delivery ride on the same vehicle, pickup first.
@@ -21,6 +18,7 @@
 9. No job that had a driver loses one, unless I cancelled it.
 10. Rules 1 to 7 hold for a replanned day too.
 11. A released vehicle gets no job that it didn't already have.
+12. A released driver's remaining work is handed over if an idle vehicle can take it whole.
 
 ## Other rules
 - Handling has to start inside the window, both ends included, and may run past its end.
@@ -57,6 +55,11 @@
   that fits only the shorter route is handed over or added to it. That can delay stops that only the
   standby had fixed, but none that the driver has set off for.
 - A standby has no window and loads nothing, so `check` never calls one late or overloaded.
+- A released driver keeps what can't be handed over, and the replan still succeeds.
+- For rule 12, a vehicle is idle if it isn't released and has no stops once the cancelled jobs are
+  out. A standby that they leave behind goes if it's in the way. The work needn't end up on that
+  vehicle, if it does better elsewhere.
+- If idle vehicles can't relieve every released driver, those with the most work come first.
 - Replanning prefers fewer jobs left with released vehicles, however late those then finish. Next
   come more jobs served, then fewer jobs moved to another vehicle, then less driving. It moves other
   drivers' jobs only to hand over or serve more, and none if the only job to place fits a route as

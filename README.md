@@ -84,6 +84,10 @@ new job. Repeat it for more vehicles. Handing over comes before adding any unass
 jobs may move to make room. The reasons for unassigned jobs leave released vehicles out, and
 "Changes" ends with a line for each, such as `van: released, finishes at 09:23.`
 
+If a vehicle with no stops can do all of the jobs that have no fixed stop, in the same order, and the
+released one stays on time without them, they're all handed over, whatever `--rounds` is. No other
+driver's job moves for that. With several released, one idle vehicle may relieve only one.
+
 **A release isn't saved.** Give it again at each later replan, or the driver may get work back.
 `plan` and `check` don't take it, so `check` may say that a job fits a vehicle that you released.
 
@@ -149,7 +153,9 @@ These are proved of replanning, once the cancelled jobs are out of the plan (src
   and its times. Nobody sets off for any other before now.
 - No job that had a driver loses one, though that driver may be a released one.
 - No job is left out that fits the route of a vehicle that isn't released.
-- A released vehicle gets no job that it didn't already have. It isn't proved to give any up.
+- A released vehicle gets no job that it didn't already have.
+- If a vehicle with no stops could take a released vehicle's work whole, that work is all handed
+  over. If it could take any of several, at least one of them is.
 
 The proofs begin after the files and options are read, and stop before the answers are put into
 words. They're about runs that finish, so they don't rule out a crash. Indexes and arithmetic are
@@ -165,9 +171,10 @@ Only tested:
   only adds one where it's needed.
 - That a released vehicle keeps no job that could simply move to another route, and that the reasons
   leave released vehicles out.
+- That with several released and several idle vehicles, as many are relieved as could be, and that
+  no other driver's job moves for a whole handover.
 - That handing over comes before adding jobs, and that replanning only moves jobs to hand over or
-  serve more. **On a busy day, a release can fall short of both.** The driver may keep jobs while new
-  ones are added, even if an idle van could take their whole route (see [REVIEWS.md](REVIEWS.md)).
+  serve more. On a busy day with no idle vehicle, the search can miss a way to hand a job over.
 - That a driver whose jobs are the same only gets a new order if it saves driving.
 - That nothing crashes, and that working out the obstacles comes to an end. The tests include
   damaged files, and days with the largest numbers that the files allow.

@@ -320,6 +320,14 @@ pub fn Draft.fill(edit self, day: Day) {
 
 // The jobs that released vehicles still have to hand over.
 pub fn Draft.not_handed_over(self) -> List<JobId> {
+  claim every at, entry in @releases.by_vehicle {
+    if entry is some(release) and @tours.get(at) is some(tour) {
+      every stop in tour.stops {
+        if stop is :pickup(job) and release.work.has(job) { result.has(job) }
+      }
+    }
+  }
+
   var jobs = List<JobId>()
   for vehicle, entry in @releases.by_vehicle {
     if entry is some(release) { jobs.append(release.work_left(@tours[vehicle].stops)) }

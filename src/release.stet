@@ -1,6 +1,6 @@
 // The vehicles whose drivers are going home early, for one replan.
 import ./day { Day, JobId, Plan, Stop, Time, VehicleId, pickup_of }
-import ./fixed { fixed_count }
+import ./fixed { fixed_count, is_fixed }
 
 // `route` is the one that the vehicle had in the dispatcher's plan. `work` has the jobs to hand
 // over, which are those with no fixed stop there.
@@ -12,6 +12,10 @@ fn Release.new(route: [Stop], fixed: Size) -> Release {
 
 // The work that hasn't been handed over, if the vehicle now has these stops.
 pub fn Release.work_left(self, stops: [Stop]) -> List<JobId> {
+  claim every stop in stops {
+    if stop is :pickup(job) and @work.has(job) { result.has(job) }
+  }
+
   collected(stops).filter(job => @work.has(job))
 }
 
@@ -33,8 +37,32 @@ pub spec fn Releases.are_for(self, plan: Plan, released: [VehicleId]) -> Bool {
   }
 }
 
+// Each release's work has every job whose pickup isn't fixed.
+pub spec fn Releases.have_work_of(self, day: Day, now: Time) -> Bool {
+  every id, entry in @by_vehicle {
+    if entry is some(release) and day.vehicles.get(id) is some(vehicle) {
+      every at, stop in release.route {
+        if stop is :pickup(job) {
+          is_fixed(day, vehicle, release.route, at, now) or release.work.has(job)
+        }
+      }
+    }
+  }
+}
+
+// No released vehicle collects any of its work in this plan.
+pub spec fn Releases.are_handed_over(self, plan: Plan) -> Bool {
+  every at, entry in @by_vehicle {
+    if entry is some(release) and plan.routes.get(at) is some(stops) {
+      every stop in stops {
+        if stop is :pickup(job) { not release.work.has(job) }
+      }
+    }
+  }
+}
+
 pub fn Releases.new(day: Day, plan: Plan, now: Time, released: [VehicleId]) -> Releases {
-  claim result.are_for(plan, released)
+  claim result.are_for(plan, released) and result.have_work_of(day, now)
 
   var by_vehicle = List<Release?>()
   for vehicle, route in plan.routes {

@@ -1,7 +1,15 @@
 // Hands a released vehicle's work, all together and in the same order, to one that has no stops.
-import ./day { Day, Plan, Stop, Time, Vehicle, VehicleId }
-import ./fixed { is_fixed, readied, worked }
-import ./rules { is_valid_route }
+part proofs/relief
+
+import graph
+import ./day { Day, JobId, Plan, Stop, Time, Vehicle, VehicleId }
+import ./fixed {
+  fixed_count, has_same_past, is_begun_in, is_fixed, is_fixed_count, is_valid_once_trimmed, readied,
+  ready_for_work, time_moves_on, without_idle_standbys, worked,
+}
+import ./release { adds_no_job_to }
+import ./rules { is_valid_route, route_faults }
+import ./timetable { time_after, timetable }
 
 // The stop is for a job that has no fixed stop in this route.
 pub spec fn is_work(day: Day, vehicle: Vehicle, route: [Stop], now: Time, stop: Stop) -> Bool {
@@ -50,4 +58,154 @@ pub spec fn uses_relief(
       }
     }
   }
+}
+
+// A released vehicle, and an idle one.
+type Pair = (VehicleId, VehicleId)
+
+// Relieves as many released vehicles as it can, each by an idle vehicle of its own. No other route
+// changes.
+pub fn hand_over(day: Day, before: Plan, now: Time, released: [VehicleId]) -> Plan {
+  proved require is_valid_once_trimmed(day, before)
+  claim is_valid_once_trimmed(day, result) and result.unassigned == before.unassigned
+  claim has_same_past(day, before, result, now) and adds_no_job_to(released, before, result)
+  claim uses_relief(day, before, result, now, released)
+
+  var plan = before, is_changed = List.filled(day.vehicles.size, false)
+  pairs = pairs_to_try(day, before, now, released)
+  for tried, (from, to) in pairs {
+    invariant is_changed.size == day.vehicles.size and plan.unassigned == before.unassigned
+    invariant is_valid_once_trimmed(day, plan)
+    invariant has_same_past(day, before, plan, now) and adds_no_job_to(released, before, plan)
+    invariant every at in 0..day.vehicles.size {
+      if not is_changed[at] {
+        plan.routes[at] == before.routes[at]
+      } else if released.has(at) {
+        is_relieved(day, before, plan, now, at)
+      } else {
+        any other in released {
+          can_relieve(day, before, now, other, at) and is_changed[other]
+        }
+      }
+    }
+
+    invariant every pair in pairs[..tried] {
+      if can_relieve(day, before, now, pair.0, pair.1) { is_changed[pair.0] or is_changed[pair.1] }
+    }
+
+    if is_changed[from] or is_changed[to] { continue }
+    found = handover(day, before, now, from, to) else continue
+    proof staying_valid(day, before, plan, now, from, to, found)
+    plan.routes[from] = found.kept
+    plan.routes[to] = found.taken
+    is_changed[from] = true
+    is_changed[to] = true
+  }
+
+  plan
+}
+
+// Returns every pair of a released vehicle and an idle one. It starts with the pairing that hands
+// over the most work, and then drives least.
+fn pairs_to_try(day: Day, plan: Plan, now: Time, released: [VehicleId]) -> List<Pair> {
+  claim every pair in result { released.has(pair.0) and not released.has(pair.1) }
+  claim every to in 0..day.vehicles.size {
+    every from in released {
+      if not released.has(to) and can_relieve(day, plan, now, from, to) { result.has((from, to)) }
+    }
+  }
+
+  vehicles = List.filled_by(day.vehicles.size, at => VehicleId(at))
+  leaving = vehicles.filter(at => released.has(at))
+  idle = vehicles.filter(at => not released.has(at) and is_idle(plan.routes[at]))
+  pairs = all_pairs(leaving, idle)
+  prove every to in 0..day.vehicles.size {
+    every from in released {
+      if not released.has(to) and can_relieve(day, plan, now, from, to) { pairs.has((from, to)) }
+    }
+  } by {
+    prove vehicles[from] == from and vehicles[to] == to
+    prove leaving.has(from) and idle.has(to)
+  }
+
+  costs = pairs.map(((from, to)) => cost(day, plan, now, from, to))
+  cheapest_pairs(leaving, idle, costs) + pairs
+}
+
+fn cheapest_pairs(rows: [VehicleId], columns: [VehicleId], costs: [u32]) -> List<Pair> {
+  claim every pair in result { rows.has(pair.0) and columns.has(pair.1) }
+
+  var pairs = List<Pair>()
+  for row, column in graph.min_cost_assignment(rows.size, columns.size, costs) {
+    if column is some(at) { pairs.push((rows[row], columns[at])) }
+  }
+
+  pairs
+}
+
+fn all_pairs(rows: [VehicleId], columns: [VehicleId]) -> List<Pair> {
+  claim every pair in result { rows.has(pair.0) and columns.has(pair.1) }
+  claim every row in rows {
+    every column in columns { result.has((row, column)) }
+  }
+
+  var pairs = List<Pair>()
+  for row in rows {
+    for column in columns { pairs.push((row, column)) }
+  }
+
+  pairs
+}
+
+fn is_idle(route: [Stop]) -> Bool { without_idle_standbys(route).is_empty() }
+
+// No shift is this many minutes long, so each stop that's handed over outweighs a route's driving.
+const stop_weight = 100 * 60
+
+fn cost(day: Day, plan: Plan, now: Time, from: VehicleId, to: VehicleId) -> u32 {
+  Handover { kept, taken } = handover(day, plan, now, from, to) else return u32.max_value()
+  gain = (plan.routes[from].size - kept.size) * stop_weight
+  u32(Int(u32.max_value()) - gain + timetable(day, day.vehicles[to], taken).driving)
+}
+
+// The new routes of the released vehicle and the idle one.
+data Handover { kept: List<Stop>, taken: List<Stop> }
+
+fn handover(day: Day, plan: Plan, now: Time, from: VehicleId, to: VehicleId) -> Handover? {
+  claim (result is not none) == can_relieve(day, plan, now, from, to)
+  claim if result is some(found) { is_handover(day, plan, now, from, to, found) }
+
+  leaving = day.vehicles[from]
+  idle = day.vehicles[to]
+  route = plan.routes[from]
+  fixed = fixed_count(day, leaving, route, now)
+  stays = Set.of(route[..fixed].filter_map(stop => stop.job()))
+  prove every stop in route {
+    is_for_other_job(stop, stays) == is_work(day, leaving, route, now, stop)
+  }
+
+  work = route.filter(stop => is_for_other_job(stop, stays))
+  kept = route.filter(stop => not is_for_other_job(stop, stays))
+  prove work == route.filter(stop => is_work(day, leaving, route, now, stop))
+  prove kept == route.filter(stop => not is_work(day, leaving, route, now, stop))
+  afresh = ready_for_work(day, idle, [], now) + work
+  if work.is_empty()
+      or not is_idle(plan.routes[to])
+      or not route_faults(day, idle, afresh).is_empty()
+      or not route_faults(day, leaving, without_idle_standbys(kept)).is_empty() {
+    return none
+  }
+
+  proof keeping_the_past(day, leaving, route, fixed, now)
+  proof sharing_out(day, leaving, route, now)
+  proof starting_after_now(day, idle, plan.routes[to], plan.routes[to], work, now)
+  proof starting_after_now(day, idle, plan.routes[to], [], work, now)
+
+  // A standby whose work was cancelled stays, unless it's in the way.
+  later = ready_for_work(day, idle, plan.routes[to], now) + work
+  Handover { kept, taken: if route_faults(day, idle, later).is_empty() { later } else { afresh } }
+}
+
+fn is_for_other_job(stop: Stop, jobs: Set<JobId>) -> Bool {
+  stop.job() is some(job) and not jobs.has(job)
 }

@@ -9,8 +9,8 @@ import ./fixed {
 }
 import ./planner { cannot_take, refusal_is_true }
 import ./release { Releases, adds_no_job_to }
-import ./relief { uses_relief }
-import ./revision { revise, score }
+import ./relief { is_relieved, uses_relief }
+import ./revision { Score, revise, score }
 import ./rules
 import ./timetable { time_after }
 import ./tour { Tour }
@@ -31,6 +31,14 @@ spec fn is_full(day: Day, plan: Plan, now: Time, released: [VehicleId]) -> Bool 
         or day.vehicles.get(at) is some(vehicle) and fits_nowhere(day, vehicle, stops, job, now)
     }
   }
+}
+
+// Going from one plan to the other keeps the past, gives no job to a released vehicle and takes
+// none from its driver.
+spec fn follows(day: Day, before: Plan, after: Plan, now: Time, released: [VehicleId]) -> Bool {
+  has_same_past(day, before, after, now)
+    and adds_no_job_to(released, before, after)
+    and every job in after.unassigned { before.unassigned.has(job) }
 }
 
 // `before` may have a standby that a cancellation has left with no work after it. That stays fixed
@@ -55,35 +63,101 @@ pub fn replan(
   claim every job in result.unassigned { before.unassigned.has(job) }
 
   drivers = changes.drivers(day, before)
+  prove every job, driver in drivers { driver is not none or before.unassigned.has(job) } by {
+    was_unassigned(day, before, job)
+  }
+
+  releases = Releases(day, before, now, released)
+  var start = before, unrevised = first_try(day, before, now, released)
+
+  // Job by job, the work may find better places than an idle vehicle. But that may also leave some.
+  relieved = relief.hand_over(day, before, now, released)
+  if relieved != before {
+    whole = first_try(day, relieved, now, released)
+    piecemeal = score_of(day, unrevised, now, releases, drivers)
+    if piecemeal.not_handed_over > 0 or score_of(day, whole, now, releases, drivers) < piecemeal {
+      start = relieved
+      unrevised = whole
+    }
+  }
+
+  // The rounds may have moved jobs for one that fits anyway, once an idle standby is left out.
+  revised = searched(day, start, drivers, now, rounds, seed, released)
+  proof following_on(day, before, start, unrevised, now, released)
+  proof following_on(day, before, start, revised, now, released)
+  unrevised_score = score_of(day, unrevised, now, releases, drivers)
+  revised_score = score_of(day, revised, now, releases, drivers)
+  best = if unrevised_score < revised_score { unrevised } else { revised }
+  proof if uses_relief(day, before, start, now, released) {
+    relief_lasts(day, before, start, best, now, released)
+  } else {
+    all_are_relieved(day, before, best, now, released, releases)
+  }
+
+  best
+}
+
+fn score_of(day: Day, plan: Plan, now: Time, releases: Releases, drivers: [VehicleId?]) -> Score {
+  proved require is_valid_once_trimmed(day, plan), releases.allows_plan(plan)
+  claim result.not_handed_over >= 0
+  claim if result.not_handed_over == 0 { releases.are_handed_over(plan) }
+
+  score(Draft.at(day, plan, now, releases), drivers)
+}
+
+// Hands over and then adds the jobs that fit the routes as they stand, one at a time.
+fn first_try(day: Day, before: Plan, now: Time, released: [VehicleId]) -> Plan {
+  proved require is_valid_once_trimmed(day, before)
+  claim rules.is_valid_plan(day, result) and is_valid_once_trimmed(day, result)
+  claim follows(day, before, result, now, released) and is_full(day, result, now, released)
+
+  start = Draft.at(day, before, now, Releases(day, before, now, released))
+  var draft = copy start
+  _ = draft.hand_over(day, start.not_handed_over())
+  draft.fill(day)
+  finished(day, before, start, draft, now, released)
+}
+
+// The same, but it makes room for the jobs that don't fit. `drivers` are from the dispatcher's
+// plan.
+fn searched(
+  day: Day,
+  before: Plan,
+  drivers: [VehicleId?],
+  now: Time,
+  rounds: Size,
+  seed: u64,
+  released: [VehicleId],
+) -> Plan {
+  proved require is_valid_once_trimmed(day, before)
+  proved require every job, driver in drivers { driver is not none or before.unassigned.has(job) }
+  claim rules.is_valid_plan(day, result) and is_valid_once_trimmed(day, result)
+  claim follows(day, before, result, now, released) and is_full(day, result, now, released)
+
   releases = Releases(day, before, now, released)
   start = Draft.at(day, before, now, releases)
   var relieved = copy start
   left = relieved.hand_over(day, start.not_handed_over())
-  var draft = relieved
-  draft.fill(day)
-  unrevised = finished(day, before, start, draft, now, released)
   if not left.is_empty() {
     relieved = revise(day, relieved, drivers, rounds, seed, :hand_over)
-    draft = relieved
-    draft.fill(day)
   }
 
-  var improved = revise(day, draft, drivers, rounds, seed)
-  improved.undo_needless_reordering(start)
-  revised = finished(day, before, start, improved, now, released)
-  unrevised_score = score(Draft.at(day, unrevised, now, releases), drivers)
-  revised_score = score(Draft.at(day, revised, now, releases), drivers)
+  var draft = copy relieved
+  draft.fill(day)
+  draft = revise(day, draft, drivers, rounds, seed)
+  draft.undo_needless_reordering(start)
+  revised = finished(day, before, start, draft, now, released)
+  if left.is_empty() { return revised }
 
   // A job that was added after an idle standby keeps it, and that mustn't block a handover.
-  if not left.is_empty() {
-    relieved.undo_needless_reordering(start)
-    unblocked = finished(day, before, start, relieved, now, released)
-    fewest = min(unrevised_score.not_handed_over, revised_score.not_handed_over)
-    if Draft.at(day, unblocked, now, releases).not_handed_over().size < fewest { return unblocked }
+  relieved.undo_needless_reordering(start)
+  unblocked = finished(day, before, start, relieved, now, released)
+  fewest = score_of(day, revised, now, releases, drivers).not_handed_over
+  if score_of(day, unblocked, now, releases, drivers).not_handed_over < fewest {
+    unblocked
+  } else {
+    revised
   }
-
-  // The rounds may have moved jobs for one that fits anyway, once an idle standby is left out.
-  if unrevised_score < revised_score { unrevised } else { revised }
 }
 
 // The plan to save for `end`, which came from `start`, the draft of `before`.
@@ -99,18 +173,9 @@ fn finished(
   proved require is_valid_once_trimmed(day, before), start.day == day, end.day == day
   proved require before.routes.size == start.tours.size, start.pasts == end.pasts
   proved require every at, tour in start.tours { tour.is_at(before.routes[at], now) }
-  proved require every job in end.unassigned {
-    before.unassigned.has(job) or changes.has_no_driver(before, job)
-  }
-
+  proved require every job in end.unassigned { before.unassigned.has(job) }
   claim rules.is_valid_plan(day, result) and is_valid_once_trimmed(day, result)
-  claim has_same_past(day, before, result, now) and is_full(day, result, now, released)
-  claim end.releases.allows_plan(result) and adds_no_job_to(released, before, result)
-  claim every job in result.unassigned { before.unassigned.has(job) }
-
-  prove every job in end.unassigned { before.unassigned.has(job) } by {
-    was_unassigned(day, before, job)
-  }
+  claim follows(day, before, result, now, released) and is_full(day, result, now, released)
 
   plan = end.plan()
   proof past_is_kept(before, start, end, plan, now)

@@ -308,3 +308,13 @@ test "as many released drivers hand over all their work as idle vehicles could t
 
   expect with_one >= 100 and with_two >= 20
 }
+
+test "work that fits another route leaves an idle vehicle free for a new job" {
+  small = job(1, site(1), site(2))
+  large = job(20, site(4, 40, 40), site(0, 80, 80))
+  timed = job(1, site(1, 10, 10, handling: 30), site(2))
+  day = street([van(), van(), van(capacity: 20)], [timed, small, large])
+  before = Plan { routes: [both(0), both(1), []], unassigned: [2] }
+  after = replan(day, before, 0, each(0, 100), 1, [0])
+  expect after.routes[0] == [] and after.routes[2] == both(2)
+}
