@@ -677,6 +677,7 @@ test "a job that nobody else can take stays with its released driver" with scena
     expect result.stdout.ends_with("""
       Changes
         van: released, finishes at 10:52.
+        van: still has to collect and deliver fish.
 
       The plan keeps every rule. It serves 2 of 2 jobs with 1 vehicle and 94 minutes of driving.
 
@@ -817,5 +818,59 @@ test "an idle van whose shift has begun takes the whole route after a standby" w
 
         """,
     }
+  })
+}
+
+const four_jobs_routes = """
+  van (capacity 100, shift 08:00-12:00): drives 94 minutes, waits 33 minutes
+    Stop      Job    Place    Window       Arrive  Wait  Leave  Load
+    start            Depot                               08:00     0
+    pickup    flour  Mill     08:30-08:45   08:12    18  08:40    80
+    delivery  flour  Bakery   08:30-09:30   08:55     0  09:05     0
+    pickup    bread  Bakery   09:00-10:00   09:05     0  09:10    30
+    delivery  bread  Harbour  09:30-11:00   09:40     0  09:45     0
+    pickup    fish   Harbour  10:00-10:30   09:45    15  10:10    40
+    delivery  fish   Depot    10:30-11:45   10:47     0  10:52     0
+    end              Depot                  10:52
+
+  bike (capacity 15, shift 09:00-11:00): drives 25 minutes, waits 2 minutes
+    Stop      Job      Place    Window       Arrive  Wait  Leave  Load
+    start              Station                             09:00     0
+    pickup    samples  Clinic   09:10-09:15   09:12     0  09:15     2
+    delivery  samples  Station  09:30-10:00   09:28     2  09:33     0
+    end                Station                09:33
+
+
+  """
+
+// What a replan of the example's plan prints, if it changes nothing but has these lines to say.
+fn four_jobs_report(changes: [Str]) -> CommandResult {
+  CommandResult {
+    exit_code: 0,
+    stdout: "{four_jobs_routes}Changes\n  {changes.join("\n  ")}\n\nThe plan keeps every rule. "
+      + "It serves 4 of 4 jobs with 2 vehicles and 119 minutes of driving.\n",
+  }
+}
+
+test "the changes name the jobs that a released driver still has" with scenarios {
+  with_example(() => {
+    write_day(
+      [morning_van, "bike,15,Station,Station,09:00,11:00"],
+      [flour, fish, "bread,30,Bakery,09:00,10:00,5,Harbour,09:30,11:00,5", samples],
+    )
+    write_plan([("van", "flour"), ("van", "bread"), ("van", "fish"), ("bike", "samples")])
+    expect replan("--now 09:00 --release van") == four_jobs_report([
+      "van: released, finishes at 10:52.",
+      "van: still has to collect and deliver fish.",
+      "van: still has to collect and deliver bread.",
+    ])
+
+    expect replan("--now 09:12 --release bike --release van") == four_jobs_report([
+      "van: released, finishes at 10:52.",
+      "van: still has to collect and deliver fish.",
+      "van: still has to deliver bread.",
+      "bike: released, finishes at 09:33.",
+      "bike: still has to collect and deliver samples.",
+    ])
   })
 }
