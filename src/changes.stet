@@ -1,7 +1,7 @@
 // What has changed since a plan was saved: its new and cancelled jobs, and what replanning did.
-import ./day { Day, JobId, Plan, Stop, Time, VehicleId }
+import ./day { Day, JobId, Plan, Stop, Time, Vehicle, VehicleId }
 import ./fixed { has_fixed }
-import ./timetable { timetable }
+import ./timetable { arrival_at, site_of, timetable }
 
 // A saved plan, which may be out of date. `cancelled` names its jobs that the day no longer has, in
 // the order of its rows. In `plan`, they're numbered on from the day's own jobs.
@@ -62,9 +62,48 @@ pub type Change =
   | moved(JobId, from: VehicleId, to: VehicleId)
   | route_changed(VehicleId)
   | released(VehicleId, finish: Int?)  // A vehicle with no stops has no finish.
+  | still_has(VehicleId, JobId, is_to_collect: Bool)
+
+// The route has this stop, and its handling doesn't start before now.
+spec fn is_to_come(day: Day, vehicle: Vehicle, stops: [Stop], stop: Stop, now: Time) -> Bool {
+  site = site_of(day, stop) else return false
+  any at in 0..stops.size {
+    stops[at] == stop
+      and max(arrival_at(day, vehicle, stops[..at], site.place), site.window.opens) >= now
+  }
+}
+
+// The vehicle has yet to deliver the job, and `is_to_collect` says whether to collect it too.
+spec fn still_has(
+  day: Day,
+  plan: Plan,
+  now: Time,
+  at: VehicleId,
+  job: JobId,
+  is_to_collect: Bool,
+) -> Bool {
+  vehicle = day.vehicles.get(at) else return false
+  stops = plan.routes.get(at) else return false
+  is_to_come(day, vehicle, stops, Stop.delivery(job), now)
+    and is_to_collect == is_to_come(day, vehicle, stops, Stop.pickup(job), now)
+}
 
 // In the order that the report lists them.
-pub fn OldPlan.changes(self, day: Day, after: Plan, released: [VehicleId] = []) -> List<Change> {
+pub fn OldPlan.changes(
+  self,
+  day: Day,
+  after: Plan,
+  released: [VehicleId] = [],
+  now: Time = 0,
+) -> List<Change> {
+  // It names every job that a released driver still has to deliver, and no other.
+  claim every change: Change {
+    if change is :still_has(at, job, is_to_collect) {
+      result.has(change)
+        == (released.has(at) and still_has(day, after, now, at, job, is_to_collect))
+    }
+  }
+
   var changes = @cancelled.map(name => Change.cancelled(name))
   old_drivers = drivers(day, @plan)
   for job, driver in drivers(day, after) {

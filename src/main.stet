@@ -182,9 +182,8 @@ fn run_replan(options: ReplanOptions) -> u8 {
 
   plan = replanner.replan(day, before, now, options.rounds, options.seed, released)
   if options.out is some(out) { save_plan(out, day, plan) }
-  print(
-    report.report(day, plan, [], options.now?.time, saved.changes(day, plan, released), released)
-  )
+  changes = saved.changes(day, plan, released, now)
+  print(report.report(day, plan, [], options.now?.time, changes, released))
   0
 }
 

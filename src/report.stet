@@ -257,6 +257,10 @@ fn listed_changes(day: Day, changes: [Change]) -> Text {
       :released(vehicle, none) => "{day.vehicles[vehicle].name}: released, no stops"
       :released(vehicle, some(finish)) =>
         "{day.vehicles[vehicle].name}: released, finishes at {clock.show(finish)}"
+      :still_has(vehicle, job, is_to_collect) => {
+        task = if is_to_collect { "collect and deliver" } else { "deliver" }
+        "{day.vehicles[vehicle].name}: still has to {task} {day.jobs[job].name}"
+      }
     }
 
     text.add("  {sentence}.\n")

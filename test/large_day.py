@@ -130,6 +130,19 @@ def replan_day(old_report, now, *options):
     return follow_report(report)[0], moved
 
 
+def release_lines(vehicle, route, now):
+    """What "Changes" should say of a released vehicle, going by its printed route."""
+    ending = "no stops" if route.endswith("no stops") else f"finishes at {route.split()[-1]}"
+    lines = [f"  {vehicle}: released, {ending}."]
+    stops = [line.split() for line in route.splitlines()[3:-1]]
+    to_come = [stop[:2] for stop in stops if minutes(stop[-4]) + int(stop[-3]) >= minutes(now)]
+    for job in rows("jobs.csv", "job"):
+        if ["delivery", job] in to_come:
+            task = "collect and deliver" if ["pickup", job] in to_come else "deliver"
+            lines.append(f"  {vehicle}: still has to {task} {job}.")
+    return lines
+
+
 def release(old_report, now, vehicles, *options):
     """Replaces plan.csv. Returns how many jobs the vehicles have yet to set off for."""
     old_drivers = drivers()
@@ -140,10 +153,11 @@ def release(old_report, now, vehicles, *options):
     follow_report(report)
     assert begun(report, now) == begun(old_report, now)
 
-    for vehicle, line in zip(vehicles, changes.splitlines()[-len(vehicles):]):
+    expected = []
+    for vehicle in vehicles:
         route = next(section for section in sections if section.startswith(f"{vehicle} ("))
-        ending = "no stops" if route.endswith("no stops") else f"finishes at {route.split()[-1]}"
-        assert line == f"  {vehicle}: released, {ending}."
+        expected += release_lines(vehicle, route, now)
+    assert changes.splitlines()[-len(expected):] == expected
 
     new_drivers = drivers()
     kept = {job for job, driver in new_drivers.items() if driver in vehicles}
