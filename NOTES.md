@@ -19,6 +19,7 @@ None.
 10. Rules 1 to 7 hold for a replanned day too.
 11. A released vehicle gets no job that it didn't already have.
 12. A released driver's remaining work is handed over if an idle vehicle can take it whole.
+13. "Changes" names every job that a released driver still has to deliver, and no other.
 
 ## Other rules
 - Handling has to start inside the window, both ends included, and may run past its end.

@@ -91,10 +91,19 @@ driver's job moves for that. With several released, one idle vehicle may relieve
 **A release isn't saved.** Give it again at each later replan, or the driver may get work back.
 `plan` and `check` don't take it, so `check` may say that a job fits a vehicle that you released.
 
-**Look at a released driver's route before you send them home.** They still deliver any load that's
-aboard, and keep any job that couldn't be handed over, since no job loses its driver. On a tight
-day, more `--rounds` or another `--seed` may find room. Otherwise cancel the job, or list it as
-unassigned in the plan, and replan with the release again.
+**A released driver may still have work,** and the exit code is 0 even so. They deliver any load
+that's aboard, and keep any job that couldn't be handed over, since no job loses its driver. Their
+line is followed by each job whose delivery hasn't begun:
+
+    van: released, finishes at 10:52.
+    van: still has to collect and deliver fish.
+    van: still has to deliver bread.
+
+Here a stop has begun if its handling started before now, at Arrive plus Wait, whether or not it's
+fixed. On a tight day, more `--rounds` or another `--seed` may find room for a job that's still to
+be collected. Otherwise cancel it, if it has no fixed stop, or list it as unassigned in the plan, and
+replan with the release again. **Only do that for a job that's still to be collected.** For a load
+that's aboard, it would send another driver to a place that the load has left.
 
 If the work doesn't all fit the other routes as they stand, making room gets `--rounds` of its own,
 and the replan takes two or three times as long: up to 4 minutes for 8,000 jobs.
@@ -157,6 +166,9 @@ These are proved of replanning, once the cancelled jobs are out of the plan (src
 - If a vehicle with no stops could take a released vehicle's work whole, that work is all handed
   over. If it could take any of several, at least one of them is.
 
+"Changes" is proved to have every job that a released driver still has to deliver, and no other, and
+to be right about which are still to be collected (src/changes.stet).
+
 The proofs begin after the files and options are read, and stop before the answers are put into
 words. They're about runs that finish, so they don't rule out a crash. Indexes and arithmetic are
 checked as the program runs, and a slip there would stop it with an error.
@@ -165,8 +177,9 @@ Only tested:
 - Reading and writing the files, the exit codes, and the report's text, including its totals of
   waiting and the names and numbers in its sentences. test/large_day.py follows the printed routes
   of days with up to 2,000 jobs by its own arithmetic.
-- That `--now` and `--release` are applied as you gave them, both to the replan and to the reasons.
-- Finding the new and cancelled jobs, refusing one that it's too late to cancel, and "Changes".
+- That `--now` and `--release` are applied as you gave them, to the replan, "Changes" and the reasons.
+- Finding the new and cancelled jobs, refusing one that it's too late to cancel, and the rest of
+  "Changes", including its order.
 - That replanning keeps a standby, and all before it, while any of the work after it is kept, and
   only adds one where it's needed.
 - That a released vehicle keeps no job that could simply move to another route, and that the reasons

@@ -1,5 +1,5 @@
 // What has changed since a plan was saved: its new and cancelled jobs, and what replanning did.
-import ./day { Day, JobId, Plan, Stop, Time, Vehicle, VehicleId }
+import ./day { Day, JobId, Plan, Stop, Time, Vehicle, VehicleId, pickup_of }
 import ./fixed { has_fixed }
 import ./timetable { arrival_at, site_of, timetable }
 
@@ -119,10 +119,47 @@ pub fn OldPlan.changes(
   }
 
   for vehicle, stops in after.routes {
+    invariant every change: Change {
+      if change is :still_has(at, job, is_to_collect) {
+        changes.has(change)
+          == (at < vehicle
+            and released.has(at)
+            and still_has(day, after, now, at, job, is_to_collect))
+      }
+    }
+
     if not released.has(vehicle) { continue }
     finish = timetable(day, day.vehicles[vehicle], stops).finish
     changes.push(:released(vehicle, if stops.is_empty() { none } else { finish }))
+    changes.append(jobs_to_come(day, after, vehicle, now))
   }
 
   changes
+}
+
+// In the order of the day's jobs.
+fn jobs_to_come(day: Day, plan: Plan, vehicle: VehicleId, now: Time) -> List<Change> {
+  claim every change: Change {
+    if change is :still_has(at, job, is_to_collect) {
+      result.has(change) == (at == vehicle and still_has(day, plan, now, at, job, is_to_collect))
+    }
+  }
+
+  to_come = stops_to_come(day, day.vehicles[vehicle], plan.routes[vehicle], now)
+  jobs = to_come.filter_map(stop => if stop is :delivery(job) { some(job) } else { none })
+  jobs.sorted().map(job => Change.still_has(vehicle, job, to_come.has(pickup_of(job))))
+}
+
+// A stop that's fixed may still be to come, since the driver may be on the way or waiting there.
+fn stops_to_come(day: Day, vehicle: Vehicle, stops: [Stop], now: Time) -> List<Stop> {
+  claim every stop: Stop {
+    stop is :standby(_) or result.has(stop) == is_to_come(day, vehicle, stops, stop, now)
+  }
+
+  var to_come = List<Stop>()
+  for visit in timetable(day, vehicle, stops).visits {
+    if visit.arrival + visit.wait >= now { to_come.push(visit.stop) }
+  }
+
+  to_come
 }

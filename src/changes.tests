@@ -59,3 +59,14 @@ test "the changes are cancellations by row, then jobs and routes in their files'
   expect before.changes(three_jobs(), before.brought_up_to_date(three_jobs()))
     == [:cancelled("y"), :cancelled("x"), :route_changed(1)]
 }
+
+test "a stop has begun once its handling has started, and exactly now isn't before" {
+  day = street([van()], [job(1, site(1, opens: 15, handling: 5), site(2, opens: 40, handling: 5))])
+  plan = Plan { routes: [[:pickup(0), :delivery(0)]], unassigned: [] }
+  saved = OldPlan { plan, cancelled: [] }
+  finish = Change.released(0, 65)
+  expect saved.changes(day, plan, [0], each(0, 11, 15)) == [finish, :still_has(0, 0, true)]
+  expect saved.changes(day, plan, [0], each(16, 31, 40)) == [finish, :still_has(0, 0, false)]
+  expect saved.changes(day, plan, [0], 41) == [finish]
+  expect saved.changes(day, plan, [], 0) == []
+}
