@@ -874,3 +874,60 @@ test "the changes name the jobs that a released driver still has" with scenarios
     ])
   })
 }
+
+test "on a night shift, a time after midnight has to be counted on" with scenarios {
+  with_example(() => {
+    write_day(
+      ["van,100,Depot,Depot,22:00,30:00", "truck,200,Depot,Depot,22:00,30:00"],
+      [
+        "flour,80,Mill,22:00,23:00,5,Bakery,22:00,23:30,5",
+        "bread,30,Bakery,26:00,27:00,5,Station,26:00,28:00,5",
+        "fish,40,Harbour,27:00,28:00,10,Depot,27:00,29:00,5",
+      ],
+    )
+    write_plan([("van", "flour"), ("van", "bread"), ("van", "fish")])
+    before = read_file_bytes("plan.csv")
+    expect replan("--now 01:00 --release van --out plan.csv") == CommandResult {
+      exit_code: 2,
+      stderr: "routes: --now 01:00 is before every shift. Did you mean 25:00, after midnight?\n",
+    }
+
+    expect read_file_bytes("plan.csv") == before
+    expect run_command("check {day_files} plan.csv --now 06:00") == CommandResult {
+      exit_code: 2,
+      stderr: "routes: --now 06:00 is before every shift. Did you mean 30:00, after midnight?\n",
+    }
+
+    expect replan("--now 25:00 --release van") == CommandResult {
+      exit_code: 0,
+      stdout: """
+        van (capacity 100, shift 22:00-30:00): drives 46 minutes, waits 203 minutes
+          Stop      Job    Place    Window       Arrive  Wait  Leave  Load
+          start            Depot                               22:00     0
+          pickup    flour  Mill     22:00-23:00   22:12     0  22:17    80
+          delivery  flour  Bakery   22:00-23:30   22:32     0  22:37     0
+          pickup    bread  Bakery   26:00-27:00   22:37   203  26:05    30
+          delivery  bread  Station  26:00-28:00   26:14     0  26:19     0
+          end              Depot                  26:29
+
+        truck (capacity 200, shift 22:00-30:00): drives 72 minutes, waits 265 minutes
+          Stop      Job   Place    Window       Arrive  Wait  Leave  Load
+          start           Depot                               22:00     0
+          standby         Depot                  22:00   180  25:00     0
+          pickup    fish  Harbour  27:00-28:00   25:35    85  27:10    40
+          delivery  fish  Depot    27:00-29:00   27:47     0  27:52     0
+          end             Depot                  27:52
+
+        Changes
+          fish: moved from van to truck.
+          van: route changed.
+          truck: route changed.
+          van: released, finishes at 26:29.
+          van: still has to collect and deliver bread.
+
+        The plan keeps every rule. It serves 3 of 3 jobs with 2 vehicles and 118 minutes of driving.
+
+        """,
+    }
+  })
+}
