@@ -931,3 +931,40 @@ test "on a night shift, a time after midnight has to be counted on" with scenari
     }
   })
 }
+
+// Times that are often a whole day apart, or a minute from that.
+type Hour = Int where 0 <= it <= 8
+data RoughTime { sixes: Hour, minute_on: Bool }
+type Shifts = List<(RoughTime, RoughTime)> where it.size <= 3
+
+fn RoughTime.minutes(self) -> Int { @sixes * 6 * 60 + Int(@minute_on) }
+
+test "a time is refused just when it's before every shift, and in one a day later" (
+  ends: Shifts,
+  time: RoughTime,
+) with scenarios {
+  shifts = ends.map(((a, b)) => (min(a.minutes(), b.minutes()), max(a.minutes(), b.minutes())))
+  var vehicles = List<Text>()
+  for at, (opens, closes) in shifts {
+    vehicles.push("v{at},100,Depot,Depot,{clock.show(opens)},{clock.show(closes)}")
+  }
+
+  now = time.minutes()
+  later = now + 24 * 60
+  is_refused =
+    shifts.all(shift => now < shift.0) and shifts.any(shift => shift.0 <= later <= shift.1)
+  with_example(() => {
+    write_day(vehicles.map(row => row[..]), [])
+    write_plan([])
+    for command in ["check {day_files} plan.csv", "replan {day_files} plan.csv --out new.csv"] {
+      result = run_command("{command} --now {clock.show(now)}")
+      expect result.exit_code == if is_refused { 2 } else { 0 }
+      if is_refused {
+        expect result.stdout == "" and result.stderr.contains(clock.show(later))
+        expect read_file_bytes("new.csv") is none
+      }
+
+      expect run_command(command).exit_code == 0
+    }
+  })
+}
