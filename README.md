@@ -63,6 +63,11 @@ It prints the usual report, with a section like this before the last line:
 timetable, so if one is running late, the new times will be wrong too. Without `--now` it's 00:00,
 and stops that have been made may be rewritten.
 
+**After midnight, count on:** 1 a.m. is `--now 25:00`. `replan` and `check` refuse a `--now` that's
+before every shift's start if the time 24 hours later is within some shift, and suggest that one.
+**Other wrong times aren't caught,** and one that's too early can rewrite the past. That includes
+`01:00` on a day when any shift starts by then.
+
 - A stop is fixed if its driver set off for it before now, and so is everything up to a route's last
   standby. Other stops may be reordered or moved, but a load that's aboard stays with its driver.
 - Every job that had a driver still has one. After that it prefers more jobs served, then fewer jobs
@@ -177,7 +182,8 @@ Only tested:
 - Reading and writing the files, the exit codes, and the report's text, including its totals of
   waiting and the names and numbers in its sentences. test/large_day.py follows the printed routes
   of days with up to 2,000 jobs by its own arithmetic.
-- That `--now` and `--release` are applied as you gave them, to the replan, "Changes" and the reasons.
+- That `--now` and `--release` are applied as you gave them, to the replan, "Changes" and the
+  reasons, and which `--now` is refused.
 - Finding the new and cancelled jobs, refusing one that it's too late to cancel, and the rest of
   "Changes", including its order.
 - That replanning keeps a standby, and all before it, while any of the work after it is kept, and

@@ -69,6 +69,15 @@ pub fn Day.place(self, vehicle: Vehicle, stop: Stop, at: Size) -> PlaceId {
   @site(stop)?.place else (if at == 0 { vehicle.start } else { vehicle.end })
 }
 
+// A time before every shift probably means the small hours, if they're in one. This returns it as
+// it should have been written, counting on past midnight.
+pub fn Day.meant_after_midnight(self, time: Time) -> Time? {
+  later = try Time.of(time + 24 * 60)
+  is_early = @vehicles.all(vehicle => time < vehicle.shift.opens)
+  is_worked = @vehicles.any(vehicle => vehicle.shift.opens <= later <= vehicle.shift.closes)
+  if is_early and is_worked { later } else { none }
+}
+
 // `routes` has each vehicle's stops, in the order of the day's vehicles. A plan that was edited by
 // hand may break any of the rules.
 pub data Plan { routes: List<List<Stop>>, unassigned: List<JobId> }

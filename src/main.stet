@@ -4,7 +4,7 @@ import io
 import system
 import unicode
 import ./clock
-import ./day { Day, Plan, VehicleId, max_number }
+import ./day { Day, Plan, Time, VehicleId, max_number }
 import ./fixed
 import ./input
 import ./plan_file
@@ -153,6 +153,16 @@ fn released_vehicles(day: Day, options: ReplanOptions) -> List<VehicleId> {
   released
 }
 
+fn given_time(day: Day, option: clock.Argument?) -> Time? {
+  now = try option
+  if day.meant_after_midnight(now.time) is some(later) {
+    message = "--now {now} is before every shift. Did you mean {clock.show(later)}, after midnight?"
+    fail Failure { exit_code: exit_bad_input, message }
+  }
+
+  now.time
+}
+
 fn run_replan(options: ReplanOptions) -> u8 {
   day = read_day(options.vehicles, options.jobs, options.travel)
   if options.out is some(out) {
@@ -162,8 +172,9 @@ fn run_replan(options: ReplanOptions) -> u8 {
   }
 
   released = released_vehicles(day, options)
+  time = given_time(day, options.now)
+  now = time else 0
   saved = read_file(options.plan, text => plan_file.read_old(day, text))
-  now = options.now?.time else 0
   too_late = saved.cancelled_too_late(day, now)
   if not too_late.is_empty() {
     names = too_late.map(name => "\"{name}\"").join(", ")
@@ -183,15 +194,16 @@ fn run_replan(options: ReplanOptions) -> u8 {
   plan = replanner.replan(day, before, now, options.rounds, options.seed, released)
   if options.out is some(out) { save_plan(out, day, plan) }
   changes = saved.changes(day, plan, released, now)
-  print(report.report(day, plan, [], options.now?.time, changes, released))
+  print(report.report(day, plan, [], time, changes, released))
   0
 }
 
 fn run_check(options: CheckOptions) -> u8 {
   day = read_day(options.vehicles, options.jobs, options.travel)
+  time = given_time(day, options.now)
   plan = read_file(options.plan, text => plan_file.read(day, text))
   faults = rules.plan_faults(day, plan)
-  print(report.report(day, plan, faults, options.now?.time))
+  print(report.report(day, plan, faults, time))
   if faults.is_empty() { 0 } else { exit_broken_plan }
 }
 
