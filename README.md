@@ -35,7 +35,8 @@ to see the new times, every rule that it breaks, and where an unassigned job wou
 That takes about 2 seconds for 200 jobs, 25 seconds for 1,000 and 2 minutes for 8,000, and longer
 if a vehicle has hundreds of stops. Use `--rounds N` for more or fewer tries, and `--seed N` for
 another search. The same files and options always give the same plan. It may not be the best
-possible one.
+possible one. But whatever `--rounds` is, it leaves out no job that some vehicle could do alone, if
+each of that vehicle's jobs could go to a different vehicle with no stops.
 
 **`--out` replaces a plan without asking,** even one that you've edited. Copy it first to keep it.
 
@@ -182,6 +183,7 @@ Only tested:
 - Reading and writing the files, the exit codes, and the report's text, including its totals of
   waiting and the names and numbers in its sentences. test/large_day.py follows the printed routes
   of days with up to 2,000 jobs by its own arithmetic.
+- That `plan` frees a vehicle for a job that's left out, whenever idle ones could take its jobs.
 - That `--now` and `--release` are applied as you gave them, to the replan, "Changes" and the
   reasons, and which `--now` is refused.
 - Finding the new and cancelled jobs, refusing one that it's too late to cancel, and the rest of

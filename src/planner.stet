@@ -1,6 +1,7 @@
 // Makes a day's plan. A draft always keeps the rules, so the search is free to try anything.
 import ./day { Day, JobId, Plan, Stop, Vehicle }
 import ./draft { Draft }
+import ./freeing
 import ./insertion { Leeway, fitting_is_keeping_the_rules, with_job }
 import ./rules
 import ./search
@@ -37,7 +38,7 @@ pub fn make_plan(day: Day, rounds: Size, seed: u64) -> Plan {
   draft = search.improve(day, draft, rounds, seed)
 
   // A round only retries a few unassigned jobs, so there may now be room for others.
-  draft.fill(day)
+  freeing.fill(edit draft, day)
   prove every job in draft.unassigned {
     every tour in draft.tours { cannot_take(day, tour.vehicle, tour.stops, job, 0) }
   } by {

@@ -19,7 +19,7 @@ pub fn Release.work_left(self, stops: [Stop]) -> List<JobId> {
   collected(stops).filter(job => @work.has(job))
 }
 
-fn collected(stops: [Stop]) -> List<JobId> {
+pub fn collected(stops: [Stop]) -> List<JobId> {
   stops.filter_map(stop => if stop is :pickup(job) { some(job) } else { none })
 }
 
