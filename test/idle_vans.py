@@ -15,6 +15,10 @@ def run(*arguments):
     return subprocess.run(command, check=True, stdout=subprocess.PIPE, text=True).stdout
 
 
+def served(report):
+    return int(report.split("It serves ")[1].split()[0])
+
+
 # A relief van takes all of a released van's work. Other jobs only move if more are then served.
 for day in (1, 40, 3), (2, 140, 6), (2, 80, 3):
     make_busy_day(*day)
@@ -35,4 +39,26 @@ for shed in "p0", "p3":
     for fleet in trucks + bikes, bikes + trucks:
         write_day(fleet, [small] * 50 + [large] * 50, travel)
         for options in [], ["--rounds", "0"]:
-            assert "serves 100 of 100" in run("plan", *DAY_FILES, *options), (fleet[0], options)
+            assert served(run("plan", *DAY_FILES, *options)) == 100, (fleet[0], options)
+
+
+def cut_out_first_van():
+    """Makes v0 idle and its jobs new. Returns how many jobs are served if it's planned alone."""
+    run("plan", *DAY_FILES, "--out", "whole.csv")
+    with open("whole.csv") as whole, open("plan.csv", "w") as plan:
+        kept = [row for row in whole if not row.startswith("v0,")]
+        plan.writelines(kept)
+    driven = {row.strip().split(",")[2] for row in kept if ",pickup," in row}
+    with open("jobs.csv") as jobs, open("new.csv", "w") as new:
+        new.writelines(row for row in jobs if row.split(",")[0] not in driven)
+    with open("vehicles.csv") as vehicles, open("first.csv", "w") as first:
+        first.writelines(vehicles.readlines()[:2])
+    return len(driven) + served(run("plan", "first.csv", "new.csv", "travel.csv"))
+
+
+# A replan does as well as planning the idle van by itself, and only moves jobs to do better.
+for day in (4, 210, 15), (2, 90, 0), (3, 150, 15), (4, 210, 5):
+    make_busy_day(*day)
+    without_moves = cut_out_first_van()
+    report = run("replan", *DAY_FILES, "plan.csv")
+    assert served(report) >= without_moves + (": moved from" in report), day
