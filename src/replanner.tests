@@ -318,3 +318,39 @@ test "work that fits another route leaves an idle vehicle free for a new job" {
   after = replan(day, before, 0, each(0, 100), 1, [0])
   expect after.routes[0] == [] and after.routes[2] == both(2)
 }
+
+// Three vans, with a little more work than they can do. Each job could be done alone.
+fn busy_day(seed: u64) -> Day {
+  var rng = random.new(seed), day = street(List.filled(3, van(closes: 400)), [])
+  for _ in 0..60 {
+    opens = rng.between(10, 280)
+    pickup = site(rng.below(5), opens, opens + 50, 2)
+    day.jobs.push(job(rng.between(2, 8), pickup, site(rng.below(5), opens, opens + 300, 2)))
+  }
+
+  day
+}
+
+test "a replan is no worse than planning just the idle vans and the jobs with no driver" {
+  set_time_limit(120s)
+  for seed in 0..18 {
+    day = busy_day(u64(seed))
+    idle_count = 1 + seed % 2
+    var before = planner.make_plan(day, 300, 2)
+    for at in 0..idle_count {
+      before.unassigned.append(release.collected(before.routes[at]))
+      before.routes[at].clear()
+    }
+
+    now = seed % 3 * 4
+    drivers = changes.drivers(day, before)
+    idle = List.filled(idle_count, van(opens: now, closes: 400))
+    alone =
+      planner.make_plan(street(idle, before.unassigned.sorted().map(id => day.jobs[id])), 300, 1)
+    after = replan(day, before, now, 300, 1)
+    expect_a_fair_replan(day, before, after, now)
+
+    found = score(Draft.at(day, after, now), drivers)
+    expect (found.unassigned, found.moved) <= (alone.unassigned.size, 0)
+  }
+}
