@@ -63,8 +63,9 @@ None.
 - If idle vehicles can't relieve every released driver, those with the most work come first.
 - Replanning prefers fewer jobs left with released vehicles, however late those then finish. Next
   come more jobs served, then fewer jobs moved to another vehicle, then less driving. It moves other
-  drivers' jobs only to hand over or serve more, and none if the only job to place fits a route as
-  it stands.
+  drivers' jobs only if that hands over or serves more than the best that it found without, and none
+  if the only job to place fits a route as it stands. No search can always know that a move is
+  needless, so on a busy day one may be.
 - Replanning may reorder any route's stops that aren't fixed, even if no job is new or cancelled. But
   a driver whose jobs are the same only gets a new order if it saves driving on that route.
 - A cancelled job with a fixed stop is refused before any other problem with the plan. Times past

@@ -73,13 +73,18 @@ before every shift's start if the time 24 hours later is within some shift, and 
   standby. Other stops may be reordered or moved, but a load that's aboard stays with its driver.
 - Every job that had a driver still has one. After that it prefers more jobs served, then fewer jobs
   moved to another vehicle, then less driving.
+- **A job can still be moved needlessly,** since no search can always know that there was another
+  way. To make that rare, if new jobs don't all fit as the routes stand, they're also planned afresh
+  for just the vehicles with no stops left to set off for, and it goes on from the better start.
 - A driver who has run out of stops can take work after a *standby* until now. That sends them to
   the end place to wait, or as a route's first row, keeps them at the start place.
 - A job with a fixed stop can't be cancelled. If the plan has other problems, you get `check`'s
   report. Nothing is saved in either case.
 
 It takes `plan`'s options, and makes fewer tries, so it's quicker: 7 to 40 seconds to add 200 jobs
-to 7,800. `check --now TIME` gives the reasons for unassigned jobs as of that time.
+to 7,800. Planning afresh for idle vehicles adds the time that `plan` would take for those jobs, so a
+replan that needs it may take longer than `plan`. `check --now TIME` gives the reasons for
+unassigned jobs as of that time.
 
 ### Letting a driver go home early
 
@@ -195,7 +200,10 @@ Only tested:
 - That with several released and several idle vehicles, as many are relieved as could be, and that
   no other driver's job moves for a whole handover.
 - That handing over comes before adding jobs, and that replanning only moves jobs to hand over or
-  serve more. On a busy day with no idle vehicle, the search can miss a way to hand a job over.
+  serve more than it could find a way to without. On a busy day, it can miss such a way, or a way to
+  hand over work that no idle vehicle can take whole.
+- That a replan does as well as `plan` would with just the idle vehicles and the jobs with no driver,
+  on days where those vehicles could do each such job alone.
 - That a driver whose jobs are the same only gets a new order if it saves driving.
 - That nothing crashes, and that working out the obstacles comes to an end. The tests include
   damaged files, and days with the largest numbers that the files allow.

@@ -1,7 +1,7 @@
 // A plan that's being worked on. It keeps every rule, and its fixed stops, after every change.
 part proofs/draft
 
-import ./day { Day, JobId, Plan, Stop, Time, VehicleId }
+import ./day { Day, JobId, Plan, Stop, Time, VehicleId, pickup_of }
 import ./fixed { is_valid_once_trimmed, same_work, trimmed, worked }
 import ./insertion { Insertion, Leeway, with_job }
 import ./release { Releases }
@@ -214,6 +214,40 @@ pub fn Draft.assign(edit self, day: Day, job: JobId, skips: fn(VehicleId) -> Boo
   proof staying_allowed(@tours, @releases, vehicle, longer, job, insertion)
   @tours[vehicle] = longer
   _ = @unassigned.swap_remove(listing)
+}
+
+// Adds stops to the end of a route, for a vehicle that isn't released. They have to be both ends of
+// some unassigned jobs, in an order that keeps the rules.
+pub fn Draft.append(edit self, day: Day, vehicle: VehicleId, added: [Stop]) {
+  proved require day == @day
+  require vehicle < @tours.size, not @releases.has(vehicle)
+  claim @day == day and @pasts == old @pasts and @releases == old @releases
+  claim every job in @unassigned { (old @unassigned).has(job) }
+
+  if not are_new_stops(added, @unassigned) { panic("a stop would be made twice") }
+  stops = @tours[vehicle].stops + added
+  longer = Frozen.of(
+    Tour.of(day, day.vehicles[vehicle], stops, @tours[vehicle].fixed)
+      else panic("the stops break a rule")
+  )
+  left = @unassigned.filter(job => not added.has(pickup_of(job)))
+  prove every job in 0..day.jobs.size {
+    is_kept_once(@tours.with_item_at(vehicle, longer), left, job)
+  } by {
+    appending(@tours, @unassigned, vehicle, longer, added, job)
+  }
+
+  @tours[vehicle] = longer
+  @unassigned = left
+}
+
+// Each stop is for one of these jobs, and none is there twice.
+fn are_new_stops(stops: [Stop], jobs: [JobId]) -> Bool {
+  claim if result { are_new(stops, jobs) }
+
+  stops.all(
+    stop => stop.job() is some(job) and jobs.has(job) and stops.count(other => other == stop) == 1
+  )
 }
 
 // Takes the stop at `from` to position `to` in its route, unless that would break a rule.

@@ -1,6 +1,7 @@
 // Replans a day that's under way. A draft always keeps its fixed stops, so the past is safe.
 part proofs/replanner
 
+import ./afresh
 import ./changes
 import ./day { Day, JobId, Plan, Stop, Time, Vehicle, VehicleId }
 import ./draft { Draft }
@@ -142,9 +143,7 @@ fn searched(
     relieved = revise(day, relieved, drivers, rounds, seed, :hand_over)
   }
 
-  var draft = copy relieved
-  draft.fill(day)
-  draft = revise(day, draft, drivers, rounds, seed)
+  var draft = revise(day, afresh.filled(day, relieved, rounds, seed), drivers, rounds, seed)
   draft.undo_needless_reordering(start)
   revised = finished(day, before, start, draft, now, released)
   if left.is_empty() { return revised }

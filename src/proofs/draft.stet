@@ -139,3 +139,35 @@ proof fn staying_allowed(
 
   claim are_allowed(tours.with_item_at(vehicle, longer), releases)
 }
+
+spec fn are_new(stops: [Stop], jobs: [JobId]) -> Bool {
+  every stop in stops {
+    stop.job() is some(job) and jobs.has(job) and stops.count(other => other == stop) == 1
+  }
+}
+
+proof fn appending(
+  tours: [Frozen<Tour>],
+  unassigned: [JobId],
+  vehicle: Int,
+  longer: Frozen<Tour>,
+  added: [Stop],
+  job: JobId,
+) {
+  require 0 <= vehicle < tours.size, is_kept_once(tours, unassigned, job)
+  require longer.stops == tours[vehicle].stops + added, are_new(added, unassigned)
+
+  left = unassigned.filter(each => not added.has(pickup_of(each)))
+  claim is_kept_once(tours.with_item_at(vehicle, longer), left, job)
+
+  pickup = Stop.pickup(job)
+  delivery = Stop.delivery(job)
+  swapping_a_tour(tours, vehicle, longer, pickup)
+  swapping_a_tour(tours, vehicle, longer, delivery)
+  both_or_neither(longer, job)
+  prove added.has(pickup) == added.has(delivery)
+  prove added.count(made => made == pickup) == Int(added.has(pickup))
+  prove added.count(made => made == delivery) == Int(added.has(pickup))
+  prove left.count(listed => listed == job)
+    == unassigned.count(listed => listed == job) - Int(added.has(pickup))
+}
