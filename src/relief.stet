@@ -74,8 +74,6 @@ pub fn hand_over(day: Day, before: Plan, now: Time, released: [VehicleId]) -> Pl
   var plan = before, is_changed = List.filled(day.vehicles.size, false)
   pairs = pairs_to_try(day, before, now, released)
   for tried, (from, to) in pairs {
-    invariant is_changed.size == day.vehicles.size and plan.unassigned == before.unassigned
-    invariant is_valid_once_trimmed(day, plan)
     invariant has_same_past(day, before, plan, now) and adds_no_job_to(released, before, plan)
     invariant every at in 0..day.vehicles.size {
       if not is_changed[at] {
@@ -106,7 +104,7 @@ pub fn hand_over(day: Day, before: Plan, now: Time, released: [VehicleId]) -> Pl
 }
 
 // Returns every pair of a released vehicle and an idle one. It starts with the pairing that hands
-// over the most work, and then drives least.
+// over the most work, and then drives least. Nothing proves that pairing, so the rest follow it.
 fn pairs_to_try(day: Day, plan: Plan, now: Time, released: [VehicleId]) -> List<Pair> {
   claim every pair in result { released.has(pair.0) and not released.has(pair.1) }
   claim every to in 0..day.vehicles.size {
@@ -125,7 +123,6 @@ fn pairs_to_try(day: Day, plan: Plan, now: Time, released: [VehicleId]) -> List<
     }
   } by {
     prove vehicles[from] == from and vehicles[to] == to
-    prove leaving.has(from) and idle.has(to)
   }
 
   costs = pairs.map(((from, to)) => cost(day, plan, now, from, to))

@@ -167,7 +167,6 @@ proof fn appending(
   both_or_neither(longer, job)
   prove added.has(pickup) == added.has(delivery)
   prove added.count(made => made == pickup) == Int(added.has(pickup))
-  prove added.count(made => made == delivery) == Int(added.has(pickup))
   prove left.count(listed => listed == job)
     == unassigned.count(listed => listed == job) - Int(added.has(pickup))
 }

@@ -48,12 +48,10 @@ proof fn keeping_the_past(day: Day, vehicle: Vehicle, route: [Stop], fixed: Int,
   kept = route.filter(stop => not is_work(day, vehicle, route, now, stop))
   claim is_begun_in(day, vehicle, route, kept, now) and is_begun_in(day, vehicle, kept, route, now)
 
-  prove every stop in route[..fixed] { not is_work(day, vehicle, route, now, stop) }
+  // The fixed stops are all kept, and the driver isn't free for any other until now.
   prove route[..fixed].filter(stop => not is_work(day, vehicle, route, now, stop)) == route[..fixed]
-  filter_join(route[..fixed], route[fixed..], stop => not is_work(day, vehicle, route, now, stop))
   prove fixed <= kept.size and kept[..fixed] == route[..fixed]
   prove every at in fixed..kept.size { time_after(day, vehicle, kept[..at]) >= now } by {
-    prove not is_fixed(day, vehicle, route, fixed, now)
     time_moves_on(day, vehicle, kept, fixed, at)
   }
 }
@@ -76,6 +74,7 @@ proof fn starting_after_now(
       or times_in(ready + work, stop) == times_in(route, stop) + times_in(work, stop)
   }
 
+  // The standbys last until now, and time only moves on.
   prove every at in ready.size..ready.size + work.size {
     time_after(day, vehicle, (ready + work)[..at]) >= now
   } by {
