@@ -175,6 +175,7 @@ fn finished(
   proved require every job in end.unassigned { before.unassigned.has(job) }
   claim rules.is_valid_plan(day, result) and is_valid_once_trimmed(day, result)
   claim follows(day, before, result, now, released) and is_full(day, result, now, released)
+  claim end.releases.allows_plan(result)
 
   plan = end.plan()
   proof past_is_kept(before, start, end, plan, now)
