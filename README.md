@@ -82,8 +82,8 @@ before every shift's start if the time 24 hours later is within some shift, and 
   report. Nothing is saved in either case.
 
 It takes `plan`'s options, and makes fewer tries, so it's quicker: 7 to 40 seconds to add 200 jobs
-to 7,800. Planning afresh for idle vehicles adds the time that `plan` would take for those jobs, so a
-replan that needs it may take longer than `plan`. `check --now TIME` gives the reasons for
+to 7,800. Planning afresh for idle vehicles adds the time that `plan` would take for those jobs, so
+a replan that needs it may take longer than `plan`. `check --now TIME` gives the reasons for
 unassigned jobs as of that time.
 
 ### Letting a driver go home early
@@ -93,7 +93,7 @@ unassigned jobs as of that time.
 `--release VEHICLE` hands that vehicle's work after its fixed stops to the others, and gives it no
 new job. Repeat it for more vehicles. Handing over comes before adding any unassigned job, and other
 jobs may move to make room. The reasons for unassigned jobs leave released vehicles out, and
-"Changes" ends with a line for each, such as `van: released, finishes at 09:23.`
+"Changes" has a line for each, such as `van: released, finishes at 09:23.`
 
 If a vehicle with no stops can do all of the jobs that have no fixed stop, in the same order, and the
 released one stays on time without them, they're all handed over, whatever `--rounds` is. No other
@@ -112,9 +112,9 @@ line is followed by each job whose delivery hasn't begun:
 
 Here a stop has begun if its handling started before now, at Arrive plus Wait, whether or not it's
 fixed. On a tight day, more `--rounds` or another `--seed` may find room for a job that's still to
-be collected. Otherwise cancel it, if it has no fixed stop, or list it as unassigned in the plan, and
-replan with the release again. **Only do that for a job that's still to be collected.** For a load
-that's aboard, it would send another driver to a place that the load has left.
+be collected. Otherwise cancel it, if it has no fixed stop, or list it as unassigned in the plan,
+and replan with the release again. **Only do that for a job that's still to be collected.** For a
+load that's aboard, it would send another driver to a place that the load has left.
 
 If the work doesn't all fit the other routes as they stand, making room gets `--rounds` of its own,
 and the replan takes two or three times as long: up to 4 minutes for 8,000 jobs.
@@ -174,15 +174,17 @@ These are proved of replanning, once the cancelled jobs are out of the plan (src
 - No job that had a driver loses one, though that driver may be a released one.
 - No job is left out that fits the route of a vehicle that isn't released.
 - A released vehicle gets no job that it didn't already have.
-- If a vehicle with no stops could take a released vehicle's work whole, that work is all handed
-  over. If it could take any of several, at least one of them is.
+- If a vehicle that has no stops, and isn't released, could take a released one's work whole, that
+  work is all handed over. If it could do so for any of several, at least one of them keeps none.
 
 "Changes" is proved to have every job that a released driver still has to deliver, and no other, and
 to be right about which are still to be collected (src/changes.stet).
 
 The proofs begin after the files and options are read, and stop before the answers are put into
 words. They're about runs that finish, so they don't rule out a crash. Indexes and arithmetic are
-checked as the program runs, and a slip there would stop it with an error.
+checked as the program runs, and a slip there would stop it with an error. Two more things are
+checked on every call in the same way: that freeing a vehicle serves one more job, and that routes
+which were planned afresh keep the rules when they're copied into the replan.
 
 Only tested:
 - Reading and writing the files, the exit codes, and the report's text, including its totals of
@@ -202,8 +204,8 @@ Only tested:
 - That handing over comes before adding jobs, and that replanning only moves jobs to hand over or
   serve more than it could find a way to without. On a busy day, it can miss such a way, or a way to
   hand over work that no idle vehicle can take whole.
-- That a replan does as well as `plan` would with just the idle vehicles and the jobs with no driver,
-  on days where those vehicles could do each such job alone.
+- That a replan does as well as `plan` would with just the idle vehicles and the jobs with no
+  driver, on days where those vehicles could do each such job alone.
 - That a driver whose jobs are the same only gets a new order if it saves driving.
 - That nothing crashes, and that working out the obstacles comes to an end. The tests include
   damaged files, and days with the largest numbers that the files allow.
