@@ -70,7 +70,8 @@ before every shift's start if the time 24 hours later is within some shift, and 
 `01:00` on a day when any shift starts by then.
 
 - A stop is fixed if its driver set off for it before now, and so is everything up to a route's last
-  standby. Other stops may be reordered or moved, but a load that's aboard stays with its driver.
+  standby. Exactly now isn't before. Other stops may be reordered or moved, but a load that's aboard
+  stays with its driver.
 - Every job that had a driver still has one. After that it prefers more jobs served, then fewer jobs
   moved to another vehicle, then less driving.
 - **A job can still be moved needlessly,** since no search can always know that there was another
