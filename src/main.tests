@@ -2,7 +2,9 @@
 import server/scenarios {
   CommandResult, check_all_or_nothing, read_file_bytes, run_command, write_file,
 }
-import ./commands/fixtures { check_plan, day_files, edited_plan, replan, write_example }
+import ./commands/fixtures {
+  check_plan, day_files, edited_plan, fish, flour, morning_van, replan, write_day, write_example,
+}
 
 // Runs the real main on a simulated machine, which has the example's files.
 pub fn with_example(scene: fn()) {
@@ -27,6 +29,41 @@ test "a file that can't be read is named, with the line" with scenarios {
     }
 
     expect run_command("check {day_files}").exit_code == 2
+  })
+}
+
+test "a spreadsheet's files are read, with their columns in any order" with scenarios {
+  with_example(() => {
+    write_day([], [flour.replace("flour", `"flour, rye"`)])
+    write_file(
+      "vehicles.csv",
+      "Shift_Start,Shift_End,Vehicle,Driver,Capacity,Start_Place,End_Place\r\n"
+        + "8:00:00,12:00:00, van ,new,100,Depot,Depot\r\n,,,,,,\r\n",
+    )
+    expect run_command("plan {day_files}") == CommandResult {
+      exit_code: 0,
+      stdout: """
+        van (capacity 100, shift 08:00-12:00): drives 45 minutes, waits 18 minutes
+          Stop      Job         Place   Window       Arrive  Wait  Leave  Load
+          start                 Depot                              08:00     0
+          pickup    flour, rye  Mill    08:30-08:45   08:12    18  08:40    80
+          delivery  flour, rye  Bakery  08:30-09:30   08:55     0  09:05     0
+          end                   Depot                 09:23
+
+        The plan keeps every rule. It serves 1 of 1 job with 1 vehicle and 45 minutes of driving.
+
+        """,
+    }
+  })
+}
+
+test "a misspelled place is refused, with its line" with scenarios {
+  with_example(() => {
+    write_day([morning_van], [flour, fish.replace("Harbour", "Harbor")])
+    expect run_command("plan {day_files}") == CommandResult {
+      exit_code: 2,
+      stderr: "routes: jobs.csv:3: there's no place called \"Harbor\"\n",
+    }
   })
 }
 

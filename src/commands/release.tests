@@ -1,5 +1,5 @@
 // What `replan --release` does.
-import server/scenarios { CommandResult, read_file_bytes, run_command }
+import server/scenarios { CommandResult, read_file_bytes, run_command, write_file }
 import ../main { with_example }
 import ./fixtures {
   bike, bread, day_files, fish, flour, keys, morning_bike, morning_van, replan, sacks, samples,
@@ -399,5 +399,53 @@ test "a release isn't saved, and only replan takes one" with scenarios {
     expect replan("--now 09:00").stdout.contains("sacks: added to van.")
     expect run_command("check {day_files} plan.csv --release van").exit_code == 2
     expect run_command("plan {day_files} --release van").exit_code == 2
+  })
+}
+
+test "a released driver keeps a job that's the only way round a closed road" with scenarios {
+  with_example(() => {
+    write_day(
+      [morning_van, "relief,100,Depot,Depot,08:00,12:00"],
+      [
+        "oats,40,Mill,08:00,08:30,5,Harbour,08:00,10:00,5",
+        "rolls,5,Bakery,08:00,10:00,2,Clinic,08:00,11:00,2",
+      ],
+    )
+    write_file(
+      "travel.csv",
+      """
+        from,Depot,Mill,Bakery,Station,Clinic,Harbour
+        Depot,0,12,18,10,22,35
+        Mill,12,0,15,20,28,999
+        Bakery,18,16,0,9,14,30
+        Station,10,20,9,0,12,26
+        Clinic,22,28,14,13,0,20
+        Harbour,37,42,30,26,20,0
+        """,
+    )
+    write_stops("van,pickup,oats van,pickup,rolls van,delivery,rolls van,delivery,oats")
+    expect replan("--now 08:15 --release van") == CommandResult {
+      exit_code: 0,
+      stdout: """
+        van (capacity 100, shift 08:00-12:00): drives 98 minutes, waits 0 minutes
+          Stop      Job    Place    Window       Arrive  Wait  Leave  Load
+          start            Depot                               08:00     0
+          pickup    oats   Mill     08:00-08:30   08:12     0  08:17    40
+          pickup    rolls  Bakery   08:00-10:00   08:32     0  08:34    45
+          delivery  rolls  Clinic   08:00-11:00   08:48     0  08:50    40
+          delivery  oats   Harbour  08:00-10:00   09:10     0  09:15     0
+          end              Depot                  09:52
+
+        relief (capacity 100, shift 08:00-12:00): no stops
+
+        Changes
+          van: released, finishes at 09:52.
+          van: still has to deliver oats.
+          van: still has to collect and deliver rolls.
+
+        The plan keeps every rule. It serves 2 of 2 jobs with 1 vehicle and 98 minutes of driving.
+
+        """,
+    }
   })
 }

@@ -1,8 +1,9 @@
 // What `replan` does with new and cancelled jobs.
-import server/scenarios { CommandResult, read_file_bytes }
+import server/scenarios { CommandResult, read_file_bytes, write_file }
 import ../main { with_example }
 import ./fixtures {
-  bike, bolts, crate, fish, flour, ice, post, replan, rolls, samples, van, write_day, write_plan,
+  bike, bolts, crate, fish, flour, ice, morning_van, post, replan, rolls, samples, van, write_day,
+  write_plan,
 }
 
 test "replan drops a cancelled job, adds a new one and lists the changes" with scenarios {
@@ -234,5 +235,44 @@ test "a plan with problems gets check's report, and isn't replaced" with scenari
     }
 
     expect read_file_bytes("plan.csv") == before
+  })
+}
+
+test "a standby whose work was cancelled gives way to a job that can't wait for it" with scenarios {
+  with_example(() => {
+    write_day([morning_van], [flour, "post,3,Station,09:30,10:00,2,Clinic,09:30,11:00,2"])
+    write_file(
+      "plan.csv",
+      """
+        vehicle,stop,job,until
+        van,pickup,flour,
+        van,delivery,flour,
+        van,standby,,11:00
+        van,pickup,crate,
+        van,delivery,crate,
+        """,
+    )
+    expect replan("--now 09:30") == CommandResult {
+      exit_code: 0,
+      stdout: """
+        van (capacity 100, shift 08:00-12:00): drives 89 minutes, waits 25 minutes
+          Stop      Job    Place    Window       Arrive  Wait  Leave  Load
+          start            Depot                               08:00     0
+          pickup    flour  Mill     08:30-08:45   08:12    18  08:40    80
+          delivery  flour  Bakery   08:30-09:30   08:55     0  09:05     0
+          standby          Depot                  09:23     7  09:30     0
+          pickup    post   Station  09:30-10:00   09:40     0  09:42     3
+          delivery  post   Clinic   09:30-11:00   09:54     0  09:56     0
+          end              Depot                  10:18
+
+        Changes
+          crate: cancelled.
+          post: added to van.
+          van: route changed.
+
+        The plan keeps every rule. It serves 2 of 2 jobs with 1 vehicle and 89 minutes of driving.
+
+        """,
+    }
   })
 }
