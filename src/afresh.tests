@@ -1,13 +1,13 @@
-import ./day { Plan, delivery_of, max_number, pickup_of }
+import ./day { Plan, max_number }
 import ./release { Releases }
-import ./samples { job, site, street, van }
+import ./samples { both, job, site, street, van }
 
 // The van is free at p2 from 00:20. The first new job is the most urgent, but blocks the other two.
 fn afternoon() -> (Day, Plan) {
   slow = job(1, site(1, 30, 30, handling: 50), site(0, 90, 90))
   far = job(1, site(4, 40, 40), site(0, 100, 100))
   day = street([van()], [job(1, site(0), site(2)), slow, far, far])
-  (day, Plan { routes: [[pickup_of(0), delivery_of(0)]], unassigned: [1, 2, 3] })
+  (day, Plan { routes: [both(0)], unassigned: [1, 2, 3] })
 }
 
 test "a driver on their last stop is planned afresh too, from where and when it ends" {

@@ -1,6 +1,6 @@
 import ./day { Job, Vehicle }
 import ./plan_file
-import ./samples { job, site, street, van }
+import ./samples { both, job, site, street, van }
 
 // The van leaves a's pickup at 00:10, and its delivery at 00:20.
 fn three_jobs() -> Day {
@@ -62,7 +62,7 @@ test "the changes are cancellations by row, then jobs and routes in their files'
 
 test "a stop has begun once its handling has started, and exactly now isn't before" {
   day = street([van()], [job(1, site(1, opens: 15, handling: 5), site(2, opens: 40, handling: 5))])
-  plan = Plan { routes: [[:pickup(0), :delivery(0)]], unassigned: [] }
+  plan = Plan { routes: [both(0)], unassigned: [] }
   saved = OldPlan { plan, cancelled: [] }
   finish = Change.released(0, 65)
   expect saved.changes(day, plan, [0], each(0, 11, 15)) == [finish, :still_has(0, 0, true)]

@@ -1,12 +1,10 @@
 import ./day { delivery_of, pickup_of }
-import ./samples { job, site, street, van }
+import ./samples { both, job, site, street, van }
 
 // The driver sets off at 00:05, leaves the pickup at 00:33, and heads for the end place at 00:45.
 fn one_job_day() -> Day {
   street([van(opens: 5)], [job(1, site(1, opens: 30, handling: 3), site(2, handling: 2))])
 }
-
-const one_job: List<Stop> = [pickup_of(0), delivery_of(0)]
 
 fn fixed_at(now: Time, stops: [Stop]) -> Size {
   fixed_count(one_job_day(), van(opens: 5), stops, now)
@@ -17,7 +15,7 @@ fn ready_at(now: Time, stops: [Stop]) -> List<Stop> {
 }
 
 test "a stop is fixed once its driver has set off for it, and exactly now isn't before" {
-  expect [0, 5, 6, 33, 34, 5999].map(now => fixed_at(now, one_job)) == [0, 0, 1, 1, 2, 2]
+  expect [0, 5, 6, 33, 34, 5999].map(now => fixed_at(now, both(0))) == [0, 0, 1, 1, 2, 2]
 }
 
 test "everything up to the last standby is fixed, however early it is" {
@@ -26,8 +24,8 @@ test "everything up to the last standby is fixed, however early it is" {
 }
 
 test "only a driver who ran out of stops before now needs a standby" {
-  expect ready_at(45, one_job) == one_job
-  expect ready_at(46, one_job) == one_job + [Stop.standby(46)]
+  expect ready_at(45, both(0)) == both(0)
+  expect ready_at(46, both(0)) == both(0) + [Stop.standby(46)]
   expect ready_at(5, []) == []
   expect ready_at(6, []) == [:standby(6)]
 }

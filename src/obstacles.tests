@@ -1,7 +1,7 @@
 import ./day { Time }
 import ./fixed
 import ./planner
-import ./samples { all_insertions, job, random_day, site, street, van }
+import ./samples { all_insertions, both, job, random_day, site, street, van }
 import ./timetable { Visit, timetable }
 
 fn obstacle_on(day: Day, stops: [Stop], id: JobId, now: Time = 0) -> Obstacle {
@@ -19,7 +19,7 @@ test "a job can be beyond an empty vehicle" {
 
 test "another job can take the room or the time that it needs" {
   planned = job(6, site(1, 10, 10), site(2, 20, 20))
-  stops = [pickup_of(0), delivery_of(0)]
+  stops = both(0)
   expect obstacle_on(street([van()], [planned, planned]), stops, 1)
     is :no_room(Miss { fault: :overloaded(Visit { load: 12, .. }), excess: 2 })
   expect obstacle_on(street([van()], [planned, job(1, site(0, 5, 5), site(4))]), stops, 1)
@@ -33,7 +33,7 @@ test "a job isn't out of reach if the route has a shortcut to it" {
   var day = street([van()], [planned, heavy, slow])
   day.travel[0][3] = 500
 
-  stops = [pickup_of(0), delivery_of(0)]
+  stops = both(0)
   expect obstacle_on(day, stops, 1) is :no_room(Miss { excess: 1, .. })
   expect obstacle_on(day, stops, 2) is :no_time(Miss { excess: 1, .. })
 }
@@ -56,7 +56,7 @@ fn overrun(day: Day, stops: [Stop]) -> Overrun {
 
 test "the only job left is tried after the fixed stops, whatever is still aboard" {
   day = street([van()], [job(6, site(2), site(4)), job(6, site(0, closes: 33), site(1))])
-  stops = [pickup_of(0), delivery_of(0)]
+  stops = both(0)
   expect obstacle_on(day, stops, 1) is :nothing(_)
   expect obstacle_on(day, stops, 1, now: 1) is :out_of_reach(Miss { fault: :late(_), excess: 7 })
 }
@@ -66,8 +66,7 @@ test "a load that's aboard can be in the way of a job that's in reach" {
     [van()],
     [job(6, site(2), site(4, closes: 40)), job(6, site(1, closes: 30), site(1))],
   )
-  expect obstacle_on(day, [pickup_of(0), delivery_of(0)], 1, now: 1)
-    is :no_time(Miss { fault: :late(_), excess: 40 })
+  expect obstacle_on(day, both(0), 1, now: 1) is :no_time(Miss { fault: :late(_), excess: 40 })
 }
 
 test "each obstacle is what trying every position shows" {

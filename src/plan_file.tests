@@ -1,6 +1,6 @@
 import unicode
 import ./day { Job, Vehicle, delivery_of, pickup_of }
-import ./samples { job, site, street, van }
+import ./samples { both, job, site, street, van }
 
 fn day_with_names(vehicles: [Str], jobs: [Str]) -> Day {
   street(
@@ -14,7 +14,7 @@ fn read_rows(rows: Str) -> Plan {
 }
 
 test "a plan has a row for each stop, and one for each unassigned job" {
-  plan = Plan { routes: [[], [pickup_of(1), delivery_of(1)]], unassigned: [0] }
+  plan = Plan { routes: [[], both(1)], unassigned: [0] }
   expect write(day_with_names(["van", "bike"], ["a", "b"]), plan)
     == "vehicle,stop,job\nbike,pickup,b\nbike,delivery,b\n,unassigned,a\n"
 }

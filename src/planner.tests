@@ -1,6 +1,6 @@
 import random
-import ./day { Stop, Vehicle, VehicleId, delivery_of, pickup_of }
-import ./samples { all_insertions, job, random_day, site, street, van }
+import ./day { Vehicle, VehicleId, delivery_of, pickup_of }
+import ./samples { all_insertions, both, job, random_day, site, street, van }
 
 test "a day may have no jobs, or no vehicles" {
   expect make_plan(street([van()], []), 50, 1) == Plan { routes: [[]], unassigned: [] }
@@ -10,7 +10,7 @@ test "a day may have no jobs, or no vehicles" {
 
 test "a job goes to the nearest vehicle that can carry it" {
   near = Vehicle { ..van(capacity: 5), start: 4, end: 4 }
-  stops: List<Stop> = [pickup_of(0), delivery_of(0)]
+  stops = both(0)
   expect make_plan(street([van(), near], [job(5, site(3), site(4))]), 50, 1).routes == [[], stops]
   expect make_plan(street([van(), near], [job(6, site(3), site(4))]), 50, 1).routes == [stops, []]
 }

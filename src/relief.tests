@@ -1,7 +1,4 @@
-import ./day { delivery_of, pickup_of }
-import ./samples { job, site, street, van }
-
-fn both(id: JobId) -> List<Stop> { [pickup_of(id), delivery_of(id)] }
+import ./samples { both, job, site, street, van }
 
 test "the only idle vehicle relieves the driver with more work" {
   small = job(1, site(1), site(2))

@@ -1,10 +1,8 @@
 import random
 import ./day { Job, JobId, Stop, Vehicle, delivery_of, pickup_of }
 import ./planner
-import ./samples { all_insertions, extreme_day, job, random_day, site, street, van }
+import ./samples { all_insertions, both, extreme_day, job, random_day, site, street, van }
 import ./timetable { Visit, timetable }
-
-fn both(id: JobId) -> List<Stop> { [pickup_of(id), delivery_of(id)] }
 
 // One van has these stops, and the last job is new.
 fn route_after(jobs: [Job], stops: [Stop], now: Time) -> List<Stop> {
@@ -112,25 +110,33 @@ fn expect_a_fair_replan(
   }
 }
 
-test "jobs may keep coming, at any times, and no replan changes the past or drops a job" (
-  seed: u64,
-  is_extreme: Bool,
-  times: [u8; 4],
-) {
-  whole_day = if is_extreme { extreme_day(seed, 3, 12) } else { random_day(seed, 3, 12) }
-  var day = Day { ..whole_day, jobs: copy whole_day.jobs[..4] }
+// One replan's time, and the vehicles that it releases.
+data Turn { now: Time, released: List<VehicleId> = [] }
+
+// Plans a drawn day without its last jobs. Each turn then adds two of those, and replans.
+fn expect_fair_replans(whole_day: Day, turns: [Turn], seed: u64) {
+  first_jobs = whole_day.jobs[..whole_day.jobs.size - 2 * turns.size]
+  var day = Day { ..whole_day, jobs: copy first_jobs }
   var plan = planner.make_plan(day, 5, 1)
-  for time in times {
+  for turn in turns {
     for _ in 0..2 {
       plan.unassigned.push(day.jobs.size)
       day.jobs.push(whole_day.jobs[day.jobs.size])
     }
 
-    now = Int(time % 80)
-    after = replan(day, plan, now, 20, seed)
-    expect_a_fair_replan(day, plan, after, now)
+    after = replan(day, plan, turn.now, 20, seed, turn.released)
+    expect_a_fair_replan(day, plan, after, turn.now, turn.released)
     plan = after
   }
+}
+
+test "jobs may keep coming, at any times, and no replan changes the past or drops a job" (
+  seed: u64,
+  is_extreme: Bool,
+  times: [u8; 4],
+) {
+  day = if is_extreme { extreme_day(seed, 3, 12) } else { random_day(seed, 3, 12) }
+  expect_fair_replans(day, times.map(time => Turn { now: Int(time % 80) }), seed)
 }
 
 test "no job is moved unless more are served, or if the only new one fits a route as it stands" (
@@ -222,23 +228,15 @@ test "an idle standby is left out for a handover, though a new job could have go
 test "whoever is released, and when, they get no new job and keep none that fits elsewhere" (
   seed: u64,
   is_extreme: Bool,
-  turns: [(u8, [Bool; 4]); 3],
+  drawn: [(u8, [Bool; 4]); 3],
 ) {
-  whole_day = if is_extreme { extreme_day(seed, 4, 14) } else { random_day(seed, 4, 14) }
-  var day = Day { ..whole_day, jobs: copy whole_day.jobs[..8] }
-  var plan = planner.make_plan(day, 5, 1)
-  for (time, is_released) in turns {
-    for _ in 0..2 {
-      plan.unassigned.push(day.jobs.size)
-      day.jobs.push(whole_day.jobs[day.jobs.size])
-    }
+  day = if is_extreme { extreme_day(seed, 4, 14) } else { random_day(seed, 4, 14) }
+  vehicles = List.filled_by(4, at => VehicleId(at))
+  turns = drawn.map(((time, is_released)) => {
+    Turn { now: Int(time % 50), released: vehicles.filter(at => is_released[at]) }
+  })
 
-    now = Int(time % 50)
-    released = List.filled_by(4, at => VehicleId(at)).filter(at => is_released[at])
-    after = replan(day, plan, now, 20, seed, released)
-    expect_a_fair_replan(day, plan, after, now, released)
-    plan = after
-  }
+  expect_fair_replans(day, turns, seed)
 }
 
 // The stops of the vehicle's jobs that have no fixed stop.

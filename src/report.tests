@@ -1,6 +1,6 @@
 import ./day { Job, delivery_of, pickup_of }
 import ./planner
-import ./samples { extreme_day, job, site, street, van }
+import ./samples { both, extreme_day, job, site, street, van }
 
 fn report_on(stops: [Stop], unassigned: [JobId], vehicle: Vehicle = van()) -> Text {
   flour = Job { ..job(4, site(1, 30, 60, 3), site(3, 0, 60, 2)), name: "flour" }
@@ -9,10 +9,8 @@ fn report_on(stops: [Stop], unassigned: [JobId], vehicle: Vehicle = van()) -> Te
   report(day, plan, rules.plan_faults(day, plan))
 }
 
-const flour_stops: List<Stop> = [pickup_of(0), delivery_of(0)]
-
 test "each stop has its arrival, its wait and the load aboard" {
-  expect report_on(flour_stops, []) == """
+  expect report_on(both(0), []) == """
     van (capacity 10, shift 00:00-16:40): drives 60 minutes, waits 20 minutes
       Stop      Job    Place  Window       Arrive  Wait  Leave  Load
       start            p0                                00:00     0
@@ -38,7 +36,7 @@ test "a standby has no job or window, and counts in the driving and the waiting"
 }
 
 test "each fault on a route says where it is, and by how much" {
-  expect report_on(flour_stops, [], van(capacity: 3, opens: 28, closes: 90)).ends_with("""
+  expect report_on(both(0), [], van(capacity: 3, opens: 28, closes: 90)).ends_with("""
     The plan has 3 problems:
       van: the pickup of flour leaves 4 aboard, 1 over capacity.
       van: the delivery of flour is 1 minute late (arrives 01:01, due by 01:00).
@@ -50,7 +48,7 @@ test "each fault on a route says where it is, and by how much" {
 test "a route and its faults are worded from its own vehicle, whose two ends may differ" {
   bike = Vehicle { ..van(capacity: 3, closes: 25), name: "bike", start: 1, end: 4 }
   day = street([van(), bike], [Job { ..job(4, site(2), site(3)), name: "flour" }])
-  plan = Plan { routes: [[], flour_stops], unassigned: [] }
+  plan = Plan { routes: [[], both(0)], unassigned: [] }
   expect report(day, plan, rules.plan_faults(day, plan)) == """
     van (capacity 10, shift 00:00-16:40): no stops
 
@@ -76,7 +74,7 @@ test "the summary doesn't count an idle vehicle" {
 test "a job that isn't planned exactly once is named" {
   expect report_on([], []).ends_with("  flour is neither planned nor listed as unassigned.\n")
   expect report_on([], [0, 0]).ends_with("  flour is listed as unassigned 2 times.\n")
-  expect report_on(flour_stops, [0])
+  expect report_on(both(0), [0])
     .ends_with("  flour is listed as unassigned, but has 1 pickup and 1 delivery.\n")
   expect report_on([delivery_of(0)], []).ends_with("""
       van: the delivery of flour has no pickup before it on this route.
@@ -94,7 +92,7 @@ fn reasons_for(unplanned: Job, vehicles: [Vehicle]) -> List<Text> {
   var tours = List<Tour>()
   for at in 0..vehicles.size {
     day.vehicles[at].name = "v{at}"
-    stops = if at == 0 { flour_stops } else { List<Stop>() }
+    stops = if at == 0 { both(0) } else { List<Stop>() }
     tours.push(Tour.of(day, vehicles[at], stops) else panic("the route keeps the rules"))
   }
 
@@ -197,7 +195,7 @@ test "a job that fits is placed by the stops of the vehicle that's named" {
     ],
   )
 
-  plan = Plan { routes: [[], flour_stops + [pickup_of(1), delivery_of(1)]], unassigned: [2] }
+  plan = Plan { routes: [[], both(0) + both(1)], unassigned: [2] }
   expect report(day, plan, []).contains(
     "    Fits on truck. To add it, pick it up after the delivery of flour, "
       + "and deliver it after the pickup of fish.\n"
@@ -212,16 +210,16 @@ fn report_at(now: Time?, stops: [Stop]) -> Text {
 }
 
 test "a job is placed after the fixed stops, and after a standby if it needs one" {
-  expect report_at(20, flour_stops).contains("pick it up after the delivery of flour, and")
-  expect report_at(21, flour_stops).contains("pick it up after a standby until 00:21, and")
-  expect report_at(none, [Stop.standby(9)] + flour_stops)
+  expect report_at(20, both(0)).contains("pick it up after the delivery of flour, and")
+  expect report_at(21, both(0)).contains("pick it up after a standby until 00:21, and")
+  expect report_at(none, [Stop.standby(9)] + both(0))
     .contains("    Fits on van. To add it, pick it up after ")
 }
 
 test "a job is the only one left if the time is given, or the plan has a standby" {
   late = "Even as the only job left, the pickup of bran is 1 minute late (arrives 01:01,"
-  expect report_at(51, flour_stops).contains(late)
-  expect report_at(none, [Stop.standby(51)] + flour_stops).contains(late)
+  expect report_at(51, both(0)).contains(late)
+  expect report_at(none, [Stop.standby(51)] + both(0)).contains(late)
 
   day = street([van()], [job(1, site(1, closes: 9), site(2))])
   plan = Plan { routes: [[]], unassigned: [0] }

@@ -4,7 +4,7 @@ import ./fixed { fixed_count, ready_for_work, without_idle_standbys }
 import ./planner
 import ./replanner
 import ./rules
-import ./samples { all_insertions, job, random_day, site, street, van }
+import ./samples { all_insertions, both, job, random_day, site, street, van }
 import ./timetable { timetable }
 
 fn revised(day: Day, before: Plan, now: Time, rounds: Size) -> Draft {
@@ -24,7 +24,7 @@ test "loads that are aboard are delivered in another order, to make time for a n
     == [collected + [pickup_of(2), delivery_of(2), delivery_of(1), delivery_of(0)]]
 }
 
-// The slow model below tries every way to finish the day, in the ticket's own terms.
+// The slow model below tries every way to finish the day, and works out its own scores.
 data Model { day: Day, drivers: List<VehicleId?>, fixed: List<Size>, released: List<VehicleId> }
 
 fn Model.score(self, routes: [List<Stop>]) -> Score? {
@@ -155,8 +155,6 @@ test "a load that's aboard is delivered later, if that saves driving" {
 test "a moved job goes back to its own driver, once another has made room for it" {
   timed = job(10, site(1, 10, 10), site(2, 20, 20))
   day = street([van(), van(), van()], [timed, timed])
-  first: List<Stop> = [pickup_of(0), delivery_of(0)]
-  second: List<Stop> = [pickup_of(1), delivery_of(1)]
-  shifted = Draft.at(day, Plan { routes: [first, second, []], unassigned: [] }, 0)
-  expect revise(day, shifted, [1, 2], 0, 1).plan().routes == [[], first, second]
+  shifted = Draft.at(day, Plan { routes: [both(0), both(1), []], unassigned: [] }, 0)
+  expect revise(day, shifted, [1, 2], 0, 1).plan().routes == [[], both(0), both(1)]
 }

@@ -1,6 +1,4 @@
-import ./samples { job, site, street, van }
-
-const one_job: List<Stop> = [pickup_of(0), delivery_of(0)]
+import ./samples { both, job, site, street, van }
 
 fn faults_on_first_van(day: Day, stops: [Stop]) -> List<RouteFault> {
   route_faults(day, day.vehicles[0], stops)
@@ -8,22 +6,22 @@ fn faults_on_first_van(day: Day, stops: [Stop]) -> List<RouteFault> {
 
 test "a window, a shift and a capacity can each be used to the full" {
   day = street([van(capacity: 4, closes: 49)], [job(4, site(1, 10, 10), site(2, 0, 20, 9))])
-  expect faults_on_first_van(day, one_job) == []
+  expect faults_on_first_van(day, both(0)) == []
 }
 
 test "a wait at one stop can make the next one late" {
   day = street([van()], [job(4, site(1, opens: 50), site(2, closes: 59))])
-  expect faults_on_first_van(day, one_job) is [:late(Visit { arrival: 60, .. })]
+  expect faults_on_first_van(day, both(0)) is [:late(Visit { arrival: 60, .. })]
 }
 
 test "the drive home is part of the shift" {
   day = street([van(closes: 39)], [job(4, site(1), site(2))])
-  expect faults_on_first_van(day, one_job) == [:past_shift(40)]
+  expect faults_on_first_van(day, both(0)) == [:past_shift(40)]
 }
 
 test "two loads that fit one after the other may not fit together" {
   day = street([van(capacity: 10)], [job(6, site(1), site(2)), job(5, site(1), site(2))])
-  expect faults_on_first_van(day, one_job + [pickup_of(1), delivery_of(1)]) == []
+  expect faults_on_first_van(day, both(0) + both(1)) == []
   expect faults_on_first_van(day, [pickup_of(0), pickup_of(1), delivery_of(0), delivery_of(1)])
     is [:overloaded(Visit { load: 11, .. })]
 }
@@ -66,15 +64,15 @@ test "a job can't change vehicles" {
 }
 
 test "a job is planned once or listed once" {
-  expect faults_on_two_vans([], one_job, []) == []
+  expect faults_on_two_vans([], both(0), []) == []
   expect faults_on_two_vans([], [], [0]) == []
   expect faults_on_two_vans([], [], [])
     == [:miscounted(0, Mentions { pickups: 0, deliveries: 0, unassigned: 0 })]
-  expect faults_on_two_vans(one_job, one_job, [])
+  expect faults_on_two_vans(both(0), both(0), [])
     == [:miscounted(0, Mentions { pickups: 2, deliveries: 2, unassigned: 0 })]
-  expect faults_on_two_vans(one_job + [delivery_of(0)], [], [])
+  expect faults_on_two_vans(both(0) + [delivery_of(0)], [], [])
     == [:miscounted(0, Mentions { pickups: 1, deliveries: 2, unassigned: 0 })]
-  expect faults_on_two_vans(one_job, [], [0])
+  expect faults_on_two_vans(both(0), [], [0])
     == [:miscounted(0, Mentions { pickups: 1, deliveries: 1, unassigned: 1 })]
   expect faults_on_two_vans([], [], [0, 0])
     == [:miscounted(0, Mentions { pickups: 0, deliveries: 0, unassigned: 2 })]

@@ -17,6 +17,9 @@ pub fn van(capacity: Load = 10, opens: Time = 0, closes: Time = 1000) -> Vehicle
   Vehicle { name: "van", capacity, start: 0, end: 0, shift: Window { opens, closes } }
 }
 
+// Both of a job's stops, one straight after the other.
+pub fn both(id: JobId) -> List<Stop> { [Stop.pickup(id), Stop.delivery(id)] }
+
 // A day on a street of five places, each ten minutes from the next.
 pub fn street(vehicles: [Vehicle], jobs: [Job]) -> Day {
   Day {

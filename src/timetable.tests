@@ -1,9 +1,9 @@
 import ./day { delivery_of, pickup_of }
-import ./samples { job, site, street, van }
+import ./samples { both, job, site, street, van }
 
 test "a wait delays every later stop" {
   day = street([van(opens: 5)], [job(4, site(1, opens: 60, handling: 3), site(3, handling: 2))])
-  expect timetable(day, day.vehicles[0], [pickup_of(0), delivery_of(0)]) == Timetable {
+  expect timetable(day, day.vehicles[0], both(0)) == Timetable {
     visits: [
       Visit { stop: pickup_of(0), arrival: 15, wait: 45, departure: 63, load: 4 },
       Visit { stop: delivery_of(0), arrival: 83, wait: 0, departure: 85, load: 0 },
@@ -22,7 +22,7 @@ test "loads add up while jobs share the vehicle" {
 test "each leg takes the time for its own direction" {
   var day = street([van()], [job(1, site(1), site(2))])
   day.travel[1][2] = 7
-  expect timetable(day, day.vehicles[0], [pickup_of(0), delivery_of(0)]).driving == 10 + 7 + 20
+  expect timetable(day, day.vehicles[0], both(0)).driving == 10 + 7 + 20
 }
 
 test "a vehicle with no stops doesn't drive to its end place" {
@@ -34,7 +34,7 @@ test "a vehicle with no stops doesn't drive to its end place" {
 test "a plan's driving is that of each vehicle from its own start, and none for an idle one" {
   far = Vehicle { ..van(), start: 4, end: 3 }
   day = street([van(), far, far], [job(1, site(1), site(2)), job(1, site(2), site(1))])
-  routes: List<List<Stop>> = [[pickup_of(0), delivery_of(0)], [], [pickup_of(1), delivery_of(1)]]
+  routes: List<List<Stop>> = [both(0), [], both(1)]
   expect total_driving(day, Plan { routes, unassigned: [] }) == 40 + 0 + 50
 }
 

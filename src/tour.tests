@@ -1,4 +1,4 @@
-import ./samples { all_insertions, job, random_day, site, street, van }
+import ./samples { all_insertions, both, job, random_day, site, street, van }
 
 fn first_tour(day: Day, stops: [Stop]) -> Tour {
   Tour.of(day, day.vehicles[0], copy stops) else panic("the route keeps the rules")
@@ -6,7 +6,7 @@ fn first_tour(day: Day, stops: [Stop]) -> Tour {
 
 test "a job that's on the way adds no driving" {
   day = street([van()], [job(5, site(1), site(4)), job(5, site(2), site(3))])
-  tour = first_tour(day, [pickup_of(0), delivery_of(0)])
+  tour = first_tour(day, both(0))
   expect tour.cheapest_insertion(day, 1)?.added_driving == 0
 }
 
@@ -14,7 +14,7 @@ test "a job that's late by itself can fit beside one that opens a shortcut" {
   var day = street([van()], [job(1, site(1), site(2)), job(1, site(3, closes: 30), site(4))])
   day.travel[0][3] = 500
   expect first_tour(day, []).cheapest_insertion(day, 1) is none
-  expect first_tour(day, [pickup_of(0), delivery_of(0)]).cheapest_insertion(day, 1) is not none
+  expect first_tour(day, both(0)).cheapest_insertion(day, 1) is not none
 }
 
 fn keeps_limits(leeway: Leeway, day: Day, stops: [Stop]) -> Bool {
