@@ -3,14 +3,13 @@
 
 It compares the CPU time of two runs, so the machine's speed doesn't matter.
 """
-import os
 import random
 import resource
-import subprocess
 import sys
 
 sys.dont_write_bytecode = True
 from make_day import clock, make_day
+from program import DAY_FILES, run
 
 PLACES = 300
 
@@ -29,9 +28,8 @@ def seconds_to_plan(job_ends, jobs, rounds):
     replace_rows("vehicles.csv", [f"van,{jobs},p0,p0,00:00,{clock(end)}"])
     replace_rows("jobs.csv", (f"j{job},1,{','.join(job_ends(rng, end))}" for job in range(jobs)))
 
-    command = [os.environ["PROGRAM"], "plan", "vehicles.csv", "jobs.csv", "travel.csv"]
     before = resource.getrusage(resource.RUSAGE_CHILDREN).ru_utime
-    subprocess.run([*command, "--rounds", str(rounds)], check=True, stdout=subprocess.DEVNULL)
+    run("plan", *DAY_FILES, "--rounds", str(rounds))
     return resource.getrusage(resource.RUSAGE_CHILDREN).ru_utime - before
 
 

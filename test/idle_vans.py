@@ -1,18 +1,10 @@
 #!/usr/bin/env python3
 """Checks that the built program makes use of idle vehicles, on days too busy to search in full."""
-import os
-import subprocess
 import sys
 
 sys.dont_write_bytecode = True
 from make_day import make_busy_day, write_day
-
-DAY_FILES = ["vehicles.csv", "jobs.csv", "travel.csv"]
-
-
-def run(*arguments):
-    command = [os.environ["PROGRAM"], *arguments]
-    return subprocess.run(command, check=True, stdout=subprocess.PIPE, text=True).stdout
+from program import DAY_FILES, run
 
 
 def served(report):

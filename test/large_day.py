@@ -1,19 +1,11 @@
 #!/usr/bin/env python3
 """Plans and replans made-up days with the built program, and follows each printed route."""
 import csv
-import os
-import subprocess
 import sys
 
 sys.dont_write_bytecode = True
 from make_day import clock, make_day
-
-DAY_FILES = ["vehicles.csv", "jobs.csv", "travel.csv"]
-
-
-def run(*arguments):
-    command = [os.environ["PROGRAM"], *arguments]
-    return subprocess.run(command, check=True, stdout=subprocess.PIPE, text=True).stdout
+from program import DAY_FILES, run
 
 
 def rows(file_name, key):
@@ -114,14 +106,23 @@ def begun(report, now):
     return found
 
 
-def replan_day(old_report, now, *options):
-    """Replaces plan.csv. Returns the number of jobs that it then serves, and how many were moved."""
-    old_drivers = drivers()
+def replan(old_report, now, *options):
+    """Replaces plan.csv, and checks that the past is kept.
+
+    Returns the report without its "Changes", and then that section.
+    """
     output = run("replan", *DAY_FILES, "plan.csv", "--now", now, "--out", "plan.csv", *options)
     *sections, changes, summary = output.split("\n\n")
     report = "\n\n".join([*sections, summary])
-    assert run("check", *DAY_FILES, "plan.csv", "--now", now) == report
     assert begun(report, now) == begun(old_report, now)
+    return report, changes
+
+
+def replan_day(old_report, now, *options):
+    """Replaces plan.csv. Returns the number of jobs that it then serves, and how many were moved."""
+    old_drivers = drivers()
+    report, changes = replan(old_report, now, *options)
+    assert run("check", *DAY_FILES, "plan.csv", "--now", now) == report
 
     new_drivers = drivers()
     moved = sum(new_drivers[job] != driver for job, driver in old_drivers.items())
@@ -147,13 +148,10 @@ def release(old_report, now, vehicles, *options):
     """Replaces plan.csv. Returns how many jobs the vehicles have yet to set off for."""
     old_drivers = drivers()
     options += tuple(word for vehicle in vehicles for word in ("--release", vehicle))
-    output = run("replan", *DAY_FILES, "plan.csv", "--now", now, "--out", "plan.csv", *options)
-    *sections, changes, summary = output.split("\n\n")
-    report = "\n\n".join([*sections, summary])
+    report, changes = replan(old_report, now, *options)
     follow_report(report)
-    assert begun(report, now) == begun(old_report, now)
 
-    expected = []
+    sections, expected = report.split("\n\n"), []
     for vehicle in vehicles:
         route = next(section for section in sections if section.startswith(f"{vehicle} ("))
         expected += release_lines(vehicle, route, now)
