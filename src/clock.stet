@@ -14,6 +14,11 @@ pub fn parse(text: Str) -> Time? {
 
 pub fn show(time: Int) -> Text { "{(time / 60).zero_pad(2)}:{(time % 60).zero_pad(2)}" }
 
+// The time that a command works from, which is 00:00 unless the dispatcher gave one.
+pub data Now { time: Time = 0, is_given: Bool = false }
+
+pub fn Now.at(time: Time) -> Now { Now { time, is_given: true } }
+
 // A time on the command line.
 pub data Argument { time: Time }
 

@@ -1,8 +1,8 @@
 // Words a plan for the dispatcher: each driver's stops, the unassigned jobs and any broken rules.
 import unicode
 import ./changes { Change }
-import ./clock
-import ./day { Day, JobId, Plan, Stop, Time, Vehicle, VehicleId, Window }
+import ./clock { Now }
+import ./day { Day, JobId, Plan, Stop, Vehicle, VehicleId, Window }
 import ./fixed { readied, trimming_is_safe }
 import ./harm
 import ./obstacles { Obstacle }
@@ -17,7 +17,7 @@ pub fn report(
   day: Day,
   plan: Plan,
   faults: [Fault],
-  now: Time? = none,
+  now: Now = Now {},
   changes: List<Change>? = none,
   released: [VehicleId] = [],
 ) -> Text {
@@ -89,7 +89,7 @@ fn listed_jobs(day: Day, plan: Plan) -> Text {
     + plan.unassigned.map(job => job_line(day, job)).join("")
 }
 
-fn explained_jobs(day: Day, plan: Plan, now: Time?, released: [VehicleId]) -> Text {
+fn explained_jobs(day: Day, plan: Plan, now: Now, released: [VehicleId]) -> Text {
   proved require rules.is_valid_plan(day, plan)
 
   var tours = List<Tour>()
@@ -97,14 +97,14 @@ fn explained_jobs(day: Day, plan: Plan, now: Time?, released: [VehicleId]) -> Te
     invariant tours.size == vehicle and every at, tour in tours {
       tour.day == day
         and day.vehicles.get(at) == tour.vehicle
-        and tour.stops == readied(day, tour.vehicle, plan.routes[at], now else 0)
+        and tour.stops == readied(day, tour.vehicle, plan.routes[at], now.time)
     }
 
     proof trimming_is_safe(day, day.vehicles[vehicle], stops)
-    tours.push(Tour.at(day, day.vehicles[vehicle], stops, now else 0))
+    tours.push(Tour.at(day, day.vehicles[vehicle], stops, now.time))
   }
 
-  is_under_way = now is not none or plan.has_standby()
+  is_under_way = now.is_given or plan.has_standby()
   var text = "Unassigned\n"
   for job in plan.unassigned {
     text.add(job_line(day, job))

@@ -203,27 +203,27 @@ test "a job that fits is placed by the stops of the vehicle that's named" {
 }
 
 // Flour is on the van's route, and bran has to be collected by 01:00.
-fn report_at(now: Time?, stops: [Stop]) -> Text {
+fn report_at(now: Now, stops: [Stop]) -> Text {
   flour = Job { ..job(1, site(1), site(2)), name: "flour" }
   bran = Job { ..job(1, site(1, closes: 60), site(2)), name: "bran" }
   report(street([van()], [flour, bran]), Plan { routes: [copy stops], unassigned: [1] }, [], now)
 }
 
 test "a job is placed after the fixed stops, and after a standby if it needs one" {
-  expect report_at(20, both(0)).contains("pick it up after the delivery of flour, and")
-  expect report_at(21, both(0)).contains("pick it up after a standby until 00:21, and")
-  expect report_at(none, [Stop.standby(9)] + both(0))
+  expect report_at(Now.at(20), both(0)).contains("pick it up after the delivery of flour, and")
+  expect report_at(Now.at(21), both(0)).contains("pick it up after a standby until 00:21, and")
+  expect report_at(Now {}, [Stop.standby(9)] + both(0))
     .contains("    Fits on van. To add it, pick it up after ")
 }
 
 test "a job is the only one left if the time is given, or the plan has a standby" {
   late = "Even as the only job left, the pickup of bran is 1 minute late (arrives 01:01,"
-  expect report_at(51, both(0)).contains(late)
-  expect report_at(none, [Stop.standby(51)] + both(0)).contains(late)
+  expect report_at(Now.at(51), both(0)).contains(late)
+  expect report_at(Now {}, [Stop.standby(51)] + both(0)).contains(late)
 
   day = street([van()], [job(1, site(1, closes: 9), site(2))])
   plan = Plan { routes: [[]], unassigned: [0] }
-  expect report(day, plan, [], 0).contains("Even as the only job left, the")
+  expect report(day, plan, [], Now.at(0)).contains("Even as the only job left, the")
   expect report(day, plan, []).contains("Even as the only job, the")
 }
 
