@@ -1,9 +1,9 @@
 // Plans the jobs with no driver afresh, for just the vehicles that have nothing left to do. That
 // moves nobody's job, and can pack those vehicles far better than adding jobs one at a time.
-import ./day { Day, JobId, Stop, Time, Vehicle, VehicleId, Window }
+import ./day { Day, JobId, Stop, Vehicle, VehicleId, Window }
 import ./draft { Draft }
-import ./freeing { can_do_alone }
 import ./planner
+import ./rules { can_do_alone }
 import ./timetable { timetable }
 
 // `rest` is the vehicle as if its day began when and where its fixed stops end.

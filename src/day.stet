@@ -55,6 +55,17 @@ pub fn Stop.word(self) -> Str {
   }
 }
 
+// The jobs that are collected at these stops, in that order.
+pub fn jobs_of(stops: [Stop]) -> List<JobId> {
+  stops.filter_map(stop => if stop is :pickup(job) { some(job) } else { none })
+}
+
+pub fn Day.vehicle_ids(self) -> List<VehicleId> {
+  List.filled_by(@vehicles.size, at => VehicleId(at))
+}
+
+pub fn Day.job_ids(self) -> List<JobId> { List.filled_by(@jobs.size, at => JobId(at)) }
+
 // A standby has no site, and so no window to miss.
 pub fn Day.site(self, stop: Stop) -> Site? {
   match stop {

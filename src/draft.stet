@@ -59,7 +59,7 @@ pub fn Draft.new(day: Day) -> Draft {
     pasts: proof_only(tours.map(tour => tour.stops)),
     releases: Frozen.of(Releases {}),
     tours,
-    unassigned: List.filled_by(day.jobs.size, job => JobId(job)),
+    unassigned: day.job_ids(),
   }
 }
 

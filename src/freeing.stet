@@ -1,14 +1,9 @@
 // Frees a vehicle for a job that's left out, by giving its own jobs to idle ones. The rounds seldom
 // find that, since each of those jobs is cheapest where it is.
 import graph
-import ./day { Day, JobId, Vehicle, VehicleId, delivery_of, pickup_of }
+import ./day { Day, JobId, VehicleId, jobs_of }
 import ./draft { Draft }
-import ./release { collected }
-import ./rules { route_faults }
-
-pub fn can_do_alone(day: Day, vehicle: Vehicle, job: JobId) -> Bool {
-  route_faults(day, vehicle, [pickup_of(job), delivery_of(job)]).is_empty()
-}
+import ./rules { can_do_alone }
 
 // Assigns jobs until none that's left fits, or could be done alone by a vehicle that can be freed.
 // It's for a day that hasn't begun.
@@ -33,7 +28,7 @@ fn free_vehicles(edit draft: Draft, day: Day) {
   claim draft.day == day and draft.pasts == old draft.pasts and draft.releases == old draft.releases
   claim draft.unassigned.size < old draft.unassigned.size or identical(draft, old draft)
 
-  var busy = vehicles(day).filter(vehicle => not draft.tours[vehicle].stops.is_empty())
+  var busy = day.vehicle_ids().filter(vehicle => not draft.tours[vehicle].stops.is_empty())
   busy.sort_by_int(vehicle => draft.tours[vehicle].stops.size)
   var is_stuck = List.filled(day.vehicles.size, false)
   for job in draft.unassigned.sorted() {
@@ -50,14 +45,12 @@ fn free_vehicles(edit draft: Draft, day: Day) {
   }
 }
 
-fn vehicles(day: Day) -> List<VehicleId> { List.filled_by(day.vehicles.size, at => VehicleId(at)) }
-
 data Move { job: JobId, to: VehicleId }
 
 // Finds a different idle vehicle for each of this one's jobs, if there's any way to.
 fn moves_to_idle(day: Day, draft: Draft, vehicle: VehicleId) -> List<Move>? {
-  jobs = collected(draft.tours[vehicle].stops)
-  idle = vehicles(day).filter(other => draft.tours[other].stops.is_empty())
+  jobs = jobs_of(draft.tours[vehicle].stops)
+  idle = day.vehicle_ids().filter(other => draft.tours[other].stops.is_empty())
   if idle.size < jobs.size { return none }
 
   // The graph's nodes are the jobs, and then the idle vehicles.

@@ -1,5 +1,5 @@
 // The vehicles whose drivers are going home early, for one replan.
-import ./day { Day, JobId, Plan, Stop, Time, VehicleId, pickup_of }
+import ./day { Day, JobId, Plan, Stop, Time, VehicleId, jobs_of, pickup_of }
 import ./fixed { fixed_count, is_fixed }
 
 // `route` is the one that the vehicle had in the dispatcher's plan. `work` has the jobs to hand
@@ -7,7 +7,7 @@ import ./fixed { fixed_count, is_fixed }
 pub data Release { route: List<Stop>, work: Set<JobId> }
 
 fn Release.new(route: [Stop], fixed: Size) -> Release {
-  Release { route: copy route, work: Set.of(collected(route[fixed..])) }
+  Release { route: copy route, work: Set.of(jobs_of(route[fixed..])) }
 }
 
 // The work that hasn't been handed over, if the vehicle now has these stops.
@@ -16,11 +16,7 @@ pub fn Release.work_left(self, stops: [Stop]) -> List<JobId> {
     if stop is :pickup(job) and @work.has(job) { result.has(job) }
   }
 
-  collected(stops).filter(job => @work.has(job))
-}
-
-pub fn collected(stops: [Stop]) -> List<JobId> {
-  stops.filter_map(stop => if stop is :pickup(job) { some(job) } else { none })
+  jobs_of(stops).filter(job => @work.has(job))
 }
 
 // By default, nobody is released.

@@ -113,7 +113,7 @@ fn pairs_to_try(day: Day, plan: Plan, now: Time, released: [VehicleId]) -> List<
     }
   }
 
-  vehicles = List.filled_by(day.vehicles.size, at => VehicleId(at))
+  vehicles = day.vehicle_ids()
   leaving = vehicles.filter(at => released.has(at))
   idle = vehicles.filter(at => not released.has(at) and is_idle(plan.routes[at]))
   pairs = all_pairs(leaving, idle)

@@ -1,5 +1,5 @@
 import random
-import ./day { Job, JobId, Stop, Vehicle, delivery_of, pickup_of }
+import ./day { Job, JobId, Stop, Vehicle, delivery_of, jobs_of, pickup_of }
 import ./planner
 import ./samples { all_insertions, both, extreme_day, job, random_day, site, street, van }
 import ./timetable { Visit, timetable }
@@ -231,9 +231,8 @@ test "whoever is released, and when, they get no new job and keep none that fits
   drawn: [(u8, [Bool; 4]); 3],
 ) {
   day = if is_extreme { extreme_day(seed, 4, 14) } else { random_day(seed, 4, 14) }
-  vehicles = List.filled_by(4, at => VehicleId(at))
   turns = drawn.map(((time, is_released)) => {
-    Turn { now: Int(time % 50), released: vehicles.filter(at => is_released[at]) }
+    Turn { now: Int(time % 50), released: day.vehicle_ids().filter(at => is_released[at]) }
   })
 
   expect_fair_replans(day, turns, seed)
@@ -336,7 +335,7 @@ test "a replan is no worse than planning just the idle vans and the jobs with no
     idle_count = 1 + seed % 2
     var before = planner.make_plan(day, 300, 2)
     for at in 0..idle_count {
-      before.unassigned.append(release.collected(before.routes[at]))
+      before.unassigned.append(jobs_of(before.routes[at]))
       before.routes[at].clear()
     }
 

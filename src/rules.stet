@@ -176,6 +176,11 @@ pub fn route_faults(day: Day, vehicle: Vehicle, stops: [Stop]) -> List<RouteFaul
   faults
 }
 
+// Whether the vehicle could do the job if it had no other.
+pub fn can_do_alone(day: Day, vehicle: Vehicle, job: JobId) -> Bool {
+  route_faults(day, vehicle, [pickup_of(job), delivery_of(job)]).is_empty()
+}
+
 // For the visit in a `:late` fault.
 pub fn missed_window(day: Day, visit: Visit) -> Window {
   day.site(visit.stop)?.window else panic("a standby is never late")

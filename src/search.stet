@@ -118,7 +118,7 @@ pub fn jobs_by_interest(day: Day, edit rng: Rng, near: JobId? = none) -> List<Jo
   claim result.all_distinct(job => job)
   claim every job in result { job < day.jobs.size }
 
-  var jobs = List.filled_by(day.jobs.size, job => JobId(job))
+  var jobs = day.job_ids()
   if rng.chance(0.2) {
     rng.shuffle(edit jobs)
   } else {
