@@ -1,16 +1,17 @@
-// Plans the jobs with no driver afresh, for just the vehicles that have nothing left to do. That
-// moves nobody's job, and can pack those vehicles far better than adding jobs one at a time.
+// Plans the jobs with no driver afresh, for just the spare vehicles. That moves nobody's job, and
+// can pack those vehicles far better than adding jobs one at a time.
 import ./day { Day, JobId, Stop, Vehicle, VehicleId, Window }
 import ./draft { Draft }
 import ./planner
 import ./rules { can_do_alone }
 import ./timetable { timetable }
 
-// `rest` is the vehicle as if its day began when and where its fixed stops end.
+// A vehicle is spare if it isn't released, all its stops are fixed, and its shift outlasts them. So
+// it needn't be idle. `rest` is the vehicle as if its day began when and where those stops end.
 data Spare { id: VehicleId, rest: Vehicle }
 
 // Adds the unassigned jobs one at a time, or plans them afresh first if that does better.
-pub fn filled(day: Day, start: Draft, rounds: Size, seed: u64) -> Draft {
+pub fn with_jobs_added(day: Day, start: Draft, rounds: Size, seed: u64) -> Draft {
   proved require start.day == day
   claim result.day == day and result.pasts == start.pasts and result.releases == start.releases
   claim every job in result.unassigned { start.unassigned.has(job) }
@@ -38,7 +39,6 @@ pub fn filled(day: Day, start: Draft, rounds: Size, seed: u64) -> Draft {
   if planned.score() < piecemeal.score() { planned } else { piecemeal }
 }
 
-// The vehicles that aren't released, and have some of their shift left after all their stops.
 fn spare_vehicles(day: Day, draft: Draft) -> List<Spare> {
   var spares = List<Spare>()
   for id, tour in draft.tours {

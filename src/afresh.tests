@@ -13,17 +13,17 @@ fn afternoon() -> (Day, Plan) {
 test "a driver on their last stop is planned afresh too, from where and when it ends" {
   (day, before) = afternoon()
   start = Draft.at(day, before, 15)
-  expect filled(day, start, 0, 1).plan().unassigned == [2, 3]
-  expect filled(day, start, 100, 1).plan().unassigned == [1]
+  expect with_jobs_added(day, start, 0, 1).plan().unassigned == [2, 3]
+  expect with_jobs_added(day, start, 100, 1).plan().unassigned == [1]
 }
 
 test "a released driver isn't" {
   (day, before) = afternoon()
   start = Draft.at(day, before, 15, Releases(day, before, 15, [0]))
-  expect filled(day, start, 100, 1).plan() == before
+  expect with_jobs_added(day, start, 100, 1).plan() == before
 }
 
-test "no rounds are spent if all the jobs that an idle vehicle could do have found room" {
+test "no rounds are spent if all the jobs that a spare vehicle could do have found room" {
   day = street([van()], [job(1, site(1), site(2)), job(11, site(1), site(2))])
-  expect filled(day, Draft(day), max_number, 1).unassigned == [1]
+  expect with_jobs_added(day, Draft(day), max_number, 1).unassigned == [1]
 }

@@ -135,7 +135,7 @@ pub fn Draft.unassign(edit self, day: Day, jobs: Set<JobId>) {
     invariant every job in 0..day.jobs.size { is_kept_once(@tours, @unassigned, job) }
 
     stops = @tours[vehicle].stops
-    freed = stops.filter_map(stop => collected(stop, jobs))
+    freed = stops.filter_map(stop => pickup_among(stop, jobs))
     fixed = @tours[vehicle].fixed
     if freed.is_empty() or stops[..fixed].any(stop => is_for(stop, jobs)) { continue }
 
@@ -158,7 +158,7 @@ pub fn Draft.unassign(edit self, day: Day, jobs: Set<JobId>) {
 fn is_for(stop: Stop, jobs: Set<JobId>) -> Bool { stop.job() is some(job) and jobs.has(job) }
 
 // The stop's job, if it's the pickup of one of these.
-fn collected(stop: Stop, jobs: Set<JobId>) -> JobId? {
+fn pickup_among(stop: Stop, jobs: Set<JobId>) -> JobId? {
   if stop is :pickup(job) and jobs.has(job) { job } else { none }
 }
 

@@ -84,22 +84,25 @@ pub spec fn worked(stops: [Stop]) -> [Stop] {
   if stops.last() is some(:standby(_)) { worked(stops[..stops.size - 1]) } else { stops }
 }
 
-// Leaves out each standby that has no pickup or delivery anywhere after it.
-pub fn without_idle_standbys(stops: [Stop]) -> [Stop] {
+// A standby is trailing if it has no pickup or delivery anywhere after it.
+pub fn without_trailing_standbys(stops: [Stop]) -> [Stop] {
   claim result == worked(stops)
 
   last_job = stops.find_last_where(stop => stop is not :standby(_)) else return stops[..0]
   stops[..last_job + 1]
 }
 
-// The plan keeps the rules, once its idle standbys are left out.
+// A vehicle is idle if its route has no pickup or delivery. It may have standbys.
+pub fn is_idle(route: [Stop]) -> Bool { without_trailing_standbys(route).is_empty() }
+
+// The plan keeps the rules, once its trailing standbys are left out.
 pub spec fn is_valid_once_trimmed(day: Day, plan: Plan) -> Bool {
   plan.routes.size == day.vehicles.size
     and (every at, stops in plan.routes { is_valid_route(day, day.vehicles[at], worked(stops)) })
     and (every job in 0..day.jobs.size { is_accounted_for(plan, job) })
 }
 
-// The plan without its idle standbys.
+// The plan without its trailing standbys.
 pub fn trimmed(plan: Plan) -> Plan {
   claim result.routes.size == plan.routes.size and result.unassigned == plan.unassigned
   claim every at, stops in plan.routes { result.routes[at] == worked(stops) }
@@ -107,7 +110,7 @@ pub fn trimmed(plan: Plan) -> Plan {
     is_valid_plan(day, result) == is_valid_once_trimmed(day, plan)
   }
 
-  shorter = Plan { ..plan, routes: plan.routes.map(stops => copy without_idle_standbys(stops)) }
+  shorter = Plan { ..plan, routes: plan.routes.map(stops => copy without_trailing_standbys(stops)) }
 
   // Only standbys have gone, so each job is counted as before.
   prove every job: JobId {

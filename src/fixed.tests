@@ -31,7 +31,12 @@ test "only a driver who ran out of stops before now needs a standby" {
 }
 
 test "a standby is left out only if there's no work anywhere after it" {
-  expect without_idle_standbys([:standby(1), :standby(2), pickup_of(0), :standby(3), :standby(4)])
-    == [:standby(1), :standby(2), pickup_of(0)]
-  expect without_idle_standbys([:standby(1), :standby(2)]).is_empty()
+  expect without_trailing_standbys([
+    :standby(1),
+    :standby(2),
+    pickup_of(0),
+    :standby(3),
+    :standby(4),
+  ]) == [:standby(1), :standby(2), pickup_of(0)]
+  expect without_trailing_standbys([:standby(1), :standby(2)]).is_empty()
 }

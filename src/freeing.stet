@@ -3,11 +3,12 @@
 import graph
 import ./day { Day, JobId, VehicleId, jobs_of }
 import ./draft { Draft }
+import ./fixed { is_idle }
 import ./rules { can_do_alone }
 
 // Assigns jobs until none that's left fits, or could be done alone by a vehicle that can be freed.
 // It's for a day that hasn't begun.
-pub fn fill(edit draft: Draft, day: Day) {
+pub fn assign_leftovers(edit draft: Draft, day: Day) {
   proved require draft.day == day
   claim draft.day == day and draft.pasts == old draft.pasts and draft.releases == old draft.releases
   claim draft.is_full() and draft.unassigned.size <= old draft.unassigned.size
@@ -28,7 +29,7 @@ fn free_vehicles(edit draft: Draft, day: Day) {
   claim draft.day == day and draft.pasts == old draft.pasts and draft.releases == old draft.releases
   claim draft.unassigned.size < old draft.unassigned.size or identical(draft, old draft)
 
-  var busy = day.vehicle_ids().filter(vehicle => not draft.tours[vehicle].stops.is_empty())
+  var busy = day.vehicle_ids().filter(vehicle => not is_idle(draft.tours[vehicle].stops))
   busy.sort_by_int(vehicle => draft.tours[vehicle].stops.size)
   var is_stuck = List.filled(day.vehicles.size, false)
   for job in draft.unassigned.sorted() {
@@ -50,7 +51,7 @@ data Move { job: JobId, to: VehicleId }
 // Finds a different idle vehicle for each of this one's jobs, if there's any way to.
 fn moves_to_idle(day: Day, draft: Draft, vehicle: VehicleId) -> List<Move>? {
   jobs = jobs_of(draft.tours[vehicle].stops)
-  idle = day.vehicle_ids().filter(other => draft.tours[other].stops.is_empty())
+  idle = day.vehicle_ids().filter(other => is_idle(draft.tours[other].stops))
   if idle.size < jobs.size { return none }
 
   // The graph's nodes are the jobs, and then the idle vehicles.

@@ -38,7 +38,7 @@ pub fn make_plan(day: Day, rounds: Size, seed: u64) -> Plan {
   draft = search.improve(day, draft, rounds, seed)
 
   // A round only retries a few unassigned jobs, so there may now be room for others.
-  freeing.fill(edit draft, day)
+  freeing.assign_leftovers(edit draft, day)
   prove every job in draft.unassigned {
     every tour in draft.tours { cannot_take(day, tour.vehicle, tour.stops, job, 0) }
   } by {

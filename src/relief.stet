@@ -1,11 +1,12 @@
-// Hands a released vehicle's work, all together and in the same order, to one that has no stops.
+// To relieve a released vehicle is to hand over its work whole: all together and in the same order,
+// to one that's idle.
 part proofs/relief
 
 import graph
 import ./day { Day, JobId, Plan, Stop, Time, Vehicle, VehicleId }
 import ./fixed {
-  fixed_count, has_same_past, is_begun_in, is_fixed, is_fixed_count, is_valid_once_trimmed, readied,
-  ready_for_work, time_moves_on, without_idle_standbys, worked,
+  fixed_count, has_same_past, is_begun_in, is_fixed, is_fixed_count, is_idle, is_valid_once_trimmed,
+  readied, ready_for_work, time_moves_on, without_trailing_standbys, worked,
 }
 import ./release { adds_no_job_to }
 import ./rules { is_valid_route, route_faults }
@@ -18,7 +19,7 @@ pub spec fn is_work(day: Day, vehicle: Vehicle, route: [Stop], now: Time, stop: 
   }
 }
 
-// `to` has no stops, and can do all of `from`'s work in the same order. `from` has some, and stays
+// `to` is idle, and can do all of `from`'s work in the same order. `from` has some, and stays
 // on time without it.
 pub spec fn can_relieve(day: Day, plan: Plan, now: Time, from: VehicleId, to: VehicleId) -> Bool {
   leaving = day.vehicles.get(from) else return false
@@ -65,7 +66,7 @@ type Pair = (VehicleId, VehicleId)
 
 // Relieves as many released vehicles as it can, each by an idle vehicle of its own. No other route
 // changes.
-pub fn hand_over(day: Day, before: Plan, now: Time, released: [VehicleId]) -> Plan {
+pub fn relieve(day: Day, before: Plan, now: Time, released: [VehicleId]) -> Plan {
   proved require is_valid_once_trimmed(day, before)
   claim is_valid_once_trimmed(day, result) and result.unassigned == before.unassigned
   claim has_same_past(day, before, result, now) and adds_no_job_to(released, before, result)
@@ -92,7 +93,7 @@ pub fn hand_over(day: Day, before: Plan, now: Time, released: [VehicleId]) -> Pl
     }
 
     if is_changed[from] or is_changed[to] { continue }
-    found = handover(day, before, now, from, to) else continue
+    found = find_relief(day, before, now, from, to) else continue
     proof staying_valid(day, before, plan, now, from, to, found)
     plan.routes[from] = found.kept
     plan.routes[to] = found.taken
@@ -154,23 +155,21 @@ fn all_pairs(rows: [VehicleId], columns: [VehicleId]) -> List<Pair> {
   pairs
 }
 
-fn is_idle(route: [Stop]) -> Bool { without_idle_standbys(route).is_empty() }
-
 // No shift is this many minutes long, so each stop that's handed over outweighs a route's driving.
 const stop_weight = 100 * 60
 
 fn cost(day: Day, plan: Plan, now: Time, from: VehicleId, to: VehicleId) -> u32 {
-  Handover { kept, taken } = handover(day, plan, now, from, to) else return u32.max_value()
+  Relief { kept, taken } = find_relief(day, plan, now, from, to) else return u32.max_value()
   gain = (plan.routes[from].size - kept.size) * stop_weight
   u32(Int(u32.max_value()) - gain + timetable(day, day.vehicles[to], taken).driving)
 }
 
 // The new routes of the released vehicle and the idle one.
-data Handover { kept: List<Stop>, taken: List<Stop> }
+data Relief { kept: List<Stop>, taken: List<Stop> }
 
-fn handover(day: Day, plan: Plan, now: Time, from: VehicleId, to: VehicleId) -> Handover? {
+fn find_relief(day: Day, plan: Plan, now: Time, from: VehicleId, to: VehicleId) -> Relief? {
   claim (result is not none) == can_relieve(day, plan, now, from, to)
-  claim if result is some(found) { is_handover(day, plan, now, from, to, found) }
+  claim if result is some(found) { is_relief(day, plan, now, from, to, found) }
 
   leaving = day.vehicles[from]
   idle = day.vehicles[to]
@@ -185,11 +184,11 @@ fn handover(day: Day, plan: Plan, now: Time, from: VehicleId, to: VehicleId) -> 
   kept = route.filter(stop => not is_for_other_job(stop, stays))
   prove work == route.filter(stop => is_work(day, leaving, route, now, stop))
   prove kept == route.filter(stop => not is_work(day, leaving, route, now, stop))
-  afresh = ready_for_work(day, idle, [], now) + work
+  soonest = ready_for_work(day, idle, [], now) + work
   if work.is_empty()
       or not is_idle(plan.routes[to])
-      or not route_faults(day, idle, afresh).is_empty()
-      or not route_faults(day, leaving, without_idle_standbys(kept)).is_empty() {
+      or not route_faults(day, idle, soonest).is_empty()
+      or not route_faults(day, leaving, without_trailing_standbys(kept)).is_empty() {
     return none
   }
 
@@ -200,7 +199,7 @@ fn handover(day: Day, plan: Plan, now: Time, from: VehicleId, to: VehicleId) -> 
 
   // A standby whose work was cancelled stays, unless it's in the way.
   later = ready_for_work(day, idle, plan.routes[to], now) + work
-  Handover { kept, taken: if route_faults(day, idle, later).is_empty() { later } else { afresh } }
+  Relief { kept, taken: if route_faults(day, idle, later).is_empty() { later } else { soonest } }
 }
 
 fn is_for_other_job(stop: Stop, jobs: Set<JobId>) -> Bool {

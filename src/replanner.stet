@@ -72,7 +72,7 @@ pub fn replan(
   var start = before, unrevised = first_try(day, before, now, released)
 
   // Job by job, the work may find better places than an idle vehicle. But that may also leave some.
-  relieved = relief.hand_over(day, before, now, released)
+  relieved = relief.relieve(day, before, now, released)
   if relieved != before {
     whole = first_try(day, relieved, now, released)
     piecemeal = score_of(day, unrevised, now, releases, drivers)
@@ -82,7 +82,7 @@ pub fn replan(
     }
   }
 
-  // The rounds may have moved jobs for one that fits anyway, once an idle standby is left out.
+  // The rounds may have moved jobs for one that fits anyway, once a trailing standby is left out.
   revised = searched(day, start, drivers, now, rounds, seed, released)
   proof following_on(day, before, start, unrevised, now, released)
   proof following_on(day, before, start, revised, now, released)
@@ -143,12 +143,13 @@ fn searched(
     relieved = revise(day, relieved, drivers, rounds, seed, :hand_over)
   }
 
-  var draft = revise(day, afresh.filled(day, relieved, rounds, seed), drivers, rounds, seed)
+  var draft =
+    revise(day, afresh.with_jobs_added(day, relieved, rounds, seed), drivers, rounds, seed)
   draft.undo_needless_reordering(start)
   revised = finished(day, before, start, draft, now, released)
   if left.is_empty() { return revised }
 
-  // A job that was added after an idle standby keeps it, and that mustn't block a handover.
+  // A job that was added after a trailing standby keeps it, and that mustn't block a handover.
   relieved.undo_needless_reordering(start)
   unblocked = finished(day, before, start, relieved, now, released)
   fewest = score_of(day, revised, now, releases, drivers).not_handed_over

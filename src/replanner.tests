@@ -216,7 +216,7 @@ test "a released driver keeps the stops that a standby fixed, though the standby
   expect replan(day, before, 0, each(0, 100), 1, [0]).routes == [both(0), both(1)]
 }
 
-test "an idle standby is left out for a handover, though a new job could have gone after it" {
+test "a trailing standby is left out for a handover, though a new job could have gone after it" {
   day = street(
     [van(), van()],
     [job(1, site(1, closes: 50), site(2)), job(1, site(3, 200), site(3))],
@@ -251,7 +251,7 @@ fn most_relieved(day: Day, plan: Plan, now: Time, released: [VehicleId], idle: [
   work = work_of(day, plan, from, now)
   rest = plan.routes[from].filter(stop => not work.has(stop))
   var most = most_relieved(day, plan, now, released[1..], idle)
-  if rules.route_faults(day, day.vehicles[from], fixed.without_idle_standbys(rest)) != [] {
+  if rules.route_faults(day, day.vehicles[from], fixed.without_trailing_standbys(rest)) != [] {
     return most
   }
 

@@ -1,6 +1,6 @@
 import ./changes
 import ./day { Plan, Stop, Time, delivery_of, pickup_of }
-import ./fixed { fixed_count, ready_for_work, without_idle_standbys }
+import ./fixed { fixed_count, ready_for_work, without_trailing_standbys }
 import ./planner
 import ./replanner
 import ./rules
@@ -17,11 +17,11 @@ test "loads that are aboard are delivered in another order, to make time for a n
   near = job(1, site(1), site(0))
   far = job(1, site(1, handling: 1), site(3, 51, 51))
   day = street([van()], [near, far, job(1, site(4, closes: 41), site(4, closes: 41))])
-  collected: List<Stop> = [pickup_of(0), pickup_of(1)]
-  before = Plan { routes: [collected + [delivery_of(0), delivery_of(1)]], unassigned: [2] }
+  pickups: List<Stop> = [pickup_of(0), pickup_of(1)]
+  before = Plan { routes: [pickups + [delivery_of(0), delivery_of(1)]], unassigned: [2] }
   expect revised(day, before, 11, 0).unassigned == [2]
   expect revised(day, before, 11, 100).plan().routes
-    == [collected + [pickup_of(2), delivery_of(2), delivery_of(1), delivery_of(0)]]
+    == [pickups + [pickup_of(2), delivery_of(2), delivery_of(1), delivery_of(0)]]
 }
 
 // The slow model below tries every way to finish the day, and works out its own scores.
@@ -30,7 +30,7 @@ data Model { day: Day, drivers: List<VehicleId?>, fixed: List<Size>, released: L
 fn Model.score(self, routes: [List<Stop>]) -> Score? {
   var total = Score { not_handed_over: 0, unassigned: @day.jobs.size, moved: 0, driving: 0 }
   for at, route in routes {
-    stops = without_idle_standbys(route)
+    stops = without_trailing_standbys(route)
     if rules.route_faults(@day, @day.vehicles[at], stops) != [] { return none }
     total.driving += timetable(@day, @day.vehicles[at], stops).driving
     for position, stop in stops {
@@ -142,9 +142,9 @@ test "on small days with no shortcuts, a release gets the best replan that there
 
 test "a load that's aboard is delivered later, if that saves driving" {
   jobs = [job(1, site(0), site(1)), job(1, site(0), site(4)), job(1, site(0, handling: 1), site(4))]
-  collected: List<Stop> = [pickup_of(0), pickup_of(1), pickup_of(2)]
+  pickups: List<Stop> = [pickup_of(0), pickup_of(1), pickup_of(2)]
   before = Plan {
-    routes: [collected + [delivery_of(1), delivery_of(0), delivery_of(2)]],
+    routes: [pickups + [delivery_of(1), delivery_of(0), delivery_of(2)]],
     unassigned: [],
   }
 

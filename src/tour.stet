@@ -3,7 +3,7 @@ part proofs/tour
 
 import ./day { Day, JobId, PlaceId, Site, Stop, Time, Vehicle, delivery_of, pickup_of }
 import ./fixed {
-  fixed_count, is_fixed_count, readied, ready_for_work, without_idle_standbys, worked,
+  fixed_count, is_fixed_count, readied, ready_for_work, without_trailing_standbys, worked,
 }
 import ./insertion { Insertion, Leeway, are_stops_within, is_within, one_more_stop, with_job }
 import ./rules
@@ -90,7 +90,10 @@ pub fn Tour.of(day: Day, vehicle: Vehicle, take stops: List<Stop>, fixed: Size =
     tour.day == day and tour.vehicle == vehicle and tour.stops == old stops and tour.fixed == fixed
   }
 
-  if not rules.route_faults(day, vehicle, without_idle_standbys(stops)).is_empty() { return none }
+  if not rules.route_faults(day, vehicle, without_trailing_standbys(stops)).is_empty() {
+    return none
+  }
+
   Tour(day, vehicle, stops, fixed)
 }
 
@@ -101,7 +104,7 @@ pub fn Tour.new(day: Day, vehicle: Vehicle, take stops: List<Stop>, fixed: Size 
   claim result.stops == old stops and result.fixed == fixed
 
   times = timetable(day, vehicle, stops)
-  route = without_idle_standbys(stops)
+  route = without_trailing_standbys(stops)
   driving = if route.size == stops.size {
     times.driving
   } else {

@@ -51,7 +51,7 @@ proof fn taking_off(
 
   require shorter.stops == stops.filter(stop => not is_for(stop, jobs))
 
-  freed = stops.filter_map(stop => collected(stop, jobs))
+  freed = stops.filter_map(stop => pickup_among(stop, jobs))
   claim is_kept_once(tours.with_item_at(vehicle, shorter), unassigned + freed, job)
 
   pickup = Stop.pickup(job)
@@ -67,7 +67,7 @@ proof fn taking_off(
 }
 
 proof fn counting_freed(stops: [Stop], jobs: Set<JobId>, job: JobId) {
-  claim stops.filter_map(stop => collected(stop, jobs)).count(listed => listed == job)
+  claim stops.filter_map(stop => pickup_among(stop, jobs)).count(listed => listed == job)
     == if jobs.has(job) { stops.count(made => made == Stop.pickup(job)) } else { 0 }
 
   if stops.size > 0 { counting_freed(stops[..stops.size - 1], jobs, job) }

@@ -1,4 +1,4 @@
-// Why the fixed stops come first, and why idle standbys can be left out.
+// Why the fixed stops come first, and why trailing standbys can be left out.
 part of fixed
 
 // Nobody sets off for a stop before they've set off for the earlier ones.
@@ -10,7 +10,7 @@ pub proof fn time_moves_on(day: Day, vehicle: Vehicle, stops: [Stop], earlier: I
   if earlier < later { time_moves_on(day, vehicle, stops, earlier, later - 1) }
 }
 
-// Idle standbys make no difference to how often any other stop is made.
+// Trailing standbys make no difference to how often any other stop is made.
 pub proof fn same_work(routes: [List<Stop>], others: [List<Stop>], stop: Stop) {
   require stop is not :standby(_), routes.size == others.size
   require every at, stops in routes { worked(stops) == worked(others[at]) }
@@ -34,7 +34,7 @@ proof fn all_work_is_kept(stops: [Stop], stop: Stop) {
   if stops.last() is some(:standby(_)) { all_work_is_kept(stops[..stops.size - 1], stop) }
 }
 
-// Leaving out idle standbys makes nobody late.
+// Leaving out trailing standbys makes nobody late.
 pub proof fn trimming_is_safe(day: Day, vehicle: Vehicle, stops: [Stop]) {
   require is_valid_route(day, vehicle, stops)
   claim is_valid_route(day, vehicle, worked(stops))

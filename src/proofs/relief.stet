@@ -1,4 +1,4 @@
-// Why a whole handover keeps the rules and the past.
+// Why relieving a vehicle keeps the rules and the past.
 part of relief
 
 // The new route keeps the rules, and has the same past as the old one.
@@ -10,13 +10,13 @@ spec fn may_replace(day: Day, vehicle: Vehicle, route: [Stop], other: [Stop], no
 
 spec fn times_in(stops: [Stop], stop: Stop) -> Int { stops.count(made => made == stop) }
 
-spec fn is_handover(
+spec fn is_relief(
   day: Day,
   plan: Plan,
   now: Time,
   from: VehicleId,
   to: VehicleId,
-  found: Handover,
+  found: Relief,
 ) -> Bool {
   leaving = day.vehicles.get(from) else return false
   idle = day.vehicles.get(to) else return false
@@ -89,9 +89,9 @@ proof fn staying_valid(
   now: Time,
   from: VehicleId,
   to: VehicleId,
-  found: Handover,
+  found: Relief,
 ) {
-  require is_valid_once_trimmed(day, plan), is_handover(day, before, now, from, to, found)
+  require is_valid_once_trimmed(day, plan), is_relief(day, before, now, from, to, found)
   require from != to, plan.routes[from] == before.routes[from], plan.routes[to] == before.routes[to]
 
   routes = plan.routes.with_item_at(from, found.kept).with_item_at(to, found.taken)
