@@ -13,7 +13,7 @@ data Spare { id: VehicleId, rest: Vehicle }
 // Adds the unassigned jobs one at a time, or plans them afresh first if that does better.
 pub fn with_jobs_added(day: Day, start: Draft, rounds: Size, seed: u64) -> Draft {
   proved require start.day == day
-  claim result.day == day and result.pasts == start.pasts and result.releases == start.releases
+  claim result.has_basis_of(start)
   claim every job in result.unassigned { start.unassigned.has(job) }
 
   var piecemeal = start

@@ -24,6 +24,12 @@ pub type Draft {
   claim are_allowed(@tours, @releases)
   claim every job in @unassigned { job < @day.jobs.size }
   claim every job in 0..@day.jobs.size { is_kept_once(@tours, @unassigned, job) }
+  claim every method { @has_basis_of(old self) }
+
+// A draft's basis is what no change to it may touch: its day, its fixed stops and its releases.
+pub spec fn Draft.has_basis_of(self, other: Draft) -> Bool {
+  @day == other.day and @pasts == other.pasts and @releases == other.releases
+}
 
 pub spec fn have_pasts(tours: [Frozen<Tour>], pasts: [List<Stop>]) -> Bool {
   tours.size == pasts.size and every at, tour in tours { tour.stops[..tour.fixed] == pasts[at] }
@@ -124,7 +130,6 @@ pub fn Draft.score(self) -> (Int, Int) { (@unassigned.size, @driving()) }
 // it can be when one of their stops is a shortcut, or if one of their stops is fixed.
 pub fn Draft.unassign(edit self, day: Day, jobs: Set<JobId>) {
   proved require day == @day
-  claim @day == day and @pasts == old @pasts and @releases == old @releases
   claim every job in old @unassigned { @unassigned.has(job) }
 
   for vehicle in 0..@tours.size {
@@ -166,7 +171,6 @@ fn pickup_among(stop: Stop, jobs: Set<JobId>) -> JobId? {
 // the vehicles for which `skips` is true, and released ones that didn't have the job.
 pub fn Draft.assign(edit self, day: Day, job: JobId, skips: fn(VehicleId) -> Bool) {
   proved require day == @day, @unassigned.has(job)
-  claim @day == day and @pasts == old @pasts and @releases == old @releases
   claim every other in old @unassigned { other == job or @unassigned.has(other) }
   claim every other in @unassigned { (old @unassigned).has(other) }
 
@@ -221,7 +225,6 @@ pub fn Draft.assign(edit self, day: Day, job: JobId, skips: fn(VehicleId) -> Boo
 pub fn Draft.append(edit self, day: Day, vehicle: VehicleId, added: [Stop]) {
   proved require day == @day
   require vehicle < @tours.size, not @releases.has(vehicle)
-  claim @day == day and @pasts == old @pasts and @releases == old @releases
   claim every job in @unassigned { (old @unassigned).has(job) }
 
   if not are_new_stops(added, @unassigned) { panic("a stop would be made twice") }
@@ -255,10 +258,7 @@ pub fn Draft.reorder(edit self, day: Day, vehicle: VehicleId, from: Size, to: Si
   proved require day == @day
   require vehicle < @tours.size
   require @tours[vehicle].fixed <= min(from, to), max(from, to) < @tours[vehicle].stops.size
-  claim @day == day
-    and @pasts == old @pasts
-    and @releases == old @releases
-    and @unassigned == old @unassigned
+  claim @unassigned == old @unassigned
 
   var stops = copy @tours[vehicle].stops
   stops.insert(to, stops.remove(from))
@@ -273,11 +273,8 @@ pub fn Draft.reorder(edit self, day: Day, vehicle: VehicleId, from: Size, to: Si
 
 // Goes back to the earlier route wherever the same stops have been reordered for no gain.
 pub fn Draft.undo_needless_reordering(edit self, earlier: Draft) {
-  proved require earlier.day == @day, earlier.pasts == @pasts, earlier.releases == @releases
-  claim @day == old @day
-    and @pasts == old @pasts
-    and @releases == old @releases
-    and @unassigned == old @unassigned
+  proved require @has_basis_of(earlier)
+  claim @unassigned == old @unassigned
 
   for vehicle, tour in earlier.tours {
     invariant @tours.size == earlier.tours.size and have_pasts(@tours, @pasts)
@@ -323,7 +320,6 @@ pub spec fn Draft.is_full(self) -> Bool {
 // stop can open a shortcut for a job that didn't fit before.
 pub fn Draft.fill(edit self, day: Day) {
   proved require day == @day
-  claim @day == day and @pasts == old @pasts and @releases == old @releases
   claim @is_full()
   claim @unassigned.size < old @unassigned.size or identical(self, old self)
   claim every job in @unassigned { (old @unassigned).has(job) }
@@ -374,10 +370,7 @@ pub fn Draft.not_handed_over(self) -> List<JobId> {
 // either can't be done.
 pub fn Draft.move(edit self, day: Day, job: JobId, skips: fn(VehicleId) -> Bool) -> Bool {
   proved require day == @day
-  claim @day == day
-    and @pasts == old @pasts
-    and @releases == old @releases
-    and @unassigned == old @unassigned
+  claim @unassigned == old @unassigned
   claim result or identical(self, old self)
 
   var moved = self
@@ -395,10 +388,7 @@ pub fn Draft.move(edit self, day: Day, job: JobId, skips: fn(VehicleId) -> Bool)
 // rest. As in `fill`, shortcuts may take more than one pass.
 pub fn Draft.hand_over(edit self, day: Day, jobs: [JobId]) -> List<JobId> {
   proved require day == @day
-  claim @day == day
-    and @pasts == old @pasts
-    and @releases == old @releases
-    and @unassigned == old @unassigned
+  claim @unassigned == old @unassigned
   claim result.size < jobs.size or result.size == jobs.size and identical(self, old self)
 
   releases = @releases

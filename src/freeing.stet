@@ -10,7 +10,7 @@ import ./rules { can_do_alone }
 // It's for a day that hasn't begun.
 pub fn assign_leftovers(edit draft: Draft, day: Day) {
   proved require draft.day == day
-  claim draft.day == day and draft.pasts == old draft.pasts and draft.releases == old draft.releases
+  claim draft.has_basis_of(old draft)
   claim draft.is_full() and draft.unassigned.size <= old draft.unassigned.size
 
   loop {
@@ -26,7 +26,7 @@ pub fn assign_leftovers(edit draft: Draft, day: Day) {
 // Tries each unassigned job once, on the vehicles with the fewest stops first.
 fn free_vehicles(edit draft: Draft, day: Day) {
   proved require draft.day == day
-  claim draft.day == day and draft.pasts == old draft.pasts and draft.releases == old draft.releases
+  claim draft.has_basis_of(old draft)
   claim draft.unassigned.size < old draft.unassigned.size or identical(draft, old draft)
 
   var busy = day.vehicle_ids().filter(vehicle => not is_idle(draft.tours[vehicle].stops))
@@ -76,7 +76,7 @@ fn moves_to_idle(day: Day, draft: Draft, vehicle: VehicleId) -> List<Move>? {
 // those goes wherever it's cheapest, and its idle vehicle is kept for it until then.
 fn make_room(edit draft: Draft, day: Day, job: JobId, vehicle: VehicleId, moves: [Move]) {
   proved require draft.day == day
-  claim draft.day == day and draft.pasts == old draft.pasts and draft.releases == old draft.releases
+  claim draft.has_basis_of(old draft)
   claim draft.unassigned.size < old draft.unassigned.size
 
   left = draft.unassigned.size
@@ -96,7 +96,7 @@ fn make_room(edit draft: Draft, day: Day, job: JobId, vehicle: VehicleId, moves:
 // `assign`, for callers that don't prove that the job is unassigned.
 fn place(edit draft: Draft, day: Day, job: JobId, skips: fn(VehicleId) -> Bool) {
   proved require draft.day == day
-  claim draft.day == day and draft.pasts == old draft.pasts and draft.releases == old draft.releases
+  claim draft.has_basis_of(old draft)
 
   if not draft.unassigned.has(job) { panic("the job is already on a route") }
   draft.assign(day, job, skips)

@@ -170,8 +170,8 @@ fn finished(
   released: [VehicleId],
 ) -> Plan {
   proved require end.releases.are_for(before, released)
-  proved require is_valid_once_trimmed(day, before), start.day == day, end.day == day
-  proved require before.routes.size == start.tours.size, start.pasts == end.pasts
+  proved require is_valid_once_trimmed(day, before), start.day == day, end.has_basis_of(start)
+  proved require before.routes.size == start.tours.size
   proved require every at, tour in start.tours { tour.is_at(before.routes[at], now) }
   proved require every job in end.unassigned { before.unassigned.has(job) }
   claim rules.is_valid_plan(day, result) and is_valid_once_trimmed(day, result)

@@ -78,9 +78,7 @@ pub fn revise(
   goal: Goal = :serve,
 ) -> Draft {
   proved require start.day == day
-  claim result.day == day
-    and result.pasts == old start.pasts
-    and result.releases == old start.releases
+  claim result.has_basis_of(old start)
   claim drops_no_job(result, old start, drivers)
 
   if day.jobs.is_empty() { return start }
@@ -101,7 +99,7 @@ pub fn revise(
 // Gives each moved job back to its own driver, if it fits there. That may make room for another.
 fn undo_needless_moves(edit draft: Draft, day: Day, drivers: [VehicleId?]) {
   proved require draft.day == day
-  claim draft.day == day and draft.pasts == old draft.pasts and draft.releases == old draft.releases
+  claim draft.has_basis_of(old draft)
   claim every job in draft.unassigned { (old draft.unassigned).has(job) }
 
   for _ in 0..moved_jobs(draft, drivers).size {
@@ -122,9 +120,7 @@ fn anneal(
   edit rng: Rng,
 ) -> Draft {
   proved require start.day == day
-  claim result.day == day
-    and result.pasts == old start.pasts
-    and result.releases == old start.releases
+  claim result.has_basis_of(old start)
   claim drops_no_job(result, old start, drivers)
 
   is_fixed = fixed_jobs(day, start)
@@ -190,7 +186,7 @@ fn rework(
   edit rng: Rng,
 ) {
   proved require draft.day == day
-  claim draft.day == day and draft.pasts == old draft.pasts and draft.releases == old draft.releases
+  claim draft.has_basis_of(old draft)
 
   jobs = match goal {
     :hand_over => jobs_in_the_way(day, draft, edit rng).filter(job => drivers[job] is not none)
@@ -246,10 +242,7 @@ fn jobs_in_the_way(day: Day, draft: Draft, edit rng: Rng) -> List<JobId> {
 // driver's deliveries directly.
 fn reorder_deliveries(edit draft: Draft, day: Day, is_fixed: [Bool], edit rng: Rng) {
   proved require draft.day == day
-  claim draft.day == day
-    and draft.pasts == old draft.pasts
-    and draft.releases == old draft.releases
-    and draft.unassigned == old draft.unassigned
+  claim draft.has_basis_of(old draft) and draft.unassigned == old draft.unassigned
 
   if draft.tours.is_empty() { return }
   vehicle = rng.below(draft.tours.size)

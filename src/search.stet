@@ -33,9 +33,7 @@ spec fn is_no_worse(draft: Draft, other: Draft) -> Bool {
 // Returns the best draft that it met. The same arguments always give the same one.
 pub fn improve(day: Day, take start: Draft, rounds: Size, seed: u64) -> Draft {
   proved require start.day == day
-  claim result.day == day
-    and result.pasts == old start.pasts
-    and result.releases == old start.releases
+  claim result.has_basis_of(old start)
   claim is_no_worse(result, old start)
 
   if day.jobs.is_empty() { return start }
@@ -72,7 +70,7 @@ pub fn temperature(round: Int, rounds: Int) -> F64 {
 
 fn rework(edit draft: Draft, day: Day, edit rng: Rng) {
   proved require draft.day == day
-  claim draft.day == day and draft.pasts == old draft.pasts and draft.releases == old draft.releases
+  claim draft.has_basis_of(old draft)
 
   order = jobs_by_interest(day, edit rng)
   waiting = ruin(edit draft, day, order, edit rng)
@@ -88,7 +86,7 @@ fn rework(edit draft: Draft, day: Day, edit rng: Rng) {
 pub fn ruin(edit draft: Draft, day: Day, order: [JobId], edit rng: Rng) -> List<JobId> {
   proved require draft.day == day, order.all_distinct(job => job)
   proved require every job in order { job < day.jobs.size }
-  claim draft.day == day and draft.pasts == old draft.pasts and draft.releases == old draft.releases
+  claim draft.has_basis_of(old draft)
   claim result.all_distinct(job => job) and every job in result { draft.unassigned.has(job) }
 
   var is_assigned = List.filled(day.jobs.size, true)

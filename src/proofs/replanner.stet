@@ -21,7 +21,7 @@ proof fn route_keeps_its_past(route: [Stop], start: Tour, end: Tour, now: Time) 
 
 // `start` was made from `before`, and was changed into `end`, whose plan is `after`.
 proof fn past_is_kept(before: Plan, start: Draft, end: Draft, after: Plan, now: Time) {
-  require start.day == end.day, start.pasts == end.pasts
+  require end.has_basis_of(start)
   require before.routes.size == start.tours.size, after.routes.size == end.tours.size
   require every at, tour in start.tours { tour.is_at(before.routes[at], now) }
   require every at, tour in end.tours { after.routes[at] == worked(tour.stops) }
