@@ -2,9 +2,10 @@
 // but leaves every such job with a driver, and only moves one to another vehicle to hand over or
 // serve more.
 import random { Rng }
+import ./annealing { Annealing }
 import ./day { Day, JobId, VehicleId }
 import ./draft { Draft }
-import ./search { jobs_by_interest, skip_chance, temperature }
+import ./search { jobs_by_interest, skip_chance }
 
 // How often a round begins by reordering the deliveries of loads that are aboard.
 const reorder_chance = 0.3
@@ -124,8 +125,7 @@ fn anneal(
   claim drops_no_job(result, old start, drivers)
 
   is_fixed = fixed_jobs(day, start)
-  unit = search.driving_per_job(day, start)
-  var penalties = List.filled(day.jobs.size, search.first_penalty)
+  var annealing = Annealing(day, start, rounds)
   var best = start, best_score = score(start, drivers)
   var current = start, current_moves = best_score.moved
   for round in 0..rounds {
@@ -142,26 +142,16 @@ fn anneal(
     is_settled = keeps_drivers and found.job_counts() == best_score.job_counts()
     if stage is :settling and not is_settled { continue }
 
-    worsening = cost(candidate, unit, penalties)
-      - cost(current, unit, penalties)
-      + move_penalty * F64(found.moved - current_moves)
-    if is_best or rng.float() < (-worsening / temperature(round, rounds)).exp() {
+    cost_of_moves = move_penalty * F64(found.moved - current_moves)
+    if is_best or annealing.accepts(round, candidate, current, edit rng, cost_of_moves) {
       current = candidate
       current_moves = found.moved
     }
 
-    for job in current.unassigned { penalties[job] += search.penalty_per_round }
-    for job in current.not_handed_over() { penalties[job] += search.penalty_per_round }
+    annealing.raise_penalties(current)
   }
 
   best
-}
-
-// Leaving a job with a released driver costs as much as leaving it unassigned.
-fn cost(draft: Draft, unit: F64, penalties: [F64]) -> F64 {
-  var total = search.cost(draft, unit, penalties)
-  for job in draft.not_handed_over() { total += penalties[job] }
-  total
 }
 
 // Whether each job has a fixed stop.

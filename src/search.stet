@@ -1,6 +1,7 @@
 // Improves a draft by "ruin and recreate": each round takes a few jobs off their routes, and puts
 // them back together with some unassigned ones. Simulated annealing decides which results to keep.
 import random { Rng }
+import ./annealing { Annealing }
 import ./day { Day, Job, JobId, Site }
 import ./draft { Draft }
 
@@ -10,18 +11,6 @@ const max_retried = 8
 
 // Passing over a vehicle now and then lets a job try one that isn't the cheapest for it alone.
 pub const skip_chance = 0.1
-
-// The amounts below are in units of an average job's driving, so they suit a town or a country.
-
-// The temperature is roughly how much worse a result may be and still be kept. It falls from the
-// first of these to the second.
-const first_temperature = 0.5
-const last_temperature = 0.01
-
-// What it costs to leave a job unassigned. That grows with each round that the job is left out, so
-// an awkward job ends up pushing out easier ones, which then find room elsewhere.
-pub const first_penalty = 3.0
-pub const penalty_per_round = 0.01
 
 // It serves more jobs, or as many with no more driving.
 spec fn is_no_worse(draft: Draft, other: Draft) -> Bool {
@@ -38,34 +27,17 @@ pub fn improve(day: Day, take start: Draft, rounds: Size, seed: u64) -> Draft {
 
   if day.jobs.is_empty() { return start }
 
-  unit = driving_per_job(day, start)
-  var rng = random.new(seed), penalties = List.filled(day.jobs.size, first_penalty)
+  var rng = random.new(seed), annealing = Annealing(day, start, rounds)
   var best = start, current = start
   for round in 0..rounds {
     var candidate = current
     rework(edit candidate, day, edit rng)
     if candidate.score() < best.score() { best = candidate }
-
-    worsening = cost(candidate, unit, penalties) - cost(current, unit, penalties)
-    if rng.float() < (-worsening / temperature(round, rounds)).exp() { current = candidate }
-    for job in current.unassigned { penalties[job] += penalty_per_round }
+    if annealing.accepts(round, candidate, current, edit rng) { current = candidate }
+    annealing.raise_penalties(current)
   }
 
   best
-}
-
-pub fn driving_per_job(day: Day, draft: Draft) -> F64 {
-  max(F64(draft.driving()) / F64(max(day.jobs.size - draft.unassigned.size, 1)), 1.0)
-}
-
-pub fn cost(draft: Draft, unit: F64, penalties: [F64]) -> F64 {
-  var total = F64(draft.driving()) / unit
-  for job in draft.unassigned { total += penalties[job] }
-  total
-}
-
-pub fn temperature(round: Int, rounds: Int) -> F64 {
-  first_temperature * (last_temperature / first_temperature).pow(F64(round) / F64(rounds))
 }
 
 fn rework(edit draft: Draft, day: Day, edit rng: Rng) {
