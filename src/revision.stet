@@ -5,7 +5,7 @@ import random { Rng }
 import ./annealing { Annealing }
 import ./day { Day, JobId, VehicleId }
 import ./draft { Draft }
-import ./search { jobs_by_interest, skip_chance }
+import ./ruin
 
 // How often a round begins by reordering the deliveries of loads that are aboard.
 const reorder_chance = 0.3
@@ -180,12 +180,12 @@ fn rework(
 
   jobs = match goal {
     :hand_over => jobs_in_the_way(day, draft, edit rng).filter(job => drivers[job] is not none)
-    :serve => jobs_by_interest(day, edit rng)
+    :serve => ruin.jobs_by_interest(day, edit rng)
   }
 
   wanted = Set.of(draft.not_handed_over())
   order = jobs.filter(job => not is_fixed[job])
-  var waiting = search.ruin(edit draft, day, order, edit rng)
+  var waiting = ruin.take_out(edit draft, day, order, edit rng)
   if rng.chance(reorder_chance) { reorder_deliveries(edit draft, day, is_fixed, edit rng) }
 
   // Jobs to add or hand over would usually take all the room if they went first, so at most one
@@ -202,7 +202,7 @@ fn rework(
     left = draft.unassigned.size
     if drivers[job] is some(driver) and draft.releases.has(driver) {
       // A released driver is tried last, where any other is tried first.
-      draft.assign(day, job, vehicle => vehicle == driver or rng.chance(skip_chance))
+      draft.assign(day, job, vehicle => vehicle == driver or ruin.passes_over(edit rng))
       if draft.unassigned.size == left { draft.assign(day, job, vehicle => vehicle != driver) }
       continue
     }
@@ -212,7 +212,7 @@ fn rework(
       if draft.unassigned.size < left or stage is :staying { continue }
     }
 
-    draft.assign(day, job, vehicle => drivers[job] == vehicle or rng.chance(skip_chance))
+    draft.assign(day, job, vehicle => drivers[job] == vehicle or ruin.passes_over(edit rng))
   }
 }
 
@@ -223,7 +223,7 @@ fn jobs_in_the_way(day: Day, draft: Draft, edit rng: Rng) -> List<JobId> {
   claim every job in result { job < day.jobs.size }
 
   first = rng.choice(draft.not_handed_over())
-  var jobs = jobs_by_interest(day, edit rng, first)
+  var jobs = ruin.jobs_by_interest(day, edit rng, first)
   jobs.sort_by_int(job => Int(first != job))
   jobs
 }

@@ -1,4 +1,4 @@
-import ./day { Plan, Stop }
+import ./day { JobId, Plan, Stop }
 import ./rules
 import ./samples { all_insertions, job, random_day, site, street, van }
 import ./timetable { timetable }
