@@ -10,6 +10,11 @@ import ./ruin
 // How often a round begins by reordering the deliveries of loads that are aboard.
 const reorder_chance = 0.3
 
+// Newcomers are the jobs to add or hand over. They'd usually take all the room if they went first,
+// so most rounds put them last, and some of those then bring the last job to the front.
+const newcomers_last_chance = 0.8
+const last_to_front_chance = 0.5
+
 // What it costs to move a job to another vehicle, in units of an average job's driving.
 const move_penalty = 1.0
 
@@ -84,7 +89,8 @@ pub fn revise(
 
   if day.jobs.is_empty() { return start }
 
-  // One fifth of the rounds goes unused, to pay for the work that planning afresh doesn't have.
+  // A round costs more here than in search.stet. One fifth of them go unused, so that this takes no
+  // longer than `plan` would.
   share = rounds / 5
   var rng = random.new(seed)
   var draft = anneal(day, start, drivers, goal, :staying, share, edit rng)
@@ -166,6 +172,7 @@ fn fixed_jobs(day: Day, draft: Draft) -> List<Bool> {
   is_fixed
 }
 
+// One round: takes a few jobs off their routes, and puts them back with some unassigned ones.
 fn rework(
   edit draft: Draft,
   day: Day,
@@ -178,41 +185,34 @@ fn rework(
   proved require draft.day == day
   claim draft.has_basis_of(old draft)
 
-  jobs = match goal {
-    :hand_over => jobs_in_the_way(day, draft, edit rng).filter(job => drivers[job] is not none)
-    :serve => ruin.jobs_by_interest(day, edit rng)
-  }
-
-  wanted = Set.of(draft.not_handed_over())
-  order = jobs.filter(job => not is_fixed[job])
+  to_hand_over = Set.of(draft.not_handed_over())
+  order = jobs_to_try(day, draft, drivers, goal, edit rng).filter(job => not is_fixed[job])
   var waiting = ruin.take_out(edit draft, day, order, edit rng)
   if rng.chance(reorder_chance) { reorder_deliveries(edit draft, day, is_fixed, edit rng) }
 
-  // Jobs to add or hand over would usually take all the room if they went first, so at most one
-  // does.
-  if rng.chance(0.8) {
-    waiting.sort_by(job => drivers[job] is none or wanted.has(job))
-    if waiting.size > 0 and rng.chance(0.5) { waiting.insert(0, waiting.remove(waiting.size - 1)) }
-  }
-
+  put_newcomers_last(edit waiting, job => drivers[job] is none or to_hand_over.has(job), edit rng)
   prove waiting.all_distinct(job => job)
   for at, job in waiting {
     invariant every later in at..waiting.size { draft.unassigned.has(waiting[later]) }
 
-    left = draft.unassigned.size
-    if drivers[job] is some(driver) and draft.releases.has(driver) {
-      // A released driver is tried last, where any other is tried first.
-      draft.assign(day, job, vehicle => vehicle == driver or ruin.passes_over(edit rng))
-      if draft.unassigned.size == left { draft.assign(day, job, vehicle => vehicle != driver) }
-      continue
-    }
+    put_back(edit draft, day, job, drivers[job], stage, edit rng)
+  }
+}
 
-    if drivers[job] is some(driver) {
-      draft.assign(day, job, vehicle => vehicle != driver)
-      if draft.unassigned.size < left or stage is :staying { continue }
-    }
+// The jobs that may be moved for this goal, starting with those that this round should move.
+fn jobs_to_try(
+  day: Day,
+  draft: Draft,
+  drivers: [VehicleId?],
+  goal: Goal,
+  edit rng: Rng,
+) -> List<JobId> {
+  claim result.all_distinct(job => job)
+  claim every job in result { job < day.jobs.size }
 
-    draft.assign(day, job, vehicle => drivers[job] == vehicle or ruin.passes_over(edit rng))
+  match goal {
+    :hand_over => jobs_in_the_way(day, draft, edit rng).filter(job => drivers[job] is not none)
+    :serve => ruin.jobs_by_interest(day, edit rng)
   }
 }
 
@@ -226,6 +226,46 @@ fn jobs_in_the_way(day: Day, draft: Draft, edit rng: Rng) -> List<JobId> {
   var jobs = ruin.jobs_by_interest(day, edit rng, first)
   jobs.sort_by_int(job => Int(first != job))
   jobs
+}
+
+fn put_newcomers_last(edit jobs: List<JobId>, is_newcomer: fn(JobId) -> Bool, edit rng: Rng) {
+  claim is_permutation(jobs, old jobs)
+
+  if not rng.chance(newcomers_last_chance) { return }
+  jobs.sort_by(job => is_newcomer(job))
+  if jobs.size > 0 and rng.chance(last_to_front_chance) {
+    jobs.insert(0, jobs.remove(jobs.size - 1))
+  }
+}
+
+// Assigns the job, if it fits. `driver` is the vehicle that had it in the dispatcher's plan, which
+// is tried before the others, or after them if it's released.
+fn put_back(
+  edit draft: Draft,
+  day: Day,
+  job: JobId,
+  driver: VehicleId?,
+  stage: Stage,
+  edit rng: Rng,
+) {
+  proved require draft.day == day, draft.unassigned.has(job)
+  claim draft.has_basis_of(old draft)
+  claim every other in old draft.unassigned { other == job or draft.unassigned.has(other) }
+
+  left = draft.unassigned.size
+  match driver {
+    none => draft.assign(day, job, _ => ruin.passes_over(edit rng))
+    some(own) if draft.releases.has(own) => {
+      draft.assign(day, job, vehicle => vehicle == own or ruin.passes_over(edit rng))
+      if draft.unassigned.size == left { draft.assign(day, job, vehicle => vehicle != own) }
+    }
+    some(own) => {
+      draft.assign(day, job, vehicle => vehicle != own)
+      if draft.unassigned.size == left and stage is not :staying {
+        draft.assign(day, job, vehicle => vehicle == own or ruin.passes_over(edit rng))
+      }
+    }
+  }
 }
 
 // A load that's aboard can't be taken off its route and put back, so this shifts a few of one
