@@ -28,7 +28,7 @@ pub type Draft {
 
 // A draft's basis is what no change to it may touch: its day, its fixed stops and its releases.
 pub spec fn Draft.has_basis_of(self, other: Draft) -> Bool {
-  @day == other.day and @pasts == other.pasts and @releases == other.releases
+  @day == other.day and @pasts == other.pasts and identical(@releases, other.releases)
 }
 
 pub spec fn have_pasts(tours: [Frozen<Tour>], pasts: [List<Stop>]) -> Bool {

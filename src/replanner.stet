@@ -2,7 +2,6 @@
 part proofs/replanner
 
 import ./afresh
-import ./changes
 import ./day { Day, JobId, Plan, Stop, Time, Vehicle, VehicleId }
 import ./draft { Draft }
 import ./fixed {
@@ -13,6 +12,7 @@ import ./release { Releases, adds_no_job_to }
 import ./relief { is_relieved, uses_relief }
 import ./revision { Score, revise, score }
 import ./rules
+import ./situation { Situation }
 import ./timetable { time_after }
 import ./tour { Tour }
 
@@ -63,125 +63,96 @@ pub fn replan(
   // No job that had a driver loses one.
   claim every job in result.unassigned { before.unassigned.has(job) }
 
-  drivers = changes.drivers(day, before)
-  prove every job, driver in drivers { driver is not none or before.unassigned.has(job) } by {
-    was_unassigned(day, before, job)
-  }
-
-  releases = Releases(day, before, now, released)
-  var start = before, unrevised = first_try(day, before, now, released)
+  given = Situation(day, before, now, released)
+  var start = given, unrevised = first_try(given)
 
   // Job by job, the work may find better places than an idle vehicle. But that may also leave some.
   relieved = relief.relieve(day, before, now, released)
   if relieved != before {
-    whole = first_try(day, relieved, now, released)
-    piecemeal = score_of(day, unrevised, now, releases, drivers)
-    if piecemeal.not_handed_over > 0 or score_of(day, whole, now, releases, drivers) < piecemeal {
-      start = relieved
+    restart = given.with_plan(relieved)
+    whole = first_try(restart)
+    piecemeal = score_of(given, unrevised)
+    if piecemeal.not_handed_over > 0 or score_of(restart, whole) < piecemeal {
+      start = restart
       unrevised = whole
     }
   }
 
   // The rounds may have moved jobs for one that fits anyway, once a trailing standby is left out.
-  revised = searched(day, start, drivers, now, rounds, seed, released)
-  proof following_on(day, before, start, unrevised, now, released)
-  proof following_on(day, before, start, revised, now, released)
-  unrevised_score = score_of(day, unrevised, now, releases, drivers)
-  revised_score = score_of(day, revised, now, releases, drivers)
-  best = if unrevised_score < revised_score { unrevised } else { revised }
-  proof if uses_relief(day, before, start, now, released) {
-    relief_lasts(day, before, start, best, now, released)
+  revised = searched(start, rounds, seed)
+  proof following_on(day, before, start.before, unrevised, now, released)
+  proof following_on(day, before, start.before, revised, now, released)
+  best = if score_of(start, unrevised) < score_of(start, revised) { unrevised } else { revised }
+  proof if uses_relief(day, before, start.before, now, released) {
+    relief_lasts(day, before, start.before, best, now, released)
   } else {
-    all_are_relieved(day, before, best, now, released, releases)
+    all_are_relieved(day, before, best, now, released, given.draft.releases)
   }
 
   best
 }
 
-fn score_of(day: Day, plan: Plan, now: Time, releases: Releases, drivers: [VehicleId?]) -> Score {
-  proved require is_valid_once_trimmed(day, plan), releases.allows_plan(plan)
-  claim result.not_handed_over >= 0
-  claim if result.not_handed_over == 0 { releases.are_handed_over(plan) }
+// The plan would do as the replan's answer.
+spec fn is_answer(start: Situation, plan: Plan) -> Bool {
+  rules.is_valid_plan(start.day, plan)
+    and is_valid_once_trimmed(start.day, plan)
+    and follows(start.day, start.before, plan, start.now, start.released)
+    and is_full(start.day, plan, start.now, start.released)
+    and start.draft.releases.allows_plan(plan)
+}
 
-  score(Draft.at(day, plan, now, releases), drivers)
+fn score_of(start: Situation, plan: Plan) -> Score {
+  proved require is_answer(start, plan)
+  claim result.not_handed_over >= 0
+  claim if result.not_handed_over == 0 { start.draft.releases.are_handed_over(plan) }
+
+  score(Draft.at(start.day, plan, start.now, start.draft.releases), start.drivers)
 }
 
 // Hands over and then adds the jobs that fit the routes as they stand, one at a time.
-fn first_try(day: Day, before: Plan, now: Time, released: [VehicleId]) -> Plan {
-  proved require is_valid_once_trimmed(day, before)
-  claim rules.is_valid_plan(day, result) and is_valid_once_trimmed(day, result)
-  claim follows(day, before, result, now, released) and is_full(day, result, now, released)
+fn first_try(start: Situation) -> Plan {
+  claim is_answer(start, result)
 
-  start = Draft.at(day, before, now, Releases(day, before, now, released))
-  var draft = copy start
-  _ = draft.hand_over(day, start.not_handed_over())
-  draft.fill(day)
-  finished(day, before, start, draft, now, released)
+  var draft = start.draft
+  _ = draft.hand_over(start.day, start.draft.not_handed_over())
+  draft.fill(start.day)
+  finished(start, draft)
 }
 
-// The same, but it makes room for the jobs that don't fit. `drivers` are from the dispatcher's
-// plan.
-fn searched(
-  day: Day,
-  before: Plan,
-  drivers: [VehicleId?],
-  now: Time,
-  rounds: Size,
-  seed: u64,
-  released: [VehicleId],
-) -> Plan {
-  proved require is_valid_once_trimmed(day, before)
-  proved require every job, driver in drivers { driver is not none or before.unassigned.has(job) }
-  claim rules.is_valid_plan(day, result) and is_valid_once_trimmed(day, result)
-  claim follows(day, before, result, now, released) and is_full(day, result, now, released)
+// The same, but it makes room for the jobs that don't fit.
+fn searched(start: Situation, rounds: Size, seed: u64) -> Plan {
+  claim is_answer(start, result)
 
-  releases = Releases(day, before, now, released)
-  start = Draft.at(day, before, now, releases)
-  var relieved = copy start
-  left = relieved.hand_over(day, start.not_handed_over())
+  Situation { day, drivers, .. } = start
+  var relieved = start.draft
+  left = relieved.hand_over(day, start.draft.not_handed_over())
   if not left.is_empty() {
     relieved = revise(day, relieved, drivers, rounds, seed, :hand_over)
   }
 
-  var draft =
-    revise(day, afresh.with_jobs_added(day, relieved, rounds, seed), drivers, rounds, seed)
-  draft.undo_needless_reordering(start)
-  revised = finished(day, before, start, draft, now, released)
+  added = afresh.with_jobs_added(day, relieved, rounds, seed)
+  var draft = revise(day, added, drivers, rounds, seed)
+  draft.undo_needless_reordering(start.draft)
+  revised = finished(start, draft)
   if left.is_empty() { return revised }
 
   // A job that was added after a trailing standby keeps it, and that mustn't block a handover.
-  relieved.undo_needless_reordering(start)
-  unblocked = finished(day, before, start, relieved, now, released)
-  fewest = score_of(day, revised, now, releases, drivers).not_handed_over
-  if score_of(day, unblocked, now, releases, drivers).not_handed_over < fewest {
-    unblocked
-  } else {
-    revised
-  }
+  relieved.undo_needless_reordering(start.draft)
+  unblocked = finished(start, relieved)
+  fewest = score_of(start, revised).not_handed_over
+  if score_of(start, unblocked).not_handed_over < fewest { unblocked } else { revised }
 }
 
-// The plan to save for `end`, which came from `start`, the draft of `before`.
-fn finished(
-  day: Day,
-  before: Plan,
-  start: Draft,
-  end: Draft,
-  now: Time,
-  released: [VehicleId],
-) -> Plan {
-  proved require end.releases.are_for(before, released)
-  proved require is_valid_once_trimmed(day, before), start.day == day, end.has_basis_of(start)
-  proved require before.routes.size == start.tours.size
-  proved require every at, tour in start.tours { tour.is_at(before.routes[at], now) }
-  proved require every job in end.unassigned { before.unassigned.has(job) }
-  claim rules.is_valid_plan(day, result) and is_valid_once_trimmed(day, result)
-  claim follows(day, before, result, now, released) and is_full(day, result, now, released)
-  claim end.releases.allows_plan(result)
+// The plan to save for a draft that was worked up from the situation's own.
+fn finished(start: Situation, end: Draft) -> Plan {
+  proved require end.has_basis_of(start.draft)
+  proved require every job in end.unassigned { start.before.unassigned.has(job) }
+  claim is_answer(start, result)
 
   plan = end.plan()
-  proof past_is_kept(before, start, end, plan, now)
-  fuller = topped_up(day, plan, now, end.releases)
-  proof pasts_carry_over(day, before, plan, fuller, now)
+  proof past_is_kept(start.before, start.draft, end, plan, start.now)
+  fuller = topped_up(start.day, plan, start.now, end.releases)
+  proof pasts_carry_over(start.day, start.before, plan, fuller, start.now)
   fuller
 }
 

@@ -1,4 +1,5 @@
 import random
+import ./changes
 import ./day { Job, JobId, Stop, Vehicle, delivery_of, jobs_of, pickup_of }
 import ./planner
 import ./samples { all_insertions, both, extreme_day, job, random_day, site, street, van }

@@ -67,14 +67,6 @@ proof fn nothing_fits(plan: Plan, draft: Draft, now: Time) {
   }
 }
 
-// A job that's on no route is listed as unassigned.
-proof fn was_unassigned(day: Day, plan: Plan, job: JobId) {
-  require is_valid_once_trimmed(day, plan), job < day.jobs.size
-  claim if changes.has_no_driver(plan, job) { plan.unassigned.has(job) }
-
-  prove rules.is_accounted_for(plan, job)
-}
-
 proof fn following_on(
   day: Day,
   first: Plan,
