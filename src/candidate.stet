@@ -56,8 +56,7 @@ pub spec fn Candidate.answers(self, start: Situation) -> Bool {
 
 // Finishes a draft that was worked up from the situation's own.
 pub fn Candidate.new(start: Situation, draft: Draft) -> Candidate {
-  proved require draft.has_basis_of(start.draft)
-  proved require every job in draft.unassigned { start.before.unassigned.has(job) }
+  proved require start.has_led_to(draft)
   claim result.answers(start)
 
   Situation { day, before, now, .. } = start

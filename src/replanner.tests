@@ -1,7 +1,6 @@
 import random
 import ./changes
 import ./day { Job, JobId, Stop, Vehicle, delivery_of, jobs_of, pickup_of }
-import ./draft { Draft }
 import ./planner
 import ./revision { score }
 import ./samples { all_insertions, both, extreme_day, job, random_day, site, street, van }

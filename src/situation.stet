@@ -24,6 +24,7 @@ pub type Situation {
   claim @draft.releases.are_for(@before, @released) and @draft.releases.have_work_of(@day, @now)
 
 pub fn Situation.new(day: Day, before: Plan, now: Time, released: [VehicleId]) -> Situation {
+  from day, released
   proved require is_valid_once_trimmed(day, before)
   claim result.day == day and result.before == before
   claim result.now == now and result.released == released
@@ -40,11 +41,17 @@ pub fn Situation.new(day: Day, before: Plan, now: Time, released: [VehicleId]) -
 // Starts again from a plan in which some work has been handed over, so that a released vehicle
 // can't get that work back. `drivers` still come from the dispatcher's plan.
 pub fn Situation.with_plan(self, plan: Plan) -> Situation {
+  from self
   proved require is_valid_once_trimmed(@day, plan), plan.unassigned == @before.unassigned
   claim result.day == @day and result.before == plan
   claim result.now == @now and result.released == @released
 
   Situation { ..Situation(@day, plan, @now, @released), drivers: @drivers }
+}
+
+// The draft has this situation's past and releases, and has taken no job from its driver.
+pub spec fn Situation.has_led_to(self, draft: Draft) -> Bool {
+  draft.has_basis_of(@draft) and every job in draft.unassigned { @before.unassigned.has(job) }
 }
 
 // A job that's on no route is listed as unassigned.

@@ -1,6 +1,40 @@
 // Why the replan keeps its promises, whichever plan it starts from.
 part of replanner
 
+// `start` follows on from `given`. It has used any idle vehicle that could relieve a released one,
+// unless its quick plan hands over all the work anyway.
+spec fn is_fair_start(given: Situation, start: Situation, quick: Candidate) -> Bool {
+  Situation { day, before, now, released, .. } = given
+  start.day == day
+    and start.now == now
+    and start.released == released
+    and quick.answers(start)
+    and follows(day, before, start.before, now, released)
+    and (uses_relief(day, before, start.before, now, released)
+      or start.before == before and quick.score.not_handed_over == 0)
+}
+
+proof fn keeping_every_promise(
+  given: Situation,
+  start: Situation,
+  quick: Candidate,
+  best: Candidate,
+) {
+  require is_fair_start(given, start, quick), best.answers(start)
+  require best.score.not_handed_over <= quick.score.not_handed_over
+
+  (day, before, now, released) = (given.day, given.before, given.now, given.released)
+  claim follows(day, before, best.plan, now, released)
+  claim uses_relief(day, before, best.plan, now, released)
+
+  following_on(day, before, start.before, best.plan, now, released)
+  if uses_relief(day, before, start.before, now, released) {
+    relief_lasts(given, start.before, best.plan)
+  } else {
+    all_are_relieved(start, best)
+  }
+}
+
 proof fn following_on(
   day: Day,
   first: Plan,
@@ -14,16 +48,12 @@ proof fn following_on(
 }
 
 // A vehicle that was relieved can't get its work back.
-proof fn relief_lasts(
-  day: Day,
-  before: Plan,
-  relieved: Plan,
-  after: Plan,
-  now: Time,
-  released: [VehicleId],
-) {
+proof fn relief_lasts(given: Situation, relieved: Plan, after: Plan) {
+  (day, before, now, released) = (given.day, given.before, given.now, given.released)
+
   require uses_relief(day, before, relieved, now, released)
   require follows(day, relieved, after, now, released)
+
   claim uses_relief(day, before, after, now, released)
 
   prove every at in released {
@@ -31,20 +61,13 @@ proof fn relief_lasts(
   }
 }
 
-proof fn all_are_relieved(
-  day: Day,
-  before: Plan,
-  after: Plan,
-  now: Time,
-  released: [VehicleId],
-  releases: Releases,
-) {
-  require releases.are_for(before, released), releases.have_work_of(day, now)
-  require releases.are_handed_over(after), rules.is_valid_plan(day, after)
-  require follows(day, before, after, now, released)
-  claim uses_relief(day, before, after, now, released)
+proof fn all_are_relieved(start: Situation, best: Candidate) {
+  require best.answers(start), best.score.not_handed_over == 0
+
+  (day, before, now, released) = (start.day, start.before, start.now, start.released)
+  claim uses_relief(day, before, best.plan, now, released)
 
   prove every at in released {
-    at >= day.vehicles.size or is_relieved(day, before, after, now, at)
+    at >= day.vehicles.size or is_relieved(day, before, best.plan, now, at)
   }
 }
