@@ -10,6 +10,7 @@ import ./fixed {
 }
 import ./release { adds_no_job_to }
 import ./rules { is_valid_route, route_faults }
+import ./situation { Situation }
 import ./timetable { time_after, timetable }
 
 // The stop is for a job that has no fixed stop in this route.
@@ -66,14 +67,15 @@ type Pair = (VehicleId, VehicleId)
 
 // Relieves as many released vehicles as it can, each by an idle vehicle of its own. No other route
 // changes.
-pub fn relieve(day: Day, before: Plan, now: Time, released: [VehicleId]) -> Plan {
-  proved require is_valid_once_trimmed(day, before)
-  claim is_valid_once_trimmed(day, result) and result.unassigned == before.unassigned
-  claim has_same_past(day, before, result, now) and adds_no_job_to(released, before, result)
-  claim uses_relief(day, before, result, now, released)
+pub fn relieve(given: Situation) -> Plan {
+  claim is_valid_once_trimmed(given.day, result) and result.unassigned == given.before.unassigned
+  claim has_same_past(given.day, given.before, result, given.now)
+  claim adds_no_job_to(given.released, given.before, result)
+  claim uses_relief(given.day, given.before, result, given.now, given.released)
 
+  Situation { day, before, now, released, .. } = given
   var plan = before, is_changed = List.filled(day.vehicles.size, false)
-  pairs = pairs_to_try(day, before, now, released)
+  pairs = pairs_to_try(given)
   for tried, (from, to) in pairs {
     invariant has_same_past(day, before, plan, now) and adds_no_job_to(released, before, plan)
     invariant every at in 0..day.vehicles.size {
@@ -93,7 +95,7 @@ pub fn relieve(day: Day, before: Plan, now: Time, released: [VehicleId]) -> Plan
     }
 
     if is_changed[from] or is_changed[to] { continue }
-    found = find_relief(day, before, now, from, to) else continue
+    found = find_relief(given, from, to) else continue
     proof staying_valid(day, before, plan, now, from, to, found)
     plan.routes[from] = found.kept
     plan.routes[to] = found.taken
@@ -106,27 +108,33 @@ pub fn relieve(day: Day, before: Plan, now: Time, released: [VehicleId]) -> Plan
 
 // Returns every pair of a released vehicle and an idle one. It starts with the pairing that hands
 // over the most work, and then drives least. Nothing proves that pairing, so the rest follow it.
-fn pairs_to_try(day: Day, plan: Plan, now: Time, released: [VehicleId]) -> List<Pair> {
-  claim every pair in result { released.has(pair.0) and not released.has(pair.1) }
-  claim every to in 0..day.vehicles.size {
-    every from in released {
-      if not released.has(to) and can_relieve(day, plan, now, from, to) { result.has((from, to)) }
+fn pairs_to_try(given: Situation) -> List<Pair> {
+  claim every pair in result {
+    given.released.has(pair.0) and not given.released.has(pair.1)
+  }
+
+  claim every to in 0..given.day.vehicles.size {
+    every from in given.released {
+      if not given.released.has(to) and can_relieve(given.day, given.before, given.now, from, to) {
+        result.has((from, to))
+      }
     }
   }
 
+  Situation { day, before, now, released, .. } = given
   vehicles = day.vehicle_ids()
   leaving = vehicles.filter(at => released.has(at))
-  idle = vehicles.filter(at => not released.has(at) and is_idle(plan.routes[at]))
+  idle = vehicles.filter(at => not released.has(at) and is_idle(before.routes[at]))
   pairs = all_pairs(leaving, idle)
   prove every to in 0..day.vehicles.size {
     every from in released {
-      if not released.has(to) and can_relieve(day, plan, now, from, to) { pairs.has((from, to)) }
+      if not released.has(to) and can_relieve(day, before, now, from, to) { pairs.has((from, to)) }
     }
   } by {
     prove vehicles[from] == from and vehicles[to] == to
   }
 
-  costs = pairs.map(((from, to)) => cost(day, plan, now, from, to))
+  costs = pairs.map(((from, to)) => cost(given, from, to))
   cheapest_pairs(leaving, idle, costs) + pairs
 }
 
@@ -158,22 +166,25 @@ fn all_pairs(rows: [VehicleId], columns: [VehicleId]) -> List<Pair> {
 // No shift is this many minutes long, so each stop that's handed over outweighs a route's driving.
 const stop_weight = 100 * 60
 
-fn cost(day: Day, plan: Plan, now: Time, from: VehicleId, to: VehicleId) -> u32 {
-  Relief { kept, taken } = find_relief(day, plan, now, from, to) else return u32.max_value()
-  gain = (plan.routes[from].size - kept.size) * stop_weight
-  u32(Int(u32.max_value()) - gain + timetable(day, day.vehicles[to], taken).driving)
+fn cost(given: Situation, from: VehicleId, to: VehicleId) -> u32 {
+  Relief { kept, taken } = find_relief(given, from, to) else return u32.max_value()
+  gain = (given.before.routes[from].size - kept.size) * stop_weight
+  u32(Int(u32.max_value()) - gain + timetable(given.day, given.day.vehicles[to], taken).driving)
 }
 
 // The new routes of the released vehicle and the idle one.
 data Relief { kept: List<Stop>, taken: List<Stop> }
 
-fn find_relief(day: Day, plan: Plan, now: Time, from: VehicleId, to: VehicleId) -> Relief? {
-  claim (result is not none) == can_relieve(day, plan, now, from, to)
-  claim if result is some(found) { is_relief(day, plan, now, from, to, found) }
+fn find_relief(given: Situation, from: VehicleId, to: VehicleId) -> Relief? {
+  claim (result is not none) == can_relieve(given.day, given.before, given.now, from, to)
+  claim if result is some(found) {
+    is_relief(given.day, given.before, given.now, from, to, found)
+  }
 
+  Situation { day, before, now, .. } = given
   leaving = day.vehicles[from]
   idle = day.vehicles[to]
-  route = plan.routes[from]
+  route = before.routes[from]
   fixed = fixed_count(day, leaving, route, now)
   stays = Set.of(route[..fixed].filter_map(stop => stop.job()))
   prove every stop in route {
@@ -186,7 +197,7 @@ fn find_relief(day: Day, plan: Plan, now: Time, from: VehicleId, to: VehicleId) 
   prove kept == route.filter(stop => not is_work(day, leaving, route, now, stop))
   soonest = ready_for_work(day, idle, [], now) + work
   if work.is_empty()
-      or not is_idle(plan.routes[to])
+      or not is_idle(before.routes[to])
       or not route_faults(day, idle, soonest).is_empty()
       or not route_faults(day, leaving, without_trailing_standbys(kept)).is_empty() {
     return none
@@ -194,11 +205,11 @@ fn find_relief(day: Day, plan: Plan, now: Time, from: VehicleId, to: VehicleId) 
 
   proof keeping_the_past(day, leaving, route, fixed, now)
   proof sharing_out(day, leaving, route, now)
-  proof starting_after_now(day, idle, plan.routes[to], plan.routes[to], work, now)
-  proof starting_after_now(day, idle, plan.routes[to], [], work, now)
+  proof starting_after_now(day, idle, before.routes[to], before.routes[to], work, now)
+  proof starting_after_now(day, idle, before.routes[to], [], work, now)
 
   // A standby whose work was cancelled stays, unless it's in the way.
-  later = ready_for_work(day, idle, plan.routes[to], now) + work
+  later = ready_for_work(day, idle, before.routes[to], now) + work
   Relief { kept, taken: if route_faults(day, idle, later).is_empty() { later } else { soonest } }
 }
 

@@ -53,11 +53,11 @@ fn choose_start(given: Situation) -> (Situation, Candidate) {
   claim is_fair_start(given, result.0, result.1)
 
   piecemeal = quick_plan(given)
-  relieved_plan = relief.relieve(given.day, given.before, given.now, given.released)
+  relieved_plan = relief.relieve(given)
   if relieved_plan == given.before { return (given, piecemeal) }
 
-  // Job by job, the work may find better places than an idle vehicle. That only counts if it all
-  // does.
+  // Handed over job by job, the work may find better places than an idle vehicle. That start wins
+  // only if it leaves no work behind.
   relieved = given.with_plan(relieved_plan)
   whole = quick_plan(relieved)
   if piecemeal.score.not_handed_over == 0 and piecemeal.score <= whole.score {
