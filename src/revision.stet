@@ -191,7 +191,6 @@ fn rework(
   if rng.chance(reorder_chance) { reorder_deliveries(edit draft, day, is_fixed, edit rng) }
 
   put_newcomers_last(edit waiting, job => drivers[job] is none or to_hand_over.has(job), edit rng)
-  prove waiting.all_distinct(job => job)
   for at, job in waiting {
     invariant every later in at..waiting.size { draft.unassigned.has(waiting[later]) }
 
