@@ -118,7 +118,8 @@ It prints the usual report, with one more section at the end:
   report. Nothing is saved in either case.
 
 `replan` takes `plan`'s options, and its `--out` may be the plan that it reads. It makes fewer
-tries, so it's usually quicker: adding 200 jobs to 7,800 takes 7 to 40 seconds.
+tries, so it's usually quicker: adding 200 jobs to 7,800 takes 7 to 40 seconds, or about 80 on a day
+so tight that some are left out.
 
 **Always give `--now`.** Without it the time is 00:00, and stops that have been made may be
 rewritten. After midnight, count on, as in `--now 25:00`. `replan` and `check` refuse a `--now`
